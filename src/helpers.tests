@@ -1,0 +1,39 @@
+// What the scenes share. They run the real server beside an empty database, on a simulated network
+// and clock, which starts on 2027-03-01 just after 09:00 UTC.
+import json
+import keys { FakeKeys }
+import server/scenarios { Reply, TestClient, as_user }
+
+const admin_token: Str = "the admin's token for tests"
+
+// The test database accepts any client, so its password is empty.
+pub fn server_keys() -> FakeKeys {
+  FakeKeys.with_keys([("DATABASE_URL", "".bytes), ("ADMIN_TOKEN", admin_token.bytes)])
+}
+
+fn with_token(name: Str, token: Str) -> TestClient {
+  as_user(name).with_header("authorization", "Bearer {token}")
+}
+
+pub fn plant() -> TestClient { with_token("plant", admin_token) }
+
+pub fn add_member(name: Str) -> TestClient {
+  body = json.object().put("name", name).put("role", "member").finish()
+  id = plant().post("/accounts", body).int_at("id")
+  with_token(name, plant().post("/accounts/{id}/token", "").text_at("token"))
+}
+
+// A mix that costs 100.00 a cubic metre, and lasts for 90 minutes.
+pub fn mix_body(name: Str, strength_mpa: Int = 30) -> Text {
+  grade = json.object()
+    .put("strength_mpa", strength_mpa)
+    .put("exposure_class", "XC2")
+    .put("slump_class", "S3")
+    .put("aggregate_mm", 20)
+    .put("life_minutes", 90)
+  json.object().put("name", name).put("price", 100).object("grade", grade).finish()
+}
+
+pub fn is_refused(reply: Reply, code: Str) -> Bool {
+  reply.status() == 409 and reply.text_at("code") == code
+}

@@ -1,0 +1,15 @@
+import json { Json }
+import sql { Row }
+import ./units { Minutes, Name }
+
+pub type Strength = Int where 1 <= it <= 1000
+pub type AggregateSize = Int where 1 <= it <= 1000
+
+// What a mix is like as concrete. Its working life runs from the moment that it's batched.
+pub data Grade is Json, Row {
+  strength_mpa: Strength,
+  exposure_class: Name,
+  slump_class: Name,
+  aggregate_mm: AggregateSize,
+  life_minutes: Minutes,
+}

@@ -1,0 +1,8 @@
+// The quantities that the service deals in. Each range is tested where a request is read.
+
+pub type Name = Text where 1 <= it.char_count() <= 100
+
+pub type Money = Decimal(2)
+pub type Price = Money where 0 <= it <= 10_000_000
+
+pub type Minutes = Int where 0 <= it <= 1440
