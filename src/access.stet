@@ -5,20 +5,22 @@ import json { Json }
 import keys
 import sql { Row }
 import server/auth
-import server/http { Staff }
+import server/db { Tx }
+import server/http { SignedIn, Staff }
+import server/row
 import server/tables
+import server/verbs
 
 // ## Callers
-// A handler's first parameter is a SignedIn, a Staff or a MaybeStaff. For another check, such as a
-// third role or a customer's own key, give a type a line for `verbs.Caller`
-// (`stet doc ROUTES.own`).
+// A handler's first parameter is a User, or a Staff if the route is only for the plant.
 
-// In order of rank, since the library knows a role by its number.
-pub type Role = member | staff
+// Foremen and buyers work for a builder. These are in order of rank, since the library knows a role
+// by its number.
+pub type Role = foreman | buyer | plant
 pub Role is Json
 pub Role is Row
 
-// The first migration adds this account, which is staff.
+// The first migration adds this account, which is the plant's.
 const admin_id: Str = "1"
 
 data TokenOwner is Row { id: Int, role: Role }
@@ -30,13 +32,27 @@ pub fn sign_in(request: http.SignInRequest, admin_token: keys.Key) -> auth.SignI
   }
 
   if proof is not none {
-    return auth.by_proof_lookup(proof, _ => :found(copy admin_id, Int(Role.staff)))
+    return auth.by_proof_lookup(proof, _ => :found(copy admin_id, Int(Role.plant)))
   }
 
   auth.by_hash(request.bearer(), hash => {
     owner = Accounts.whole().find_by_token<TokenOwner>("token_hash", hash) else return :unknown
     :found("{owner.id}", Int(owner.role))
   })
+}
+
+// Anyone who's signed in. The plant's staff have no builder, and reach every builder's rows.
+pub check User { builder_id: Int? }
+
+data Employer is Row { builder_id: Int? }
+
+pub User is verbs.Caller<Text> {
+  checks = ["account"]
+  fn admit(take by: SignedIn<Text>, _given: (), edit tx: Tx) -> User {
+    account =
+      row.required(tx.one<Employer>("select builder_id from {Accounts.readable(by.owner())}"))
+    User { builder_id: account.builder_id }
+  }
 }
 
 // ## Tables
@@ -56,3 +72,24 @@ pub type Mixes {}
 Mixes is tables.Shared { name = "mix" }
 
 pub fn mixes_for_staff(_: Staff<Text>) -> sql.Writable<Mixes, sql.Everyone> { Mixes.rows() }
+
+pub type Builders {}
+Builders is tables.Shared { name = "builder" }
+
+pub fn builders_for_staff(_: Staff<Text>) -> sql.Writable<Builders, sql.Everyone> {
+  Builders.rows()
+}
+
+pub type Sites {}
+
+Sites is tables.Shared {
+  name = "site"
+  fixed = ["builder_id"]
+}
+
+pub fn sites_for_staff(_: Staff<Text>) -> sql.Writable<Sites, sql.Everyone> { Sites.rows() }
+
+pub fn User.sites(self) -> sql.Rows<Sites> {
+  builder_id = @builder_id else return Sites.rows().read_only()
+  Sites.rows().where("builder_id = {builder_id}").read_only()
+}

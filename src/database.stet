@@ -14,14 +14,20 @@ pub Migrations is db.Schema {
     db.app_id("55888a34c986f3aa"),
     idempotency_sql.create_table,
     db.step(
+      "create_builder",
+      "create table builder (id bigserial primary key, name text not null)",
+    ),
+    db.step(
       "create_account",
       """
         create table account (
           id bigserial primary key,
           name text not null,
           role text not null,
-          token_hash bytea unique);
-        insert into account (name, role) values ('admin', 'staff')
+          builder_id bigint references builder,
+          token_hash bytea unique,
+          constraint only_plant_has_no_builder check ((role = 'plant') = (builder_id is null)));
+        insert into account (name, role) values ('admin', 'plant')
         """,
     ),
     db.step(
@@ -36,6 +42,17 @@ pub Migrations is db.Schema {
           slump_class text not null,
           aggregate_mm bigint not null,
           life_minutes bigint not null)
+        """,
+    ),
+    db.step(
+      "create_site",
+      """
+        create table site (
+          id bigserial primary key,
+          builder_id bigint not null references builder,
+          name text not null,
+          travel_minutes bigint not null,
+          unique (builder_id, id))
         """,
     ),
   ]

@@ -17,10 +17,28 @@ fn with_token(name: Str, token: Str) -> TestClient {
 
 pub fn plant() -> TestClient { with_token("plant", admin_token) }
 
-pub fn add_member(name: Str) -> TestClient {
-  body = json.object().put("name", name).put("role", "member").finish()
+fn add_account(name: Str, role: Str, builder_id: Int) -> TestClient {
+  body = json.object().put("name", name).put("role", role).put("builder_id", builder_id).finish()
   id = plant().post("/accounts", body).int_at("id")
   with_token(name, plant().post("/accounts/{id}/token", "").text_at("token"))
+}
+
+pub data Builder { id: Int, site_id: Int, buyer: TestClient, foreman: TestClient }
+
+// Adds a builder, with two accounts and a site.
+pub fn add_builder(name: Str, travel_minutes: Int = 20) -> Builder {
+  id = plant().post("/builders", json.object().put("name", name).finish()).int_at("id")
+  site = json.object()
+    .put("builder_id", id)
+    .put("name", "{name}'s site")
+    .put("travel_minutes", travel_minutes)
+    .finish()
+  Builder {
+    id,
+    site_id: plant().post("/sites", site).int_at("id"),
+    buyer: add_account("{name}'s buyer", "buyer", id),
+    foreman: add_account("{name}'s foreman", "foreman", id),
+  }
 }
 
 // A mix that costs 100.00 a cubic metre, and lasts for 90 minutes.

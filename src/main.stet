@@ -13,10 +13,12 @@ import ./access { Role }
 import ./database
 import ./routes/accounts
 import ./routes/mixes
+import ./routes/sites
 
 fn add_routes(edit router: http.Router<Text>) {
   accounts.add_routes(edit router)
   mixes.add_routes(edit router)
+  sites.add_routes(edit router)
   router.health("/healthz", () => true)
 }
 
@@ -30,7 +32,7 @@ fn main() {
     fail config.invalid("ADMIN_TOKEN", "it's under 16 bytes, so it could be guessed")
   }
 
-  http_config = http.Config { max_body: 65_536, staff_role: Int(Role.staff) }
+  http_config = http.Config { max_body: 65_536, staff_role: Int(Role.plant) }
 
   // Check the settings first, since a migration can't be undone.
   http_config.validate(host)

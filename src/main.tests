@@ -2,7 +2,7 @@
 import server/db { Schema }
 import server/scenarios { anonymous }
 import server/test_db
-import ./helpers { add_member, is_refused, mix_body, plant }
+import ./helpers { add_builder, is_refused, mix_body, plant }
 
 with scenarios
 with Keys, KeyChecks = helpers.server_keys()
@@ -11,7 +11,7 @@ fn with_server(scene: fn()) { test_db.run(main, database.Migrations.steps, scene
 
 test "only the plant hands out tokens, and a new token ends the last one" {
   with_server(() => {
-    ann = add_member("ann")
+    ann = add_builder("ann").buyer
     expect anonymous().post("/accounts/2/token", "").status() == 401
     expect ann.post("/accounts/2/token", "").status() == 403
     expect plant().post("/accounts/2/token", "").status() == 201
@@ -21,9 +21,29 @@ test "only the plant hands out tokens, and a new token ends the last one" {
 
 test "the plant adds mixes, each under its own name" {
   with_server(() => {
-    expect add_member("ann").post("/mixes", mix_body("C30")).status() == 403
+    expect add_builder("ann").buyer.post("/mixes", mix_body("C30")).status() == 403
     expect plant().post("/mixes", mix_body("C30")).status() == 201
     expect is_refused(plant().post("/mixes", mix_body("C30")), "name_taken")
     expect plant().post("/mixes", mix_body("C0", strength_mpa: 0)).status() == 400
+  })
+}
+
+test "an account works for the plant or for one builder" {
+  with_server(() => {
+    expect plant().post("/accounts", `{"name":"al","role":"foreman"}`).status() == 400
+    expect plant().post("/accounts", `{"name":"al","role":"buyer","builder_id":1}`).status() == 404
+    expect plant().post("/accounts", `{"name":"al","role":"plant"}`).status() == 201
+
+    _ = add_builder("ann")
+    expect plant().post("/accounts", `{"name":"al","role":"plant","builder_id":1}`).status() == 400
+  })
+}
+
+test "the plant sees every site, and a builder only their own" {
+  with_server(() => {
+    _ = add_builder("ann")
+    sites = add_builder("bo").foreman.get("/sites")
+    expect sites.int_at("items.size") == 1 and sites.text_at("items.0.name") == "bo's site"
+    expect plant().get("/sites").int_at("items.size") == 2
   })
 }

@@ -1,4 +1,5 @@
-// Staff add accounts, and hand out their tokens.
+// The plant adds builders and accounts, and hands out their tokens.
+import error
 import json { Json }
 import server/auth
 import server/db { Tx }
@@ -10,18 +11,39 @@ import /src/rules/units { Name }
 import ./common { Added }
 
 pub fn add_routes(edit router: http.Router<Text>) {
+  router.change("POST /builders", add_builder)
   router.change("POST /accounts", add_account)
 
   // A token is never stored, so a retry can't be sent the same one. It gets a new one.
   router.change("POST /accounts/:id/token", replace_token, key: :ignored)
 }
 
-data NewAccount is Json { name: Name, role: Role }
+data NewBuilder is Json { name: Name }
+
+fn add_builder(staff: Staff<Text>, edit tx: Tx, new: NewBuilder) -> Created<Added> {
+  Created(
+    row.required(
+      tx.execute_one<Added>(
+        "insert into {access.builders_for_staff(staff)} (name) values ({new.name}) returning *"
+      )
+    )
+  )
+}
+
+data NewAccount is Json { name: Name, role: Role, builder_id: Int? }
 
 fn add_account(staff: Staff<Text>, edit tx: Tx, new: NewAccount) -> Created<Added> {
+  error.check(
+    (new.role is :plant) == (new.builder_id is none),
+    "A foreman or a buyer needs a builder_id, and the plant's staff can't have one.",
+  )
+  if new.builder_id is some(builder_id) {
+    _ = error.found(tx.find<Added>(access.builders_for_staff(staff), builder_id))
+  }
+
   Created(row.required(tx.execute_one<Added>("""
-    insert into {access.accounts_for_staff(staff)} (name, role) values ({new.name}, {new.role})
-    returning *
+    insert into {access.accounts_for_staff(staff)} (name, role, builder_id)
+    values ({new.name}, {new.role}, {new.builder_id}) returning *
     """)))
 }
 
