@@ -71,6 +71,7 @@ pub fn accounts_for_staff(staff: Staff<Text>) -> sql.Writable<Accounts, sql.Ever
 pub type Mixes {}
 Mixes is tables.Shared { name = "mix" }
 
+pub fn mixes() -> sql.Rows<Mixes> { Mixes.rows().read_only() }
 pub fn mixes_for_staff(_: Staff<Text>) -> sql.Writable<Mixes, sql.Everyone> { Mixes.rows() }
 
 pub type Builders {}
@@ -93,3 +94,14 @@ pub fn User.sites(self) -> sql.Rows<Sites> {
   builder_id = @builder_id else return Sites.rows().read_only()
   Sites.rows().where("builder_id = {builder_id}").read_only()
 }
+
+pub type Tariffs {}
+Tariffs is tables.Shared { name = "tariff" }
+
+pub fn tariffs() -> sql.Rows<Tariffs> { Tariffs.rows().read_only() }
+pub fn tariffs_for_staff(_: Staff<Text>) -> sql.Writable<Tariffs, sql.Everyone> { Tariffs.rows() }
+
+pub type Trucks {}
+Trucks is tables.Shared { name = "truck" }
+
+pub fn trucks_for_staff(_: Staff<Text>) -> sql.Writable<Trucks, sql.Everyone> { Trucks.rows() }

@@ -55,5 +55,25 @@ pub Migrations is db.Schema {
           unique (builder_id, id))
         """,
     ),
+    db.step(
+      "create_tariff",
+      """
+        create table tariff (
+          id bigserial primary key,
+          minimum_load numeric(7, 2) not null,
+          small_load_fee numeric(10, 2) not null,
+          free_minutes bigint not null,
+          waiting_per_minute numeric(10, 2) not null)
+        """,
+    ),
+    db.step(
+      "create_truck",
+      """
+        create table truck (
+          id bigserial primary key,
+          name text not null unique,
+          capacity numeric(5, 2) not null)
+        """,
+    ),
   ]
 }

@@ -52,6 +52,9 @@ pub fn mix_body(name: Str, strength_mpa: Int = 30) -> Text {
   json.object().put("name", name).put("price", 100).object("grade", grade).finish()
 }
 
+pub const tariff_body: Str =
+  `{"minimum_load":4.00,"small_load_fee":75.00,"free_minutes":30,"waiting_per_minute":1.50}`
+
 pub fn is_refused(reply: Reply, code: Str) -> Bool {
   reply.status() == 409 and reply.text_at("code") == code
 }

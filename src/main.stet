@@ -14,11 +14,15 @@ import ./database
 import ./routes/accounts
 import ./routes/mixes
 import ./routes/sites
+import ./routes/tariffs
+import ./routes/trucks
 
 fn add_routes(edit router: http.Router<Text>) {
   accounts.add_routes(edit router)
   mixes.add_routes(edit router)
   sites.add_routes(edit router)
+  tariffs.add_routes(edit router)
+  trucks.add_routes(edit router)
   router.health("/healthz", () => true)
 }
 

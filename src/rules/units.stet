@@ -2,6 +2,10 @@
 
 pub type Name = Text where 1 <= it.char_count() <= 100
 
+pub type CubicMetres = Decimal(2)
+pub type Volume = CubicMetres where 0 <= it <= 20_000
+pub type LoadSize = CubicMetres where 0.01 <= it <= 100
+
 pub type Money = Decimal(2)
 pub type Price = Money where 0 <= it <= 10_000_000
 
