@@ -12,7 +12,7 @@ import server/tables
 import server/verbs
 
 // ## Callers
-// A handler's first parameter is a User, or a Staff if the route is only for the plant.
+// A handler's first parameter is a User, a Buyer, or a Staff if the route is only for the plant.
 
 // Foremen and buyers work for a builder. These are in order of rank, since the library knows a role
 // by its number.
@@ -52,6 +52,17 @@ pub User is verbs.Caller<Text> {
     account =
       row.required(tx.one<Employer>("select builder_id from {Accounts.readable(by.owner())}"))
     User { builder_id: account.builder_id }
+  }
+}
+
+// A user who may place orders and see bills, which a foreman may not.
+pub check Buyer { pub user: User }
+
+pub Buyer is verbs.Caller<Text> {
+  checks = ["account", "buyer"]
+  role = Int(Role.buyer)
+  fn admit(take by: SignedIn<Text>, given: (), edit tx: Tx) -> Buyer {
+    Buyer { user: User.admit(by, given, edit tx) }
   }
 }
 
@@ -105,3 +116,15 @@ pub type Trucks {}
 Trucks is tables.Shared { name = "truck" }
 
 pub fn trucks_for_staff(_: Staff<Text>) -> sql.Writable<Trucks, sql.Everyone> { Trucks.rows() }
+
+pub type Orders {}
+
+Orders is tables.Shared {
+  name = "pour_order"
+  fixed = ["builder_id", "site_id", "mix_id", "tariff_id", "price", "rate"]
+}
+
+pub fn User.orders(self) -> sql.Writable<Orders, sql.Everyone> {
+  builder_id = @builder_id else return Orders.rows()
+  Orders.rows().restrict_to("builder_id = {builder_id}")
+}

@@ -75,5 +75,23 @@ pub Migrations is db.Schema {
           capacity numeric(5, 2) not null)
         """,
     ),
+    db.step(
+      "create_order",
+      """
+        create table pour_order (
+          id bigserial primary key,
+          builder_id bigint not null,
+          site_id bigint not null,
+          mix_id bigint not null references mix,
+          tariff_id bigint not null references tariff,
+          price numeric(10, 2) not null,
+          rate numeric(6, 2) not null,
+          quantity numeric(7, 2) not null,
+          is_final boolean not null,
+          starts_at timestamptz not null,
+          foreign key (builder_id, site_id) references site (builder_id, id));
+        create index order_by_builder on pour_order (builder_id, id)
+        """,
+    ),
   ]
 }

@@ -3,6 +3,7 @@
 import json
 import keys { FakeKeys }
 import server/scenarios { Reply, TestClient, as_user }
+import ./rules/units { CubicMetres }
 
 const admin_token: Str = "the admin's token for tests"
 
@@ -54,6 +55,39 @@ pub fn mix_body(name: Str, strength_mpa: Int = 30) -> Text {
 
 pub const tariff_body: Str =
   `{"minimum_load":4.00,"small_load_fee":75.00,"free_minutes":30,"waiting_per_minute":1.50}`
+
+// Sets the tariff, and adds the mixes C30, C40 and C20, trucks 1 to 4 of 8 m³, and truck 5 of 6 m³.
+pub fn open_plant() {
+  expect plant().put("/tariff", tariff_body).status() == 204
+  for strength in [30, 40, 20] {
+    expect plant().post("/mixes", mix_body("C{strength}", strength)).status() == 201
+  }
+
+  for at, capacity in [8, 8, 8, 8, 6] {
+    truck = json.object().put("name", "T{at + 1}").put("capacity", capacity).finish()
+    expect plant().post("/trucks", truck).status() == 201
+  }
+}
+
+// An order that starts at 09:30. At 16 m³ an hour, a full truck takes half an hour to pour.
+pub fn order_body(
+  builder: Builder,
+  quantity: CubicMetres,
+  mix_id: Int = 1,
+  rate: Int = 16,
+) -> Text {
+  json.object()
+    .put("site_id", builder.site_id)
+    .put("mix_id", mix_id)
+    .put("quantity", quantity)
+    .put("rate", rate)
+    .put("starts_at", "2027-03-01T09:30:00Z")
+    .finish()
+}
+
+pub fn Builder.order(self, quantity: CubicMetres, mix_id: Int = 1) -> Int {
+  @buyer.post("/orders", order_body(self, quantity, mix_id)).int_at("id")
+}
 
 pub fn is_refused(reply: Reply, code: Str) -> Bool {
   reply.status() == 409 and reply.text_at("code") == code

@@ -13,6 +13,7 @@ import ./access { Role }
 import ./database
 import ./routes/accounts
 import ./routes/mixes
+import ./routes/orders
 import ./routes/sites
 import ./routes/tariffs
 import ./routes/trucks
@@ -23,11 +24,12 @@ fn add_routes(edit router: http.Router<Text>) {
   sites.add_routes(edit router)
   tariffs.add_routes(edit router)
   trucks.add_routes(edit router)
+  orders.add_routes(edit router)
   router.health("/healthz", () => true)
 }
 
 // HOSTS lists the names that the server answers to, and DATABASE_URL names the database.
-fn main() {
+pub fn main() {
   system.private_file_modes()  // so that this machine's other users can't read what it saves
   host = settings.host("HOST") else "127.0.0.1"
   port = settings.port("PORT") else 8080

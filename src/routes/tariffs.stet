@@ -1,5 +1,6 @@
-// The plant's tariff. The newest row is the one in force.
+// The plant's tariff. The newest row is the one in force, and orders refer to the older ones.
 import error
+import sql { Row }
 import server/db { Tx }
 import server/http { SignedIn, Staff }
 import server/verbs { Verbs }
@@ -15,9 +16,11 @@ fn set_tariff(staff: Staff<Text>, edit tx: Tx, new: Tariff) {
   tx.insert(access.tariffs_for_staff(staff), new)
 }
 
-fn show_tariff(_: SignedIn<Text>, edit tx: Tx) -> Tariff { current(edit tx) }
+fn show_tariff(_: SignedIn<Text>, edit tx: Tx) -> Tariff { current(edit tx).tariff }
 
-pub fn current(edit tx: Tx) -> Tariff {
-  tx.one<Tariff>("select * from {access.tariffs()} order by id desc limit 1")
+pub data TariffRow is Row { id: Int, tariff: Tariff }
+
+pub fn current(edit tx: Tx) -> TariffRow {
+  tx.one<TariffRow>("select * from {access.tariffs()} order by id desc limit 1")
     else fail error.conflict("The plant hasn't set its tariff yet.", code: "no_tariff")
 }

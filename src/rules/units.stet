@@ -6,6 +6,9 @@ pub type CubicMetres = Decimal(2)
 pub type Volume = CubicMetres where 0 <= it <= 20_000
 pub type LoadSize = CubicMetres where 0.01 <= it <= 100
 
+// How fast a site pours, in cubic metres an hour.
+pub type Rate = CubicMetres where 1 <= it <= 1000
+
 pub type Money = Decimal(2)
 pub type Price = Money where 0 <= it <= 10_000_000
 

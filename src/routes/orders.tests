@@ -1,0 +1,53 @@
+import keys
+import server/db { Schema }
+import server/scenarios
+import server/test_db
+import /src/database
+import /src/helpers { add_builder, is_refused, mix_body, open_plant, order_body, plant }
+import /src/main
+
+with scenarios
+with Keys, keys.KeyChecks = helpers.server_keys()
+
+fn with_plant(scene: fn()) {
+  test_db.run(main.main, database.Migrations.steps, () => {
+    open_plant()
+    scene()
+  })
+}
+
+test "a buyer places an order, which only their own people and the plant see" {
+  with_plant(() => {
+    (ann, bo) = (add_builder("ann"), add_builder("bo"))
+    expect ann.foreman.post("/orders", order_body(ann, 17)).status() == 403
+    expect bo.buyer.post("/orders", order_body(ann, 17)).status() == 404
+    id = ann.order(17)
+
+    order = ann.foreman.get("/orders/{id}")
+    expect order.json_at("quantity") == "17.00" and order.json_at("is_final") == "false"
+    expect plant().get("/orders/{id}").body == order.body
+    expect bo.buyer.get("/orders/{id}").status() == 404
+    expect ann.buyer.get("/orders").int_at("items.size") == 1
+    expect bo.buyer.get("/orders").int_at("items.size") == 0
+  })
+}
+
+test "an order that can't be filled is refused" {
+  with_plant(() => {
+    (ann, far) = (add_builder("ann"), add_builder("far", travel_minutes: 90))
+    expect is_refused(far.buyer.post("/orders", order_body(far, 8)), "too_far")
+    expect ann.buyer.post("/orders", order_body(ann, 0)).status() == 400
+    expect ann.buyer.post("/orders", order_body(ann, 8, rate: 0)).status() == 400
+    expect ann.buyer.post("/orders", order_body(ann, 8, mix_id: 9)).status() == 404
+  })
+}
+
+test "a retry doesn't order twice, even if a reply is lost" {
+  with_plant(() => {
+    ann = add_builder("ann")
+    buyer = ann.buyer.with_header("idempotency-key", "k")
+    _ = simulate(only: [:lost_reply], () => buyer.post("/orders", order_body(ann, 8)))
+    expect buyer.post("/orders", order_body(ann, 8)).status() == 201
+    expect ann.buyer.get("/orders").int_at("items.size") == 1
+  })
+}
