@@ -20,5 +20,5 @@ pub fn load(edit tx: Tx, user: User, id: Int) -> Pour {
       join {access.tariffs()} on tariff.id = pour_order.tariff_id
     where pour_order.id = {id}
     """))
-  Pour(row.order, row.progress)
+  Pour(row.order, row.progress, [])
 }

@@ -13,3 +13,5 @@ pub data Grade is Json, Row {
   aggregate_mm: AggregateSize,
   life_minutes: Minutes,
 }
+
+pub fn Grade.working_life(self) -> Duration { 1m * @life_minutes }

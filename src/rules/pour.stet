@@ -1,13 +1,98 @@
 // An order as it's being filled. Every change to one is a method here.
 must only panic explicitly
 
+import json { Json }
 import sql { Row }
+import ./loads { next_size, pouring_time }
 import ./order { Order }
-import ./units { Volume }
+import ./refusal { Refusal }
+import ./ticket { Ticket }
+import ./units { CubicMetres, LoadSize, Volume }
 
 // The part of an order that changes. The quantity is an estimate until it's final.
 pub data Progress is Row { quantity: Volume, is_final: Bool, starts_at: Moment }
 
-pub type Pour { pub readonly order: Order, pub readonly progress: Progress }
+// The tickets are in the order that they were issued.
+pub type Pour {
+  pub readonly order: Order,
+  pub readonly progress: Progress,
+  pub readonly tickets: List<Ticket>,
+}
+  claim every method { @order == old @order }
+  claim every method {
+    if fails { identical(self, old self) }
+  }
 
-pub fn Pour.new(take order: Order, progress: Progress) -> Pour { Pour { order, progress } }
+  // The remainder is never batched twice.
+  claim every method {
+    if @tickets.size > (old @tickets).size { supplied(@tickets) <= @progress.quantity }
+  }
+
+// All that's on the road.
+spec fn supplied(tickets: [Ticket]) -> CubicMetres { tickets.sum(ticket => ticket.volume) }
+
+pub fn Pour.new(take order: Order, progress: Progress, take tickets: List<Ticket>) -> Pour {
+  Pour { order, progress, tickets }
+}
+
+pub fn Pour.on_the_road(self) -> CubicMetres { @tickets.sum(ticket => ticket.volume) }
+
+// What's still to be batched.
+pub fn Pour.remaining(self) -> Volume {
+  claim result == max(@progress.quantity - supplied(@tickets), 0)
+
+  max(@progress.quantity - @on_the_road(), 0)
+}
+
+// When the site should have poured all that's been sent to it.
+pub fn Pour.ready_at(self) -> Moment {
+  var ready_at = @progress.starts_at
+  for ticket in @tickets.sorted_by(ticket => ticket.expected_at) {
+    ready_at = max(ready_at, ticket.expected_at) + pouring_time(ticket.volume, @order.rate)
+  }
+
+  ready_at
+}
+
+pub data NextLoad is Json { volume: LoadSize, batch_at: Moment, due_at: Moment, is_last: Bool }
+
+// The load to send next in a truck of this capacity, timed to arrive as the site is ready for it.
+pub fn Pour.next_load(self, capacity: LoadSize, now: Moment) -> NextLoad? {
+  claim (result is none) == (@remaining() == 0)
+  claim if result is some(load) { load.volume <= @remaining() and load.volume <= capacity }
+
+  remaining = @remaining()
+  if remaining == 0 { return none }
+  volume = next_size(remaining, min(capacity, @order.largest_load()), @order.tariff.minimum_load)
+  due_at = max(@ready_at(), now + @order.travel_time())
+  NextLoad { volume, batch_at: due_at - @order.travel_time(), due_at, is_last: volume == remaining }
+}
+
+pub data Truck { id: Int, capacity: LoadSize }
+
+// Issues a ticket for the next load. A plant that can't fill it may batch a smaller `volume`.
+pub fn Pour.batch(edit self, truck: Truck, volume: LoadSize?, now: Moment) {
+  claim if succeeds {
+    @tickets.last() is some(ticket)
+      and @tickets == old @tickets + [ticket]
+      and ticket.volume <= truck.capacity
+      and ticket.due_at + pouring_time(ticket.volume, @order.rate) <= ticket.expires_at
+  }
+
+  planned = @next_load(truck.capacity, now) else fail Refusal.nothing_to_batch
+  batched = volume else planned.volume
+  if batched > planned.volume { fail Refusal.load_too_large }
+
+  expires_at = now + @order.grade.working_life()
+  if planned.due_at + pouring_time(batched, @order.rate) > expires_at { fail Refusal.too_early }
+
+  @tickets.push(Ticket {
+    truck_id: truck.id,
+    mix_id: @order.mix_id,
+    volume: batched,
+    batched_at: now,
+    expires_at,
+    expected_at: now + @order.travel_time(),
+    due_at: planned.due_at,
+  })
+}
