@@ -12,7 +12,7 @@ import server/tables
 import server/verbs
 
 // ## Callers
-// A handler's first parameter is a User, a Buyer, or a Staff if the route is only for the plant.
+// A handler's first parameter is one of the callers below, or one of the library's.
 
 // Foremen and buyers work for a builder. These are in order of rank, since the library knows a role
 // by its number.
@@ -63,6 +63,16 @@ pub Buyer is verbs.Caller<Text> {
   role = Int(Role.buyer)
   fn admit(take by: SignedIn<Text>, given: (), edit tx: Tx) -> Buyer {
     Buyer { user: User.admit(by, given, edit tx) }
+  }
+}
+
+// One of the plant's staff, at work on builders' orders.
+pub check Dispatcher { pub staff: Staff<Text>, pub user: User }
+
+pub Dispatcher is verbs.Caller<Text> {
+  checks = ["plant"]
+  fn admit(take by: Staff<Text>, _given: (), edit _tx: Tx) -> Dispatcher {
+    Dispatcher { staff: by, user: User { builder_id: none } }
   }
 }
 
@@ -127,4 +137,16 @@ Orders is tables.Shared {
 pub fn User.orders(self) -> sql.Writable<Orders, sql.Everyone> {
   builder_id = @builder_id else return Orders.rows()
   Orders.rows().restrict_to("builder_id = {builder_id}")
+}
+
+pub type Tickets {}
+
+Tickets is tables.OfParent {
+  Parent = Orders
+  name = "ticket"
+  parent_column = "order_id"
+}
+
+pub fn User.tickets(self) -> sql.Writable<Tickets, sql.Children> {
+  Tickets.under(@orders().as_parents()).writable()
 }

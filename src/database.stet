@@ -93,5 +93,22 @@ pub Migrations is db.Schema {
         create index order_by_builder on pour_order (builder_id, id)
         """,
     ),
+    db.step(
+      "create_ticket",
+      """
+        create table ticket (
+          order_id bigint not null references pour_order,
+          number bigint not null,
+          truck_id bigint not null references truck,
+          mix_id bigint not null references mix,
+          volume numeric(5, 2) not null check (volume > 0),
+          batched_at timestamptz not null,
+          expires_at timestamptz not null,
+          expected_at timestamptz not null,
+          due_at timestamptz not null,
+          primary key (order_id, number));
+        create unique index one_load_at_a_time on ticket (truck_id)
+        """,
+    ),
   ]
 }

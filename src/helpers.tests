@@ -89,6 +89,10 @@ pub fn Builder.order(self, quantity: CubicMetres, mix_id: Int = 1) -> Int {
   @buyer.post("/orders", order_body(self, quantity, mix_id)).int_at("id")
 }
 
+pub fn batch(order_id: Int, truck: Int) -> Reply {
+  plant().post("/orders/{order_id}/tickets", json.object().put("truck_id", truck).finish())
+}
+
 pub fn is_refused(reply: Reply, code: Str) -> Bool {
   reply.status() == 409 and reply.text_at("code") == code
 }

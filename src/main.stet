@@ -16,6 +16,7 @@ import ./routes/mixes
 import ./routes/orders
 import ./routes/sites
 import ./routes/tariffs
+import ./routes/tickets
 import ./routes/trucks
 
 fn add_routes(edit router: http.Router<Text>) {
@@ -25,6 +26,7 @@ fn add_routes(edit router: http.Router<Text>) {
   tariffs.add_routes(edit router)
   trucks.add_routes(edit router)
   orders.add_routes(edit router)
+  tickets.add_routes(edit router)
   router.health("/healthz", () => true)
 }
 

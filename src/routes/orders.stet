@@ -8,12 +8,12 @@ import server/row
 import server/verbs { Verbs }
 import /src/access { Buyer, User }
 import /src/pours
-import /src/rules/pour { Pour }
 import /src/rules/units { Rate, Volume }
 import ./common { Added, Paging }
 import ./mixes { Mix }
 import ./sites { Site }
 import ./tariffs
+import ./views { OrderView }
 
 pub fn add_routes(edit router: http.Router<Text>) {
   router.change("POST /orders", place_order)
@@ -64,28 +64,6 @@ fn list_orders(user: User, edit tx: Tx, paging: Paging) -> Page<OrderSummary> {
   tx.page<OrderSummary>(user.orders(), "id", paging.page())
 }
 
-data OrderView is Json {
-  id: Int,
-  builder_id: Int,
-  site_id: Int,
-  mix_id: Int,
-  quantity: Volume,
-  is_final: Bool,
-  rate: Rate,
-  starts_at: Moment,
+fn show_order(user: User, edit tx: Tx, id: Int) -> OrderView {
+  views.of_order(pours.load(edit tx, user, id))
 }
-
-fn view(pour: Pour) -> OrderView {
-  OrderView {
-    id: pour.order.id,
-    builder_id: pour.order.builder_id,
-    site_id: pour.order.site_id,
-    mix_id: pour.order.mix_id,
-    quantity: pour.progress.quantity,
-    is_final: pour.progress.is_final,
-    rate: pour.order.rate,
-    starts_at: pour.progress.starts_at,
-  }
-}
-
-fn show_order(user: User, edit tx: Tx, id: Int) -> OrderView { view(pours.load(edit tx, user, id)) }

@@ -68,7 +68,7 @@ pub fn Pour.next_load(self, capacity: LoadSize, now: Moment) -> NextLoad? {
   NextLoad { volume, batch_at: due_at - @order.travel_time(), due_at, is_last: volume == remaining }
 }
 
-pub data Truck { id: Int, capacity: LoadSize }
+pub data Truck is Row { id: Int, capacity: LoadSize }
 
 // Issues a ticket for the next load. A plant that can't fill it may batch a smaller `volume`.
 pub fn Pour.batch(edit self, truck: Truck, volume: LoadSize?, now: Moment) {
