@@ -110,5 +110,17 @@ pub Migrations is db.Schema {
         create unique index one_load_at_a_time on ticket (truck_id)
         """,
     ),
+    db.step(
+      "add_outcomes",
+      """
+        alter table ticket
+          add poured numeric(5, 2) check (poured between 0 and volume),
+          add reason text,
+          add arrived_at timestamptz,
+          add finished_at timestamptz;
+        drop index one_load_at_a_time;
+        create unique index one_load_at_a_time on ticket (truck_id) where poured is null
+        """,
+    ),
   ]
 }

@@ -93,6 +93,20 @@ pub fn batch(order_id: Int, truck: Int) -> Reply {
   plant().post("/orders/{order_id}/tickets", json.object().put("truck_id", truck).finish())
 }
 
+// The times are of the scene's first day, as in "09:30".
+pub fn outcome_body(poured: CubicMetres, reason: Str?, from: Str, until: Str) -> Text {
+  visit = json.object()
+    .put("arrived_at", "2027-03-01T{from}:00Z")
+    .put("finished_at", "2027-03-01T{until}:00Z")
+  var body = json.object().put("poured", poured).object("visit", visit)
+  if reason is some(name) { body = body.put("reason", name) }
+  body.finish()
+}
+
+pub fn Builder.record(self, order_id: Int, number: Int, body: Str) -> Reply {
+  @foreman.post("/orders/{order_id}/tickets/{number}/outcome", body)
+}
+
 pub fn is_refused(reply: Reply, code: Str) -> Bool {
   reply.status() == 409 and reply.text_at("code") == code
 }

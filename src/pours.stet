@@ -5,14 +5,48 @@ import sql { Row }
 import server/db { Tx }
 import ./access { Dispatcher, User }
 import ./rules/order { Order }
+import ./rules/outcome { Outcome, Reason, Visit }
 import ./rules/pour { Pour, Progress }
 import ./rules/refusal { Refusal }
-import ./rules/ticket { Ticket }
+import ./rules/ticket { Load, Ticket }
+import ./rules/units { Volume }
 
 data OrderRow is Row { order: Order, progress: Progress }
 data ProgressRow is Row { id: Int, progress: Progress }
-data TicketRow { order_id: Int, number: Int, ticket: Ticket }
+
+data TicketRow {
+  order_id: Int,
+  number: Int,
+  load: Load,
+  poured: Volume?,
+  reason: Reason?,
+  arrived_at: Moment?,
+  finished_at: Moment?,
+}
+
 TicketRow is Row { keyed_by = ["order_id", "number"] }
+
+fn TicketRow.new(order_id: Int, number: Int, ticket: Ticket) -> TicketRow {
+  TicketRow {
+    order_id,
+    number,
+    load: ticket.load,
+    poured: ticket.outcome?.poured,
+    reason: ticket.outcome?.reason,
+    arrived_at: ticket.outcome?.visit?.arrived_at,
+    finished_at: ticket.outcome?.visit?.finished_at,
+  }
+}
+
+fn TicketRow.visit(self) -> Visit? {
+  Visit { arrived_at: try @arrived_at, finished_at: try @finished_at }
+}
+
+fn TicketRow.outcome(self) -> Outcome? {
+  Outcome { poured: try @poured, reason: @reason, visit: @visit() }
+}
+
+fn TicketRow.ticket(self) -> Ticket { Ticket { load: @load, outcome: @outcome() } }
 
 // Someone else's order gets 404, as if it didn't exist.
 pub fn load(edit tx: Tx, user: User, id: Int) -> Pour {
@@ -26,8 +60,9 @@ pub fn load(edit tx: Tx, user: User, id: Int) -> Pour {
       join {access.tariffs()} on tariff.id = pour_order.tariff_id
     where pour_order.id = {id}
     """))
-  tickets = tx.all<Ticket>("select * from {user.tickets()} where order_id = {id} order by number")
-  Pour(row.order, row.progress, tickets)
+  tickets =
+    tx.all<TicketRow>("select * from {user.tickets()} where order_id = {id} order by number")
+  Pour(row.order, row.progress, tickets.map(each => each.ticket()))
 }
 
 // Loads an order, applies `update` to it, and saves the difference. A refusal becomes a 409.
@@ -41,15 +76,21 @@ pub fn change(edit tx: Tx, user: User, id: Int, update: fn(edit Pour) fails Refu
     ProgressRow { id, progress: before.progress },
     ProgressRow { id, progress: after.progress },
   )
+
+  tickets = user.tickets().under_parent(id)
   for at, ticket in after.tickets {
-    row = TicketRow { order_id: id, number: at + 1, ticket }
-    if at >= before.tickets.size { tx.insert(user.tickets().under_parent(id), row) }
+    row = TicketRow(id, at + 1, ticket)
+    match before.tickets.get(at) {
+      some(was) => tx.save(tickets, TicketRow(id, at + 1, was), row)
+      none => tx.insert(tickets, row)
+    }
   }
 
   after
 }
 
 pub fn is_on_the_road(edit tx: Tx, dispatcher: Dispatcher, truck_id: Int) -> Bool {
-  tx.one<Int>("select number from {dispatcher.user.tickets()} where truck_id = {truck_id}")
+  tickets = dispatcher.user.tickets()
+  tx.one<Int>("select number from {tickets} where truck_id = {truck_id} and poured is null")
     is not none
 }

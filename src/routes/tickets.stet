@@ -1,19 +1,22 @@
-// The plant asks what to send next, and issues a ticket for each load.
+// The plant asks what to send next, and issues a ticket for each load. Foremen record what
+// became of it.
 import error
 import json { Json }
 import server/db { Tx }
 import server/http { Created }
 import server/verbs { Verbs }
-import /src/access { Dispatcher }
+import /src/access { Dispatcher, User }
 import /src/pours
+import /src/rules/outcome { Outcome }
 import /src/rules/pour { NextLoad, Truck }
 import /src/rules/refusal { Refusal }
 import /src/rules/units { LoadSize }
-import ./views { TicketView }
+import ./views { OrderView, TicketView }
 
 pub fn add_routes(edit router: http.Router<Text>) {
   router.query("GET /orders/:id/next-load", show_next_load)
   router.change("POST /orders/:id/tickets", issue_ticket)
+  router.change("POST /orders/:id/tickets/:number/outcome", record_outcome)
 }
 
 data InTruck is http.Query { truck_id: Int? = none }
@@ -43,4 +46,9 @@ fn issue_ticket(
   now = Clock.now()
   pour = pours.change(edit tx, dispatcher.user, id, pour => pour.batch(truck, new.volume, now))
   Created(views.of_ticket(pour, pour.tickets.size))
+}
+
+fn record_outcome(user: User, edit tx: Tx, id: Int, number: Int, outcome: Outcome) -> OrderView {
+  now = Clock.now()
+  views.of_order(pours.change(edit tx, user, id, pour => pour.record(number, outcome, now)))
 }

@@ -4,7 +4,7 @@ import server/db { Schema }
 import server/scenarios { move_clock }
 import server/test_db
 import /src/database
-import /src/helpers { add_builder, batch, is_refused, open_plant, plant }
+import /src/helpers { add_builder, batch, is_refused, open_plant, outcome_body, plant }
 import /src/main
 
 with scenarios
@@ -58,5 +58,27 @@ test "when a truck is given two orders at once, it takes one" {
     replies = simulate(only: [], () => tasks.map_index(2, at => batch(ids[at], truck: 1)))
     expect replies.count(reply => reply.status() == 201) == 1
     expect replies.count(reply => is_refused(reply, "truck_busy")) == 1
+  })
+}
+
+test "a foreman records each load, and a refused one is sent again" {
+  with_plant(() => {
+    (ann, bo) = (add_builder("ann"), add_builder("bo"))
+    id = ann.order(8)
+    _ = batch(id, truck: 1)
+    move_clock(1h)
+
+    refusal = outcome_body(3, "off_spec", "09:30", "09:45")
+    expect bo.record(id, 1, refusal).status() == 404 and ann.record(id, 2, refusal).status() == 404
+    order = ann.record(id, 1, refusal)
+    expect order.json_at("poured") == "3.00" and order.json_at("remaining") == "5.00"
+    expect ann.foreman.get("/orders/{id}").body == order.body
+    expect is_refused(ann.record(id, 1, refusal), "already_recorded")
+
+    // The truck is free again, but it breaks down on the way.
+    expect batch(id, truck: 1).json_at("volume") == "5.00"
+    lost = plant().post("/orders/{id}/tickets/2/outcome", `{"poured":0,"reason":"breakdown"}`)
+    expect lost.json_at("remaining") == "5.00"
+    expect ann.foreman.get("/orders/{id}").body == lost.body
   })
 }

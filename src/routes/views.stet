@@ -1,15 +1,27 @@
 // How orders and tickets are shown. These have no prices, since foremen see them.
 import format
 import json { Json }
+import /src/rules/outcome { Outcome }
 import /src/rules/pour { Pour }
-import /src/rules/ticket { Ticket }
+import /src/rules/ticket { Load }
 import /src/rules/units { CubicMetres, Rate, Volume }
 
 // An order's tickets are numbered from 1.
-pub data TicketView is Json { order_id: Int, number: Int, ticket: format.Flat<Ticket> }
+pub data TicketView is Json {
+  order_id: Int,
+  number: Int,
+  load: format.Flat<Load>,
+  outcome: Outcome?,
+}
 
 pub fn of_ticket(pour: Pour, number: Int) -> TicketView {
-  TicketView { order_id: pour.order.id, number, ticket: format.Flat(pour.tickets[number - 1]) }
+  ticket = pour.tickets[number - 1]
+  TicketView {
+    order_id: pour.order.id,
+    number,
+    load: format.Flat(ticket.load),
+    outcome: ticket.outcome,
+  }
 }
 
 pub data OrderView is Json {
@@ -21,6 +33,7 @@ pub data OrderView is Json {
   is_final: Bool,
   rate: Rate,
   starts_at: Moment,
+  poured: CubicMetres,
   on_the_road: CubicMetres,
   remaining: Volume,
   tickets: List<TicketView>,
@@ -36,6 +49,7 @@ pub fn of_order(pour: Pour) -> OrderView {
     is_final: pour.progress.is_final,
     rate: pour.order.rate,
     starts_at: pour.progress.starts_at,
+    poured: pour.poured(),
     on_the_road: pour.on_the_road(),
     remaining: pour.remaining(),
     tickets: List.filled_by(pour.tickets.size, at => of_ticket(pour, at + 1)),

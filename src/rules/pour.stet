@@ -5,8 +5,9 @@ import json { Json }
 import sql { Row }
 import ./loads { next_size, pouring_time }
 import ./order { Order }
+import ./outcome { Outcome }
 import ./refusal { Refusal }
-import ./ticket { Ticket }
+import ./ticket { Load, Ticket }
 import ./units { CubicMetres, LoadSize, Volume }
 
 // The part of an order that changes. The quantity is an estimate until it's final.
@@ -28,27 +29,40 @@ pub type Pour {
     if @tickets.size > (old @tickets).size { supplied(@tickets) <= @progress.quantity }
   }
 
-// All that's on the road.
-spec fn supplied(tickets: [Ticket]) -> CubicMetres { tickets.sum(ticket => ticket.volume) }
+// A load counts in full until it's recorded, and from then on for what was poured.
+spec fn supplied(tickets: [Ticket]) -> CubicMetres {
+  tickets.sum(ticket => if ticket.outcome is some(outcome) {
+    outcome.poured
+  } else {
+    ticket.load.volume
+  })
+}
 
 pub fn Pour.new(take order: Order, progress: Progress, take tickets: List<Ticket>) -> Pour {
   Pour { order, progress, tickets }
 }
 
-pub fn Pour.on_the_road(self) -> CubicMetres { @tickets.sum(ticket => ticket.volume) }
+pub fn Pour.poured(self) -> CubicMetres { @tickets.sum(ticket => ticket.poured()) }
+pub fn Pour.on_the_road(self) -> CubicMetres { @tickets.sum(ticket => ticket.on_the_road()) }
 
 // What's still to be batched.
 pub fn Pour.remaining(self) -> Volume {
   claim result == max(@progress.quantity - supplied(@tickets), 0)
 
-  max(@progress.quantity - @on_the_road(), 0)
+  max(@progress.quantity - @tickets.sum(ticket => ticket.poured() + ticket.on_the_road()), 0)
 }
 
 // When the site should have poured all that's been sent to it.
 pub fn Pour.ready_at(self) -> Moment {
   var ready_at = @progress.starts_at
-  for ticket in @tickets.sorted_by(ticket => ticket.expected_at) {
-    ready_at = max(ready_at, ticket.expected_at) + pouring_time(ticket.volume, @order.rate)
+  for ticket in @tickets {
+    if ticket.outcome?.visit is some(visit) { ready_at = max(ready_at, visit.finished_at) }
+  }
+
+  coming = @tickets.filter(ticket => ticket.outcome is none)
+  for ticket in coming.sorted_by(ticket => ticket.load.expected_at) {
+    ready_at =
+      max(ready_at, ticket.load.expected_at) + pouring_time(ticket.load.volume, @order.rate)
   }
 
   ready_at
@@ -75,8 +89,9 @@ pub fn Pour.batch(edit self, truck: Truck, volume: LoadSize?, now: Moment) {
   claim if succeeds {
     @tickets.last() is some(ticket)
       and @tickets == old @tickets + [ticket]
-      and ticket.volume <= truck.capacity
-      and ticket.due_at + pouring_time(ticket.volume, @order.rate) <= ticket.expires_at
+      and ticket.load.volume <= truck.capacity
+      and ticket.load.due_at + pouring_time(ticket.load.volume, @order.rate)
+        <= ticket.load.expires_at
   }
 
   planned = @next_load(truck.capacity, now) else fail Refusal.nothing_to_batch
@@ -86,7 +101,7 @@ pub fn Pour.batch(edit self, truck: Truck, volume: LoadSize?, now: Moment) {
   expires_at = now + @order.grade.working_life()
   if planned.due_at + pouring_time(batched, @order.rate) > expires_at { fail Refusal.too_early }
 
-  @tickets.push(Ticket {
+  load = Load {
     truck_id: truck.id,
     mix_id: @order.mix_id,
     volume: batched,
@@ -94,5 +109,36 @@ pub fn Pour.batch(edit self, truck: Truck, volume: LoadSize?, now: Moment) {
     expires_at,
     expected_at: now + @order.travel_time(),
     due_at: planned.due_at,
-  })
+  }
+
+  @tickets.push(Ticket { load })
+}
+
+// Where the ticket with this number is in `tickets`.
+pub fn Pour.position_of(self, number: Int) -> Int {
+  if not (1 <= number <= @tickets.size) { fail Refusal.no_such_ticket }
+  number - 1
+}
+
+// What's refused is left to be batched again. What's sent back comes off the quantity instead.
+pub fn Pour.record(edit self, number: Int, outcome: Outcome, now: Moment) {
+  claim if succeeds {
+    (old @tickets)[number - 1].outcome is none and @tickets[number - 1].outcome == outcome
+  }
+
+  claim if succeeds and outcome.reason is some(:not_needed) { @remaining() == old @remaining() }
+  claim if succeeds and outcome.reason is not some(:not_needed) {
+    @progress.quantity == old @progress.quantity
+      and supplied(@tickets)
+        == supplied(old @tickets) - (@tickets[number - 1].load.volume - outcome.poured)
+  }
+
+  at = @position_of(number)
+  @tickets[at].check_outcome(outcome, now)
+
+  was_remaining = @remaining()
+  @tickets[at].outcome = outcome
+  if outcome.reason is some(reason) and not reason.is_replaced {
+    @progress.quantity -= @remaining() - was_remaining
+  }
 }

@@ -1,4 +1,4 @@
-import ./samples { at, new_pour, truck }
+import ./samples { at, never_came, new_pour, truck, visited }
 
 fn Pour.plan(self, minute: Int) -> NextLoad {
   @next_load(8, at(minute)) else panic("there should be a next load")
@@ -40,4 +40,48 @@ test "the plant may batch less than the next load, but not more" {
   expect pour.batch(truck, 8.01, at(10)) fails :load_too_large
   pour.batch(truck, 6, at(10))
   expect pour.remaining() == 11
+}
+
+test "a site that runs slow or fast moves the next load" {
+  var pour = new_pour(32)
+  pour.batch(truck, none, at(10))
+  pour.batch(truck, none, at(30))
+  expect pour.plan(30).due_at == at(90)
+
+  (finished, expected) = each((75, 105), (52, 82))
+  pour.record(1, visited(8, none, 30, finished), at(finished))
+  expect pour.plan(finished).due_at == at(expected)
+}
+
+test "what's refused is batched again, and what's sent back isn't" {
+  var pour = new_pour(8)
+  pour.batch(truck, none, at(10))
+  reason = each(outcome.Reason.all)
+  pour.record(1, visited(5.5, reason, 30, 50), at(50))
+
+  expect pour.poured() == 5.5 and pour.on_the_road() == 0
+  expect pour.remaining() == if reason is :not_needed { 0 } else { 2.5 }
+  expect pour.progress.quantity == if reason is :not_needed { 5.5 } else { 8 }
+}
+
+test "a load is recorded once, and only as it could have happened" {
+  var pour = new_pour(8)
+  pour.batch(truck, none, at(10))
+  now = at(50)
+  expect pour.record(each(0, 2), visited(8, none, 30, 50), now) fails :no_such_ticket
+  expect pour.record(1, visited(8.01, none, 30, 50), now) fails :more_than_carried
+  expect pour.record(1, visited(7, none, 30, 50), now) fails :wrong_reason
+  expect pour.record(1, visited(8, :late, 30, 50), now) fails :wrong_reason
+  expect pour.record(1, visited(8, none, 9, 50), now) fails :impossible_visit
+  expect pour.record(1, visited(8, none, 40, 30), now) fails :impossible_visit
+  expect pour.record(1, visited(8, none, 30, 56), now) fails :impossible_visit
+  expect pour.record(
+    1,
+    Outcome { poured: 8, reason: none, visit: none },
+    now,
+  ) fails :impossible_visit
+
+  pour.record(1, never_came(:breakdown), now)
+  expect pour.remaining() == 8
+  expect pour.record(1, visited(8, none, 30, 50), now) fails :already_recorded
 }

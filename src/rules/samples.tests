@@ -1,6 +1,7 @@
 // Orders for the rules' tests. Times are given in minutes, and each order starts at minute 30.
 import ./grade { Grade }
 import ./order { Order }
+import ./outcome { Outcome, Reason, Visit }
 import ./pour { Pour, Progress, Truck }
 import ./tariff { Tariff }
 import ./units { Rate, Volume }
@@ -40,3 +41,9 @@ pub fn new_pour(quantity: Volume, rate: Rate = 16, id: Int = 1, grade: Grade = c
 
   Pour(order, Progress { quantity, is_final: false, starts_at: at(30) }, [])
 }
+
+pub fn visited(poured: Volume, reason: Reason?, from: Int, until: Int) -> Outcome {
+  Outcome { poured, reason, visit: Visit { arrived_at: at(from), finished_at: at(until) } }
+}
+
+pub fn never_came(reason: Reason) -> Outcome { Outcome { poured: 0, reason, visit: none } }

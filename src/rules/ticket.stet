@@ -2,10 +2,12 @@ must only panic explicitly
 
 import json { Json }
 import sql { Row }
-import ./units { LoadSize }
+import ./outcome { Outcome }
+import ./refusal { Refusal }
+import ./units { LoadSize, Volume }
 
-// One load, for one order.
-pub data Ticket is Json, Row {
+// What the plant prints on a ticket.
+pub data Load is Json, Row {
   truck_id: Int,
   mix_id: Int,
   volume: LoadSize,
@@ -13,4 +15,32 @@ pub data Ticket is Json, Row {
   expires_at: Moment,   // the end of its working life
   expected_at: Moment,  // when the truck should reach the site
   due_at: Moment,       // when the site should be ready for it, which is no earlier
+}
+
+// A load is on the road until its ticket has an outcome.
+pub data Ticket { load: Load, outcome: Outcome? = none }
+  where (outcome?.poured else 0) <= load.volume
+
+pub fn Ticket.poured(self) -> Volume { @outcome?.poured else 0 }
+
+pub fn Ticket.on_the_road(self) -> Volume {
+  if @outcome is none { @load.volume } else { 0 }
+}
+
+// A foreman's phone may be this far ahead of the server's clock.
+const clock_allowance = 5m
+
+// Fails unless this could have happened to the load by now.
+pub fn Ticket.check_outcome(self, outcome: Outcome, now: Moment) {
+  if @outcome is not none { fail Refusal.already_recorded }
+  if outcome.poured > @load.volume { fail Refusal.more_than_carried }
+  if (outcome.reason is none) != (outcome.poured == @load.volume) { fail Refusal.wrong_reason }
+
+  is_possible = match outcome.visit {
+    some(visit) =>
+      @load.batched_at <= visit.arrived_at <= visit.finished_at <= now + clock_allowance
+    none => outcome.poured == 0
+  }
+
+  if not is_possible { fail Refusal.impossible_visit }
 }

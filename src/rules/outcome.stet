@@ -1,0 +1,28 @@
+// What became of a load, as the foreman records it.
+must only panic explicitly
+
+import json { Json }
+import sql { Row }
+import ./units { Volume }
+
+pub type Party = builder | plant
+
+// Why some of a load wasn't poured. The first is for sending it back, and the others refuse it.
+pub table Reason | fault: Party | is_replaced: Bool {
+  not_needed     | :builder     | false
+  site_not_ready | :builder     | true
+  late           | :plant       | true
+  wrong_mix      | :plant       | true
+  off_spec       | :plant       | true
+  short_load     | :plant       | true
+  breakdown      | :plant       | true
+}
+
+pub Reason is Json
+pub Reason is Row
+
+// The truck's time on site.
+pub data Visit is Json { arrived_at: Moment, finished_at: Moment }
+
+// There's a reason unless all of the load was poured, and a visit unless the truck never came.
+pub data Outcome is Json { poured: Volume, reason: Reason?, visit: Visit? }
