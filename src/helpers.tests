@@ -107,6 +107,11 @@ pub fn Builder.record(self, order_id: Int, number: Int, body: Str) -> Reply {
   @foreman.post("/orders/{order_id}/tickets/{number}/outcome", body)
 }
 
+pub fn Builder.call_final(self, order_id: Int, quantity: CubicMetres) -> Reply {
+  body = json.object().put("quantity", quantity).put("is_final", true).finish()
+  @foreman.put("/orders/{order_id}/quantity", body)
+}
+
 pub fn is_refused(reply: Reply, code: Str) -> Bool {
   reply.status() == 409 and reply.text_at("code") == code
 }

@@ -3,7 +3,7 @@
 import error
 import sql { Row }
 import server/db { Tx }
-import ./access { Dispatcher, User }
+import ./access { Dispatcher, Orders, User }
 import ./rules/order { Order }
 import ./rules/outcome { Outcome, Reason, Visit }
 import ./rules/pour { Pour, Progress }
@@ -93,4 +93,12 @@ pub fn is_on_the_road(edit tx: Tx, dispatcher: Dispatcher, truck_id: Int) -> Boo
   tickets = dispatcher.user.tickets()
   tx.one<Int>("select number from {tickets} where truck_id = {truck_id} and poured is null")
     is not none
+}
+
+// The orders that have concrete left to batch.
+pub fn open_orders(user: User) -> sql.Writable<Orders, sql.Everyone> {
+  user.orders().where("""
+    quantity > (select coalesce(sum(coalesce(ticket.poured, ticket.volume)), 0)
+      from {user.tickets()} where ticket.order_id = pour_order.id)
+    """)
 }

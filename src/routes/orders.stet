@@ -1,4 +1,4 @@
-// Builders place orders, and follow them.
+// Builders place orders, follow them, and change their minds.
 import error
 import json { Json }
 import sql { Row }
@@ -19,9 +19,15 @@ pub fn add_routes(edit router: http.Router<Text>) {
   router.change("POST /orders", place_order)
   router.query("GET /orders", list_orders)
   router.query("GET /orders/:id", show_order)
+  router.change("PUT /orders/:id/quantity", call_quantity)
+  router.change("PUT /orders/:id/start", reschedule)
 }
 
 type OrderedVolume = Volume where it > 0, "must be more than 0"
+
+// With an offset, a time at either end of the calendar would have a year that RFC 3339 can't show.
+type StartTime = Moment
+  where 0 <= it.seconds() < 32_503_680_000, "must be in the years 1970 to 2999"
 
 data NewOrder is Json {
   site_id: Int,
@@ -29,7 +35,7 @@ data NewOrder is Json {
   quantity: OrderedVolume,
   is_final: Bool = false,
   rate: Rate,
-  starts_at: Moment,
+  starts_at: StartTime,
 }
 
 fn place_order(buyer: Buyer, edit tx: Tx, new: NewOrder) -> Created<Added> {
@@ -60,10 +66,27 @@ data OrderSummary is Json, Row {
   starts_at: Moment,
 }
 
-fn list_orders(user: User, edit tx: Tx, paging: Paging) -> Page<OrderSummary> {
-  tx.page<OrderSummary>(user.orders(), "id", paging.page())
+data Filter is http.Query { only_open: Bool = false }
+
+fn list_orders(user: User, edit tx: Tx, filter: Filter, paging: Paging) -> Page<OrderSummary> {
+  orders = if filter.only_open { pours.open_orders(user) } else { user.orders() }
+  tx.page<OrderSummary>(orders, "id", paging.page())
 }
 
 fn show_order(user: User, edit tx: Tx, id: Int) -> OrderView {
   views.of_order(pours.load(edit tx, user, id))
+}
+
+data NewQuantity is Json { quantity: Volume, is_final: Bool }
+
+fn call_quantity(user: User, edit tx: Tx, id: Int, new: NewQuantity) -> OrderView {
+  views.of_order(
+    pours.change(edit tx, user, id, pour => pour.call_quantity(new.quantity, new.is_final))
+  )
+}
+
+data NewStart is Json { starts_at: StartTime }
+
+fn reschedule(user: User, edit tx: Tx, id: Int, new: NewStart) -> OrderView {
+  views.of_order(pours.change(edit tx, user, id, pour => pour.reschedule(new.starts_at)))
 }

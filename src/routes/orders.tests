@@ -1,9 +1,10 @@
+import json
 import keys
 import server/db { Schema }
 import server/scenarios
 import server/test_db
 import /src/database
-import /src/helpers { add_builder, is_refused, mix_body, open_plant, order_body, plant }
+import /src/helpers { add_builder, batch, is_refused, open_plant, order_body, plant }
 import /src/main
 
 with scenarios
@@ -49,5 +50,44 @@ test "a retry doesn't order twice, even if a reply is lost" {
     _ = simulate(only: [:lost_reply], () => buyer.post("/orders", order_body(ann, 8)))
     expect buyer.post("/orders", order_body(ann, 8)).status() == 201
     expect ann.buyer.get("/orders").int_at("items.size") == 1
+  })
+}
+
+test "a foreman calls the final quantity, and puts the pour back" {
+  with_plant(() => {
+    (ann, bo) = (add_builder("ann"), add_builder("bo"))
+    id = ann.order(8)
+    _ = batch(id, truck: 1)
+    expect plant().get("/orders?only_open=true").int_at("items.size") == 0
+
+    expect bo.call_final(id, 10).status() == 404
+    expect ann.call_final(id, 10).json_at("remaining") == "2.00"
+    expect plant().get("/orders?only_open=true").int_at("items.size") == 1
+
+    expect ann.foreman.put("/orders/{id}/start", `{"starts_at":"2027-03-01T14:00:00+01:00"}`)
+        .status()
+      == 200
+    next = plant().get("/orders/{id}/next-load")
+    expect next.json_at("volume") == "2.00" and next.text_at("due_at") == "2027-03-01T13:00:00.000Z"
+  })
+}
+
+test "a final quantity of nothing cancels an order" {
+  with_plant(() => {
+    ann = add_builder("ann")
+    id = ann.order(8)
+    expect ann.call_final(id, 0).text_at("status") == "complete"
+    expect is_refused(batch(id, truck: 1), "nothing_to_batch")
+  })
+}
+
+test "a start at either end of the calendar is refused" {
+  with_plant(() => {
+    ann = add_builder("ann")
+    id = ann.order(8)
+    for time in ["0000-01-01T00:00:00+23:00", "9999-12-31T23:59:59-23:00"] {
+      body = json.object().put("starts_at", time).finish()
+      expect ann.foreman.put("/orders/{id}/start", body).status() == 400
+    }
   })
 }

@@ -2,7 +2,7 @@
 import format
 import json { Json }
 import /src/rules/outcome { Outcome }
-import /src/rules/pour { Pour }
+import /src/rules/pour { Pour, Status }
 import /src/rules/ticket { Load }
 import /src/rules/units { CubicMetres, Rate, Volume }
 
@@ -33,6 +33,7 @@ pub data OrderView is Json {
   is_final: Bool,
   rate: Rate,
   starts_at: Moment,
+  status: Status,
   poured: CubicMetres,
   on_the_road: CubicMetres,
   remaining: Volume,
@@ -49,6 +50,7 @@ pub fn of_order(pour: Pour) -> OrderView {
     is_final: pour.progress.is_final,
     rate: pour.order.rate,
     starts_at: pour.progress.starts_at,
+    status: pour.status(),
     poured: pour.poured(),
     on_the_road: pour.on_the_road(),
     remaining: pour.remaining(),

@@ -52,6 +52,15 @@ pub fn Pour.remaining(self) -> Volume {
   max(@progress.quantity - @tickets.sum(ticket => ticket.poured() + ticket.on_the_road()), 0)
 }
 
+pub type Status = open | on_the_road | awaiting_final | complete
+pub Status is Json
+
+pub fn Pour.status(self) -> Status {
+  if @remaining() > 0 { return :open }
+  if @tickets.any(ticket => ticket.outcome is none) { return :on_the_road }
+  if @progress.is_final { :complete } else { :awaiting_final }
+}
+
 // When the site should have poured all that's been sent to it.
 pub fn Pour.ready_at(self) -> Moment {
   var ready_at = @progress.starts_at
@@ -61,8 +70,11 @@ pub fn Pour.ready_at(self) -> Moment {
 
   coming = @tickets.filter(ticket => ticket.outcome is none)
   for ticket in coming.sorted_by(ticket => ticket.load.expected_at) {
-    ready_at =
-      max(ready_at, ticket.load.expected_at) + pouring_time(ticket.load.volume, @order.rate)
+    load = ticket.load
+    poured_at = max(ready_at, load.expected_at) + pouring_time(load.volume, @order.rate)
+
+    // A load can't hold the site up beyond its working life, as it would if the start was put back.
+    ready_at = max(ready_at, min(poured_at, load.expires_at))
   }
 
   ready_at
@@ -142,3 +154,17 @@ pub fn Pour.record(edit self, number: Int, outcome: Outcome, now: Moment) {
     @progress.quantity -= @remaining() - was_remaining
   }
 }
+
+// The builder may call a new quantity at any time, even after a final one. If it's less than what's
+// been batched, the rest is theirs to send back.
+pub fn Pour.call_quantity(edit self, quantity: Volume, is_final: Bool) {
+  claim fails == (quantity < old @poured())
+  claim if succeeds { @remaining() == max(quantity - supplied(old @tickets), 0) }
+
+  if quantity < @poured() { fail Refusal.less_than_poured }
+  @progress.quantity = quantity
+  @progress.is_final = is_final
+}
+
+// No later load is due before this, so it also pauses a pour that has begun.
+pub fn Pour.reschedule(edit self, starts_at: Moment) { @progress.starts_at = starts_at }

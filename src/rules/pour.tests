@@ -85,3 +85,29 @@ test "a load is recorded once, and only as it could have happened" {
   expect pour.remaining() == 8
   expect pour.record(1, visited(8, none, 30, 50), now) fails :already_recorded
 }
+
+test "an order waits for its final quantity, which may need one more truck" {
+  var pour = new_pour(8)
+  expect pour.status() is :open
+  pour.batch(truck, none, at(10))
+  expect pour.status() is :on_the_road
+  pour.record(1, visited(8, none, 30, 60), at(60))
+  expect pour.status() is :awaiting_final
+
+  expect pour.call_quantity(7.99, true) fails :less_than_poured
+  pour.call_quantity(9.5, true)
+  expect pour.status() is :open and pour.plan(60).volume == 1.5
+  pour.call_quantity(8, true)
+  expect pour.status() is :complete
+}
+
+test "a final quantity that the trucks on the road cover needs no more" {
+  var pour = new_pour(24)
+  for minute in [10, 40] { pour.batch(truck, none, at(minute)) }
+  pour.call_quantity(12, true)
+  expect pour.remaining() == 0
+
+  // Only what the spare 4 m³ doesn't cover is batched again.
+  pour.record(1, visited(2, :off_spec, 30, 40), at(40))
+  expect pour.remaining() == 2
+}

@@ -11,6 +11,7 @@ pub table Refusal   | message: Literal {
   more_than_carried | "That's more than the truck carried."
   wrong_reason      | "Give a reason if, and only if, some of the load wasn't poured."
   impossible_visit  | "A pour needs a visit, with times in order between the batching and now."
+  less_than_poured  | "More than that has been poured already."
 }
 
 pub fn Refusal.error(self) -> error.Error {
