@@ -122,5 +122,12 @@ pub Migrations is db.Schema {
         create unique index one_load_at_a_time on ticket (truck_id) where poured is null
         """,
     ),
+    db.step(
+      "add_small_load_fees",
+      """
+        alter table pour_order add is_making_up boolean not null default false;
+        alter table ticket add has_small_load_fee boolean not null default false
+        """,
+    ),
   ]
 }

@@ -26,3 +26,9 @@ pub data Visit is Json { arrived_at: Moment, finished_at: Moment }
 
 // There's a reason unless all of the load was poured, and a visit unless the truck never came.
 pub data Outcome is Json { poured: Volume, reason: Reason?, visit: Visit? }
+
+pub fn Outcome.is_plants_fault(self) -> Bool {
+  claim result == (@reason is some(:late | :wrong_mix | :off_spec | :short_load | :breakdown))
+
+  @reason?.fault is some(:plant)
+}

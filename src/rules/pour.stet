@@ -11,7 +11,14 @@ import ./ticket { Load, Ticket }
 import ./units { CubicMetres, LoadSize, Volume }
 
 // The part of an order that changes. The quantity is an estimate until it's final.
-pub data Progress is Row { quantity: Volume, is_final: Bool, starts_at: Moment }
+pub data Progress is Row {
+  quantity: Volume,
+  is_final: Bool,
+  starts_at: Moment,
+
+  // Whether the plant has left the order short, and hasn't yet batched all the rest.
+  is_making_up: Bool = false,
+}
 
 // The tickets are in the order that they were issued.
 pub type Pour {
@@ -27,6 +34,15 @@ pub type Pour {
   // The remainder is never batched twice.
   claim every method {
     if @tickets.size > (old @tickets).size { supplied(@tickets) <= @progress.quantity }
+  }
+
+  // While the plant is making up a shortfall, no ticket has a small-load fee. That only ends with
+  // the ticket that leaves nothing to batch.
+  claim every method {
+    if old @progress.is_making_up {
+      (every at in (old @tickets).size..@tickets.size { not @tickets[at].load.has_small_load_fee })
+        and (@progress.is_making_up or (@tickets.size > (old @tickets).size and @remaining() == 0))
+    }
   }
 
 // A load counts in full until it's recorded, and from then on for what was poured.
@@ -50,6 +66,14 @@ pub fn Pour.remaining(self) -> Volume {
   claim result == max(@progress.quantity - supplied(@tickets), 0)
 
   max(@progress.quantity - @tickets.sum(ticket => ticket.poured() + ticket.on_the_road()), 0)
+}
+
+// The load that the builder's own quantity and rate call for, however large the truck.
+fn Pour.called_for(self) -> CubicMetres { min(@remaining(), @order.largest_load()) }
+
+// Whether the next load has to be small, through no fault of the plant's.
+fn Pour.is_fee_due(self) -> Bool {
+  not @progress.is_making_up and 0 < @called_for() < @order.tariff.minimum_load
 }
 
 pub type Status = open | on_the_road | awaiting_final | complete
@@ -106,6 +130,14 @@ pub fn Pour.batch(edit self, truck: Truck, volume: LoadSize?, now: Moment) {
         <= ticket.load.expires_at
   }
 
+  // The fee is for a small load that the builder called for, and batching never makes one due.
+  claim if succeeds and @tickets.last() is some(ticket) {
+    ticket.load.has_small_load_fee
+      == (old @is_fee_due() and ticket.load.volume == old @called_for())
+  }
+
+  claim if @is_fee_due() { old @is_fee_due() }
+
   planned = @next_load(truck.capacity, now) else fail Refusal.nothing_to_batch
   batched = volume else planned.volume
   if batched > planned.volume { fail Refusal.load_too_large }
@@ -121,9 +153,22 @@ pub fn Pour.batch(edit self, truck: Truck, volume: LoadSize?, now: Moment) {
     expires_at,
     expected_at: now + @order.travel_time(),
     due_at: planned.due_at,
+    has_small_load_fee: @is_fee_due() and batched == @called_for(),
   }
 
+  @add_ticket(load, is_short: batched < planned.volume)
+}
+
+// A load that's short of the plan, or that leaves a small one to follow, is the plant's doing,
+// unless it was the builder's slow rate that kept it small.
+fn Pour.add_ticket(edit self, load: Load, is_short: Bool) {
+  proved require load.volume <= @remaining()
+  proved require not (load.has_small_load_fee and @progress.is_making_up)
+
+  left = @remaining() - load.volume
+  leaves_small_load = left < @order.tariff.minimum_load and not load.has_small_load_fee
   @tickets.push(Ticket { load })
+  @progress.is_making_up = left > 0 and (@progress.is_making_up or is_short or leaves_small_load)
 }
 
 // Where the ticket with this number is in `tickets`.
@@ -145,11 +190,14 @@ pub fn Pour.record(edit self, number: Int, outcome: Outcome, now: Moment) {
         == supplied(old @tickets) - (@tickets[number - 1].load.volume - outcome.poured)
   }
 
+  claim if succeeds and outcome.is_plants_fault() { @progress.is_making_up and not @is_fee_due() }
+
   at = @position_of(number)
   @tickets[at].check_outcome(outcome, now)
 
   was_remaining = @remaining()
   @tickets[at].outcome = outcome
+  if outcome.is_plants_fault() { @progress.is_making_up = true }
   if outcome.reason is some(reason) and not reason.is_replaced {
     @progress.quantity -= @remaining() - was_remaining
   }

@@ -111,3 +111,57 @@ test "a final quantity that the trucks on the road cover needs no more" {
   pour.record(1, visited(2, :off_spec, 30, 40), at(40))
   expect pour.remaining() == 2
 }
+
+// ## Small-load fees
+
+// Batches the next load when it's due, and returns whether it has the fee.
+fn Pour.send(edit self, volume: LoadSize? = none) -> Bool {
+  @batch(truck, volume, @plan(0).batch_at)
+  @tickets[@tickets.size - 1].load.has_small_load_fee
+}
+
+test "a small order pays the fee, and one at the minimum doesn't" {
+  quantity: Volume = each(3.99, 4)
+  var pour = new_pour(quantity)
+  expect pour.send() == (quantity < 4)
+}
+
+test "a final quantity that leaves a small last load pays the fee" {
+  var pour = new_pour(each(8, 16))
+  expect not pour.send()
+  pour.call_quantity(9, true)
+  expect pour.send()
+}
+
+test "replacing a little pays the fee only if the site was at fault" {
+  var pour = new_pour(8)
+  _ = pour.send()
+  reason = each(outcome.Reason.all.filter(reason => reason is not :not_needed))
+  pour.record(1, visited(7, reason, 30, 60), at(60))
+  expect pour.send() == (reason is :site_not_ready)
+}
+
+test "a shortfall is still excused several loads later, and after a new quantity" {
+  var pour = new_pour(24)
+  _ = pour.send()
+  pour.record(1, visited(7, :short_load, 30, 60), at(60))
+  pour.call_quantity(32, false)
+  expect not pour.send() and not pour.send()
+  pour.call_quantity(24, true)
+  expect pour.remaining() == 1 and not pour.send()
+
+  // The plant has made it up, so a top-up is the builder's own.
+  pour.call_quantity(25, true)
+  expect pour.send()
+}
+
+test "a truck that the plant under-fills brings no fee, and nor does the rest" {
+  var pour = new_pour(each(3, 8))
+  expect not pour.send(2) and not pour.send()
+  expect pour.remaining() == 0
+}
+
+test "a pour that's too slow for a minimum load pays for each" {
+  var pour = new_pour(7, rate: 3)
+  expect pour.send() and pour.send() and pour.remaining() == 0
+}

@@ -15,6 +15,7 @@ pub data Load is Json, Row {
   expires_at: Moment,   // the end of its working life
   expected_at: Moment,  // when the truck should reach the site
   due_at: Moment,       // when the site should be ready for it, which is no earlier
+  has_small_load_fee: Bool,
 }
 
 // A load is on the road until its ticket has an outcome.
