@@ -15,3 +15,14 @@ pub data Grade is Json, Row {
 }
 
 pub fn Grade.working_life(self) -> Duration { 1m * @life_minutes }
+
+// Whether concrete of this grade may be poured where `ordered` was asked for.
+pub fn Grade.can_replace(self, ordered: Grade) -> Bool {
+  claim if self == ordered { result }
+  claim if @strength_mpa < ordered.strength_mpa { not result }
+
+  @strength_mpa >= ordered.strength_mpa
+    and @exposure_class == ordered.exposure_class
+    and @slump_class == ordered.slump_class
+    and @aggregate_mm == ordered.aggregate_mm
+}

@@ -8,14 +8,15 @@ import ./units { Volume }
 pub type Party = builder | plant
 
 // Why some of a load wasn't poured. The first is for sending it back, and the others refuse it.
-pub table Reason | fault: Party | is_replaced: Bool {
-  not_needed     | :builder     | false
-  site_not_ready | :builder     | true
-  late           | :plant       | true
-  wrong_mix      | :plant       | true
-  off_spec       | :plant       | true
-  short_load     | :plant       | true
-  breakdown      | :plant       | true
+// Concrete is sound if it's still in the truck, and is what its ticket says.
+pub table Reason | fault: Party | is_replaced: Bool | is_sound: Bool {
+  not_needed     | :builder     | false             | true
+  site_not_ready | :builder     | true              | true
+  late           | :plant       | true              | true
+  wrong_mix      | :plant       | true              | false
+  off_spec       | :plant       | true              | false
+  short_load     | :plant       | true              | false
+  breakdown      | :plant       | true              | false
 }
 
 pub Reason is Json

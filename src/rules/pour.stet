@@ -1,13 +1,16 @@
 // An order as it's being filled. Every change to one is a method here.
+part diversions
+
 must only panic explicitly
 
 import json { Json }
 import sql { Row }
-import ./loads { next_size, pouring_time }
+import ./grade { Grade }
+import ./loads { next_size, pourable, pouring_time }
 import ./order { Order }
 import ./outcome { Outcome }
 import ./refusal { Refusal }
-import ./ticket { Load, Ticket }
+import ./ticket { Load, Source, Ticket }
 import ./units { CubicMetres, LoadSize, Volume }
 
 // The part of an order that changes. The quantity is an estimate until it's final.
@@ -156,18 +159,18 @@ pub fn Pour.batch(edit self, truck: Truck, volume: LoadSize?, now: Moment) {
     has_small_load_fee: @is_fee_due() and batched == @called_for(),
   }
 
-  @add_ticket(load, is_short: batched < planned.volume)
+  @add_ticket(Ticket { load }, is_short: batched < planned.volume)
 }
 
 // A load that's short of the plan, or that leaves a small one to follow, is the plant's doing,
 // unless it was the builder's slow rate that kept it small.
-fn Pour.add_ticket(edit self, load: Load, is_short: Bool) {
-  proved require load.volume <= @remaining()
-  proved require not (load.has_small_load_fee and @progress.is_making_up)
+fn Pour.add_ticket(edit self, ticket: Ticket, is_short: Bool) {
+  proved require ticket.outcome is none and ticket.load.volume <= @remaining()
+  proved require not (ticket.load.has_small_load_fee and @progress.is_making_up)
 
-  left = @remaining() - load.volume
-  leaves_small_load = left < @order.tariff.minimum_load and not load.has_small_load_fee
-  @tickets.push(Ticket { load })
+  left = @remaining() - ticket.load.volume
+  leaves_small_load = left < @order.tariff.minimum_load and not ticket.load.has_small_load_fee
+  @tickets.push(ticket)
   @progress.is_making_up = left > 0 and (@progress.is_making_up or is_short or leaves_small_load)
 }
 

@@ -12,6 +12,13 @@ pub table Refusal   | message: Literal {
   wrong_reason      | "Give a reason if, and only if, some of the load wasn't poured."
   impossible_visit  | "A pour needs a visit, with times in order between the batching and now."
   less_than_poured  | "More than that has been poured already."
+  nothing_to_divert | "None of that load has been refused or sent back."
+  already_diverted  | "That load has been diverted already."
+  unsound_load      | "That load is lost, or isn't what its ticket says."
+  truck_not_seen    | "That truck never reached its site, so its drive can't be timed."
+  same_order        | "A load can only be diverted to another order."
+  incompatible_mix  | "That load can't stand in for the order's mix."
+  too_old           | "The load couldn't be poured there within its working life."
 }
 
 pub fn Refusal.error(self) -> error.Error {

@@ -18,9 +18,16 @@ pub data Load is Json, Row {
   has_small_load_fee: Bool,
 }
 
-// A load is on the road until its ticket has an outcome.
-pub data Ticket { load: Load, outcome: Outcome? = none }
-  where (outcome?.poured else 0) <= load.volume
+// The ticket that a diverted load was left over from.
+pub data Source { order_id: Int, number: Int }
+
+// A load is on the road until its ticket has an outcome. `diverted` went on to another order.
+pub data Ticket {
+  load: Load,
+  source: Source? = none,
+  outcome: Outcome? = none,
+  diverted: Volume = 0,
+} where (outcome?.poured else 0) + diverted <= load.volume, outcome is not none or diverted == 0
 
 pub fn Ticket.poured(self) -> Volume { @outcome?.poured else 0 }
 

@@ -1,0 +1,102 @@
+// Sending what one site didn't pour on to another order.
+part of pour
+
+// Concrete that's left in a truck, which can leave its site at `free_at`.
+pub data Leftover { source: Source, load: Load, grade: Grade, volume: LoadSize, free_at: Moment }
+
+// `grade` is that of the load's own mix, which isn't this order's if the load was diverted here.
+pub fn Pour.leftover(self, number: Int, grade: Grade, now: Moment) -> Leftover {
+  claim if succeeds {
+    @tickets.get(number - 1) is some(ticket)
+      and ticket.outcome is some(outcome)
+      and outcome.reason is some(:not_needed | :site_not_ready | :late)
+      and ticket.diverted == 0
+      and result.volume == ticket.load.volume - outcome.poured
+      and result.load == ticket.load
+      and result.grade == grade
+      and result.free_at >= now
+  }
+
+  ticket = @tickets[@position_of(number)]
+  if ticket.diverted > 0 { fail Refusal.already_diverted }
+  outcome = ticket.outcome else fail Refusal.nothing_to_divert
+  reason = outcome.reason else fail Refusal.nothing_to_divert
+  volume = LoadSize.of(ticket.load.volume - outcome.poured) else fail Refusal.nothing_to_divert
+  if not reason.is_sound { fail Refusal.unsound_load }
+
+  // A truck that was called off on its way is taken to carry on to the site, and leave from there.
+  // But nobody knows where a late one is.
+  if outcome.visit is none and reason is :late { fail Refusal.truck_not_seen }
+  at_site = outcome.visit?.finished_at else ticket.load.expected_at
+
+  source = Source { order_id: @order.id, number }
+  Leftover { source, load: ticket.load, grade, volume, free_at: max(now, at_site) }
+}
+
+// As much of the leftover as this order needs and can pour in time, after a drive of `travel`.
+pub fn Pour.could_take(self, leftover: Leftover, travel: Duration) -> Load {
+  claim if succeeds {
+    result.volume <= leftover.volume and result.volume <= @remaining()
+  }
+
+  claim if succeeds { leftover.grade.can_replace(@order.grade) }
+  claim if succeeds {
+    result.expires_at == leftover.load.expires_at
+      and result.expected_at == leftover.free_at + travel
+      and result.expected_at <= result.due_at
+      and pouring_time(result.volume, @order.rate) <= result.expires_at - result.due_at
+  }
+
+  // No order is passed over if it could use any of the load.
+  claim succeeds
+    == (leftover.source.order_id != @order.id
+      and leftover.grade.can_replace(@order.grade)
+      and @remaining() > 0
+      and pouring_time(0.01, @order.rate)
+        <= leftover.load.expires_at - max(leftover.free_at + travel, @ready_at()))
+
+  if leftover.source.order_id == @order.id { fail Refusal.same_order }
+  if not leftover.grade.can_replace(@order.grade) { fail Refusal.incompatible_mix }
+  if @remaining() == 0 { fail Refusal.nothing_to_batch }
+
+  expected_at = leftover.free_at + travel
+  due_at = max(expected_at, @ready_at())
+  in_time = pourable(@order.rate, leftover.load.expires_at - due_at)
+  if in_time == 0 { fail Refusal.too_old }
+
+  volume = min(leftover.volume, min(@remaining(), in_time))
+  Load { ..leftover.load, volume, expected_at, due_at, has_small_load_fee: false }
+}
+
+// Moves the leftover of one order's ticket onto a new ticket of another's. A truck goes to one
+// place, so whatever that order can't take is wasted.
+pub fn divert(
+  edit from: Pour,
+  number: Int,
+  edit to: Pour,
+  grade: Grade,
+  travel: Duration,
+  now: Moment,
+) {
+  claim if fails { identical(from, old from) and identical(to, old to) }
+  claim if succeeds {
+    to.tickets.last() is some(new)
+      and to.tickets == old to.tickets + [new]
+      and (old from.tickets)[number - 1].diverted == 0
+      and from.tickets[number - 1].diverted == new.load.volume
+      and new.load.expires_at == from.tickets[number - 1].load.expires_at
+      and now + travel <= new.load.due_at
+      and pouring_time(new.load.volume, to.order.rate) <= new.load.expires_at - new.load.due_at
+      and grade.can_replace(to.order.grade)
+      and not new.load.has_small_load_fee
+  }
+
+  // It takes nothing from the first order, and brings neither of them a fee.
+  claim from.remaining() == old from.remaining() and from.is_fee_due() == old from.is_fee_due()
+  claim if succeeds { not to.is_fee_due() }
+
+  leftover = from.leftover(number, grade, now)
+  load = to.could_take(leftover, travel)
+  from.tickets[number - 1].diverted = load.volume
+  to.add_ticket(Ticket { load, source: leftover.source }, is_short: true)
+}
