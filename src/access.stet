@@ -127,6 +127,11 @@ Trucks is tables.Shared { name = "truck" }
 
 pub fn trucks_for_staff(_: Staff<Text>) -> sql.Writable<Trucks, sql.Everyone> { Trucks.rows() }
 
+pub type Drives {}
+Drives is tables.Shared { name = "drive" }
+
+pub fn drives_for_staff(_: Staff<Text>) -> sql.Writable<Drives, sql.Everyone> { Drives.rows() }
+
 pub type Orders {}
 
 Orders is tables.Shared {
@@ -145,8 +150,10 @@ Tickets is tables.OfParent {
   Parent = Orders
   name = "ticket"
   parent_column = "order_id"
+  may_cross = ["source_order_id, source_number"]
 }
 
 pub fn User.tickets(self) -> sql.Writable<Tickets, sql.Children> {
+  tables.any_owner_references<Tickets>()  // A diverted load may come from any builder.
   Tickets.under(@orders().as_parents()).writable()
 }

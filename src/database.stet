@@ -129,5 +129,25 @@ pub Migrations is db.Schema {
         alter table ticket add has_small_load_fee boolean not null default false
         """,
     ),
+    db.step(
+      "add_diversions",
+      """
+        create table drive (
+          low_site_id bigint not null references site,
+          high_site_id bigint not null references site,
+          travel_minutes bigint not null,
+          primary key (low_site_id, high_site_id),
+          check (low_site_id < high_site_id));
+        alter table ticket
+          add trip bigserial,
+          add source_order_id bigint,
+          add source_number bigint,
+          add diverted numeric(5, 2) not null default 0,
+          add constraint diverted_once unique (source_order_id, source_number),
+          add constraint diverted_is_left_over check (diverted <= volume - coalesce(poured, volume)),
+          add foreign key (source_order_id, source_number) references ticket;
+        create index ticket_by_truck on ticket (truck_id, trip)
+        """,
+    ),
   ]
 }

@@ -112,6 +112,16 @@ pub fn Builder.call_final(self, order_id: Int, quantity: CubicMetres) -> Reply {
   @foreman.put("/orders/{order_id}/quantity", body)
 }
 
+pub fn set_travel(from: Builder, to: Builder, minutes: Int) {
+  body = json.object().put("travel_minutes", minutes).finish()
+  expect plant().put("/sites/{from.site_id}/travel/{to.site_id}", body).status() == 204
+}
+
+pub fn divert(from_id: Int, to_id: Int, number: Int = 1) -> Reply {
+  body = json.object().put("order_id", to_id).finish()
+  plant().post("/orders/{from_id}/tickets/{number}/diversions", body)
+}
+
 pub fn is_refused(reply: Reply, code: Str) -> Bool {
   reply.status() == 409 and reply.text_at("code") == code
 }

@@ -12,6 +12,7 @@ import server/http
 import ./access { Role }
 import ./database
 import ./routes/accounts
+import ./routes/diversions
 import ./routes/mixes
 import ./routes/orders
 import ./routes/sites
@@ -27,6 +28,7 @@ fn add_routes(edit router: http.Router<Text>) {
   trucks.add_routes(edit router)
   orders.add_routes(edit router)
   tickets.add_routes(edit router)
+  diversions.add_routes(edit router)
   router.health("/healthz", () => true)
 }
 

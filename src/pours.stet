@@ -6,9 +6,9 @@ import server/db { Tx }
 import ./access { Dispatcher, Orders, User }
 import ./rules/order { Order }
 import ./rules/outcome { Outcome, Reason, Visit }
-import ./rules/pour { Pour, Progress }
+import ./rules/pour { Leftover, Pour, Progress }
 import ./rules/refusal { Refusal }
-import ./rules/ticket { Load, Ticket }
+import ./rules/ticket { Load, Source, Ticket }
 import ./rules/units { Volume }
 
 data OrderRow is Row { order: Order, progress: Progress }
@@ -18,10 +18,13 @@ data TicketRow {
   order_id: Int,
   number: Int,
   load: Load,
+  source_order_id: Int?,
+  source_number: Int?,
   poured: Volume?,
   reason: Reason?,
   arrived_at: Moment?,
   finished_at: Moment?,
+  diverted: Volume,
 }
 
 TicketRow is Row { keyed_by = ["order_id", "number"] }
@@ -31,11 +34,18 @@ fn TicketRow.new(order_id: Int, number: Int, ticket: Ticket) -> TicketRow {
     order_id,
     number,
     load: ticket.load,
+    source_order_id: ticket.source?.order_id,
+    source_number: ticket.source?.number,
     poured: ticket.outcome?.poured,
     reason: ticket.outcome?.reason,
     arrived_at: ticket.outcome?.visit?.arrived_at,
     finished_at: ticket.outcome?.visit?.finished_at,
+    diverted: ticket.diverted,
   }
+}
+
+fn TicketRow.source(self) -> Source? {
+  Source { order_id: try @source_order_id, number: try @source_number }
 }
 
 fn TicketRow.visit(self) -> Visit? {
@@ -46,7 +56,9 @@ fn TicketRow.outcome(self) -> Outcome? {
   Outcome { poured: try @poured, reason: @reason, visit: @visit() }
 }
 
-fn TicketRow.ticket(self) -> Ticket { Ticket { load: @load, outcome: @outcome() } }
+fn TicketRow.ticket(self) -> Ticket {
+  Ticket { load: @load, source: @source(), outcome: @outcome(), diverted: @diverted }
+}
 
 // Someone else's order gets 404, as if it didn't exist.
 pub fn load(edit tx: Tx, user: User, id: Int) -> Pour {
@@ -70,7 +82,12 @@ pub fn change(edit tx: Tx, user: User, id: Int, update: fn(edit Pour) fails Refu
   before = load(edit tx, user, id)
   var after = copy before
   update(edit after) catch reason { fail reason.error() }
+  save(edit tx, user, before, after)
+  after
+}
 
+pub fn save(edit tx: Tx, user: User, before: Pour, after: Pour) {
+  id = before.order.id
   tx.save(
     user.orders(),
     ProgressRow { id, progress: before.progress },
@@ -85,14 +102,21 @@ pub fn change(edit tx: Tx, user: User, id: Int, update: fn(edit Pour) fails Refu
       none => tx.insert(tickets, row)
     }
   }
-
-  after
 }
 
 pub fn is_on_the_road(edit tx: Tx, dispatcher: Dispatcher, truck_id: Int) -> Bool {
   tickets = dispatcher.user.tickets()
   tx.one<Int>("select number from {tickets} where truck_id = {truck_id} and poured is null")
     is not none
+}
+
+// Whether the truck has had a later ticket, so that the leftover is no longer in it.
+pub fn is_reloaded(edit tx: Tx, dispatcher: Dispatcher, leftover: Leftover) -> Bool {
+  latest = tx.one<Source>("""
+    select order_id, number from {dispatcher.user.tickets()}
+    where truck_id = {leftover.load.truck_id} order by trip desc limit 1
+    """)
+  latest != leftover.source
 }
 
 // The orders that have concrete left to batch.

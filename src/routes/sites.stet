@@ -7,12 +7,14 @@ import server/http { Created, Staff }
 import server/row
 import server/verbs { Verbs }
 import /src/access { User }
+import /src/rules/order { Order }
 import /src/rules/units { Minutes, Name }
 import ./common { Added, Paging }
 
 pub fn add_routes(edit router: http.Router<Text>) {
   router.change("POST /sites", add_site)
   router.query("GET /sites", list_sites)
+  router.change("PUT /sites/:id/travel/:other_id", set_travel)
 }
 
 data NewSite is Json { builder_id: Int, name: Name, travel_minutes: Minutes }
@@ -29,4 +31,32 @@ pub data Site is Json, Row { id: Int, builder_id: Int, name: Text, travel_minute
 
 fn list_sites(user: User, edit tx: Tx, paging: Paging) -> Page<Site> {
   tx.page<Site>(user.sites(), "id", paging.page())
+}
+
+data Travel is Json { travel_minutes: Minutes }
+
+// The drive between two sites, which is the same both ways.
+fn set_travel(staff: Staff<Text>, edit tx: Tx, id: Int, other_id: Int, new: Travel) {
+  error.check(id != other_id, "Name two different sites.")
+  for site_id in [id, other_id] {
+    _ = error.found(tx.find<Site>(access.sites_for_staff(staff), site_id))
+  }
+
+  tx.execute("""
+    insert into {access.drives_for_staff(staff)} (low_site_id, high_site_id, travel_minutes)
+    values ({min(id, other_id)}, {max(id, other_id)}, {new.travel_minutes})
+    on conflict (low_site_id, high_site_id) do update set travel_minutes = excluded.travel_minutes
+    """)
+}
+
+// If the plant hasn't given a time for the drive, this takes the one route whose time is known,
+// which is by way of the plant.
+pub fn travel_between(edit tx: Tx, staff: Staff<Text>, from: Order, to: Order) -> Duration {
+  if from.site_id == to.site_id { return 0s }
+  minutes = tx.one<Int>("""
+    select travel_minutes from {access.drives_for_staff(staff)}
+    where low_site_id = {min(from.site_id, to.site_id)} and high_site_id = {max(from.site_id, to.site_id)}
+    """)
+    else return from.travel_time() + to.travel_time()
+  1m * minutes
 }

@@ -6,12 +6,14 @@ import /src/rules/pour { Pour, Status }
 import /src/rules/ticket { Load }
 import /src/rules/units { CubicMetres, Rate, Volume }
 
-// An order's tickets are numbered from 1.
+// An order's tickets are numbered from 1. A diverted one doesn't name the other builder's order.
 pub data TicketView is Json {
   order_id: Int,
   number: Int,
   load: format.Flat<Load>,
+  is_diverted_here: Bool,
   outcome: Outcome?,
+  diverted_away: Volume,
 }
 
 pub fn of_ticket(pour: Pour, number: Int) -> TicketView {
@@ -20,7 +22,9 @@ pub fn of_ticket(pour: Pour, number: Int) -> TicketView {
     order_id: pour.order.id,
     number,
     load: format.Flat(ticket.load),
+    is_diverted_here: ticket.source is not none,
     outcome: ticket.outcome,
+    diverted_away: ticket.diverted,
   }
 }
 

@@ -19,6 +19,7 @@ pub table Refusal   | message: Literal {
   same_order        | "A load can only be diverted to another order."
   incompatible_mix  | "That load can't stand in for the order's mix."
   too_old           | "The load couldn't be poured there within its working life."
+  truck_reloaded    | "That truck has taken another load since."
 }
 
 pub fn Refusal.error(self) -> error.Error {

@@ -19,7 +19,7 @@ pub data Load is Json, Row {
 }
 
 // The ticket that a diverted load was left over from.
-pub data Source { order_id: Int, number: Int }
+pub data Source is Row { order_id: Int, number: Int }
 
 // A load is on the road until its ticket has an outcome. `diverted` went on to another order.
 pub data Ticket {

@@ -1,0 +1,118 @@
+import keys
+import tasks
+import server/db { Schema }
+import server/scenarios { Reply, move_clock }
+import server/test_db
+import /src/database
+import /src/helpers {
+  Builder, add_builder, batch, divert, is_refused, open_plant, outcome_body, plant, set_travel,
+}
+import /src/main
+
+with scenarios
+with keys.Keys, KeyChecks = helpers.server_keys()
+
+// At 09:30, ann's site turns away the 8 m³ of C30 for order 1. It's in truck 1, and lasts to 10:30.
+fn with_refused_load(scene: fn(Builder)) {
+  test_db.run(main.main, database.Migrations.steps, () => {
+    open_plant()
+    ann = add_builder("ann")
+    _ = batch(ann.order(8), truck: 1)
+    move_clock(30m)
+    expect ann.record(1, 1, outcome_body(0, "site_not_ready", "09:20", "09:30")).status() == 200
+    scene(ann)
+  })
+}
+
+fn candidate_ids(order_id: Int) -> List<Int> {
+  reply = plant().get("/orders/{order_id}/tickets/1/diversions")
+  List.filled_by(reply.int_at("orders.size"), at => reply.int_at("orders.{at}.order_id"))
+}
+
+test "the plant is offered the open orders that suit a load, best first" {
+  with_refused_load(ann => {
+    (bo, far) = (add_builder("bo"), add_builder("far", travel_minutes: 41))
+    (small, weaker, stronger, distant) =
+      (bo.order(3), bo.order(20, mix_id: 3), bo.order(8, mix_id: 2), far.order(8))
+    next_door = ann.order(3)
+    filled = bo.order(8)
+    _ = batch(filled, truck: 2)
+
+    // By way of the plant, bo is 40 minutes away, which leaves time to pour about 5 m³.
+    expect candidate_ids(1) == [weaker, next_door, small]
+    expect ann.buyer.get("/orders/1/tickets/1/diversions").status() == 403
+    expect is_refused(divert(1, stronger), "incompatible_mix")
+    expect is_refused(divert(1, distant), "too_old")
+    expect is_refused(divert(1, filled), "nothing_to_batch")
+    expect is_refused(divert(1, 1), "same_order")
+    expect divert(1, 99).status() == 404
+
+    set_travel(far, ann, 50)
+    set_travel(ann, far, 10)
+    expect candidate_ids(1) == [distant, weaker, next_door, small]
+
+    move_clock(1h)
+    expect candidate_ids(1).is_empty()
+  })
+}
+
+test "a diverted load is on the road to its new order, and isn't offered again" {
+  with_refused_load(ann => {
+    bo = add_builder("bo")
+    set_travel(ann, bo, 10)
+    id = bo.order(6)
+    ticket = divert(1, id)
+    expect ticket.json_at("volume") == "6.00" and ticket.json_at("is_diverted_here") == "true"
+    expect bo.foreman.get("/orders/{id}").json_at("tickets.0") == ticket.body
+    expect bo.foreman.get("/orders/{id}").json_at("remaining") == "0.00"
+
+    first = ann.foreman.get("/orders/1")
+    expect first.json_at("tickets.0.diverted_away") == "6.00"
+      and first.json_at("remaining") == "8.00"
+    expect is_refused(plant().get("/orders/1/tickets/1/diversions"), "already_diverted")
+    expect is_refused(batch(1, truck: 1), "truck_busy")
+  })
+}
+
+test "a load that's refused twice goes by its own mix, and not the order's" {
+  with_refused_load(ann => {
+    (weaker, same) = (ann.order(8, mix_id: 3), ann.order(8))
+    expect divert(1, weaker).status() == 201
+    move_clock(5m)
+    _ = ann.record(weaker, 1, outcome_body(0, "site_not_ready", "09:31", "09:35"))
+    expect divert(weaker, same).int_at("mix_id") == 1
+  })
+}
+
+test "a truck that has been loaded again has nothing to divert" {
+  with_refused_load(ann => {
+    id = ann.order(8)
+    _ = batch(1, truck: 1)
+    expect is_refused(divert(1, id), "truck_reloaded")
+    _ = ann.record(1, 2, `{"poured":0,"reason":"breakdown"}`)
+    expect is_refused(divert(1, id), "truck_reloaded")
+  })
+}
+
+test "a load that's diverted to two orders at once goes to one" {
+  with_refused_load(ann => {
+    ids = [ann.order(3), ann.order(3)]
+    replies = simulate(only: [], () => tasks.map_index(2, at => divert(1, ids[at])))
+    expect replies.count(reply => reply.status() == 201) == 1
+    expect replies.count(reply => is_refused(reply, "already_diverted")) == 1
+  })
+}
+
+test "a remainder that's batched and sent a diverted load at once is filled once" {
+  with_refused_load(ann => {
+    id = ann.order(5)
+    replies = simulate(only: [], () => tasks.map_index(2, at => if at == 0 {
+      divert(1, id)
+    } else {
+      batch(id, truck: 2)
+    }))
+
+    expect replies.count(reply => reply.status() == 201) == 1
+    expect replies.count(reply => is_refused(reply, "nothing_to_batch")) == 1
+  })
+}
