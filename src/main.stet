@@ -12,6 +12,7 @@ import server/http
 import ./access { Role }
 import ./database
 import ./routes/accounts
+import ./routes/bills
 import ./routes/diversions
 import ./routes/mixes
 import ./routes/orders
@@ -29,6 +30,7 @@ fn add_routes(edit router: http.Router<Text>) {
   orders.add_routes(edit router)
   tickets.add_routes(edit router)
   diversions.add_routes(edit router)
+  bills.add_routes(edit router)
   router.health("/healthz", () => true)
 }
 

@@ -1,0 +1,48 @@
+import keys
+import server/db { Schema }
+import server/scenarios { move_clock }
+import server/test_db
+import /src/database
+import /src/helpers { add_builder, batch, open_plant, outcome_body, plant, tariff_body }
+import /src/main
+
+with scenarios
+with keys.Keys, KeyChecks = helpers.server_keys()
+
+fn with_plant(scene: fn()) {
+  test_db.run(main.main, database.Migrations.steps, () => {
+    open_plant()
+    scene()
+  })
+}
+
+test "a bill has concrete, small loads and waiting, at the prices of the day of the order" {
+  with_plant(() => {
+    (ann, bo) = (add_builder("ann"), add_builder("bo"))
+    id = ann.order(8)
+    _ = plant().put("/mixes/1/price", `{"price":200}`)
+    _ = plant().put("/tariff", tariff_body.replace("75", "500"))
+
+    // The plant leaves it 1 short, and makes that up. Then the foreman wants half a metre more.
+    _ = batch(id, truck: 1)
+    move_clock(1h)
+    _ = ann.record(id, 1, outcome_body(7, "short_load", "09:30", "10:00"))
+    _ = batch(id, truck: 1)
+    move_clock(1h)
+    _ = ann.record(id, 2, outcome_body(1, none, "10:10", "11:00"))
+    _ = ann.call_final(id, 8.5)
+    _ = batch(id, truck: 1)
+    move_clock(1h)
+    _ = ann.record(id, 3, outcome_body(0.5, none, "11:20", "11:30"))
+
+    bill = ann.buyer.get("/orders/{id}/bill")
+    expect bill.json_at("lines.0.concrete") == "700.00"
+    expect bill.json_at("lines.1.small_load") == "0.00"
+      and bill.json_at("lines.1.waiting") == "13.50"
+    expect bill.json_at("lines.2.small_load") == "75.00"
+    expect bill.json_at("total") == "938.50"
+    expect ann.foreman.get("/orders/{id}/bill").status() == 403
+    expect bo.buyer.get("/orders/{id}/bill").status() == 404
+    expect ann.buyer.get("/orders/{ann.order(8)}/bill").json_at("price") == "200.00"
+  })
+}

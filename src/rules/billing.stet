@@ -1,0 +1,119 @@
+// What an order costs.
+import json { Json }
+import ./loads { pouring_time }
+import ./order { Order }
+import ./pour { Pour }
+import ./ticket { Ticket }
+import ./units { LoadSize, Money, Price, Volume }
+
+// `unused` is what the builder sent back or turned away, and nobody else took.
+pub data Line {
+  ticket: Int,
+  poured: Volume = 0,
+  unused: Volume = 0,
+  waiting_minutes: Int = 0,
+  concrete: Money = 0,
+  small_load: Money = 0,
+  waiting: Money = 0,
+}
+
+pub data Bill is Json { price: Price, lines: List<Line>, total: Money }
+
+// Has a line for each ticket. One that's still on the road costs nothing yet.
+pub fn bill(pour: Pour) -> Bill {
+  claim result.lines.size == pour.tickets.size
+  claim every at, line in result.lines { is_fair(line, pour.tickets[at], pour.order) }
+  claim result.total == result.lines.sum(line => line.concrete + line.small_load + line.waiting)
+
+  turns = turns_to_pour(pour)
+  var lines = List<Line>()
+  for at, ticket in pour.tickets {
+    invariant lines.size == at
+    invariant every done, line in lines { is_fair(line, pour.tickets[done], pour.order) }
+
+    lines.push(line_for(pour.order, at + 1, ticket, turns[at]))
+  }
+
+  total = lines.sum(line => line.concrete + line.small_load + line.waiting)
+  Bill { price: pour.order.price, lines, total }
+}
+
+// What a builder can count on, whatever happened to the load.
+spec fn is_fair(line: Line, ticket: Ticket, order: Order) -> Bool {
+  outcome =
+    ticket.outcome else return line.concrete == 0 and line.small_load == 0 and line.waiting == 0
+  volume = line.poured + line.unused
+
+  // They pay for all that they poured, to the nearest cent, and for nothing that was sold on.
+  line.poured == outcome.poured
+    and volume + ticket.diverted <= ticket.load.volume
+    and -50 < line.concrete.units * 100 - volume.units * order.price.units <= 50
+    // They pay nothing more for a load that the plant got wrong.
+    and (not outcome.is_plants_fault()
+      or (line.unused == 0 and line.small_load == 0 and line.waiting == 0))
+    and (line.small_load == 0
+      or (ticket.load.has_small_load_fee and line.small_load == order.tariff.small_load_fee))
+    // They pay for waiting only while the truck was on site and due, past its free minutes.
+    and line.waiting == order.tariff.waiting_per_minute * line.waiting_minutes
+    and (line.waiting_minutes == 0
+      or (outcome.visit is some(visit)
+        and 0
+          < line.waiting_minutes
+          <= (visit.finished_at - max(visit.arrived_at, ticket.load.due_at)) / 1m
+            - order.tariff.free_minutes))
+}
+
+fn line_for(order: Order, number: Int, ticket: Ticket, turn: Moment) -> Line {
+  claim is_fair(result, ticket, order)
+
+  outcome = ticket.outcome else return Line { ticket: number }
+  poured = outcome.poured
+  if outcome.is_plants_fault() {
+    return Line { ticket: number, poured, concrete: cost(poured, order.price) }
+  }
+
+  unused = ticket.load.volume - poured - ticket.diverted
+  var waiting_minutes = 0
+  if outcome.visit is some(visit) {
+    on_site = visit.finished_at - max(turn, max(visit.arrived_at, ticket.load.due_at))
+    waiting_minutes = max(on_site / 1m - order.tariff.free_minutes, 0)
+  }
+
+  Line {
+    ticket: number,
+    poured,
+    unused,
+    waiting_minutes,
+    concrete: cost(poured + unused, order.price),
+    small_load: if ticket.load.has_small_load_fee { order.tariff.small_load_fee } else { 0 },
+    waiting: order.tariff.waiting_per_minute * waiting_minutes,
+  }
+}
+
+fn cost(volume: Volume, price: Price) -> Money {
+  Money.units((volume.units * price.units + 50) / 100)
+}
+
+// For each ticket, when a site that kept to its rate would have dealt with the trucks that came
+// before it. So the builder doesn't pay for the queue that forms when the plant's trucks bunch up.
+fn turns_to_pour(pour: Pour) -> List<Moment> {
+  claim result.size == pour.tickets.size
+
+  var turns = List.filled(pour.tickets.size, Moment.epoch()), free_at = Moment.epoch()
+  var arrivals = List<(Moment, Int, Moment)>()
+  for at, ticket in pour.tickets {
+    if ticket.outcome?.visit is some(visit) {
+      arrivals.push((visit.arrived_at, at, visit.finished_at))
+    }
+  }
+
+  for (arrived_at, at, finished_at) in arrivals.sorted() {
+    turns[at] = free_at
+    ticket = pour.tickets[at]
+    poured = LoadSize.of(ticket.poured()) else continue
+    starts_at = max(free_at, max(arrived_at, ticket.load.due_at))
+    free_at = max(free_at, min(starts_at + pouring_time(poured, pour.order.rate), finished_at))
+  }
+
+  turns
+}
