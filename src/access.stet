@@ -157,3 +157,19 @@ pub fn User.tickets(self) -> sql.Writable<Tickets, sql.Children> {
   tables.any_owner_references<Tickets>()  // A diverted load may come from any builder.
   Tickets.under(@orders().as_parents()).writable()
 }
+
+pub type Invoices {}
+
+Invoices is tables.OfParent {
+  Parent = Orders
+  name = "invoice"
+  parent_column = "order_id"
+}
+
+pub fn Buyer.invoices(self) -> sql.Rows<Invoices> {
+  Invoices.under(@user.orders().as_parents()).readable()
+}
+
+pub fn Dispatcher.invoices(self) -> sql.Writable<Invoices, sql.Children> {
+  Invoices.under(@user.orders().as_parents()).writable()
+}

@@ -149,5 +149,16 @@ pub Migrations is db.Schema {
         create index ticket_by_truck on ticket (truck_id, trip)
         """,
     ),
+    db.step(
+      "create_invoice",
+      """
+        create table invoice (
+          order_id bigint primary key references pour_order,
+          invoiced_at timestamptz not null,
+          bill jsonb not null);
+        alter table pour_order add is_invoiced boolean not null default false;
+        create index order_not_invoiced on pour_order (builder_id) where not is_invoiced
+        """,
+    ),
   ]
 }

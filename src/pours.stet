@@ -122,7 +122,7 @@ pub fn is_reloaded(edit tx: Tx, dispatcher: Dispatcher, leftover: Leftover) -> B
 // The orders that have concrete left to batch.
 pub fn open_orders(user: User) -> sql.Writable<Orders, sql.Everyone> {
   user.orders().where("""
-    quantity > (select coalesce(sum(coalesce(ticket.poured, ticket.volume)), 0)
+    not is_invoiced and quantity > (select coalesce(sum(coalesce(ticket.poured, ticket.volume)), 0)
       from {user.tickets()} where ticket.order_id = pour_order.id)
     """)
 }

@@ -1,9 +1,12 @@
 import keys
+import tasks
 import server/db { Schema }
 import server/scenarios { move_clock }
 import server/test_db
 import /src/database
-import /src/helpers { add_builder, batch, open_plant, outcome_body, plant, tariff_body }
+import /src/helpers {
+  add_builder, batch, divert, is_refused, open_plant, outcome_body, plant, tariff_body,
+}
 import /src/main
 
 with scenarios
@@ -44,5 +47,44 @@ test "a bill has concrete, small loads and waiting, at the prices of the day of 
     expect ann.foreman.get("/orders/{id}/bill").status() == 403
     expect bo.buyer.get("/orders/{id}/bill").status() == 404
     expect ann.buyer.get("/orders/{ann.order(8)}/bill").json_at("price") == "200.00"
+  })
+}
+
+test "the plant invoices a complete order once, and then nothing changes it" {
+  with_plant(() => {
+    ann = add_builder("ann")
+    (id, other) = (ann.order(8), ann.order(8))
+    _ = batch(id, truck: 1)
+    move_clock(45m)
+    expect is_refused(plant().post("/orders/{id}/invoice", ""), "not_complete")
+    expect ann.record(id, 1, outcome_body(6, "not_needed", "09:30", "09:45")).text_at("status")
+      == "awaiting_final"
+    expect is_refused(plant().post("/orders/{id}/invoice", ""), "not_complete")
+    expect ann.call_final(id, 6).text_at("status") == "complete"
+
+    expect ann.buyer.post("/orders/{id}/invoice", "").status() == 403
+    invoice = plant().post("/orders/{id}/invoice", "")
+    expect invoice.json_at("total") == "800.00"
+    expect ann.foreman.get("/orders/{id}").text_at("status") == "invoiced"
+
+    expect is_refused(plant().post("/orders/{id}/invoice", ""), "invoiced")
+    expect is_refused(ann.call_final(id, 7), "invoiced")
+    expect is_refused(divert(id, other), "invoiced")
+    expect ann.buyer.get("/orders/{id}/bill").body == invoice.body
+    expect add_builder("bo").buyer.get("/orders/{id}/bill").status() == 404
+  })
+}
+
+test "of an invoice and a top-up that come at once, one is refused" {
+  with_plant(() => {
+    ann = add_builder("ann")
+    id = ann.order(8)
+    _ = ann.call_final(id, 0)
+    (invoice, top_up) = simulate(
+      only: [],
+      () => tasks.all(() => plant().post("/orders/{id}/invoice", ""), () => ann.call_final(id, 5)),
+    )
+    expect (invoice.status() == 201 and is_refused(top_up, "invoiced"))
+      or (top_up.status() == 200 and is_refused(invoice, "not_complete"))
   })
 }

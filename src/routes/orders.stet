@@ -38,11 +38,21 @@ data NewOrder is Json {
   starts_at: StartTime,
 }
 
+// How many orders one builder may have that haven't been invoiced.
+const order_quota = 1000
+
 fn place_order(buyer: Buyer, edit tx: Tx, new: NewOrder) -> Created<Added> {
   site = error.found(tx.find<Site>(buyer.user.sites(), new.site_id))
   mix = error.found(tx.find<Mix>(access.mixes(), new.mix_id))
   if site.travel_minutes >= mix.grade.life_minutes {
     fail error.conflict("That mix wouldn't last the drive to the site.", code: "too_far")
+  }
+
+  unsettled = row.required(tx.one<Int>("""
+    select count(*) from {buyer.user.orders()} where builder_id = {site.builder_id} and not is_invoiced
+    """))
+  if unsettled >= order_quota {
+    fail error.conflict("{order_quota} orders are waiting to be invoiced.", code: "too_many_orders")
   }
 
   tariff_id = tariffs.current(edit tx).id

@@ -17,7 +17,8 @@ pub data Line {
   waiting: Money = 0,
 }
 
-pub data Bill is Json { price: Price, lines: List<Line>, total: Money }
+pub data Bill { price: Price, lines: List<Line>, total: Money }
+pub Bill is Json { is_saved = true }
 
 // Has a line for each ticket. One that's still on the road costs nothing yet.
 pub fn bill(pour: Pour) -> Bill {

@@ -17,6 +17,7 @@ pub fn Pour.leftover(self, number: Int, grade: Grade, now: Moment) -> Leftover {
       and result.free_at >= now
   }
 
+  @check_not_invoiced()
   ticket = @tickets[@position_of(number)]
   if ticket.diverted > 0 { fail Refusal.already_diverted }
   outcome = ticket.outcome else fail Refusal.nothing_to_divert
@@ -51,10 +52,11 @@ pub fn Pour.could_take(self, leftover: Leftover, travel: Duration) -> Load {
   claim succeeds
     == (leftover.source.order_id != @order.id
       and leftover.grade.can_replace(@order.grade)
-      and @remaining() > 0
+      and @status() is :open
       and pouring_time(0.01, @order.rate)
         <= leftover.load.expires_at - max(leftover.free_at + travel, @ready_at()))
 
+  @check_not_invoiced()
   if leftover.source.order_id == @order.id { fail Refusal.same_order }
   if not leftover.grade.can_replace(@order.grade) { fail Refusal.incompatible_mix }
   if @remaining() == 0 { fail Refusal.nothing_to_batch }
@@ -78,6 +80,7 @@ pub fn divert(
   travel: Duration,
   now: Moment,
 ) {
+  claim if old from.progress.is_invoiced or old to.progress.is_invoiced { fails }
   claim if fails { identical(from, old from) and identical(to, old to) }
   claim if succeeds {
     to.tickets.last() is some(new)

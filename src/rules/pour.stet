@@ -21,6 +21,7 @@ pub data Progress is Row {
 
   // Whether the plant has left the order short, and hasn't yet batched all the rest.
   is_making_up: Bool = false,
+  is_invoiced: Bool = false,
 }
 
 // The tickets are in the order that they were issued.
@@ -31,7 +32,7 @@ pub type Pour {
 }
   claim every method { @order == old @order }
   claim every method {
-    if fails { identical(self, old self) }
+    if fails or old @progress.is_invoiced { identical(self, old self) }
   }
 
   // The remainder is never batched twice.
@@ -79,13 +80,18 @@ fn Pour.is_fee_due(self) -> Bool {
   not @progress.is_making_up and 0 < @called_for() < @order.tariff.minimum_load
 }
 
-pub type Status = open | on_the_road | awaiting_final | complete
+pub type Status = open | on_the_road | awaiting_final | complete | invoiced
 pub Status is Json
 
 pub fn Pour.status(self) -> Status {
+  if @progress.is_invoiced { return :invoiced }
   if @remaining() > 0 { return :open }
   if @tickets.any(ticket => ticket.outcome is none) { return :on_the_road }
   if @progress.is_final { :complete } else { :awaiting_final }
+}
+
+fn Pour.check_not_invoiced(self) {
+  if @progress.is_invoiced { fail Refusal.invoiced }
 }
 
 // When the site should have poured all that's been sent to it.
@@ -141,6 +147,7 @@ pub fn Pour.batch(edit self, truck: Truck, volume: LoadSize?, now: Moment) {
 
   claim if @is_fee_due() { old @is_fee_due() }
 
+  @check_not_invoiced()
   planned = @next_load(truck.capacity, now) else fail Refusal.nothing_to_batch
   batched = volume else planned.volume
   if batched > planned.volume { fail Refusal.load_too_large }
@@ -165,6 +172,7 @@ pub fn Pour.batch(edit self, truck: Truck, volume: LoadSize?, now: Moment) {
 // A load that's short of the plan, or that leaves a small one to follow, is the plant's doing,
 // unless it was the builder's slow rate that kept it small.
 fn Pour.add_ticket(edit self, ticket: Ticket, is_short: Bool) {
+  proved require not @progress.is_invoiced
   proved require ticket.outcome is none and ticket.load.volume <= @remaining()
   proved require not (ticket.load.has_small_load_fee and @progress.is_making_up)
 
@@ -195,6 +203,7 @@ pub fn Pour.record(edit self, number: Int, outcome: Outcome, now: Moment) {
 
   claim if succeeds and outcome.is_plants_fault() { @progress.is_making_up and not @is_fee_due() }
 
+  @check_not_invoiced()
   at = @position_of(number)
   @tickets[at].check_outcome(outcome, now)
 
@@ -209,13 +218,31 @@ pub fn Pour.record(edit self, number: Int, outcome: Outcome, now: Moment) {
 // The builder may call a new quantity at any time, even after a final one. If it's less than what's
 // been batched, the rest is theirs to send back.
 pub fn Pour.call_quantity(edit self, quantity: Volume, is_final: Bool) {
-  claim fails == (quantity < old @poured())
+  claim fails == (quantity < old @poured() or old @progress.is_invoiced)
   claim if succeeds { @remaining() == max(quantity - supplied(old @tickets), 0) }
 
+  @check_not_invoiced()
   if quantity < @poured() { fail Refusal.less_than_poured }
   @progress.quantity = quantity
   @progress.is_final = is_final
 }
 
 // No later load is due before this, so it also pauses a pour that has begun.
-pub fn Pour.reschedule(edit self, starts_at: Moment) { @progress.starts_at = starts_at }
+pub fn Pour.reschedule(edit self, starts_at: Moment) {
+  @check_not_invoiced()
+  @progress.starts_at = starts_at
+}
+
+// Closes the order for good, so that its bill can't change.
+pub fn Pour.invoice(edit self) {
+  claim if succeeds {
+    @progress.is_invoiced
+      and @progress.is_final
+      and supplied(@tickets) >= @progress.quantity
+      and every ticket in @tickets { ticket.outcome is not none }
+  }
+
+  @check_not_invoiced()
+  if @status() is not :complete { fail Refusal.not_complete }
+  @progress.is_invoiced = true
+}

@@ -20,6 +20,8 @@ pub table Refusal   | message: Literal {
   incompatible_mix  | "That load can't stand in for the order's mix."
   too_old           | "The load couldn't be poured there within its working life."
   truck_reloaded    | "That truck has taken another load since."
+  not_complete      | "The order needs its final quantity, with all of it poured and every load recorded."
+  invoiced          | "The order has been invoiced, so it can't change."
 }
 
 pub fn Refusal.error(self) -> error.Error {
