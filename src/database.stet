@@ -1,5 +1,6 @@
 // The tables. `stet test` checks every statement in the program against them.
 import server/db
+import server/db_rules
 import server/idempotency_sql
 
 pub type Migrations {}
@@ -160,5 +161,48 @@ pub Migrations is db.Schema {
         create index order_not_invoiced on pour_order (builder_id) where not is_invoiced
         """,
     ),
+
+    // These repeat the main rules, for a route or a script that goes around rules/.
+    db_rules.on_insert(
+      "never_batched_twice",
+      "ticket",
+      """
+        (select sum(coalesce(t.poured, t.volume)) from ticket t where t.order_id = new.order_id)
+          <= (select o.quantity from pour_order o where o.id = new.order_id)
+        """,
+    ),
+    db_rules.on_insert(
+      "mix_suits_order",
+      "ticket",
+      """
+        exists (
+          select from pour_order o join mix ordered on ordered.id = o.mix_id, mix sent
+          where o.id = new.order_id and sent.id = new.mix_id
+            and sent.strength_mpa >= ordered.strength_mpa
+            and (sent.exposure_class, sent.slump_class, sent.aggregate_mm)
+              = (ordered.exposure_class, ordered.slump_class, ordered.aggregate_mm))
+        """,
+    ),
+    db_rules.on_insert(
+      "poured_while_fresh",
+      "ticket",
+      """
+        extract(epoch from new.expires_at - new.due_at)
+          * (select o.rate from pour_order o where o.id = new.order_id) >= new.volume * 3600
+        """,
+    ),
+    db_rules.always(
+      "sold_once",
+      "ticket",
+      """
+        diverted = (
+          select coalesce(sum(t.volume), 0) from ticket t
+          where t.source_order_id = ticket.order_id and t.source_number = ticket.number
+            and t.mix_id = ticket.mix_id and t.expires_at = ticket.expires_at)
+        """,
+    ),
+    db_rules.on_update("invoiced_order_is_final", "pour_order", "not old.is_invoiced"),
+    db_rules.on_update("invoice_is_final", "invoice", "false"),
+    db_rules.on_delete("invoice_is_kept", "invoice", "false"),
   ]
 }

@@ -1,0 +1,74 @@
+// The database keeps the main rules too. These send it writes that no route would.
+import keys
+import sql
+import server/scenarios { move_clock }
+import server/test_db
+import ./helpers { add_builder, batch, open_plant, outcome_body, plant }
+import ./main
+
+with scenarios
+with keys.Keys, KeyChecks = helpers.server_keys()
+
+// Order 1 has turned away its 8 m³ of C30. Orders 2 and 3 are for 8 m³ of C30 and of C40.
+fn with_orders(scene: fn()) {
+  test_db.run(main.main, Migrations.steps, () => {
+    open_plant()
+    ann = add_builder("ann")
+    _ = batch(ann.order(8), truck: 1)
+    _ = (ann.order(8), ann.order(8, mix_id: 2))
+    move_clock(30m)
+    _ = ann.record(1, 1, outcome_body(0, "site_not_ready", "09:20", "09:30"))
+    scene()
+  })
+}
+
+fn is_accepted(statements: [Sql]) -> Bool {
+  with db.Pool = db.new_pool(), db.Db = test_db.of_scene() {
+    db.transaction(
+      tx => for statement in statements { tx.execute(db.unchecked(statement)) }
+    ) catch _ {
+      return false
+    }
+  }
+
+  true
+}
+
+fn ticket_for(order_id: Int, volume: Int, due_in: Duration = 30m, source: Int? = none) -> Sql {
+  """
+    insert into ticket (order_id, number, truck_id, mix_id, volume, batched_at, expires_at,
+      expected_at, due_at, source_order_id, source_number)
+    select {order_id}, 1, truck_id, mix_id, {volume}, batched_at, expires_at,
+      expected_at, batched_at + {due_in}, {source}::bigint, {source}::bigint
+    from ticket where order_id = 1
+    """
+}
+
+test "a ticket can't take an order past its quantity" {
+  with_orders(() => {
+    expect not is_accepted([ticket_for(2, 9)])
+    expect is_accepted([ticket_for(2, 8)])
+  })
+}
+
+test "a diverted load has to suit the order, be fresh, and come off its first ticket" {
+  with_orders(() => {
+    take_off: Sql = "update ticket set diverted = 8 where order_id = 1"
+    expect not is_accepted([take_off, ticket_for(3, 8, source: 1)])
+    expect not is_accepted([take_off, ticket_for(2, 8, due_in: 61m, source: 1)])
+    expect not is_accepted([ticket_for(2, 8, source: 1)])
+    expect not is_accepted([take_off])
+    expect is_accepted([take_off, ticket_for(2, 8, due_in: 60m, source: 1)])
+  })
+}
+
+test "an invoiced order and its invoice can't change" {
+  with_orders(() => {
+    _ = plant().put("/orders/2/quantity", `{"quantity":0,"is_final":true}`)
+    expect plant().post("/orders/2/invoice", "").status() == 201
+    expect not is_accepted(["update pour_order set quantity = 1 where id = 2"])
+    expect not is_accepted(["update invoice set invoiced_at = now()"])
+    expect not is_accepted(["delete from invoice"])
+    expect is_accepted(["update pour_order set quantity = 1 where id = 3"])
+  })
+}
