@@ -1,5 +1,9 @@
-// Scenes about accounts, and about what the plant sets up before it takes orders.
+// Scenes about accounts, about what the plant sets up before it takes orders, and about every
+// route.
+import json
+import server/access_test { Customer }
 import server/db { Schema }
+import server/request_search
 import server/scenarios { anonymous }
 import server/test_db
 import ./helpers { add_builder, is_refused, mix_body, plant, tariff_body }
@@ -74,4 +78,58 @@ test "the plant keeps a list of its trucks" {
     expect plant().get("/trucks").json_at("items") == `[{"id":1,"name":"T1","capacity":7.50}]`
     expect add_builder("ann").buyer.get("/trucks").status() == 403
   })
+}
+
+fn with_plant(scene: fn()) {
+  with_server(() => {
+    helpers.open_plant()
+    scene()
+  })
+}
+
+// Leaves the builder with an invoice, a refused load, a load on the road and orders to fill.
+fn set_up_builder(name: Str) -> Customer {
+  builder = add_builder(name)
+  _ = plant().post("/accounts", `{"name":"dispatcher","role":"plant"}`)
+  canceled = builder.order(8)
+  _ = builder.call_final(canceled, 0)
+  _ = plant().post("/orders/{canceled}/invoice", "")
+
+  (id, other) = (builder.order(17), builder.order(9))
+  truck = plant()
+    .post("/trucks", json.object().put("name", "truck {builder.id}").put("capacity", 8).finish())
+    .int_at("id")
+  _ = plant()
+    .post("/orders/{id}/tickets", json.object().put("truck_id", truck).put("volume", 7).finish())
+  _ = builder.record(id, 1, `{"poured":0,"reason":"not_needed"}`)
+  _ = plant().get("/orders/{id}/tickets/1/diversions")
+  _ = helpers.divert(id, other)
+  _ = builder.foreman.put("/orders/{id}/start", `{"starts_at":"2027-03-01T09:40:00Z"}`)
+  _ = builder.buyer.get("/orders?after={builder.buyer.get("/orders?limit=1").text_at("next")}")
+
+  Customer {
+    people: [builder.buyer, builder.foreman],
+    staff: [plant()],
+    staff_only: [
+      "POST /builders", "/accounts/*", "POST /mixes", "/mixes/:id/price", "PUT /tariff", "/trucks",
+      "POST /sites", "/sites/:id/travel/:other_id", "/orders/:id/next-load",
+      "/orders/:id/tickets", "/orders/:id/tickets/:number/diversions", "/orders/:id/invoice",
+    ],
+    refused: [(builder.foreman, "POST /orders"), (builder.foreman, "GET /orders/:id/bill")],
+  }
+}
+
+// This finds each route by itself, and fails if one builder can see or change another's data.
+test "each route keeps builders apart" {
+  set_time_limit(5m)
+  access_test.run(with_plant, set_up_builder, [
+    :shared("GET /mixes"),
+    :shared("GET /tariff"),
+    :shared_input("POST /orders", "mix_id"),
+  ])
+}
+
+test "no request gets a 500, or breaks a rule of the database" (seed: request_search.Seed) {
+  set_time_limit(5m)
+  request_search.run(with_plant, seed, set_up_builder, requests: 150)
 }
