@@ -43,6 +43,15 @@ test "an account works for the plant or for one builder" {
   })
 }
 
+test "the plant can look up its builders and their accounts" {
+  with_server(() => {
+    _ = add_builder("ann")
+    expect plant().get("/builders").json_at("items") == `[{"id":1,"name":"ann"}]`
+    expect plant().get("/accounts").json_at("items.2")
+      == `{"id":3,"name":"ann's foreman","role":"foreman","builder_id":1}`
+  })
+}
+
 test "the plant sees every site, and a builder only their own" {
   with_server(() => {
     _ = add_builder("ann")
@@ -111,7 +120,7 @@ fn set_up_builder(name: Str) -> Customer {
     people: [builder.buyer, builder.foreman],
     staff: [plant()],
     staff_only: [
-      "POST /builders", "/accounts/*", "POST /mixes", "/mixes/:id/price", "PUT /tariff", "/trucks",
+      "/builders", "/accounts/*", "POST /mixes", "/mixes/:id/price", "PUT /tariff", "/trucks",
       "POST /sites", "/sites/:id/travel/:other_id", "/orders/:id/next-load",
       "/orders/:id/tickets", "/orders/:id/tickets/:number/diversions", "/orders/:id/invoice",
     ],

@@ -1,18 +1,21 @@
 // The plant adds builders and accounts, and hands out their tokens.
 import error
 import json { Json }
+import sql { Row }
 import server/auth
-import server/db { Tx }
+import server/db { Page, Tx }
 import server/http { Created, Staff }
 import server/row
 import server/verbs { Verbs }
 import /src/access { Role }
 import /src/rules/units { Name }
-import ./common { Added }
+import ./common { Added, Paging }
 
 pub fn add_routes(edit router: http.Router<Text>) {
   router.change("POST /builders", add_builder)
   router.change("POST /accounts", add_account)
+  router.query("GET /builders", list_builders)
+  router.query("GET /accounts", list_accounts)
 
   // A token is never stored, so a retry can't be sent the same one. It gets a new one.
   router.change("POST /accounts/:id/token", replace_token, key: :ignored)
@@ -45,6 +48,18 @@ fn add_account(staff: Staff<Text>, edit tx: Tx, new: NewAccount) -> Created<Adde
     insert into {access.accounts_for_staff(staff)} (name, role, builder_id)
     values ({new.name}, {new.role}, {new.builder_id}) returning *
     """)))
+}
+
+data Builder is Json, Row { id: Int, name: Text }
+
+fn list_builders(staff: Staff<Text>, edit tx: Tx, paging: Paging) -> Page<Builder> {
+  tx.page<Builder>(access.builders_for_staff(staff), "id", paging.page())
+}
+
+data Account is Json, Row { id: Int, name: Text, role: Role, builder_id: Int? }
+
+fn list_accounts(staff: Staff<Text>, edit tx: Tx, paging: Paging) -> Page<Account> {
+  tx.page<Account>(access.accounts_for_staff(staff), "id", paging.page())
 }
 
 // The account's last token stops working. `must_change` fails with 404 if no row matches.
