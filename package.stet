@@ -8,3 +8,9 @@ limits src/main.stet
   // One file says which rows a statement can reach. Plain SQL can reach any (stet doc POSTGRES).
   only src/access may use server/tables
   nobody may use db.unchecked
+  only src/access may use tables.any_owner_references
+  nobody may use other opt-outs
+
+  // Tickets are only written from a Pour, and the rules reach nothing outside themselves.
+  only src/pours may use src/access.User.tickets
+  only src/main, src/access, src/pours, src/routes/ may use ports
