@@ -35,6 +35,13 @@ pub type Pour {
     if fails or old @progress.is_invoiced { identical(self, old self) }
   }
 
+  // A ticket is never taken back or rewritten, and nor is its outcome.
+  claim every method {
+    @tickets.size >= (old @tickets).size and every at, was in old @tickets {
+      @tickets[at].load == was.load and (was.outcome is none or @tickets[at].outcome == was.outcome)
+    }
+  }
+
   // The remainder is never batched twice.
   claim every method {
     if @tickets.size > (old @tickets).size { supplied(@tickets) <= @progress.quantity }
@@ -135,14 +142,26 @@ pub fn Pour.batch(edit self, truck: Truck, volume: LoadSize?, now: Moment) {
     @tickets.last() is some(ticket)
       and @tickets == old @tickets + [ticket]
       and ticket.load.volume <= truck.capacity
+      and ticket.load.expires_at == now + 1m * @order.grade.life_minutes
       and ticket.load.due_at + pouring_time(ticket.load.volume, @order.rate)
         <= ticket.load.expires_at
+  }
+
+  // An open order's next load is never refused once the site would be ready for it.
+  claim if old @status() is :open
+      and volume is none
+      and old @ready_at() <= now + @order.travel_time() {
+    succeeds
   }
 
   // The fee is for a small load that the builder called for, and batching never makes one due.
   claim if succeeds and @tickets.last() is some(ticket) {
     ticket.load.has_small_load_fee
       == (old @is_fee_due() and ticket.load.volume == old @called_for())
+  }
+
+  claim if succeeds and @tickets.last() is some(ticket) and ticket.load.has_small_load_fee {
+    ticket.load.volume < @order.tariff.minimum_load
   }
 
   claim if @is_fee_due() { old @is_fee_due() }
