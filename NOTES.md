@@ -17,3 +17,34 @@ SPEC.md is a brief, so these were decided without the owner.
 5. **No concrete is sold twice.** What's diverted comes off the first builder's bill, and goes to one order only.
 6. **My bill doesn't change behind my back.** An order keeps the prices that it was placed at, and an invoice is final.
 7. **No other builder sees or changes my orders.**
+
+## Other rules
+Loads
+- A load fills its truck, but is no more than the site can pour within the working life. It's made smaller if that keeps the later loads at the minimum, so 17 m³ goes as 8, 5 and 4.
+- The next load is due when the site should have poured what's been sent, going by the last recorded finish and the order's rate. It may be batched early, unless it would be too old to pour.
+- A load counts against its order, and keeps its truck, until somebody records it. The plant may do that too, as for a breakdown.
+- A recorded time may be up to 5 minutes ahead of the server's clock. Concrete that was poured after its working life is still recorded and billed.
+
+Quantities
+- The last truck isn't held for the final quantity. The estimate is batched, and the order then waits for the call.
+- A quantity may change until the invoice, even a final one, but not to less than was poured. A final quantity of 0 cancels an order.
+- What's sent back comes off the quantity, as far as is needed to keep it from being replaced.
+
+Diversions
+- The receiving order takes the least of what's left, what it needs and what it can pour in time, at its own price and with no small-load fee. The rest is wasted.
+- A diverted load that's refused may be diverted again, and keeps its first expiry. No load can be diverted once its truck has a later ticket.
+- The truck is taken to be waiting at the site that refused it. One that was called off on its way is taken to carry on to there first.
+- If the plant hasn't set the drive between two sites, it's timed by way of the plant.
+
+Bills
+- The small-load fee is flat. A ticket has it if the builder's quantity, refusal or slow rate calls for less than the minimum load.
+- Batching less than the next load, leaving a small remainder, or partly filling an order with a diverted load counts as a plant shortfall.
+- A load with any reason that's the plant's fault is billed for what was poured, with no fee and no waiting.
+- Waiting is the whole minutes on site past the free ones, pouring included. They count from when the truck has arrived, is due, and would have had its turn at the ordered rate.
+- Each load's concrete is rounded to the cent, half up. There's one currency, and no tax.
+
+Limits
+- There's one plant. No order is taken before it has a tariff, or for a site that's as far away as the mix's working life.
+- A site's drive from the plant, a mix's grade and a truck's capacity can't be changed. Add a new one instead.
+- A foreman reaches all of their builder's orders, at any site.
+- An order is for at most 20,000 m³, at 1 to 1,000 m³ an hour, and starts in the years 1970 to 2999. A builder may have 1,000 that aren't invoiced.

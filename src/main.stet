@@ -1,6 +1,6 @@
 // A ready-mix supplier's service, which fills pour orders truck by truck. Any number of copies can
-// share the database. rules/ decides, routes/ reads requests, database.stet has the tables, and
-// access.stet says who may reach which rows.
+// share the database. rules/ decides, routes/ reads requests, pours.stet loads and saves orders,
+// database.stet has the tables, and access.stet says who may reach which rows.
 
 import cores
 import keys
