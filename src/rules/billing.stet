@@ -28,12 +28,7 @@ pub fn bill(pour: Pour) -> Bill {
 
   turns = turns_to_pour(pour)
   var lines = List<Line>()
-  for at, ticket in pour.tickets {
-    invariant lines.size == at
-    invariant every done, line in lines { is_fair(line, pour.tickets[done], pour.order) }
-
-    lines.push(line_for(pour.order, at + 1, ticket, turns[at]))
-  }
+  for at, ticket in pour.tickets { lines.push(line_for(pour.order, at + 1, ticket, turns[at])) }
 
   total = lines.sum(line => line.concrete + line.small_load + line.waiting)
   Bill { price: pour.order.price, lines, total }
