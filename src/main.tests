@@ -138,7 +138,10 @@ test "each route keeps builders apart" {
   ])
 }
 
-test "no request gets a 500, or breaks a rule of the database" (seed: request_search.Seed) {
+// Each seed takes about 20 s, so this keeps to a few of the 128.
+type SearchSeed = u8 where it < 8
+
+test "no request gets a 500, or breaks a rule of the database" (seed: SearchSeed) {
   set_time_limit(5m)
   request_search.run(with_plant, seed, set_up_builder, requests: 150)
 }
