@@ -84,6 +84,11 @@ fn divert_load(
   number: Int,
   destination: Destination,
 ) -> Created<TicketView> {
+  // The drive that the rules are given is the one between these two orders.
+  claim before pour.divert(giver, _, taker, _, drive, _) {
+    sites.travel_between(_, _, giver.order, taker.order) returned drive
+  }
+
   from_before = pours.load(edit tx, dispatcher.user, id)
   to_before = pours.load(edit tx, dispatcher.user, destination.order_id)
   now = Clock.now()

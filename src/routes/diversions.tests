@@ -56,6 +56,25 @@ test "the plant is offered the open orders that suit a load, best first" {
   })
 }
 
+test "a load from a far site has to last both drives, unless the plant knows a shorter way" {
+  with_refused_load(ann => {
+    (far, near) = (add_builder("far", travel_minutes: 50), add_builder("near", travel_minutes: 5))
+    (from, to) = (far.order(8), near.order(8))
+    _ = batch(from, truck: 2)
+    move_clock(50m)
+    _ = far.record(from, 1, outcome_body(0, "site_not_ready", "10:20", "10:20"))
+
+    // It has 40 minutes to live, and the way by the plant takes 55. Other drives don't count.
+    set_travel(ann, each(far, near), 1)
+    expect is_refused(divert(from, to), "too_old")
+    expect not candidate_ids(from).has(to)
+
+    set_travel(near, far, 20)
+    expect candidate_ids(from).has(to)
+    expect divert(from, to).text_at("expected_at").starts_with("2027-03-01T10:40:")
+  })
+}
+
 test "a diverted load is on the road to its new order, and isn't offered again" {
   with_refused_load(ann => {
     bo = add_builder("bo")

@@ -49,14 +49,17 @@ fn set_travel(staff: Staff<Text>, edit tx: Tx, id: Int, other_id: Int, new: Trav
     """)
 }
 
-// If the plant hasn't given a time for the drive, this takes the one route whose time is known,
-// which is by way of the plant.
 pub fn travel_between(edit tx: Tx, staff: Staff<Text>, from: Order, to: Order) -> Duration {
-  if from.site_id == to.site_id { return 0s }
-  minutes = tx.one<Int>("""
+  claim if succeeds { Order.travel_to(from, to, _) returned result }
+
+  from.travel_to(to, find_travel(edit tx, staff, from.site_id, to.site_id))
+}
+
+// What `set_travel` saved for these sites, if anything.
+fn find_travel(edit tx: Tx, staff: Staff<Text>, id: Int, other_id: Int) -> Minutes? {
+  if id == other_id { return none }
+  tx.one<Minutes>("""
     select travel_minutes from {access.drives_for_staff(staff)}
-    where low_site_id = {min(from.site_id, to.site_id)} and high_site_id = {max(from.site_id, to.site_id)}
+    where low_site_id = {min(id, other_id)} and high_site_id = {max(id, other_id)}
     """)
-    else return from.travel_time() + to.travel_time()
-  1m * minutes
 }

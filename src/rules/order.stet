@@ -23,6 +23,22 @@ pub data Order is Json, Row {
 
 pub fn Order.travel_time(self) -> Duration { 1m * @travel_minutes }
 
+// The drive from this order's site to another's. If the plant hasn't set a time for it, this takes
+// the one route whose time is known, which is by way of the plant.
+pub fn Order.travel_to(self, other: Order, set_minutes: Minutes?) -> Duration {
+  claim if @site_id == other.site_id {
+    result == 0s
+  } else if set_minutes is some(minutes) {
+    result == 1m * minutes
+  } else {
+    result == 1m * (@travel_minutes + other.travel_minutes)
+  }
+
+  if @site_id == other.site_id { return 0s }
+  minutes = set_minutes else return @travel_time() + other.travel_time()
+  1m * minutes
+}
+
 // The most that the site can pour from one truck before the concrete is too old.
 pub fn Order.largest_load(self) -> CubicMetres {
   claim result > 0
