@@ -4,6 +4,17 @@ part of pour
 // Concrete that's left in a truck, which can leave its site at `free_at`.
 pub data Leftover { source: Source, load: Load, grade: Grade, volume: LoadSize, free_at: Moment }
 
+// Whether this ticket's truck holds sound concrete that nobody has taken, at a place that's known.
+spec fn has_leftover(pour: Pour, number: Int) -> Bool {
+  not pour.progress.is_invoiced
+    and pour.tickets.get(number - 1) is some(ticket)
+    and ticket.diverted == 0
+    and ticket.outcome is some(outcome)
+    and outcome.poured < ticket.load.volume
+    and (outcome.reason is some(:not_needed | :site_not_ready)
+      or (outcome.reason is some(:late) and outcome.visit is not none))
+}
+
 // `grade` is that of the load's own mix, which isn't this order's if the load was diverted here.
 pub fn Pour.leftover(self, number: Int, grade: Grade, now: Moment) -> Leftover {
   claim if succeeds {
@@ -14,8 +25,15 @@ pub fn Pour.leftover(self, number: Int, grade: Grade, now: Moment) -> Leftover {
       and result.volume == ticket.load.volume - outcome.poured
       and result.load == ticket.load
       and result.grade == grade
-      and result.free_at >= now
+      and result.source == Source { order_id: @order.id, number }
+      // The truck leaves as soon as it can, but not before the site has finished with it.
+      and result.free_at == max(
+        now,
+        if outcome.visit is some(visit) { visit.finished_at } else { ticket.load.expected_at },
+      )
   }
+
+  claim succeeds == has_leftover(self, number)
 
   @check_not_invoiced()
   ticket = @tickets[@position_of(number)]
@@ -48,6 +66,24 @@ pub fn Pour.could_take(self, leftover: Leftover, travel: Duration) -> Load {
       and pouring_time(result.volume, @order.rate) <= result.expires_at - result.due_at
   }
 
+  // It's the same concrete in the same truck, and it's poured as soon as the site is ready.
+  claim if succeeds {
+    result.truck_id == leftover.load.truck_id
+      and result.mix_id == leftover.load.mix_id
+      and result.batched_at == leftover.load.batched_at
+      and result.due_at == max(result.expected_at, @ready_at())
+      and not result.has_small_load_fee
+  }
+
+  // The order takes as much as it can.
+  claim if succeeds {
+    every more: LoadSize {
+      if result.volume < more <= min(leftover.volume, @remaining()) {
+        pouring_time(more, @order.rate) > result.expires_at - result.due_at
+      }
+    }
+  }
+
   // No order is passed over if it could use any of the load.
   claim succeeds
     == (leftover.source.order_id != @order.id
@@ -68,6 +104,18 @@ pub fn Pour.could_take(self, leftover: Leftover, travel: Duration) -> Load {
 
   volume = min(leftover.volume, min(@remaining(), in_time))
   Load { ..leftover.load, volume, expected_at, due_at, has_small_load_fee: false }
+}
+
+// What `to` is offered of a ticket's load, if anything.
+spec fn offer(
+  from: Pour,
+  number: Int,
+  to: Pour,
+  grade: Grade,
+  travel: Duration,
+  now: Moment,
+) -> Load? {
+  to.could_take(from.leftover(number, grade, now), travel) catch _ { return none }
 }
 
 // Moves the leftover of one order's ticket onto a new ticket of another's. A truck goes to one
@@ -92,6 +140,25 @@ pub fn divert(
       and pouring_time(new.load.volume, to.order.rate) <= new.load.expires_at - new.load.due_at
       and grade.can_replace(to.order.grade)
       and not new.load.has_small_load_fee
+  }
+
+  // It's refused only if there's no leftover, or the other order could take none of it. Otherwise
+  // the new ticket is just what that order was offered.
+  claim succeeds == (offer(old from, number, old to, grade, travel, now) is not none)
+  claim if succeeds and to.tickets.last() is some(new) {
+    some(new.load) == offer(old from, number, old to, grade, travel, now)
+      and new.source == Source { order_id: from.order.id, number }
+      and new.outcome is none
+  }
+
+  // Nothing else of either order changes, apart from the excuse for a small load.
+  claim from.order == old from.order and from.progress == old from.progress
+  claim to.order == old to.order
+    and to.progress == Progress { ..old to.progress, is_making_up: to.progress.is_making_up }
+  claim from.tickets.size == (old from.tickets).size and every at, was in old from.tickets {
+    from.tickets[at] == was
+      or (at == number - 1
+        and from.tickets[at] == Ticket { ..was, diverted: from.tickets[at].diverted })
   }
 
   // It takes nothing from the first order, and brings neither of them a fee.

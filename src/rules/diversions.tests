@@ -81,3 +81,13 @@ test "the small load that a diversion leaves to batch has no fee" {
   to.batch(truck, none, at(60))
   expect to.tickets[1].load is Load { volume: 1, has_small_load_fee: false, .. }
 }
+
+test "a truck doesn't leave before its recorded finish, even if that's still to come" {
+  var from = new_pour(8), to = new_pour(8, id: 2)
+  from.batch(truck, none, at(10))
+  from.record(1, visited(0, :site_not_ready, 30, 45), at(40))
+  expect divert(edit from, 1, edit to, c30, 55m, at(40)) fails :too_old
+
+  divert(edit from, 1, edit to, c30, 40m, at(40))
+  expect to.tickets[0].load.expected_at == at(85) and to.tickets[0].load.volume == 4
+}
