@@ -167,6 +167,17 @@ pub fn divert(
 
   leftover = from.leftover(number, grade, now)
   load = to.could_take(leftover, travel)
-  from.tickets[number - 1].diverted = load.volume
+  from.mark_diverted(number - 1, load.volume)
   to.add_ticket(Ticket { load, source: leftover.source }, is_short: true)
+}
+
+// This is a method so that Pour's claims cover it.
+fn Pour.mark_diverted(edit self, at: Int, volume: LoadSize) {
+  proved require not @progress.is_invoiced
+  proved require @tickets.get(at) is some(ticket)
+    and ticket.diverted == 0
+    and ticket.outcome is some(outcome)
+    and outcome.poured + volume <= ticket.load.volume
+
+  @tickets[at].diverted = volume
 }

@@ -35,10 +35,26 @@ pub type Pour {
     if fails or old @progress.is_invoiced { identical(self, old self) }
   }
 
-  // A ticket is never taken back or rewritten, and nor is its outcome.
+  // A ticket is never taken back or rewritten. Its outcome and what's diverted are each set once.
   claim every method {
     @tickets.size >= (old @tickets).size and every at, was in old @tickets {
-      @tickets[at].load == was.load and (was.outcome is none or @tickets[at].outcome == was.outcome)
+      @tickets[at].load == was.load
+        and @tickets[at].source == was.source
+        and (was.outcome is none or @tickets[at].outcome == was.outcome)
+        and (was.diverted == 0 or @tickets[at].diverted == was.diverted)
+    }
+  }
+
+  // Only a diversion takes concrete off a ticket.
+  claim every method except [mark_diverted] {
+    every at, ticket in @tickets { ticket.diverted == ((old @tickets).get(at)?.diverted else 0) }
+  }
+
+  // A new ticket is on the road, is due no sooner than its truck can arrive, and can be poured
+  // before it expires.
+  claim every method {
+    every at in (old @tickets).size..@tickets.size {
+      @tickets[at].outcome is none and is_in_time(@tickets[at].load, @order)
     }
   }
 
@@ -63,6 +79,11 @@ spec fn supplied(tickets: [Ticket]) -> CubicMetres {
   } else {
     ticket.load.volume
   })
+}
+
+spec fn is_in_time(load: Load, order: Order) -> Bool {
+  load.expected_at <= load.due_at
+    and load.due_at + pouring_time(load.volume, order.rate) <= load.expires_at
 }
 
 pub fn Pour.new(take order: Order, progress: Progress, take tickets: List<Ticket>) -> Pour {
@@ -126,6 +147,11 @@ pub data NextLoad is Json { volume: LoadSize, batch_at: Moment, due_at: Moment, 
 pub fn Pour.next_load(self, capacity: LoadSize, now: Moment) -> NextLoad? {
   claim (result is none) == (@remaining() == 0)
   claim if result is some(load) { load.volume <= @remaining() and load.volume <= capacity }
+  claim if result is some(load) {
+    load.due_at == max(@ready_at(), now + 1m * @order.travel_minutes)
+      and load.batch_at == load.due_at - 1m * @order.travel_minutes
+      and load.is_last == (load.volume == @remaining())
+  }
 
   remaining = @remaining()
   if remaining == 0 { return none }
@@ -146,6 +172,32 @@ pub fn Pour.batch(edit self, truck: Truck, volume: LoadSize?, now: Moment) {
       and ticket.load.due_at + pouring_time(ticket.load.volume, @order.rate)
         <= ticket.load.expires_at
   }
+
+  // The ticket is for this truck and the order's own mix, and allows for the drive.
+  claim if succeeds and @tickets.last() is some(ticket) {
+    ticket.source is none
+      and ticket.load.truck_id == truck.id
+      and ticket.load.mix_id == @order.mix_id
+      and ticket.load.batched_at == now
+      and ticket.load.expected_at == now + 1m * @order.travel_minutes
+      and ticket.load.due_at == max(ticket.load.expected_at, old @ready_at())
+  }
+
+  // It has the volume that was planned or asked for, and the order's quantity stays as it was.
+  claim if succeeds and @tickets.last() is some(ticket) {
+    old @next_load(truck.capacity, now) is some(planned)
+      and ticket.load.volume == (volume else planned.volume)
+  }
+
+  claim @progress == Progress { ..old @progress, is_making_up: @progress.is_making_up }
+
+  // It takes any part of the next load that could be poured in time.
+  claim succeeds
+    == (not old @progress.is_invoiced
+      and old @next_load(truck.capacity, now) is some(planned)
+      and (volume else planned.volume) <= planned.volume
+      and planned.due_at + pouring_time(volume else planned.volume, @order.rate)
+        <= now + 1m * @order.grade.life_minutes)
 
   // An open order's next load is never refused once the site would be ready for it.
   claim if old @status() is :open
@@ -193,6 +245,7 @@ pub fn Pour.batch(edit self, truck: Truck, volume: LoadSize?, now: Moment) {
 fn Pour.add_ticket(edit self, ticket: Ticket, is_short: Bool) {
   proved require not @progress.is_invoiced
   proved require ticket.outcome is none and ticket.load.volume <= @remaining()
+  proved require is_in_time(ticket.load, @order)
   proved require not (ticket.load.has_small_load_fee and @progress.is_making_up)
 
   left = @remaining() - ticket.load.volume
