@@ -90,7 +90,12 @@ pub fn Pour.new(take order: Order, progress: Progress, take tickets: List<Ticket
   Pour { order, progress, tickets }
 }
 
-pub fn Pour.poured(self) -> CubicMetres { @tickets.sum(ticket => ticket.poured()) }
+pub fn Pour.poured(self) -> CubicMetres {
+  claim result == @tickets.sum(ticket => ticket.outcome?.poured else 0)
+
+  @tickets.sum(ticket => ticket.poured())
+}
+
 pub fn Pour.on_the_road(self) -> CubicMetres { @tickets.sum(ticket => ticket.on_the_road()) }
 
 // What's still to be batched.
@@ -112,6 +117,17 @@ pub type Status = open | on_the_road | awaiting_final | complete | invoiced
 pub Status is Json
 
 pub fn Pour.status(self) -> Status {
+  spec is_short = supplied(@tickets) < @progress.quantity
+  spec is_recorded = every ticket in @tickets { ticket.outcome is not none }
+  claim (result is :invoiced) == @progress.is_invoiced
+  claim match result {
+    :open => is_short
+    :on_the_road => not is_short and not is_recorded
+    :awaiting_final => not is_short and is_recorded and not @progress.is_final
+    :complete => not is_short and is_recorded and @progress.is_final
+    :invoiced => true
+  }
+
   if @progress.is_invoiced { return :invoiced }
   if @remaining() > 0 { return :open }
   if @tickets.any(ticket => ticket.outcome is none) { return :on_the_road }
@@ -260,6 +276,18 @@ pub fn Pour.position_of(self, number: Int) -> Int {
   number - 1
 }
 
+// A foreman's phone may be up to 5 minutes ahead.
+spec fn could_happen(outcome: Outcome, load: Load, now: Moment) -> Bool {
+  is_explained = if outcome.reason is none {
+    outcome.poured == load.volume
+  } else {
+    outcome.poured < load.volume
+  }
+
+  visit = outcome.visit else return is_explained and outcome.poured == 0
+  is_explained and load.batched_at <= visit.arrived_at <= visit.finished_at <= now + 5m
+}
+
 // What's refused is left to be batched again. What's sent back comes off the quantity instead.
 pub fn Pour.record(edit self, number: Int, outcome: Outcome, now: Moment) {
   claim if succeeds {
@@ -274,6 +302,30 @@ pub fn Pour.record(edit self, number: Int, outcome: Outcome, now: Moment) {
   }
 
   claim if succeeds and outcome.is_plants_fault() { @progress.is_making_up and not @is_fee_due() }
+
+  // Any outcome that could have happened is accepted, for a load that's on the road.
+  claim succeeds
+    == (not old @progress.is_invoiced
+      and (old @tickets).get(number - 1) is some(ticket)
+      and ticket.outcome is none
+      and could_happen(outcome, ticket.load, now))
+
+  // It changes no other ticket, never raises the quantity, and excuses only the plant's faults.
+  claim @tickets.size == (old @tickets).size
+    and every at, was in old @tickets { at == number - 1 or @tickets[at] == was }
+  claim if succeeds {
+    @progress.quantity <= old @progress.quantity
+      and @progress == Progress {
+        ..old @progress,
+        quantity: @progress.quantity,
+        is_making_up: old @progress.is_making_up or outcome.is_plants_fault(),
+      }
+  }
+
+  // What's sent back takes no more off the quantity than is needed to keep it from being replaced.
+  claim if succeeds and outcome.reason is some(:not_needed) {
+    @progress.quantity == min(old @progress.quantity, supplied(@tickets) + old @remaining())
+  }
 
   @check_not_invoiced()
   at = @position_of(number)
@@ -292,6 +344,9 @@ pub fn Pour.record(edit self, number: Int, outcome: Outcome, now: Moment) {
 pub fn Pour.call_quantity(edit self, quantity: Volume, is_final: Bool) {
   claim fails == (quantity < old @poured() or old @progress.is_invoiced)
   claim if succeeds { @remaining() == max(quantity - supplied(old @tickets), 0) }
+  claim if succeeds {
+    @tickets == old @tickets and @progress == Progress { ..old @progress, quantity, is_final }
+  }
 
   @check_not_invoiced()
   if quantity < @poured() { fail Refusal.less_than_poured }
@@ -301,6 +356,11 @@ pub fn Pour.call_quantity(edit self, quantity: Volume, is_final: Bool) {
 
 // No later load is due before this, so it also pauses a pour that has begun.
 pub fn Pour.reschedule(edit self, starts_at: Moment) {
+  claim fails == old @progress.is_invoiced
+  claim if succeeds {
+    @tickets == old @tickets and @progress == Progress { ..old @progress, starts_at }
+  }
+
   @check_not_invoiced()
   @progress.starts_at = starts_at
 }
@@ -312,6 +372,12 @@ pub fn Pour.invoice(edit self) {
       and @progress.is_final
       and supplied(@tickets) >= @progress.quantity
       and every ticket in @tickets { ticket.outcome is not none }
+  }
+
+  // It's accepted for every complete order, and changes nothing that's billed.
+  claim succeeds == (old @status() is :complete)
+  claim if succeeds {
+    @tickets == old @tickets and @progress == Progress { ..old @progress, is_invoiced: true }
   }
 
   @check_not_invoiced()
