@@ -163,7 +163,9 @@ pub fn divert(
 
   // It takes nothing from the first order, and brings neither of them a fee.
   claim from.remaining() == old from.remaining() and from.is_fee_due() == old from.is_fee_due()
-  claim if succeeds { not to.is_fee_due() }
+  claim if succeeds {
+    not to.is_fee_due() and to.progress.is_making_up == (to.remaining() > 0)
+  }
 
   leftover = from.leftover(number, grade, now)
   load = to.could_take(leftover, travel)

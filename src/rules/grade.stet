@@ -20,9 +20,10 @@ pub fn Grade.working_life(self) -> Duration { 1m * @life_minutes }
 pub fn Grade.can_replace(self, ordered: Grade) -> Bool {
   claim if self == ordered { result }
   claim if @strength_mpa < ordered.strength_mpa { not result }
-  claim if result {
-    Grade { ..self, strength_mpa: ordered.strength_mpa, life_minutes: ordered.life_minutes }
-      == ordered
+  claim if @strength_mpa >= ordered.strength_mpa {
+    result
+      == (Grade { ..self, strength_mpa: ordered.strength_mpa, life_minutes: ordered.life_minutes }
+        == ordered)
   }
 
   @strength_mpa >= ordered.strength_mpa

@@ -35,6 +35,10 @@ pub fn next_size(remaining: Volume, largest: LoadSize, minimum: Volume) -> LoadS
     (remaining - result).units >= (trucks_for(remaining, largest) - 1) * minimum.units
   }
 
+  // It holds back no more than brings each later load up to the minimum.
+  claim result == min(remaining, largest)
+    or (remaining - result).units == trucks_for(remaining - result, largest) * minimum.units
+
   if remaining <= largest { return remaining }
   later_trucks = (remaining.units - 1) / largest.units
   spare = remaining - minimum * later_trucks

@@ -3,9 +3,9 @@ must only panic explicitly
 import json { Json }
 import sql { Row }
 import ./grade { Grade }
-import ./loads { pourable }
+import ./loads { pourable, pouring_time }
 import ./tariff { Tariff }
-import ./units { CubicMetres, Minutes, Price, Rate }
+import ./units { CubicMetres, LoadSize, Minutes, Price, Rate }
 
 // What a builder and the plant agreed on. The price and the tariff are those of the day that the
 // order was placed. Its quantity can change up to the last truck, so that's kept in a Pour.
@@ -42,6 +42,10 @@ pub fn Order.travel_to(self, other: Order, set_minutes: Minutes?) -> Duration {
 // The most that the site can pour from one truck before the concrete is too old.
 pub fn Order.largest_load(self) -> CubicMetres {
   claim result > 0
+  claim every volume: LoadSize {
+    (volume <= result)
+      == (pouring_time(volume, @rate) <= 1m * (@grade.life_minutes - @travel_minutes))
+  }
 
   pourable(@rate, @grade.working_life() - @travel_time())
 }

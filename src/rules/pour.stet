@@ -110,6 +110,12 @@ fn Pour.called_for(self) -> CubicMetres { min(@remaining(), @order.largest_load(
 
 // Whether the next load has to be small, through no fault of the plant's.
 fn Pour.is_fee_due(self) -> Bool {
+  spec minimum = @order.tariff.minimum_load
+  claim result
+    == (not @progress.is_making_up
+      and @remaining() > 0
+      and (@remaining() < minimum or @order.largest_load() < minimum))
+
   not @progress.is_making_up and 0 < @called_for() < @order.tariff.minimum_load
 }
 
@@ -140,6 +146,25 @@ fn Pour.check_not_invoiced(self) {
 
 // When the site should have poured all that's been sent to it.
 pub fn Pour.ready_at(self) -> Moment {
+  // It's never before the start, a recorded finish, or the pouring of a load that's on the road.
+  claim result >= @progress.starts_at
+  claim every ticket in @tickets {
+    if ticket.outcome?.visit is some(visit) { result >= visit.finished_at }
+  }
+
+  claim every ticket in @tickets {
+    if ticket.outcome is none {
+      load = ticket.load
+      result >= min(load.expected_at + pouring_time(load.volume, @order.rate), load.expires_at)
+    }
+  }
+
+  // Nothing else holds the site up.
+  claim result == @progress.starts_at or any ticket in @tickets {
+    (ticket.outcome?.visit is some(visit) and result == visit.finished_at)
+      or (ticket.outcome is none and result <= ticket.load.expires_at)
+  }
+
   var ready_at = @progress.starts_at
   for ticket in @tickets {
     if ticket.outcome?.visit is some(visit) { ready_at = max(ready_at, visit.finished_at) }
@@ -166,6 +191,8 @@ pub fn Pour.next_load(self, capacity: LoadSize, now: Moment) -> NextLoad? {
   claim if result is some(load) {
     load.due_at == max(@ready_at(), now + 1m * @order.travel_minutes)
       and load.batch_at == load.due_at - 1m * @order.travel_minutes
+      and load.volume
+        == next_size(@remaining(), min(capacity, @order.largest_load()), @order.tariff.minimum_load)
       and load.is_last == (load.volume == @remaining())
   }
 
@@ -233,6 +260,17 @@ pub fn Pour.batch(edit self, truck: Truck, volume: LoadSize?, now: Moment) {
   }
 
   claim if @is_fee_due() { old @is_fee_due() }
+
+  // The plant is left making up if it batched too little, or left a small load to follow.
+  claim if succeeds
+      and @tickets.last() is some(ticket)
+      and old @next_load(truck.capacity, now) is some(planned) {
+    @progress.is_making_up
+      == (@remaining() > 0
+        and (old @progress.is_making_up
+          or ticket.load.volume < planned.volume
+          or (@remaining() < @order.tariff.minimum_load and not ticket.load.has_small_load_fee)))
+  }
 
   @check_not_invoiced()
   planned = @next_load(truck.capacity, now) else fail Refusal.nothing_to_batch
