@@ -24,6 +24,12 @@ pub Bill is Json { is_saved = true }
 pub fn bill(pour: Pour) -> Bill {
   claim result.lines.size == pour.tickets.size
   claim every at, line in result.lines { is_fair(line, pour.tickets[at], pour.order) }
+  claim every at, line in result.lines {
+    line.ticket == at + 1
+      and is_in_full(line, pour.tickets[at], pour.order, turns_to_pour(pour)[at])
+  }
+
+  claim result.price == pour.order.price
   claim result.total == result.lines.sum(line => line.concrete + line.small_load + line.waiting)
 
   turns = turns_to_pour(pour)
@@ -59,8 +65,26 @@ spec fn is_fair(line: Line, ticket: Ticket, order: Order) -> Bool {
             - order.tariff.free_minutes))
 }
 
+// What the plant can count on, unless the load was its own fault.
+spec fn is_in_full(line: Line, ticket: Ticket, order: Order, turn: Moment) -> Bool {
+  outcome = ticket.outcome else return true
+  if outcome.is_plants_fault() { return true }
+
+  // All of the load is charged for, here or where it was diverted to, and so is its fee.
+  line.poured + line.unused + ticket.diverted == ticket.load.volume
+    and (not ticket.load.has_small_load_fee or line.small_load == order.tariff.small_load_fee)
+    // So is each whole minute past the free ones, once the truck was there, due and next to pour.
+    and (outcome.visit is not some(visit)
+      or line.waiting_minutes == max(
+        (visit.finished_at - max(max(visit.arrived_at, ticket.load.due_at), turn)) / 1m
+          - order.tariff.free_minutes,
+        0,
+      ))
+}
+
 fn line_for(order: Order, number: Int, ticket: Ticket, turn: Moment) -> Line {
   claim is_fair(result, ticket, order)
+  claim result.ticket == number and is_in_full(result, ticket, order, turn)
 
   outcome = ticket.outcome else return Line { ticket: number }
   poured = outcome.poured

@@ -60,3 +60,10 @@ test "a truck that overtakes another is poured first, at no cost" {
   order.record(1, visited(8, none, 65, 120), at(120))
   expect bill(order).total == 1600
 }
+
+test "a load that's sent on still pays for its waiting, and for its fee" {
+  var first = one_load(3), second = new_pour(3, id: 2)
+  first.record(1, visited(0, :site_not_ready, 30, 70), at(70))
+  pour.divert(edit first, 1, edit second, c30, 10m, at(70))
+  expect bill(first).lines == [Line { ticket: 1, waiting_minutes: 10, small_load: 75, waiting: 15 }]
+}
