@@ -2,6 +2,7 @@
 import json { Json }
 import ./loads { pouring_time }
 import ./order { Order }
+import ./outcome { Visit }
 import ./pour { Pour }
 import ./ticket { Ticket }
 import ./units { LoadSize, Money, Price, Volume }
@@ -119,15 +120,36 @@ fn cost(volume: Volume, price: Price) -> Money {
 fn turns_to_pour(pour: Pour) -> List<Moment> {
   claim result.size == pour.tickets.size
 
-  var turns = List.filled(pour.tickets.size, Moment.epoch()), free_at = Moment.epoch()
-  var arrivals = List<(Moment, Int, Moment)>()
-  for at, ticket in pour.tickets {
-    if ticket.outcome?.visit is some(visit) {
-      arrivals.push((visit.arrived_at, at, visit.finished_at))
+  // A truck's turn comes as the last of those ahead of it should have been poured, and no later.
+  claim every at in 0..result.size, other in 0..result.size {
+    if is_ahead(pour, other, at) { result[at] >= cleared_at(pour, other, result[other]) }
+  }
+
+  claim every at in 0..result.size {
+    result[at] == Moment.epoch() or any other in 0..result.size {
+      is_ahead(pour, other, at) and result[at] == cleared_at(pour, other, result[other])
     }
   }
 
-  for (arrived_at, at, finished_at) in arrivals.sorted() {
+  var turns = List.filled(pour.tickets.size, Moment.epoch()), free_at = Moment.epoch()
+  queue = arrivals_in_order(pour)
+  for done, (arrived_at, at, finished_at) in queue {
+    invariant turns.size == pour.tickets.size
+    invariant every i in 0..done { free_at >= cleared_at(pour, queue[i].1, turns[queue[i].1]) }
+    invariant free_at >= Moment.epoch()
+    invariant free_at == Moment.epoch()
+      or any i in 0..done { free_at == cleared_at(pour, queue[i].1, turns[queue[i].1]) }
+    invariant every j in 0..done, i in 0..j {
+      turns[queue[j].1] >= cleared_at(pour, queue[i].1, turns[queue[i].1])
+    }
+
+    invariant every k in 0..turns.size {
+      turns[k] == Moment.epoch() or any i in 0..done {
+        is_ahead(pour, queue[i].1, k)
+          and turns[k] == cleared_at(pour, queue[i].1, turns[queue[i].1])
+      }
+    }
+
     turns[at] = free_at
     ticket = pour.tickets[at]
     poured = LoadSize.of(ticket.poured()) else continue
@@ -136,4 +158,61 @@ fn turns_to_pour(pour: Pour) -> List<Moment> {
   }
 
   turns
+}
+
+// Each truck that reached the site, as its arrival, its place in `tickets` and its finish.
+fn arrivals_in_order(pour: Pour) -> List<(Moment, Int, Moment)> {
+  claim every arrival in result {
+    pour.tickets.get(arrival.1)?.outcome?.visit
+      == Visit { arrived_at: arrival.0, finished_at: arrival.2 }
+  }
+
+  claim every at, ticket in pour.tickets {
+    ticket.outcome?.visit is none or any arrival in result { arrival.1 == at }
+  }
+
+  claim every j in 0..result.size, i in 0..j { is_ahead(pour, result[i].1, result[j].1) }
+
+  var arrivals = List<(Moment, Int, Moment)>()
+  for at, ticket in pour.tickets {
+    invariant every arrival in arrivals {
+      arrival.1 < at
+        and pour.tickets.get(arrival.1)?.outcome?.visit
+          == Visit { arrived_at: arrival.0, finished_at: arrival.2 }
+    }
+
+    invariant every k in 0..at {
+      pour.tickets[k].outcome?.visit is none or any arrival in arrivals { arrival.1 == k }
+    }
+
+    invariant arrivals.all_distinct(arrival => arrival.1)
+
+    if ticket.outcome?.visit is some(visit) {
+      arrivals.push((visit.arrived_at, at, visit.finished_at))
+    }
+  }
+
+  spec unsorted = arrivals
+  sorted = arrivals.sorted()
+  proof permutation_distinct(sorted, unsorted, arrival => arrival.1)
+  sorted
+}
+
+// Whether one ticket's truck reached the site before another's. A tie goes to the earlier ticket.
+spec fn is_ahead(pour: Pour, at: Int, other: Int) -> Bool {
+  visit = pour.tickets.get(at)?.outcome?.visit else return false
+  other_visit = pour.tickets.get(other)?.outcome?.visit else return false
+  visit.arrived_at < other_visit.arrived_at
+    or (visit.arrived_at == other_visit.arrived_at and at < other)
+}
+
+// When a truck with this turn should have made way for the next. One that poured nothing holds
+// nobody up.
+spec fn cleared_at(pour: Pour, at: Int, turn: Moment) -> Moment {
+  ticket = pour.tickets.get(at) else return Moment.epoch()
+  outcome = ticket.outcome else return Moment.epoch()
+  visit = outcome.visit else return Moment.epoch()
+  if outcome.poured == 0 { return Moment.epoch() }
+  starts_at = max(max(visit.arrived_at, ticket.load.due_at), turn)
+  min(starts_at + pouring_time(outcome.poured, pour.order.rate), visit.finished_at)
 }
