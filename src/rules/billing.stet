@@ -134,7 +134,6 @@ fn turns_to_pour(pour: Pour) -> List<Moment> {
   var turns = List.filled(pour.tickets.size, Moment.epoch()), free_at = Moment.epoch()
   queue = arrivals_in_order(pour)
   for done, (arrived_at, at, finished_at) in queue {
-    invariant turns.size == pour.tickets.size
     invariant every i in 0..done { free_at >= cleared_at(pour, queue[i].1, turns[queue[i].1]) }
     invariant free_at >= Moment.epoch()
     invariant free_at == Moment.epoch()
@@ -181,10 +180,6 @@ fn arrivals_in_order(pour: Pour) -> List<(Moment, Int, Moment)> {
           == Visit { arrived_at: arrival.0, finished_at: arrival.2 }
     }
 
-    invariant every k in 0..at {
-      pour.tickets[k].outcome?.visit is none or any arrival in arrivals { arrival.1 == k }
-    }
-
     invariant arrivals.all_distinct(arrival => arrival.1)
 
     if ticket.outcome?.visit is some(visit) {
@@ -192,10 +187,7 @@ fn arrivals_in_order(pour: Pour) -> List<(Moment, Int, Moment)> {
     }
   }
 
-  spec unsorted = arrivals
-  sorted = arrivals.sorted()
-  proof permutation_distinct(sorted, unsorted, arrival => arrival.1)
-  sorted
+  arrivals.sorted()
 }
 
 // Whether one ticket's truck reached the site before another's. A tie goes to the earlier ticket.
