@@ -6,27 +6,56 @@ import server/db { Schema }
 import server/scenarios { Reply, kill, move_clock, start }
 import server/test_db
 import ./database
-import ./helpers { add_builder, batch, divert, is_refused, open_plant, plant, set_travel }
+import ./helpers {
+  Builder, add_builder, batch, divert, is_refused, open_plant, order_body, plant, set_travel,
+}
 import ./main
 import ./rules/units { CubicMetres }
 
 with scenarios
 with keys.Keys, KeyChecks = helpers.server_keys()
 
-// Orders 1 and 2 are for C30 and C20, at two builders' sites that are 10 minutes apart.
+// Orders 1 and 2 are for C30 and C20, at two builders' sites. Both mixes last for 90 minutes.
 type Site = first | second
+
+table Pace | rate: Int {
+  steady   | 16
+  brisk    | 45
+  slow     | 3
+}
+
+table Distance | minutes: Int {
+  middling     | 20
+  near         | 5
+  far          | 35
+}
+
+// With a shortcut, the sites are 10 minutes apart.
+data Setting { paces: (Pace, Pace), distances: (Distance, Distance), has_shortcut: Bool }
+
+table Truck | capacity: Int {
+  large     | 800
+  medium    | 600
+  mini      | 300
+}
+
+// The plant's trucks, whose ids start at 1.
+const fleet: List<Truck> = [:large, :large, :large, :large, :medium, :mini]
+
+type Sending = when_due | at_once | half_full
 type Why = not_needed | site_not_ready | late | off_spec
 type Portion = nothing | half | most
 type Result = poured | left(Why, Portion)
 type Extra = Int where -300 <= it <= 900
 
 type Action =
-  | send(Site)
+  | send(Site, Truck, Sending)
   | record(Site, Result)
   | deliver(Site, Result)
   | turn_away(Site, Why, Portion)
   | divert_last(Site)
   | call_quantity(Site, Extra)
+  | postpone(Site)
   | pass_time
   | crash
 
@@ -37,7 +66,10 @@ data Trip {
   volume: Int,
   strength: Int,
   expires_at: Moment,
+  expected_at: Moment,
+  due_at: Moment,
   has_fee: Bool,
+  finished_at: Moment? = none,
   poured: Int? = none,
   why: Why? = none,
   diverted: Int = 0,
@@ -46,6 +78,9 @@ data Trip {
 data Ledger {
   id: Int,
   strength: Int,
+  rate: Int,
+  drive: Duration,
+  starts_at: Moment,
   quantity: Int,
   trips: List<Trip> = [],
   is_excused: Bool = false,
@@ -53,6 +88,44 @@ data Ledger {
 
 fn Ledger.supplied(self) -> Int { @trips.sum(trip => trip.poured else trip.volume) }
 fn Ledger.remaining(self) -> Int { max(@quantity - @supplied(), 0) }
+
+fn Ledger.pouring(self, volume: Int) -> Duration { 1s * (volume * 36).ceil_div(@rate) }
+
+// The most that the site can pour in this time, up to a limit.
+fn Ledger.pourable(self, limit: Int, time: Duration) -> Int {
+  for volume in reverse 1..limit + 1 {
+    if @pouring(volume) <= time { return volume }
+  }
+
+  0
+}
+
+// The site pours the loads that are on the road as they come, and gives up on one that expires.
+fn Ledger.ready_at(self) -> Moment {
+  var ready_at = @trips.filter_map(trip => trip.finished_at).max() else @starts_at
+  ready_at = max(ready_at, @starts_at)
+  for trip in @trips.sorted_by(trip => trip.expected_at) {
+    if trip.poured is not none or trip.expires_at <= ready_at { continue }
+    ready_at = min(max(ready_at, trip.expected_at) + @pouring(trip.volume), trip.expires_at)
+  }
+
+  ready_at
+}
+
+// How much of a load the site could pour while it's fresh, if it came at this time.
+fn Ledger.takes(self, limit: Int, comes_at: Moment, trip: Trip) -> Int {
+  @pourable(limit, trip.expires_at - max(comes_at, @ready_at()))
+}
+
+// What the builder's quantity and rate call for in one load.
+fn Ledger.called_for(self) -> Int { @pourable(@remaining(), 90m - @drive) }
+
+// It uses the fewest trucks, and leaves the minimum for each later one if all can have that.
+fn Ledger.next_volume(self, truck: Truck) -> Int {
+  most = min(truck.capacity, @called_for())
+  trucks = @remaining().ceil_div(most)
+  if trucks * 400 > @remaining() { most } else { min(most, @remaining() - (trucks - 1) * 400) }
+}
 
 // In cents, at 100.00 a cubic metre. No truck stays long enough to be charged for waiting.
 fn Trip.cost(self) -> Int {
@@ -65,20 +138,28 @@ fn hundredths(reply: Reply, path: Str) -> Int {
   reply.json_at(path).replace(".", "").to_int() else panic("that's a decimal")
 }
 
-// `last_tickets` has each truck's latest order and ticket number.
-data Plant { orders: List<Ledger>, last_tickets: Map<Int, (Int, Int)> = Map() }
+fn moment(reply: Reply, path: Str) -> Moment { json.decode<Moment>(reply.json_at(path)) }
 
-fn Plant.add_trip(edit self, at: Int, trip: Trip) {
+// `last_tickets` has each truck's latest order and ticket number.
+data Plant { orders: List<Ledger>, between: Duration, last_tickets: Map<Int, (Int, Int)> = Map() }
+
+fn Plant.add_trip(edit self, at: Int, trip: Trip, ticket: Reply) {
   edit order = @orders[at]
   expect 0 < trip.volume <= order.remaining()
+  expect hundredths(ticket, "volume") == trip.volume and ticket.int_at("truck_id") == trip.truck
+  expect moment(ticket, "expires_at") == trip.expires_at
+  expect moment(ticket, "expected_at") == trip.expected_at
+  expect moment(ticket, "due_at") == trip.due_at
+  expect ticket.json_at("has_small_load_fee") == "{trip.has_fee}"
   order.trips.push(trip)
   @last_tickets[trip.truck] = (order.id, order.trips.size)
 }
 
-// Waits until the next load is due, and batches it in the first free truck of 8 m³.
-fn Plant.send(edit self, at: Int) {
-  truck = [1, 2, 3, 4].first_where(id => {
-    @orders.all(order => order.trips.all(trip => trip.truck != id or trip.poured is not none))
+// Batches the next load, in the first free truck of this size.
+fn Plant.send(edit self, at: Int, size: Truck = :large, sending: Sending = :when_due) {
+  truck = List.filled_by(fleet.size, index => index + 1).first_where(id => {
+    fleet[id - 1] == size
+      and @orders.all(order => order.trips.all(trip => trip.truck != id or trip.poured is not none))
   }) else return
 
   order = copy @orders[at]
@@ -87,24 +168,39 @@ fn Plant.send(edit self, at: Int) {
     return
   }
 
-  batch_at = plant().get("/orders/{order.id}/next-load").json_at("batch_at")
-  move_clock(max(json.decode<Moment>(batch_at) - Clock.now(), 0s))
-  ticket = batch(order.id, truck)
-  volume = hundredths(ticket, "volume")
-  expect volume
-    == if order.remaining() <= 800 { order.remaining() } else { min(800, order.remaining() - 400) }
+  planned = order.next_volume(size)
+  next = plant().get("/orders/{order.id}/next-load?truck_id={truck}")
+  expect hundredths(next, "volume") == planned
+  if sending is not :at_once { move_clock(max(moment(next, "batch_at") - Clock.now(), 0s)) }
 
-  has_fee = volume < 400 and not order.is_excused
-  expect ticket.json_at("has_small_load_fee") == "{has_fee}"
-  @add_trip(at, Trip {
+  volume = if sending is :half_full { planned.ceil_div(2) } else { planned }
+  var body = json.object().put("truck_id", truck)
+  if sending is :half_full { body = body.put("volume", CubicMetres.units(volume)) }
+  asked_at = Clock.now()
+  ticket = plant().post("/orders/{order.id}/tickets", body.finish())
+  if is_refused(ticket, "too_early") {
+    expect sending is :at_once and order.ready_at() + order.pouring(volume) > asked_at + 90m
+    return
+  }
+
+  // The server read its clock at some moment of the request.
+  now = moment(ticket, "batched_at")
+  expect asked_at <= now <= Clock.now()
+  trip = Trip {
     truck,
     volume,
     strength: order.strength,
-    expires_at: Clock.now() + 90m,
-    has_fee,
-  })
+    expires_at: now + 90m,
+    expected_at: now + order.drive,
+    due_at: max(now + order.drive, order.ready_at()),
+    has_fee: volume == order.called_for() and volume < 400 and not order.is_excused,
+  }
 
-  if @orders[at].remaining() == 0 { @orders[at].is_excused = false }
+  expect trip.due_at + order.pouring(volume) <= trip.expires_at
+  @add_trip(at, trip, ticket)
+  left = @orders[at].remaining()
+  is_short = volume < planned or (left < 400 and not trip.has_fee)
+  @orders[at].is_excused = left > 0 and (order.is_excused or is_short)
 }
 
 // Records the newest load that's on the road.
@@ -119,7 +215,9 @@ fn Plant.record(edit self, at: Int, result: Result) {
     :left(_, :most) => volume * 9 / 10
   }
 
-  visit = json.object().put("arrived_at", Clock.now()).put("finished_at", Clock.now())
+  now = Clock.now()
+  visit = json.object().put("arrived_at", now).put("finished_at", now)
+  order.trips[index].finished_at = now
   var body = json.object().put("poured", CubicMetres.units(poured)).object("visit", visit)
   order.trips[index].poured = poured
   if result is :left(why, _) {
@@ -144,27 +242,48 @@ fn Plant.divert_last(edit self, at: Int) {
     and @last_tickets.get(trip.truck) == (from.id, index + 1)
     and trip.strength >= to.strength
     and to.remaining() > 0
-    and Clock.now() + 10m < trip.expires_at
 
+  asked_at = Clock.now()
   offers = plant().get("/orders/{from.id}/tickets/{index + 1}/diversions")
   ticket = divert(from.id, to.id, index + 1)
-  expect (offers.status() == 200 and offers.int_at("orders.size") == 1) == (ticket.status() == 201)
+  is_offered = offers.status() == 200 and offers.int_at("orders.size") == 1
   if not is_allowed {
-    expect ticket.status() == 409
+    expect ticket.status() == 409 and not is_offered
     return
   }
 
-  // Only a queue at the other site, or the last seconds of the load's life, can stop it now.
+  // The server read its clock at some moment of each request, so the truck comes between these.
+  free_at = trip.finished_at else trip.expected_at
+  (soonest, latest) = (max(asked_at, free_at) + @between, max(Clock.now(), free_at) + @between)
+  wanted = min(trip.volume - (trip.poured else 0), to.remaining())
+  if is_offered {
+    offered_at = moment(offers, "orders.0.expected_at")
+    expect soonest <= offered_at <= latest
+    expect hundredths(offers, "orders.0.volume") == to.takes(wanted, offered_at, trip)
+  } else {
+    expect is_refused(ticket, "too_old")
+  }
+
   if is_refused(ticket, "too_old") {
-    expect to.trips.any(other => other.poured is none) or Clock.now() + 10m + 5s > trip.expires_at
+    expect to.takes(wanted, latest, trip) == 0
     return
   }
 
-  volume = hundredths(ticket, "volume")
-  expect volume <= trip.volume - (trip.poured else 0)
-  expect Clock.now() + 10m + 2250ms * volume <= trip.expires_at + 1s  // at 16 m³ an hour
+  expected_at = moment(ticket, "expected_at")
+  expect soonest <= expected_at <= latest
+  volume = to.takes(wanted, expected_at, trip)
   @orders[at].trips[index].diverted = volume
-  @add_trip(1 - at, Trip { ..trip, volume, has_fee: false, poured: none, why: none, diverted: 0 })
+  diverted = Trip {
+    truck: trip.truck,
+    volume,
+    strength: trip.strength,
+    expires_at: trip.expires_at,
+    expected_at,
+    due_at: max(expected_at, to.ready_at()),
+    has_fee: false,
+  }
+
+  @add_trip(1 - at, diverted, ticket)
   @orders[1 - at].is_excused = @orders[1 - at].remaining() > 0
 }
 
@@ -181,9 +300,16 @@ fn Plant.call_quantity(edit self, at: Int, extra: Int) {
   }
 }
 
+fn Plant.postpone(edit self, at: Int) {
+  edit order = @orders[at]
+  order.starts_at = Clock.now() + 45m
+  body = json.object().put("starts_at", order.starts_at).finish()
+  expect plant().put("/orders/{order.id}/start", body).status() == 200
+}
+
 fn Plant.act(edit self, action: Action) {
   match action {
-    :send(site) => @send(Int(site))
+    :send(site, truck, sending) => @send(Int(site), truck, sending)
     :record(site, result) => @record(Int(site), result)
     :deliver(site, result) => {
       @send(Int(site))
@@ -196,6 +322,7 @@ fn Plant.act(edit self, action: Action) {
     }
     :divert_last(site) => @divert_last(Int(site))
     :call_quantity(site, extra) => @call_quantity(Int(site), extra)
+    :postpone(site) => @postpone(Int(site))
     :pass_time => move_clock(35m)
     :crash => {
       kill()
@@ -204,18 +331,42 @@ fn Plant.act(edit self, action: Action) {
   }
 }
 
-fn run_day(day: [Action]) {
-  test_db.run(main.main, database.Migrations.steps, () => {
-    open_plant()
-    (ann, bo) = (add_builder("ann"), add_builder("bo"))
-    set_travel(ann, bo, 10)
-    var model = Plant {
-      orders: [
-        Ledger { id: ann.order(17), strength: 30, quantity: 1700 },
-        Ledger { id: bo.order(10, mix_id: 3), strength: 20, quantity: 1000 },
-      ],
-    }
+fn place_order(
+  builder: Builder,
+  quantity: Int,
+  mix_id: Int,
+  pace: Pace,
+  distance: Distance,
+) -> Ledger {
+  body = order_body(builder, CubicMetres.units(quantity), mix_id, pace.rate)
+  Ledger {
+    id: builder.buyer.post("/orders", body).int_at("id"),
+    strength: if mix_id == 1 { 30 } else { 20 },
+    rate: pace.rate,
+    drive: 1m * distance.minutes,
+    starts_at: json.decode<Moment>(`"2027-03-01T09:30:00Z"`),
+    quantity,
+  }
+}
 
+fn open_day(setting: Setting) -> Plant {
+  open_plant()
+  expect plant().post("/trucks", `{"name":"T6","capacity":3}`).status() == 201
+  (first, second) = setting.distances
+  (ann, bo) = (add_builder("ann", first.minutes), add_builder("bo", second.minutes))
+  if setting.has_shortcut { set_travel(ann, bo, 10) }
+  Plant {
+    orders: [
+      place_order(ann, 1700, mix_id: 1, setting.paces.0, first),
+      place_order(bo, 1000, mix_id: 3, setting.paces.1, second),
+    ],
+    between: if setting.has_shortcut { 10m } else { 1m * (first.minutes + second.minutes) },
+  }
+}
+
+fn run_day(setting: Setting, day: [Action]) {
+  test_db.run(main.main, database.Migrations.steps, () => {
+    var model = open_day(setting)
     for action in day {
       model.act(action)
       for order in model.orders {
@@ -230,13 +381,19 @@ fn run_day(day: [Action]) {
   })
 }
 
-test "the server agrees with a plain ledger" (day: Day) {
+test "the server agrees with a plain ledger" (setting: Setting, day: Day) {
   set_time_limit(5m)
-  run_day(day)
+  run_day(setting, day)
 }
 
 test "a load goes there and back, and a shortfall is excused after a crash" {
-  run_day([
+  setting = Setting {
+    paces: (:steady, :steady),
+    distances: (:middling, :middling),
+    has_shortcut: true,
+  }
+
+  run_day(setting, [
     :turn_away(:first, :site_not_ready, :nothing),
     :record(:second, :left(:not_needed, :half)),
     :divert_last(:second),
