@@ -1,5 +1,6 @@
 // Runs generated days at the plant on the real server, beside a plain ledger that's written from
-// the spec and NOTES.md, and calls nothing in rules/. Volumes are in hundredths of a cubic metre.
+// the spec and NOTES.md, and calls nothing in rules/. Volumes are in hundredths of a cubic metre,
+// and money is in cents.
 import json
 import keys
 import server/db { Schema }
@@ -10,7 +11,7 @@ import ./helpers {
   Builder, add_builder, batch, divert, is_refused, open_plant, order_body, plant, set_travel,
 }
 import ./main
-import ./rules/units { CubicMetres }
+import ./rules/units { CubicMetres, Money }
 
 with scenarios
 with keys.Keys, KeyChecks = helpers.server_keys()
@@ -46,13 +47,24 @@ type Sending = when_due | at_once | half_full
 type Why = not_needed | site_not_ready | late | off_spec
 type Portion = nothing | half | most
 type Result = poured | left(Why, Portion)
+
+// How late a truck comes, how long it stays, and how far the foreman's phone is ahead.
+table Stay    | late: Duration | length: Duration | ahead: Duration {
+  brief       | 0m             | 5m               | 0m
+  long        | 0m             | 47m + 30s        | 0m
+  delayed     | 12m            | 31m              | 0m
+  still_there | 0m             | 14m              | 4m
+}
+
 type Extra = Int where -300 <= it <= 900
 
 type Action =
   | send(Site, Truck, Sending)
-  | record(Site, Result)
-  | deliver(Site, Result)
-  | turn_away(Site, Why, Portion)
+  | record(Site, Result, Stay)
+  | deliver(Site, Result, Stay)
+  | deliver_two(Site, Result, Stay, Stay)
+  | turn_away(Site, Why, Portion, Stay)
+  | call_off(Site, Why)
   | divert_last(Site)
   | call_quantity(Site, Extra)
   | postpone(Site)
@@ -69,15 +81,58 @@ data Trip {
   expected_at: Moment,
   due_at: Moment,
   has_fee: Bool,
+  arrived_at: Moment? = none,
   finished_at: Moment? = none,
   poured: Int? = none,
   why: Why? = none,
   diverted: Int = 0,
 }
 
+// What the plant was selling when an order was placed. `waiting` is the charge for a minute.
+data Terms {
+  mix_id: Int,
+  strength: Int,
+  price: Int,
+  minimum: Int,
+  fee: Int,
+  free_minutes: Int,
+  waiting: Int,
+}
+
+const first_terms = Terms {
+  mix_id: 1,
+  strength: 30,
+  price: 11_235,
+  minimum: 400,
+  fee: 7500,
+  free_minutes: 30,
+  waiting: 150,
+}
+
+const second_terms = Terms {
+  mix_id: 3,
+  strength: 20,
+  price: 8749,
+  minimum: 450,
+  fee: 6050,
+  free_minutes: 10,
+  waiting: 225,
+}
+
+// Neither order should notice these.
+const later_terms = Terms {
+  mix_id: 1,
+  strength: 30,
+  price: 20_000,
+  minimum: 700,
+  fee: 50_000,
+  free_minutes: 0,
+  waiting: 900,
+}
+
 data Ledger {
   id: Int,
-  strength: Int,
+  terms: Terms,
   rate: Int,
   drive: Duration,
   starts_at: Moment,
@@ -124,14 +179,58 @@ fn Ledger.called_for(self) -> Int { @pourable(@remaining(), 90m - @drive) }
 fn Ledger.next_volume(self, truck: Truck) -> Int {
   most = min(truck.capacity, @called_for())
   trucks = @remaining().ceil_div(most)
-  if trucks * 400 > @remaining() { most } else { min(most, @remaining() - (trucks - 1) * 400) }
+  if trucks * @terms.minimum > @remaining() { return most }
+  min(most, @remaining() - (trucks - 1) * @terms.minimum)
 }
 
-// In cents, at 100.00 a cubic metre. No truck stays long enough to be charged for waiting.
-fn Trip.cost(self) -> Int {
-  poured = @poured else return 0
-  if @why is some(:late | :off_spec) { return poured * 100 }
-  (@volume - @diverted) * 100 + if @has_fee { 7500 } else { 0 }
+data Charges { concrete: Int = 0, small_load: Int = 0, waiting: Int = 0 }
+
+// Plays the trucks' visits in the order that they came, at a site that keeps to its rate.
+fn Ledger.charges(self) -> List<Charges> {
+  var charges = List.filled(@trips.size, Charges {}), site_free_at = Moment.epoch()
+  indexes = List.filled_by(@trips.size, index => index)
+  for index in indexes.sorted_by(index => @trips[index].arrived_at else Moment.epoch()) {
+    trip = @trips[index]
+    poured = trip.poured else continue
+    var waited = 0
+    if trip.arrived_at is some(arrived_at) and trip.finished_at is some(finished_at) {
+      turn = max(site_free_at, max(arrived_at, trip.due_at))
+      while turn + 1m * (@terms.free_minutes + waited + 1) <= finished_at { waited += 1 }
+      if poured > 0 {
+        site_free_at = max(site_free_at, min(turn + @pouring(poured), finished_at))
+      }
+    }
+
+    charges[index] = if trip.why is some(:late | :off_spec) {
+      Charges { concrete: @cost(poured) }
+    } else {
+      Charges {
+        concrete: @cost(trip.volume - trip.diverted),
+        small_load: if trip.has_fee { @terms.fee } else { 0 },
+        waiting: waited * @terms.waiting,
+      }
+    }
+  }
+
+  charges
+}
+
+fn Ledger.cost(self, volume: Int) -> Int {
+  exact = volume * @terms.price
+  exact / 100 + if exact % 100 >= 50 { 1 } else { 0 }
+}
+
+fn Ledger.check_bill(self, bill: Reply) {
+  charges = @charges()
+  shown = List.filled_by(bill.int_at("lines.size"), at => Charges {
+    concrete: hundredths(bill, "lines.{at}.concrete"),
+    small_load: hundredths(bill, "lines.{at}.small_load"),
+    waiting: hundredths(bill, "lines.{at}.waiting"),
+  })
+
+  expect shown == charges
+  expect hundredths(bill, "total")
+    == charges.sum(line => line.concrete + line.small_load + line.waiting)
 }
 
 fn hundredths(reply: Reply, path: Str) -> Int {
@@ -189,22 +288,22 @@ fn Plant.send(edit self, at: Int, size: Truck = :large, sending: Sending = :when
   trip = Trip {
     truck,
     volume,
-    strength: order.strength,
+    strength: order.terms.strength,
     expires_at: now + 90m,
     expected_at: now + order.drive,
     due_at: max(now + order.drive, order.ready_at()),
-    has_fee: volume == order.called_for() and volume < 400 and not order.is_excused,
+    has_fee: volume == order.called_for() and volume < order.terms.minimum and not order.is_excused,
   }
 
   expect trip.due_at + order.pouring(volume) <= trip.expires_at
   @add_trip(at, trip, ticket)
   left = @orders[at].remaining()
-  is_short = volume < planned or (left < 400 and not trip.has_fee)
+  is_short = volume < planned or (left < order.terms.minimum and not trip.has_fee)
   @orders[at].is_excused = left > 0 and (order.is_excused or is_short)
 }
 
-// Records the newest load that's on the road.
-fn Plant.record(edit self, at: Int, result: Result) {
+// Records the newest load that's on the road, once its stay is over. With no stay, it never came.
+fn Plant.record(edit self, at: Int, result: Result, stay: Stay?) {
   edit order = @orders[at]
   index = order.trips.find_last_where(trip => trip.poured is none) else return
   (volume, was_remaining) = (order.trips[index].volume, order.remaining())
@@ -215,10 +314,19 @@ fn Plant.record(edit self, at: Int, result: Result) {
     :left(_, :most) => volume * 9 / 10
   }
 
-  now = Clock.now()
-  visit = json.object().put("arrived_at", now).put("finished_at", now)
-  order.trips[index].finished_at = now
-  var body = json.object().put("poured", CubicMetres.units(poured)).object("visit", visit)
+  var body = json.object().put("poured", CubicMetres.units(poured))
+  if stay is some(visit) {
+    arrived_at = order.trips[index].expected_at + visit.late
+    finished_at = arrived_at + visit.length
+    move_clock(max(finished_at - visit.ahead - Clock.now(), 0s))
+    body = body.object(
+      "visit",
+      json.object().put("arrived_at", arrived_at).put("finished_at", finished_at),
+    )
+    order.trips[index].arrived_at = arrived_at
+    order.trips[index].finished_at = finished_at
+  }
+
   order.trips[index].poured = poured
   if result is :left(why, _) {
     body = body.put("reason", why.name)
@@ -239,8 +347,9 @@ fn Plant.divert_last(edit self, at: Int) {
   index = from.trips.find_last_where(trip => trip.why is not none) else return
   trip = from.trips[index]
   is_allowed = trip.why is not some(:off_spec)
+    and (trip.why is not some(:late) or trip.arrived_at is not none)
     and @last_tickets.get(trip.truck) == (from.id, index + 1)
-    and trip.strength >= to.strength
+    and trip.strength >= to.terms.strength
     and to.remaining() > 0
 
   asked_at = Clock.now()
@@ -310,14 +419,25 @@ fn Plant.postpone(edit self, at: Int) {
 fn Plant.act(edit self, action: Action) {
   match action {
     :send(site, truck, sending) => @send(Int(site), truck, sending)
-    :record(site, result) => @record(Int(site), result)
-    :deliver(site, result) => {
+    :record(site, result, stay) => @record(Int(site), result, stay)
+    :deliver(site, result, stay) => {
       @send(Int(site))
-      @record(Int(site), result)
+      @record(Int(site), result, stay)
     }
-    :turn_away(site, why, portion) => {
+    :deliver_two(site, result, first_stay, second_stay) => {
       @send(Int(site))
-      @record(Int(site), :left(why, portion))
+      @send(Int(site), sending: :at_once)
+      @record(Int(site), :poured, second_stay)
+      @record(Int(site), result, first_stay)
+    }
+    :turn_away(site, why, portion, stay) => {
+      @send(Int(site))
+      @record(Int(site), :left(why, portion), stay)
+      @divert_last(Int(site))
+    }
+    :call_off(site, why) => {
+      @send(Int(site))
+      @record(Int(site), :left(why, :nothing), none)
       @divert_last(Int(site))
     }
     :divert_last(site) => @divert_last(Int(site))
@@ -331,17 +451,38 @@ fn Plant.act(edit self, action: Action) {
   }
 }
 
+// Pours what's still on the road, calls that the final quantity, and invoices it.
+fn Plant.close(edit self, at: Int) {
+  while @orders[at].trips.any(trip => trip.poured is none) { @record(at, :poured, :long) }
+  order = @orders[at]
+  body = json.object().put("quantity", CubicMetres.units(order.supplied())).put("is_final", true)
+  expect plant().put("/orders/{order.id}/quantity", body.finish()).status() == 200
+  order.check_bill(plant().post("/orders/{order.id}/invoice", ""))
+}
+
+fn set_terms(terms: Terms) {
+  tariff = json.object()
+    .put("minimum_load", CubicMetres.units(terms.minimum))
+    .put("small_load_fee", Money.units(terms.fee))
+    .put("free_minutes", terms.free_minutes)
+    .put("waiting_per_minute", Money.units(terms.waiting))
+  expect plant().put("/tariff", tariff.finish()).status() == 204
+  price = json.object().put("price", Money.units(terms.price))
+  expect plant().put("/mixes/{terms.mix_id}/price", price.finish()).status() == 204
+}
+
 fn place_order(
   builder: Builder,
   quantity: Int,
-  mix_id: Int,
+  terms: Terms,
   pace: Pace,
   distance: Distance,
 ) -> Ledger {
-  body = order_body(builder, CubicMetres.units(quantity), mix_id, pace.rate)
+  set_terms(terms)
+  body = order_body(builder, CubicMetres.units(quantity), terms.mix_id, pace.rate)
   Ledger {
     id: builder.buyer.post("/orders", body).int_at("id"),
-    strength: if mix_id == 1 { 30 } else { 20 },
+    terms,
     rate: pace.rate,
     drive: 1m * distance.minutes,
     starts_at: json.decode<Moment>(`"2027-03-01T09:30:00Z"`),
@@ -357,8 +498,8 @@ fn open_day(setting: Setting) -> Plant {
   if setting.has_shortcut { set_travel(ann, bo, 10) }
   Plant {
     orders: [
-      place_order(ann, 1700, mix_id: 1, setting.paces.0, first),
-      place_order(bo, 1000, mix_id: 3, setting.paces.1, second),
+      place_order(ann, 1700, first_terms, setting.paces.0, first),
+      place_order(bo, 1000, second_terms, setting.paces.1, second),
     ],
     between: if setting.has_shortcut { 10m } else { 1m * (first.minutes + second.minutes) },
   }
@@ -367,6 +508,7 @@ fn open_day(setting: Setting) -> Plant {
 fn run_day(setting: Setting, day: [Action]) {
   test_db.run(main.main, database.Migrations.steps, () => {
     var model = open_day(setting)
+    set_terms(later_terms)
     for action in day {
       model.act(action)
       for order in model.orders {
@@ -374,10 +516,11 @@ fn run_day(setting: Setting, day: [Action]) {
         expect hundredths(shown, "quantity") == order.quantity
         expect hundredths(shown, "remaining") == order.remaining()
         expect shown.int_at("tickets.size") == order.trips.size
-        expect hundredths(plant().get("/orders/{order.id}/bill"), "total")
-          == order.trips.sum(trip => trip.cost())
+        order.check_bill(plant().get("/orders/{order.id}/bill"))
       }
     }
+
+    for at in 0..2 { model.close(at) }
   })
 }
 
@@ -394,14 +537,23 @@ test "a load goes there and back, and a shortfall is excused after a crash" {
   }
 
   run_day(setting, [
-    :turn_away(:first, :site_not_ready, :nothing),
-    :record(:second, :left(:not_needed, :half)),
+    :turn_away(:first, :site_not_ready, :nothing, :brief),
+    :record(:second, :left(:not_needed, :half), :brief),
     :divert_last(:second),
-    :record(:first, :left(:off_spec, :most)),
+    :record(:first, :left(:off_spec, :most), :brief),
     :call_quantity(:first, 150),
     :crash,
-    :deliver(:first, :poured),
+    :deliver(:first, :poured, :brief),
     :call_quantity(:first, 50),
-    :deliver(:first, :poured),
+    :deliver(:first, :poured, :brief),
+  ])
+}
+
+test "a far site keeps a load waiting, and what's left of it is poured at a near one" {
+  setting = Setting { paces: (:steady, :brisk), distances: (:far, :near), has_shortcut: false }
+  run_day(setting, [
+    :turn_away(:first, :site_not_ready, :half, each(:delayed, :still_there)),
+    :record(:second, :poured, :long),
+    :deliver_two(:first, :poured, :long, :long),
   ])
 }
