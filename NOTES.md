@@ -8,6 +8,7 @@ SPEC.md is a brief, so these were decided without the owner.
 - **Is it enough for a diverted load to arrive in time?** No: it also has to be poured, at the receiving order's rate, within its working life.
 - **How far does a plant shortfall excuse small loads?** Until the order is fully batched again, even if the builder changes the quantity meanwhile. A top-up that's called after that pays the fee.
 - **Does a builder pay for concrete that they send back, or refuse for their own reasons?** Yes, at the order's price, apart from what's diverted to another order.
+- **May builders tell how busy the plant is?** Yes: ids count up across all builders, so a new order's id gives away how many there have been, though nothing about them. A diverted ticket also shows its truck, mix and times, but not whose it was.
 
 ## Rules that must always hold
 1. **My remainder is never batched twice.** Loads on the road count against my order, and no ticket takes it past my quantity.

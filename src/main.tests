@@ -1,12 +1,14 @@
 // Scenes about accounts, about what the plant sets up before it takes orders, and about every
 // route.
 import json
+import sql
 import server/access_test { Customer }
 import server/db { Schema }
 import server/request_search
-import server/scenarios { anonymous }
+import server/scenarios { Reply, anonymous }
 import server/test_db
-import ./helpers { add_builder, is_refused, mix_body, plant, tariff_body }
+import server/two_worlds
+import ./helpers { Builder, add_builder, is_refused, mix_body, plant, tariff_body }
 
 with scenarios
 with Keys, KeyChecks = helpers.server_keys()
@@ -96,6 +98,15 @@ fn with_plant(scene: fn()) {
   })
 }
 
+// An order is shown without any names, so a leak of one is known by its long id.
+fn with_long_ids(scene: fn()) {
+  long_ids: Sql = "select setval('pour_order_id_seq', 731905482616000)"
+  test_db.run(main, database.Migrations.steps, inserts: [long_ids], () => {
+    helpers.open_plant()
+    scene()
+  })
+}
+
 // Leaves the builder with an invoice, a refused load, a load on the road and orders to fill.
 fn set_up_builder(name: Str) -> Customer {
   builder = add_builder(name)
@@ -131,11 +142,52 @@ fn set_up_builder(name: Str) -> Customer {
 // This finds each route by itself, and fails if one builder can see or change another's data.
 test "each route keeps builders apart" {
   set_time_limit(5m)
-  access_test.run(with_plant, set_up_builder, [
+  access_test.run(with_long_ids, set_up_builder, [
     :shared("GET /mixes"),
     :shared("GET /tariff"),
     :shared_input("POST /orders", "mix_id"),
   ])
+}
+
+// Fills an order of 3 m³, and invoices it.
+fn Builder.finish(self, id: Int) -> Reply {
+  _ = helpers.batch(id, truck: 2)
+  _ = @record(id, 1, `{"poured":0,"reason":"not_needed"}`)
+  _ = @call_final(id, 0)
+  invoice = plant().post("/orders/{id}/invoice", "")
+  expect invoice.status() == 201
+  invoice
+}
+
+test "a builder can't tell what another has ordered, been sent or been billed" {
+  set_time_limit(5m)
+  two_worlds.run(with_long_ids, worlds => {
+    (ann, bo) = (add_builder("ann"), add_builder("bo"))
+    _ = helpers.batch(bo.order(17), truck: 1)
+    _ = worlds.secretly_either(
+      owner: ann.buyer,
+      outsiders: [bo.buyer, bo.foreman, anonymous()],
+      () => ann.finish(ann.order(3)),
+      () => ann.buyer.post("/orders", helpers.order_body(ann, 40, mix_id: 2, rate: 25)),
+    )
+    worlds.also_get(["/orders?only_open=true", "/orders?limit=1"])
+  })
+}
+
+// The id of a new order does tell how many the plant has taken (NOTES.md).
+test "a builder can't tell another's order from one that doesn't exist" {
+  set_time_limit(5m)
+  two_worlds.run(with_long_ids, except: ["POST /orders"], worlds => {
+    (ann, bo) = (add_builder("ann"), add_builder("bo"))
+    _ = helpers.batch(bo.order(17), truck: 1)
+    _ = worlds.secretly(owner: ann.buyer, outsiders: [bo.buyer, bo.foreman, anonymous()], () => {
+      placed = ann.buyer.post("/orders", helpers.order_body(ann, 3))
+      _ = ann.finish(placed.int_at("id"))
+      placed
+    })
+
+    worlds.also_get(["/orders?only_open=true", "/orders?limit=1"])
+  })
 }
 
 // Each seed takes about 20 s, so this keeps to a few of the 128.
