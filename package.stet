@@ -13,4 +13,5 @@ limits src/main.stet
 
   // Tickets are only written from a Pour, and the rules reach nothing outside themselves.
   only src/pours may use src/access.User.tickets
+  only src/pours may use src/rules/pour.Pour.new
   only src/main, src/access, src/pours, src/routes/ may use ports

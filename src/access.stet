@@ -90,7 +90,12 @@ pub fn accounts_for_staff(staff: Staff<Text>) -> sql.Writable<Accounts, sql.Ever
 }
 
 pub type Mixes {}
-Mixes is tables.Shared { name = "mix" }
+
+// An order refers to its mix, site and tariff, so what it was placed on is fixed in those tables.
+Mixes is tables.Shared {
+  name = "mix"
+  fixed = ["strength_mpa", "exposure_class", "slump_class", "aggregate_mm", "life_minutes"]
+}
 
 pub fn mixes() -> sql.Rows<Mixes> { Mixes.rows().read_only() }
 pub fn mixes_for_staff(_: Staff<Text>) -> sql.Writable<Mixes, sql.Everyone> { Mixes.rows() }
@@ -106,7 +111,7 @@ pub type Sites {}
 
 Sites is tables.Shared {
   name = "site"
-  fixed = ["builder_id"]
+  fixed = ["builder_id", "travel_minutes"]
 }
 
 pub fn sites_for_staff(_: Staff<Text>) -> sql.Writable<Sites, sql.Everyone> { Sites.rows() }
@@ -117,7 +122,11 @@ pub fn User.sites(self) -> sql.Rows<Sites> {
 }
 
 pub type Tariffs {}
-Tariffs is tables.Shared { name = "tariff" }
+
+Tariffs is tables.Shared {
+  name = "tariff"
+  fixed = ["minimum_load", "small_load_fee", "free_minutes", "waiting_per_minute"]
+}
 
 pub fn tariffs() -> sql.Rows<Tariffs> { Tariffs.rows().read_only() }
 pub fn tariffs_for_staff(_: Staff<Text>) -> sql.Writable<Tariffs, sql.Everyone> { Tariffs.rows() }

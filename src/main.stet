@@ -11,6 +11,7 @@ import server/db { Db, Tx }
 import server/http
 import ./access { Role }
 import ./database
+import ./pours
 import ./routes/accounts
 import ./routes/bills
 import ./routes/diversions
@@ -20,6 +21,23 @@ import ./routes/sites
 import ./routes/tariffs
 import ./routes/tickets
 import ./routes/trucks
+
+// Once an order is placed, only `pours.save` writes it, so every change has been through rules/.
+// Don't list a function here that updates an order or a ticket.
+claim never uses Db.write except [
+  pours.save,
+  orders.place_order,
+  bills.save_invoice,
+  accounts.add_builder,
+  accounts.add_account,
+  accounts.replace_token,
+  mixes.add_mix,
+  mixes.set_price,
+  sites.add_site,
+  sites.set_travel,
+  tariffs.set_tariff,
+  trucks.add_truck,
+]
 
 fn add_routes(edit router: http.Router<Text>) {
   accounts.add_routes(edit router)

@@ -8,6 +8,7 @@ import server/verbs { Verbs }
 import /src/access { Buyer, Dispatcher }
 import /src/pours
 import /src/rules/billing { Bill }
+import /src/rules/pour { Pour }
 
 pub fn add_routes(edit router: http.Router<Text>) {
   router.query("GET /orders/:id/bill", show_bill)
@@ -34,7 +35,11 @@ fn show_bill(buyer: Buyer, edit tx: Tx, id: Int) -> BillView {
 
 fn issue_invoice(dispatcher: Dispatcher, edit tx: Tx, id: Int) -> Created<BillView> {
   pour = pours.change(edit tx, dispatcher.user, id, pour => pour.invoice())
+  Created(save_invoice(edit tx, dispatcher, pour).view())
+}
+
+fn save_invoice(edit tx: Tx, dispatcher: Dispatcher, pour: Pour) -> Invoice {
   invoice = Invoice { invoiced_at: Clock.now(), bill: json.AsText(billing.bill(pour)) }
-  tx.insert(dispatcher.invoices().under_parent(id), invoice)
-  Created(invoice.view())
+  tx.insert(dispatcher.invoices().under_parent(pour.order.id), invoice)
+  invoice
 }
