@@ -34,7 +34,7 @@ Quantities
 Diversions
 - The receiving order takes the least of what's left, what it needs and what it can pour in time, at its own price and with no small-load fee. The rest is wasted.
 - A diverted load that's refused may be diverted again, and keeps its first expiry. No load can be diverted once its truck has a later ticket.
-- The truck is taken to be waiting at the site that refused it. One that was called off on its way is taken to carry on to there first.
+- The truck is taken to be waiting at the site that refused it, and can't leave before its recorded finish. One that was called off on its way is taken to carry on to there first.
 - If the plant hasn't set the drive between two sites, it's timed by way of the plant.
 
 Bills
