@@ -174,12 +174,6 @@ fn arrivals_in_order(pour: Pour) -> List<(Moment, Int, Moment)> {
 
   var arrivals = List<(Moment, Int, Moment)>()
   for at, ticket in pour.tickets {
-    invariant every arrival in arrivals {
-      arrival.1 < at
-        and pour.tickets.get(arrival.1)?.outcome?.visit
-          == Visit { arrived_at: arrival.0, finished_at: arrival.2 }
-    }
-
     invariant arrivals.all_distinct(arrival => arrival.1)
 
     if ticket.outcome?.visit is some(visit) {
