@@ -34,6 +34,20 @@ test "a site that's near isn't sent a load that would go off in its queue" {
   expect busy.could_take(refused().leftover(1, c30, at(60)), 1m) fails :too_old
 }
 
+test "a load that overtakes a diverted one doesn't leave room for a third" {
+  var far = refused(), next_door = new_pour(8, id: 3), busy = new_pour(40, id: 2)
+  divert(edit far, 1, edit busy, c30, 30m, at(40))
+  busy.batch(truck, none, at(40))
+  expect busy.tickets.map(ticket => (ticket.load.expected_at, ticket.load.due_at))
+    == [(at(70), at(70)), (at(60), at(100))]
+
+  // Those two keep the site pouring until minute 130, which is when this one expires.
+  next_door.batch(truck, none, at(40))
+  next_door.record(1, never_came(:not_needed), at(45))
+  expect divert(edit next_door, 1, edit busy, c30, 1m, at(45)) fails :too_old
+  expect busy.next_load(8, at(45))?.due_at == at(130)
+}
+
 test "a load stands in only for the same mix, or a weaker one" {
   leftover = refused().leftover(1, c30, at(40))
   expect new_pour(8, id: 2, grade: Grade { ..c30, strength_mpa: 20 })
