@@ -58,6 +58,14 @@ pub type Pour {
     }
   }
 
+  // The site's time is never promised twice: the next load is due once this one has been poured.
+  claim every method {
+    if @tickets.size > (old @tickets).size and @tickets.last() is some(new) {
+      new.load.due_at >= old @ready_at()
+        and @ready_at() == new.load.due_at + pouring_time(new.load.volume, @order.rate)
+    }
+  }
+
   // The remainder is never batched twice.
   claim every method {
     if @tickets.size > (old @tickets).size { supplied(@tickets) <= @progress.quantity }
@@ -300,6 +308,7 @@ fn Pour.add_ticket(edit self, ticket: Ticket, is_short: Bool) {
   proved require not @progress.is_invoiced
   proved require ticket.outcome is none and ticket.load.volume <= @remaining()
   proved require is_in_time(ticket.load, @order)
+  proved require ticket.load.due_at == max(ticket.load.expected_at, @ready_at())
   proved require not (ticket.load.has_small_load_fee and @progress.is_making_up)
 
   left = @remaining() - ticket.load.volume
