@@ -22,7 +22,7 @@ SPEC.md is a brief, so these were decided without the owner.
 ## Other rules
 Loads
 - A load fills its truck, but is no more than the site can pour within the working life. It's made smaller if that keeps the later loads at the minimum, so 17 m³ goes as 8, 5 and 4.
-- The next load is due when the site should have poured what's been sent, going by the last recorded finish and the order's rate. It may be batched early, unless it would be too old to pour.
+- The next load is due when the site should have poured what's been sent, going by the last recorded finish and the order's rate. Loads on the road are taken in the order of their tickets, so a new one, batched or diverted, is due after them all. It may be batched early, unless it would be too old to pour.
 - A load counts against its order, and keeps its truck, until somebody records it. The plant may do that too, as for a breakdown.
 - A recorded time may be up to 5 minutes ahead of the server's clock. Concrete that was poured after its working life is still recorded and billed.
 

@@ -155,11 +155,11 @@ fn Ledger.pourable(self, limit: Int, time: Duration) -> Int {
   0
 }
 
-// The site pours the loads that are on the road as they come, and gives up on one that expires.
+// The site pours the loads that are on the road in ticket order, and gives up on one that expires.
 fn Ledger.ready_at(self) -> Moment {
   var ready_at = @trips.filter_map(trip => trip.finished_at).max() else @starts_at
   ready_at = max(ready_at, @starts_at)
-  for trip in @trips.sorted_by(trip => trip.expected_at) {
+  for trip in @trips {
     if trip.poured is not none or trip.expires_at <= ready_at { continue }
     ready_at = min(max(ready_at, trip.expected_at) + @pouring(trip.volume), trip.expires_at)
   }

@@ -11,7 +11,7 @@ import ./order { Order }
 import ./outcome { Outcome }
 import ./refusal { Refusal }
 import ./ticket { Load, Source, Ticket }
-import ./units { CubicMetres, LoadSize, Volume }
+import ./units { CubicMetres, LoadSize, Rate, Volume }
 
 // The part of an order that changes. The quantity is an estimate until it's final.
 pub data Progress is Row {
@@ -173,15 +173,26 @@ pub fn Pour.ready_at(self) -> Moment {
       or (ticket.outcome is none and result <= ticket.load.expires_at)
   }
 
-  var ready_at = @progress.starts_at
-  for ticket in @tickets {
-    if ticket.outcome?.visit is some(visit) { ready_at = max(ready_at, visit.finished_at) }
+  poured_by(@tickets, @order.rate, last_finish(@tickets, @progress.starts_at))
+}
+
+fn last_finish(tickets: [Ticket], starts_at: Moment) -> Moment {
+  var finished_at = starts_at
+  for ticket in tickets {
+    if ticket.outcome?.visit is some(visit) { finished_at = max(finished_at, visit.finished_at) }
   }
 
-  coming = @tickets.filter(ticket => ticket.outcome is none)
-  for ticket in coming.sorted_by(ticket => ticket.load.expected_at) {
+  finished_at
+}
+
+// When a site that's free at `free_at` should have poured the loads that are on the road. Each was
+// given its time after those before it, and keeps that place even if its truck gets there sooner.
+fn poured_by(tickets: [Ticket], rate: Rate, free_at: Moment) -> Moment {
+  var ready_at = free_at
+  for ticket in tickets {
+    if ticket.outcome is not none { continue }
     load = ticket.load
-    poured_at = max(ready_at, load.expected_at) + pouring_time(load.volume, @order.rate)
+    poured_at = max(ready_at, load.expected_at) + pouring_time(load.volume, rate)
 
     // A load can't hold the site up beyond its working life, as it would if the start was put back.
     ready_at = max(ready_at, min(poured_at, load.expires_at))
