@@ -61,6 +61,27 @@ test "a truck that overtakes another is poured first, at no cost" {
   expect bill(order).total == 1600
 }
 
+// Its loads are due at minutes 30 and 60.
+fn two_loads() -> Pour {
+  var order = new_pour(16)
+  for minute in [10, 20] { order.batch(truck, none, at(minute)) }
+  order
+}
+
+test "a site that pours a late truck before an early one, at its rate, pays for no waiting" {
+  var order = two_loads()
+  order.record(1, visited(8, none, 55, 85), at(120))
+  order.record(2, visited(8, none, 50, 115), at(120))
+  expect bill(order).lines.map(line => line.waiting_minutes) == [0, 0]
+}
+
+test "a truck that comes early doesn't excuse keeping the one before it waiting" {
+  var order = two_loads()
+  order.record(1, visited(8, none, 45, 120), at(150))
+  order.record(2, visited(8, none, 40, 150), at(150))
+  expect bill(order).lines.map(line => line.waiting_minutes) == [45, 45]
+}
+
 test "a load that's sent on still pays for its waiting, and for its fee" {
   var first = one_load(3), second = new_pour(3, id: 2)
   first.record(1, visited(0, :site_not_ready, 30, 70), at(70))
