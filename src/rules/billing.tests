@@ -1,4 +1,4 @@
-import ./outcome { Reason }
+import ./outcome { Outcome, Reason }
 import ./samples { at, c30, never_came, new_pour, truck, visited }
 
 // Its one load is due at minute 30.
@@ -87,4 +87,80 @@ test "a load that's sent on still pays for its waiting, and for its fee" {
   first.record(1, visited(0, :site_not_ready, 30, 70), at(70))
   pour.divert(edit first, 1, edit second, c30, 10m, at(70))
   expect bill(first).lines == [Line { ticket: 1, waiting_minutes: 10, small_load: 75, waiting: 15 }]
+}
+
+// ## Pours whose waiting is known
+// These play out a day on site, and don't use the bill's own idea of a turn.
+
+type WholeLoad = Int where 1 <= it <= 8
+type Lateness = Int where -30 <= it <= 90
+
+// Of the trucks that are there, a site that may choose takes the one with the lowest `rank`.
+data Delivery { volume: WholeLoad, minutes_late: Lateness, rank: u8 }
+type Deliveries = List<Delivery> where it.size <= 6
+
+// No minute is free. Each load is due as the last should end, and is batched in good time.
+fn batched(deliveries: [Delivery]) -> Pour {
+  var order = new_pour(100, free_minutes: 0)
+  for delivery in deliveries {
+    order.batch(truck, LoadSize.units(delivery.volume * 100), order.ready_at() - 1h)
+  }
+
+  order
+}
+
+// Pours all of a load at 16 m³ an hour, and returns when it's finished.
+fn pour_load(edit order: Pour, index: Int, arrived_at: Moment, starts_at: Moment) -> Moment {
+  poured = order.tickets[index].load.volume
+  finished_at = starts_at + 1h * poured.units / 1600
+  outcome = Outcome { poured, reason: none, visit: Visit { arrived_at, finished_at } }
+  order.record(index + 1, outcome, finished_at)
+  finished_at
+}
+
+test "a site that keeps up pays for no queue, however the trucks come and whichever it takes" (
+  deliveries: Deliveries,
+  starts_early: Bool,
+) {
+  var order = batched(deliveries)
+  dues = order.tickets.map(ticket => ticket.load.due_at)
+  arrivals = List.filled_by(dues.size, index => dues[index] + 1m * deliveries[index].minutes_late)
+  var left = List.filled_by(dues.size, index => index)
+  var minutes = List.filled(dues.size, 0), now = at(0)
+
+  // It never stands idle while a truck is there and due.
+  while left
+        .map(index => if starts_early {
+          arrivals[index]
+        } else {
+          max(arrivals[index], dues[index])
+        })
+        .min()
+      is some(soonest) {
+    starts_at = max(now, soonest)
+    next = left
+        .filter(index => arrivals[index] <= starts_at)
+        .min_by(index => deliveries[index].rank)
+      else panic("a truck is there")
+    now = pour_load(edit order, next, arrivals[next], starts_at)
+    minutes[next] = max((now - max(starts_at, dues[next])) / 1m, 0)
+    left.retain(index => index != next)
+  }
+
+  expect bill(order).lines.map(line => line.waiting_minutes) == minutes
+}
+
+test "a site that's behind pays for that on every truck, however early they come" (
+  deliveries: Deliveries,
+  minutes_behind: u8,
+) {
+  var order = batched(deliveries), minutes = List<Int>()
+  for index, delivery in deliveries {
+    due_at = order.tickets[index].load.due_at
+    arrived_at = due_at - 1m * (delivery.minutes_late.abs() % 60)
+    finished_at = pour_load(edit order, index, arrived_at, due_at + 1m * Int(minutes_behind))
+    minutes.push((finished_at - due_at) / 1m)
+  }
+
+  expect bill(order).lines.map(line => line.waiting_minutes) == minutes
 }

@@ -4,7 +4,7 @@ import ./order { Order }
 import ./outcome { Outcome, Reason, Visit }
 import ./pour { Pour, Progress, Truck }
 import ./tariff { Tariff }
-import ./units { Rate, Volume }
+import ./units { Minutes, Rate, Volume }
 
 pub fn at(minute: Int) -> Moment { Moment.epoch() + 1m * minute }
 
@@ -26,7 +26,13 @@ const usual_tariff = Tariff {
 }
 
 // The site is 20 minutes away. At 16 m³ an hour, a full truck takes half an hour to pour.
-pub fn new_pour(quantity: Volume, rate: Rate = 16, id: Int = 1, grade: Grade = c30) -> Pour {
+pub fn new_pour(
+  quantity: Volume,
+  rate: Rate = 16,
+  id: Int = 1,
+  grade: Grade = c30,
+  free_minutes: Minutes = 30,
+) -> Pour {
   order = Order {
     id,
     builder_id: id,
@@ -36,7 +42,7 @@ pub fn new_pour(quantity: Volume, rate: Rate = 16, id: Int = 1, grade: Grade = c
     price: 100,
     travel_minutes: 20,
     grade,
-    tariff: usual_tariff,
+    tariff: Tariff { ..usual_tariff, free_minutes },
   }
 
   Pour(order, Progress { quantity, is_final: false, starts_at: at(30) }, [])
