@@ -42,6 +42,7 @@ Bills
 - Batching less than the next load, leaving a small remainder, or partly filling an order with a diverted load counts as a plant shortfall.
 - A load with any reason that's the plant's fault is billed for what was poured, with no fee and no waiting.
 - Waiting is the whole minutes on site past the free ones, pouring included. They count from when the truck has arrived, is due, and would have had its turn at the ordered rate.
+- A turn goes to the truck that has been there and due for longest, unless the one that the site really poured next was there by then.
 - Each load's concrete is rounded to the cent, half up. There's one currency, and no tax.
 
 Limits

@@ -185,29 +185,56 @@ fn Ledger.next_volume(self, truck: Truck) -> Int {
 
 data Charges { concrete: Int = 0, small_load: Int = 0, waiting: Int = 0 }
 
-// Plays the trucks' visits in the order that they came, at a site that keeps to its rate.
-fn Ledger.charges(self) -> List<Charges> {
-  var charges = List.filled(@trips.size, Charges {}), site_free_at = Moment.epoch()
-  indexes = List.filled_by(@trips.size, index => index)
-  for index in indexes.sorted_by(index => @trips[index].arrived_at else Moment.epoch()) {
-    trip = @trips[index]
-    poured = trip.poured else continue
-    var waited = 0
-    if trip.arrived_at is some(arrived_at) and trip.finished_at is some(finished_at) {
-      turn = max(site_free_at, max(arrived_at, trip.due_at))
-      while turn + 1m * (@terms.free_minutes + waited + 1) <= finished_at { waited += 1 }
-      if poured > 0 {
-        site_free_at = max(site_free_at, min(turn + @pouring(poured), finished_at))
-      }
+// A truck that reached the site. It waits from when it's there and due.
+data Caller { index: Int, arrived_at: Moment, waits_from: Moment, finished_at: Moment, poured: Int }
+
+// Plays the trucks' visits at a site that keeps to its rate, and gives each one's charged minutes.
+fn Ledger.minutes_waited(self) -> List<Int> {
+  var queue = List<Caller>()
+  for index, trip in @trips {
+    arrived_at = trip.arrived_at else continue
+    finished_at = trip.finished_at else continue
+    waits_from = max(arrived_at, trip.due_at)
+    queue.push(Caller { index, arrived_at, waits_from, finished_at, poured: trip.poured else 0 })
+  }
+
+  var minutes = List.filled(@trips.size, 0), site_free_at = Moment.epoch()
+  while queue.min_by(caller => caller.waits_from) is some(longest) {
+    turn = max(site_free_at, longest.waits_from)
+    poured_first =
+      queue.filter(caller => caller.poured > 0 and caller.finished_at < longest.finished_at)
+    next = match poured_first.min_by(caller => caller.finished_at) {
+      some(other) if other.arrived_at <= turn => other
+      else => longest
     }
 
+    charged_from = max(turn, next.waits_from) + 1m * @terms.free_minutes
+    while charged_from + 1m * (minutes[next.index] + 1) <= next.finished_at {
+      minutes[next.index] += 1
+    }
+
+    if next.poured > 0 {
+      site_free_at = max(site_free_at, min(turn + @pouring(next.poured), next.finished_at))
+    }
+
+    queue.retain(caller => caller.index != next.index)
+  }
+
+  minutes
+}
+
+fn Ledger.charges(self) -> List<Charges> {
+  var charges = List.filled(@trips.size, Charges {})
+  waited = @minutes_waited()
+  for index, trip in @trips {
+    poured = trip.poured else continue
     charges[index] = if trip.why is some(:late | :off_spec) {
       Charges { concrete: @cost(poured) }
     } else {
       Charges {
         concrete: @cost(trip.volume - trip.diverted),
         small_load: if trip.has_fee { @terms.fee } else { 0 },
-        waiting: waited * @terms.waiting,
+        waiting: waited[index] * @terms.waiting,
       }
     }
   }
@@ -556,4 +583,9 @@ test "a far site keeps a load waiting, and what's left of it is poured at a near
     :record(:second, :poured, :long),
     :deliver_two(:first, :poured, :long, :long),
   ])
+}
+
+test "a truck that's sent early gets to the site before the one that's due" {
+  setting = Setting { paces: (:steady, :steady), distances: (:near, :near), has_shortcut: false }
+  run_day(setting, [:deliver_two(:second, :poured, :delayed, each(:brief, :long))])
 }

@@ -2,10 +2,10 @@
 import json { Json }
 import ./loads { pouring_time }
 import ./order { Order }
-import ./outcome { Visit }
 import ./pour { Pour }
+import ./queue { Stay }
 import ./ticket { Ticket }
-import ./units { LoadSize, Money, Price, Volume }
+import ./units { LoadSize, Money, Price, Rate, Volume }
 
 // `unused` is what the builder sent back or turned away, and nobody else took.
 pub data Line {
@@ -23,17 +23,17 @@ pub Bill is Json { is_saved = true }
 
 // Has a line for each ticket. One that's still on the road costs nothing yet.
 pub fn bill(pour: Pour) -> Bill {
+  spec stays = pour.tickets.map(ticket => stay_of(ticket, pour.order.rate))
   claim result.lines.size == pour.tickets.size
   claim every at, line in result.lines { is_fair(line, pour.tickets[at], pour.order) }
   claim every at, line in result.lines {
-    line.ticket == at + 1
-      and is_in_full(line, pour.tickets[at], pour.order, turns_to_pour(pour)[at])
+    line.ticket == at + 1 and is_in_full(line, pour.tickets[at], pour.order, queue.turns(stays)[at])
   }
 
   claim result.price == pour.order.price
   claim result.total == result.lines.sum(line => line.concrete + line.small_load + line.waiting)
 
-  turns = turns_to_pour(pour)
+  turns = queue.turns(pour.tickets.map(ticket => stay_of(ticket, pour.order.rate)))
   var lines = List<Line>()
   for at, ticket in pour.tickets { lines.push(line_for(pour.order, at + 1, ticket, turns[at])) }
 
@@ -115,90 +115,25 @@ fn cost(volume: Volume, price: Price) -> Money {
   Money.units((volume.units * price.units + 50) / 100)
 }
 
-// For each ticket, when a site that kept to its rate would have dealt with the trucks that came
-// before it. So the builder doesn't pay for the queue that forms when the plant's trucks bunch up.
-fn turns_to_pour(pour: Pour) -> List<Moment> {
-  claim result.size == pour.tickets.size
-
-  // A truck's turn comes as the last of those ahead of it should have been poured, and no later.
-  claim every at in 0..result.size, other in 0..result.size {
-    if is_ahead(pour, other, at) { result[at] >= cleared_at(pour, other, result[other]) }
+// A truck that poured nothing, or hasn't been seen at the site, holds nobody up.
+fn stay_of(ticket: Ticket, rate: Rate) -> Stay {
+  claim if ticket.outcome is some(outcome) and outcome.visit is some(visit) {
+    result.arrived_at == visit.arrived_at
+      and result.waits_from == max(visit.arrived_at, ticket.load.due_at)
+      and result.finished_at == visit.finished_at
+      and result.pouring
+        == if outcome.poured == 0 { 0s } else { pouring_time(outcome.poured, rate) }
+  } else {
+    result.pouring == 0s and result.finished_at == result.waits_from
   }
 
-  claim every at in 0..result.size {
-    result[at] == Moment.epoch() or any other in 0..result.size {
-      is_ahead(pour, other, at) and result[at] == cleared_at(pour, other, result[other])
-    }
+  due_at = ticket.load.due_at
+  visit = ticket.outcome?.visit
+    else return Stay { arrived_at: due_at, waits_from: due_at, finished_at: due_at, pouring: 0s }
+  Stay {
+    arrived_at: visit.arrived_at,
+    waits_from: max(visit.arrived_at, due_at),
+    finished_at: visit.finished_at,
+    pouring: LoadSize.of(ticket.poured()).map(poured => pouring_time(poured, rate)) else 0s,
   }
-
-  var turns = List.filled(pour.tickets.size, Moment.epoch()), free_at = Moment.epoch()
-  queue = arrivals_in_order(pour)
-  for done, (arrived_at, at, finished_at) in queue {
-    invariant every i in 0..done { free_at >= cleared_at(pour, queue[i].1, turns[queue[i].1]) }
-    invariant free_at >= Moment.epoch()
-    invariant free_at == Moment.epoch()
-      or any i in 0..done { free_at == cleared_at(pour, queue[i].1, turns[queue[i].1]) }
-    invariant every j in 0..done, i in 0..j {
-      turns[queue[j].1] >= cleared_at(pour, queue[i].1, turns[queue[i].1])
-    }
-
-    invariant every k in 0..turns.size {
-      turns[k] == Moment.epoch() or any i in 0..done {
-        is_ahead(pour, queue[i].1, k)
-          and turns[k] == cleared_at(pour, queue[i].1, turns[queue[i].1])
-      }
-    }
-
-    turns[at] = free_at
-    ticket = pour.tickets[at]
-    poured = LoadSize.of(ticket.poured()) else continue
-    starts_at = max(free_at, max(arrived_at, ticket.load.due_at))
-    free_at = max(free_at, min(starts_at + pouring_time(poured, pour.order.rate), finished_at))
-  }
-
-  turns
-}
-
-// Each truck that reached the site, as its arrival, its place in `tickets` and its finish.
-fn arrivals_in_order(pour: Pour) -> List<(Moment, Int, Moment)> {
-  claim every arrival in result {
-    pour.tickets.get(arrival.1)?.outcome?.visit
-      == Visit { arrived_at: arrival.0, finished_at: arrival.2 }
-  }
-
-  claim every at, ticket in pour.tickets {
-    ticket.outcome?.visit is none or any arrival in result { arrival.1 == at }
-  }
-
-  claim every j in 0..result.size, i in 0..j { is_ahead(pour, result[i].1, result[j].1) }
-
-  var arrivals = List<(Moment, Int, Moment)>()
-  for at, ticket in pour.tickets {
-    invariant arrivals.all_distinct(arrival => arrival.1)
-
-    if ticket.outcome?.visit is some(visit) {
-      arrivals.push((visit.arrived_at, at, visit.finished_at))
-    }
-  }
-
-  arrivals.sorted()
-}
-
-// Whether one ticket's truck reached the site before another's. A tie goes to the earlier ticket.
-spec fn is_ahead(pour: Pour, at: Int, other: Int) -> Bool {
-  visit = pour.tickets.get(at)?.outcome?.visit else return false
-  other_visit = pour.tickets.get(other)?.outcome?.visit else return false
-  visit.arrived_at < other_visit.arrived_at
-    or (visit.arrived_at == other_visit.arrived_at and at < other)
-}
-
-// When a truck with this turn should have made way for the next. One that poured nothing holds
-// nobody up.
-spec fn cleared_at(pour: Pour, at: Int, turn: Moment) -> Moment {
-  ticket = pour.tickets.get(at) else return Moment.epoch()
-  outcome = ticket.outcome else return Moment.epoch()
-  visit = outcome.visit else return Moment.epoch()
-  if outcome.poured == 0 { return Moment.epoch() }
-  starts_at = max(max(visit.arrived_at, ticket.load.due_at), turn)
-  min(starts_at + pouring_time(outcome.poured, pour.order.rate), visit.finished_at)
 }

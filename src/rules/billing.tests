@@ -1,4 +1,4 @@
-import ./outcome { Outcome, Reason }
+import ./outcome { Outcome, Reason, Visit }
 import ./samples { at, c30, never_came, new_pour, truck, visited }
 
 // Its one load is due at minute 30.
@@ -80,6 +80,21 @@ test "a truck that comes early doesn't excuse keeping the one before it waiting"
   order.record(1, visited(8, none, 45, 120), at(150))
   order.record(2, visited(8, none, 40, 150), at(150))
   expect bill(order).lines.map(line => line.waiting_minutes) == [45, 45]
+}
+
+test "a truck that's sent back from the queue behind a late one pays for no waiting" {
+  var order = new_pour(16, free_minutes: 0)
+  for minute in [10, 20] { order.batch(truck, none, at(minute)) }
+  order.record(1, visited(8, none, 60, 90), at(90))
+  order.record(2, visited(0, :not_needed, 60, 85), at(90))
+  expect bill(order).lines.map(line => line.waiting_minutes) == [30, 0]
+}
+
+test "a truck that's left standing at an idle site pays, even if a later one is poured first" {
+  var order = two_loads()
+  order.record(1, each(visited(8, none, 30, 120), visited(0, :site_not_ready, 30, 120)), at(120))
+  order.record(2, visited(8, none, 60, 90), at(120))
+  expect bill(order).lines.map(line => line.waiting_minutes) == [60, 0]
 }
 
 test "a load that's sent on still pays for its waiting, and for its fee" {

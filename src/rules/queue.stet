@@ -1,0 +1,180 @@
+// The queue of trucks at a site. A builder pays for a truck's time only from its turn, which is
+// when a site that kept to its rate would have got to it. So the queue that forms when the plant's
+// trucks bunch up is free, and the one behind a slow site isn't.
+
+// A truck waits from when it's both there and due. `pouring` is how long the site should take over
+// what it poured from that truck.
+pub data Stay { arrived_at: Moment, waits_from: Moment, finished_at: Moment, pouring: Duration }
+  where arrived_at <= waits_from, pouring >= 0s
+
+// Each turn goes to the truck that has waited longest, unless the one that the site really poured
+// next was there by then.
+pub fn turns(stays: [Stay]) -> List<Moment> {
+  claim result.size == stays.size
+
+  // No turn comes until the truck is there, and it or one that was kept for longer is due.
+  claim every at in 0..stays.size { is_not_too_soon(stays, at, result[at]) }
+
+  // The site is never expected to pour two trucks at once.
+  claim every at in 0..stays.size, other in 0..at {
+    comes_after(stays, result, at, other) or comes_after(stays, result, other, at)
+  }
+
+  // A truck's turn comes after any that has waited longer, unless it was poured before that one.
+  claim every at in 0..stays.size, other in 0..stays.size {
+    if has_waited_longer(stays, other, at)
+        and (stays[at].pouring == 0s or was_poured_before(stays[other], stays[at])) {
+      comes_after(stays, result, at, other)
+    }
+  }
+
+  // It comes after all that were poured before it, if they were there in time.
+  claim every at in 0..stays.size, other in 0..stays.size {
+    if was_poured_before(stays[other], stays[at]) and were_all_there(stays, at, result[at]) {
+      comes_after(stays, result, at, other)
+    }
+  }
+
+  // A truck is only ever kept from its turn by another's, which had a reason to go first.
+  claim every at in 0..stays.size, moment: Moment {
+    if stays[at].waits_from <= moment < result[at] {
+      any other in 0..stays.size {
+        result[other] <= moment < cleared_at(stays[other], result[other])
+          and may_go_first(stays, other, at)
+      }
+    }
+  }
+
+  places = List.filled_by(stays.size, at => at)
+  by_wait = places.sorted_by(at => stays[at].waits_from)
+  by_finish = places.filter(at => stays[at].pouring > 0s).sorted_by(at => stays[at].finished_at)
+
+  var given = List.filled(stays.size, Moment.epoch()), has_turn = List.filled(stays.size, false)
+  var free_at = stays.map(stay => stay.waits_from).min() else return given
+  var waited = 0, finished = 0
+  prove every at in 0..stays.size { by_wait.has(at) }
+  prove every at in by_wait { 0 <= at < stays.size }
+  prove every at in 0..stays.size {
+    if stays[at].pouring > 0s { by_finish.has(at) }
+  }
+
+  prove every at in by_finish { 0 <= at < stays.size and stays[at].pouring > 0s }
+  prove every j in 0..by_wait.size, i in 0..j { has_waited_longer(stays, by_wait[i], by_wait[j]) }
+  prove every j in 0..by_finish.size, i in 0..j {
+    stays[by_finish[i]].finished_at <= stays[by_finish[j]].finished_at
+  }
+
+  while by_wait.get(waited) is some(longest) {
+    invariant given.size == stays.size and has_turn.size == stays.size
+    invariant 0 <= waited <= by_wait.size and 0 <= finished <= by_finish.size
+    invariant every i in 0..waited { has_turn[by_wait[i]] }
+    invariant every i in 0..finished { has_turn[by_finish[i]] }
+    invariant every at in 0..stays.size {
+      if has_turn[at] { cleared_at(stays[at], given[at]) <= free_at }
+    }
+
+    invariant every at in 0..stays.size {
+      if has_turn[at] { is_not_too_soon(stays, at, given[at]) }
+    }
+
+    invariant every at in 0..stays.size, other in 0..at {
+      if has_turn[at] and has_turn[other] {
+        comes_after(stays, given, at, other) or comes_after(stays, given, other, at)
+      }
+    }
+
+    invariant every at in 0..stays.size, other in 0..stays.size {
+      if has_turn[at]
+          and has_waited_longer(stays, other, at)
+          and (stays[at].pouring == 0s or was_poured_before(stays[other], stays[at])) {
+        has_turn[other] and comes_after(stays, given, at, other)
+      }
+    }
+
+    invariant every at in 0..stays.size, other in 0..stays.size {
+      if has_turn[at]
+          and was_poured_before(stays[other], stays[at])
+          and were_all_there(stays, at, given[at]) {
+        has_turn[other] and comes_after(stays, given, at, other)
+      }
+    }
+
+    invariant every at in 0..stays.size, moment: Moment {
+      if stays[at].waits_from <= moment < (if has_turn[at] { given[at] } else { free_at }) {
+        any other in 0..stays.size {
+          has_turn[other]
+            and given[other] <= moment < cleared_at(stays[other], given[other])
+            and may_go_first(stays, other, at)
+        }
+      }
+    }
+
+    if has_turn[longest] {
+      waited += 1
+      continue
+    }
+
+    poured_next = by_finish.get(finished) else longest
+    if has_turn[poured_next] {
+      finished += 1
+      continue
+    }
+
+    prove every at in 0..stays.size {
+      if not has_turn[at] { at == longest or has_waited_longer(stays, longest, at) }
+    }
+
+    prove every at in 0..stays.size {
+      if not has_turn[at] and stays[at].pouring > 0s {
+        stays[poured_next].pouring > 0s and stays[poured_next].finished_at <= stays[at].finished_at
+      }
+    }
+
+    turn = max(free_at, stays[longest].waits_from)
+    goes_ahead = stays[poured_next].arrived_at <= turn
+      and stays[poured_next].finished_at < stays[longest].finished_at
+    at = if goes_ahead { poured_next } else { longest }
+    given[at] = turn
+    has_turn[at] = true
+    free_at = max(free_at, min(turn + stays[at].pouring, stays[at].finished_at))
+  }
+
+  given
+}
+
+// When a truck with this turn should have made way for the next.
+spec fn cleared_at(stay: Stay, turn: Moment) -> Moment {
+  min(turn + stay.pouring, stay.finished_at)
+}
+
+spec fn comes_after(stays: [Stay], turns: [Moment], at: Int, other: Int) -> Bool {
+  turns[at] >= cleared_at(stays[other], turns[other])
+}
+
+// A tie goes to the earlier ticket.
+spec fn has_waited_longer(stays: [Stay], at: Int, other: Int) -> Bool {
+  stays[at].waits_from < stays[other].waits_from
+    or (stays[at].waits_from == stays[other].waits_from and at < other)
+}
+
+spec fn was_poured_before(stay: Stay, other: Stay) -> Bool {
+  stay.pouring > 0s and stay.finished_at < other.finished_at
+}
+
+spec fn may_go_first(stays: [Stay], at: Int, other: Int) -> Bool {
+  has_waited_longer(stays, at, other)
+    or stays[at].finished_at <= stays[other].finished_at
+    or stays[other].pouring == 0s
+}
+
+spec fn is_not_too_soon(stays: [Stay], at: Int, turn: Moment) -> Bool {
+  stays[at].arrived_at <= turn and any other in stays {
+    other.waits_from <= turn and other.finished_at >= stays[at].finished_at
+  }
+}
+
+spec fn were_all_there(stays: [Stay], at: Int, turn: Moment) -> Bool {
+  every other in stays {
+    if was_poured_before(other, stays[at]) { other.arrived_at <= turn }
+  }
+}
