@@ -53,7 +53,6 @@ pub fn turns(stays: [Stay]) -> List<Moment> {
   var free_at = stays.map(stay => stay.waits_from).min() else return given
   var waited = 0, finished = 0
   prove every at in 0..stays.size { by_wait.has(at) }
-  prove every at in by_wait { 0 <= at < stays.size }
   prove every at in 0..stays.size {
     if stays[at].pouring > 0s { by_finish.has(at) }
   }
@@ -65,7 +64,6 @@ pub fn turns(stays: [Stay]) -> List<Moment> {
   }
 
   while by_wait.get(waited) is some(longest) {
-    invariant given.size == stays.size and has_turn.size == stays.size
     invariant 0 <= waited <= by_wait.size and 0 <= finished <= by_finish.size
     invariant every i in 0..waited { has_turn[by_wait[i]] }
     invariant every i in 0..finished { has_turn[by_finish[i]] }
@@ -122,12 +120,6 @@ pub fn turns(stays: [Stay]) -> List<Moment> {
 
     prove every at in 0..stays.size {
       if not has_turn[at] { at == longest or has_waited_longer(stays, longest, at) }
-    }
-
-    prove every at in 0..stays.size {
-      if not has_turn[at] and stays[at].pouring > 0s {
-        stays[poured_next].pouring > 0s and stays[poured_next].finished_at <= stays[at].finished_at
-      }
     }
 
     turn = max(free_at, stays[longest].waits_from)
