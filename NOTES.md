@@ -3,10 +3,17 @@
 ## Open questions
 SPEC.md is a brief, so these were decided without the owner.
 
-- **Who decides whose fault a refusal is?** Whoever records the load gives the reason and the times, and is believed. A record can't be corrected or disputed afterward.
-- **Which mixes are compatible?** A load may stand in for a mix with the same exposure class, slump class and aggregate size, and the same or a lower strength. The receiving builder isn't asked.
-- **Is it enough for a diverted load to arrive in time?** No: it also has to be poured, at the receiving order's rate, within its working life.
-- **How far does a plant shortfall excuse small loads?** Until the order is fully batched again, even if the builder changes the quantity meanwhile. A top-up that's called after that pays the fee.
+- **Who decides whose fault a refusal is?** Whoever records the load gives the reason and the times, and is believed. A record can't be corrected or disputed afterward. So a foreman can cancel a load for nothing by calling it `late` before it's due, or record a visit from before the truck could have come.
+- **Which mixes are compatible?** A load may stand in for a mix with the same exposure class, slump class and aggregate size, and the same or a lower strength. The receiving builder isn't asked, and pays if they send it back.
+- **Is it enough for a diverted load to arrive in time?** No: it also has to be poured, at the receiving order's rate, within its working life. It waits for the loads that are on their way there, even if it could be poured before they come.
+- **How far does a plant shortfall excuse small loads?** Until the order is fully batched again, even if the builder changes the quantity meanwhile. A top-up that's called after that pays the fee. So do these, which could be counted as the plant's doing:
+  - The site isn't ready for the 1 m³ that makes up a short load, so it's batched again.
+  - A foreman calls for 1 m³ more to cover a short load, and it's batched before they record the fault.
+  - The plant sends 5 m³ of an estimated 9 to avoid a small last load, and the final quantity is 8.
+- **Does a builder pay for what they poured of a wrong or off-spec load?** Yes, and it counts toward their quantity. A load that was all poured can't be given a fault.
+- **Who pays for a queue that the records don't explain?** The builder. A truck that breaks down on site excuses those behind it only for the time to pour what it poured. And if a due truck stands at an idle site, even for a minute, until a later one comes and is poured first, all of its wait is charged.
+- **Is a load that hasn't been recorded still to be poured?** Yes, all of it, after the last recorded finish. So a truck that's refused while another is pouring puts the next load back, by up to that one's pouring time, until it's recorded too.
+- **How long does an order's price hold?** Until the invoice, however far its quantity is raised or its start put back.
 - **Does a builder pay for concrete that they send back, or refuse for their own reasons?** Yes, at the order's price, apart from what's diverted to another order.
 - **May builders tell how busy the plant is?** Yes: ids count up across all builders, so a new order's id gives away how many there have been, though nothing about them. A diverted ticket also shows its truck, mix and times, but not whose it was.
 
@@ -14,7 +21,7 @@ SPEC.md is a brief, so these were decided without the owner.
 1. **My remainder is never batched twice.** Loads on the road count against my order, and no ticket takes it past my quantity.
 2. **I get all that I ordered.** What's refused or lost is batched again, and what I send back as not needed isn't.
 3. **I'm never sent someone else's load unless it suits my mix,** and can reach me and be poured within its working life.
-4. **I never pay for the plant's mistakes.** A shortfall that the plant caused brings no small-load fee, and I don't pay for the concrete that it got wrong.
+4. **I never pay for the plant's mistakes.** A shortfall that the plant caused brings no small-load fee, and of a load that it got wrong, I pay only for what I poured.
 5. **No concrete is sold twice.** What's diverted comes off the first builder's bill, and goes to one order only.
 6. **My bill doesn't change behind my back.** An order keeps the prices that it was placed at, and an invoice is final.
 7. **No other builder sees or changes my orders.**
