@@ -1,3 +1,4 @@
+import json
 import keys
 import tasks
 import server/db { Schema }
@@ -5,9 +6,10 @@ import server/scenarios { move_clock }
 import server/test_db
 import /src/database
 import /src/helpers {
-  add_builder, batch, divert, is_refused, open_plant, outcome_body, plant, tariff_body,
+  Builder, add_builder, batch, divert, is_refused, open_plant, outcome_body, plant, tariff_body,
 }
 import /src/main
+import /src/rules/units { CubicMetres }
 
 with scenarios
 with keys.Keys, KeyChecks = helpers.server_keys()
@@ -86,5 +88,77 @@ test "of an invoice and a top-up that come at once, one is refused" {
     )
     expect (invoice.status() == 201 and is_refused(top_up, "invoiced"))
       or (top_up.status() == 200 and is_refused(invoice, "not_complete"))
+  })
+}
+
+// ## Small-load fees
+
+// Records a visit that's too brief to be charged for.
+fn Builder.unload(self, id: Int, number: Int, poured: CubicMetres, reason: Str? = none) {
+  move_clock(15m)
+  visit = json.object().put("arrived_at", Clock.now() - 5m).put("finished_at", Clock.now())
+  var body = json.object().put("poured", poured).object("visit", visit)
+  if reason is some(name) { body = body.put("reason", name) }
+  expect @record(id, number, body.finish()).status() == 200
+}
+
+// Whether the order shows a fee on each of its tickets.
+fn Builder.fees(self, id: Int) -> List<Bool> {
+  order = @foreman.get("/orders/{id}")
+  List.filled_by(
+    order.int_at("tickets.size"),
+    at => order.json_at("tickets.{at}.has_small_load_fee") == "true",
+  )
+}
+
+fn Builder.total(self, id: Int) -> Text { @buyer.get("/orders/{id}/bill").json_at("total") }
+
+// An order of 8 m³ and a top-up of 1, which are both on the road.
+fn Builder.topped_up_order(self) -> Int {
+  id = @order(8)
+  _ = batch(id, truck: 1)
+  _ = @call_final(id, 9)
+  _ = batch(id, truck: 2)
+  expect @fees(id) == [false, true]
+  id
+}
+
+test "a top-up loses its fee when the load before it is recorded as short" {
+  with_plant(() => {
+    ann = add_builder("ann", travel_minutes: 10)
+    id = ann.topped_up_order()
+    is_top_up_first = each(false, true)
+    if is_top_up_first { ann.unload(id, 2, 1) }
+    ann.unload(id, 1, 7, "short_load")
+    expect ann.fees(id) == [false, false]
+
+    _ = ann.call_final(id, 8)
+    if not is_top_up_first { ann.unload(id, 2, 1) }
+    expect ann.fees(id) == [false, false] and ann.total(id) == "800.00"
+  })
+}
+
+test "a top-up keeps its fee when the load before it is all poured" {
+  with_plant(() => {
+    ann = add_builder("ann", travel_minutes: 10)
+    id = ann.topped_up_order()
+    ann.unload(id, 1, 8)
+    ann.unload(id, 2, 1)
+    expect ann.fees(id) == [false, true] and ann.total(id) == "975.00"
+  })
+}
+
+test "a small load keeps its fee when the plant gets a later one wrong" {
+  with_plant(() => {
+    ann = add_builder("ann", travel_minutes: 10)
+    id = ann.order(2)
+    _ = batch(id, truck: 1)
+    ann.unload(id, 1, 2)
+    _ = ann.call_final(id, 10)
+    _ = batch(id, truck: 1)
+    ann.unload(id, 2, 0, "off_spec")
+    _ = batch(id, truck: 1)
+    ann.unload(id, 3, 8)
+    expect ann.fees(id) == [true, false, false] and ann.total(id) == "1075.00"
   })
 }
