@@ -63,6 +63,7 @@ type Action =
   | record(Site, Result, Stay)
   | deliver(Site, Result, Stay)
   | deliver_two(Site, Result, Stay, Stay)
+  | top_up(Site, Extra, Result, Stay)
   | turn_away(Site, Why, Portion, Stay)
   | call_off(Site, Why)
   | divert_last(Site)
@@ -358,7 +359,11 @@ fn Plant.record(edit self, at: Int, result: Result, stay: Stay?) {
   if result is :left(why, _) {
     body = body.put("reason", why.name)
     order.trips[index].why = why
-    if why is :late | :off_spec { order.is_excused = true }
+    if why is :late | :off_spec {
+      order.is_excused = true
+      for later in index + 1..order.trips.size { order.trips[later].has_fee = false }
+    }
+
     if why is :not_needed {
       order.quantity = min(order.quantity, order.supplied() + was_remaining)
     }
@@ -457,6 +462,13 @@ fn Plant.act(edit self, action: Action) {
       @record(Int(site), :poured, second_stay)
       @record(Int(site), result, first_stay)
     }
+    :top_up(site, extra, result, stay) => {
+      @send(Int(site))
+      @call_quantity(Int(site), extra)
+      @send(Int(site), sending: :at_once)
+      @record(Int(site), :poured, stay)
+      @record(Int(site), result, stay)
+    }
     :turn_away(site, why, portion, stay) => {
       @send(Int(site))
       @record(Int(site), :left(why, portion), stay)
@@ -543,6 +555,10 @@ fn run_day(setting: Setting, day: [Action]) {
         expect hundredths(shown, "quantity") == order.quantity
         expect hundredths(shown, "remaining") == order.remaining()
         expect shown.int_at("tickets.size") == order.trips.size
+        for at, trip in order.trips {
+          expect shown.json_at("tickets.{at}.has_small_load_fee") == "{trip.has_fee}"
+        }
+
         order.check_bill(plant().get("/orders/{order.id}/bill"))
       }
     }
@@ -588,4 +604,10 @@ test "a far site keeps a load waiting, and what's left of it is poured at a near
 test "a truck that's sent early gets to the site before the one that's due" {
   setting = Setting { paces: (:steady, :steady), distances: (:near, :near), has_shortcut: false }
   run_day(setting, [:deliver_two(:second, :poured, :delayed, each(:brief, :long))])
+}
+
+test "a top-up is poured before the load ahead of it is recorded" {
+  setting = Setting { paces: (:steady, :steady), distances: (:near, :near), has_shortcut: false }
+  why: Why = each(:off_spec, :site_not_ready)
+  run_day(setting, [:top_up(:first, 100, :left(why, :most), :brief), :crash])
 }

@@ -80,6 +80,15 @@ pub type Pour {
     }
   }
 
+  // However late a fault of the plant's is recorded, no ticket after that load is left with a fee.
+  claim every method {
+    every at, was in old @tickets {
+      if was.outcome is none and @tickets[at].outcome is some(outcome) and outcome.is_plants_fault() {
+        every later in at + 1..@tickets.size { not @tickets[later].load.has_small_load_fee }
+      }
+    }
+  }
+
 // A load counts in full until it's recorded, and from then on for what was poured.
 spec fn supplied(tickets: [Ticket]) -> CubicMetres {
   tickets.sum(ticket => if ticket.outcome is some(outcome) {
