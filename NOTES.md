@@ -8,7 +8,6 @@ SPEC.md is a brief, so these were decided without the owner.
 - **Is it enough for a diverted load to arrive in time?** No: it also has to be poured, at the receiving order's rate, within its working life. It waits for the loads that are on their way there, even if it could be poured before they come.
 - **How far does a plant shortfall excuse small loads?** Until the order is fully batched again, even if the builder changes the quantity meanwhile. A top-up that's called after that pays the fee. So do these, which could be counted as the plant's doing:
   - The site isn't ready for the 1 m³ that makes up a short load, so it's batched again.
-  - A foreman calls for 1 m³ more to cover a short load, and it's batched before they record the fault.
   - The plant sends 5 m³ of an estimated 9 to avoid a small last load, and the final quantity is 8.
 - **Does a builder pay for what they poured of a wrong or off-spec load?** Yes, and it counts toward their quantity. A load that was all poured can't be given a fault.
 - **Who pays for a queue that the records don't explain?** The builder. A truck that breaks down on site excuses those behind it only for the time to pour what it poured. And if a due truck stands at an idle site, even for a minute, until a later one comes and is poured first, all of its wait is charged.
@@ -21,7 +20,7 @@ SPEC.md is a brief, so these were decided without the owner.
 1. **My remainder is never batched twice.** Loads on the road count against my order, and no ticket takes it past my quantity.
 2. **I get all that I ordered.** What's refused or lost is batched again, and what I send back as not needed isn't.
 3. **I'm never sent someone else's load unless it suits my mix,** and can reach me and be poured within its working life.
-4. **I never pay for the plant's mistakes.** A shortfall that the plant caused brings no small-load fee, and of a load that it got wrong, I pay only for what I poured.
+4. **I never pay for the plant's mistakes.** A shortfall that the plant caused brings no small-load fee, however late I record it, and of a load that it got wrong, I pay only for what I poured.
 5. **No concrete is sold twice.** What's diverted comes off the first builder's bill, and goes to one order only.
 6. **My bill doesn't change behind my back.** An order keeps the prices that it was placed at, and an invoice is final.
 7. **No other builder sees or changes my orders.**
@@ -47,7 +46,7 @@ Diversions
 Bills
 - The small-load fee is flat. A ticket has it if the builder's quantity, refusal or slow rate calls for less than the minimum load.
 - Batching less than the next load, leaving a small remainder, or partly filling an order with a diverted load counts as a plant shortfall.
-- A load with any reason that's the plant's fault is billed for what was poured, with no fee and no waiting.
+- A load with any reason that's the plant's fault is billed for what was poured, with no fee and no waiting. Recording it also takes the fee off every later ticket that the order has, recorded or not. Earlier tickets keep theirs.
 - Waiting is the whole minutes on site past the free ones, pouring included. They count from when the truck has arrived, is due, and would have had its turn at the ordered rate.
 - A turn goes to the truck that has been there and due for longest, unless the one that the site really poured next was there by then.
 - Each load's concrete is rounded to the cent, half up. There's one currency, and no tax.

@@ -138,6 +138,21 @@ test "a top-up loses its fee when the load before it is recorded as short" {
   })
 }
 
+test "a top-up that's batched just as the short load is recorded has no fee" {
+  with_plant(() => {
+    ann = add_builder("ann", travel_minutes: 10)
+    id = ann.order(8)
+    _ = batch(id, truck: 1)
+    _ = ann.call_final(id, 9)
+    move_clock(45m)
+    short = outcome_body(7, "short_load", "09:30", "09:45")
+    (top_up, record) =
+      simulate(only: [], () => tasks.all(() => batch(id, truck: 2), () => ann.record(id, 1, short)))
+    expect top_up.status() == 201 and record.status() == 200
+    expect ann.fees(id) == [false, false]
+  })
+}
+
 test "a top-up keeps its fee when the load before it is all poured" {
   with_plant(() => {
     ann = add_builder("ann", travel_minutes: 10)

@@ -35,14 +35,20 @@ pub type Pour {
     if fails or old @progress.is_invoiced { identical(self, old self) }
   }
 
-  // A ticket is never taken back or rewritten. Its outcome and what's diverted are each set once.
+  // A ticket is never taken back or rewritten, though it may lose its fee. Its outcome and what's
+  // diverted are each set once.
   claim every method {
     @tickets.size >= (old @tickets).size and every at, was in old @tickets {
-      @tickets[at].load == was.load
+      (@tickets[at].load == was.load or @tickets[at].load == without_fee(was.load))
         and @tickets[at].source == was.source
         and (was.outcome is none or @tickets[at].outcome == was.outcome)
         and (was.diverted == 0 or @tickets[at].diverted == was.diverted)
     }
+  }
+
+  // Only a record takes a fee off a ticket.
+  claim every method except [record] {
+    every at, was in old @tickets { @tickets[at].load == was.load }
   }
 
   // Only a diversion takes concrete off a ticket.
@@ -83,7 +89,9 @@ pub type Pour {
   // However late a fault of the plant's is recorded, no ticket after that load is left with a fee.
   claim every method {
     every at, was in old @tickets {
-      if was.outcome is none and @tickets[at].outcome is some(outcome) and outcome.is_plants_fault() {
+      if was.outcome is none
+          and @tickets[at].outcome is some(outcome)
+          and outcome.is_plants_fault() {
         every later in at + 1..@tickets.size { not @tickets[later].load.has_small_load_fee }
       }
     }
@@ -97,6 +105,8 @@ spec fn supplied(tickets: [Ticket]) -> CubicMetres {
     ticket.load.volume
   })
 }
+
+spec fn without_fee(load: Load) -> Load { Load { ..load, has_small_load_fee: false } }
 
 spec fn is_in_time(load: Load, order: Order) -> Bool {
   load.expected_at <= load.due_at
@@ -377,9 +387,22 @@ pub fn Pour.record(edit self, number: Int, outcome: Outcome, now: Moment) {
       and ticket.outcome is none
       and could_happen(outcome, ticket.load, now))
 
-  // It changes no other ticket, never raises the quantity, and excuses only the plant's faults.
+  // A fault of the plant's takes the fee off each later ticket, and no other ticket changes.
   claim @tickets.size == (old @tickets).size
-    and every at, was in old @tickets { at == number - 1 or @tickets[at] == was }
+  claim if succeeds {
+    every at, was in old @tickets {
+      @tickets[at]
+        == if at == number - 1 {
+          Ticket { ..was, outcome }
+        } else if at >= number and outcome.is_plants_fault() {
+          Ticket { ..was, load: without_fee(was.load) }
+        } else {
+          was
+        }
+    }
+  }
+
+  // It never raises the quantity, and excuses only the plant's faults.
   claim if succeeds {
     @progress.quantity <= old @progress.quantity
       and @progress == Progress {
@@ -400,7 +423,13 @@ pub fn Pour.record(edit self, number: Int, outcome: Outcome, now: Moment) {
 
   was_remaining = @remaining()
   @tickets[at].outcome = outcome
-  if outcome.is_plants_fault() { @progress.is_making_up = true }
+  if outcome.is_plants_fault() {
+    @progress.is_making_up = true
+
+    // A top-up may have been called for to cover this load, before it was recorded.
+    for later in at + 1..@tickets.size { @tickets[later].load.has_small_load_fee = false }
+  }
+
   if outcome.reason is some(reason) and not reason.is_replaced {
     @progress.quantity -= @remaining() - was_remaining
   }
