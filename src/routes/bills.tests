@@ -177,3 +177,46 @@ test "a small load keeps its fee when the plant gets a later one wrong" {
     expect ann.fees(id) == [true, false, false] and ann.total(id) == "1075.00"
   })
 }
+
+test "what the plant held back has no fee, though the final quantity leaves a small load" {
+  with_plant(() => {
+    ann = add_builder("ann", travel_minutes: 10)
+    id = ann.order(9)
+    expect batch(id, truck: 1).json_at("volume") == "5.00"
+    ann.unload(id, 1, 5)
+
+    quantity: CubicMetres = each(8, 8.5)
+    _ = ann.call_final(id, quantity)
+    _ = batch(id, truck: 1)
+    ann.unload(id, 2, quantity - 5)
+    expect ann.fees(id) == [false, false]
+    expect ann.total(id) == if quantity == 8 { "800.00" } else { "850.00" }
+  })
+}
+
+test "a top-up has its fee once what was held back has been batched" {
+  with_plant(() => {
+    ann = add_builder("ann", travel_minutes: 10)
+    id = ann.order(9)
+    for truck in [1, 2] { _ = batch(id, truck) }
+    ann.unload(id, 1, 5)
+    ann.unload(id, 2, 4)
+    _ = ann.call_final(id, 10)
+    _ = batch(id, truck: 1)
+    ann.unload(id, 3, 1)
+    expect ann.fees(id) == [false, false, true] and ann.total(id) == "1075.00"
+  })
+}
+
+test "a small load after a full truck has its fee" {
+  with_plant(() => {
+    ann = add_builder("ann", travel_minutes: 10)
+    id = ann.order(16)
+    _ = batch(id, truck: 1)
+    ann.unload(id, 1, 8)
+    _ = ann.call_final(id, 10)
+    _ = batch(id, truck: 1)
+    ann.unload(id, 2, 2)
+    expect ann.fees(id) == [false, true] and ann.total(id) == "1075.00"
+  })
+}
