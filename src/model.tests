@@ -326,7 +326,8 @@ fn Plant.send(edit self, at: Int, size: Truck = :large, sending: Sending = :when
   expect trip.due_at + order.pouring(volume) <= trip.expires_at
   @add_trip(at, trip, ticket)
   left = @orders[at].remaining()
-  is_short = volume < planned or (left < order.terms.minimum and not trip.has_fee)
+  holds_back = volume < size.capacity and volume < order.called_for()
+  is_short = holds_back or (left < order.terms.minimum and not trip.has_fee)
   @orders[at].is_excused = left > 0 and (order.is_excused or is_short)
 }
 
@@ -610,4 +611,15 @@ test "a top-up is poured before the load ahead of it is recorded" {
   setting = Setting { paces: (:steady, :steady), distances: (:near, :near), has_shortcut: false }
   why: Why = each(:off_spec, :site_not_ready)
   run_day(setting, [:top_up(:first, 100, :left(why, :most), :brief), :crash])
+}
+
+test "the quantity comes down after a full truck, or one that held some back" {
+  setting = Setting { paces: (:steady, :steady), distances: (:near, :near), has_shortcut: false }
+  site: Site = each(:first, :second)
+  run_day(setting, [
+    :deliver(site, :poured, :brief),
+    :call_quantity(site, 200),
+    :crash,
+    :deliver(site, :poured, :brief),
+  ])
 }

@@ -299,6 +299,14 @@ pub fn Pour.batch(edit self, truck: Truck, volume: LoadSize?, now: Moment) {
 
   claim if @is_fee_due() { old @is_fee_due() }
 
+  // No fee follows a truck that had room for more, which the site needed and could have poured.
+  claim if succeeds
+      and @tickets.last() is some(ticket)
+      and ticket.load.volume < min(truck.capacity, @order.largest_load())
+      and @remaining() > 0 {
+    @progress.is_making_up and not ticket.load.has_small_load_fee
+  }
+
   // The plant is left making up if it batched too little, or left a small load to follow.
   claim if succeeds
       and @tickets.last() is some(ticket)
