@@ -6,9 +6,7 @@ SPEC.md is a brief, so these were decided without the owner.
 - **Who decides whose fault a refusal is?** Whoever records the load gives the reason and the times, and is believed. A record can't be corrected or disputed afterward. So a foreman can cancel a load for nothing by calling it `late` before it's due, or record a visit from before the truck could have come.
 - **Which mixes are compatible?** A load may stand in for a mix with the same exposure class, slump class and aggregate size, and the same or a lower strength. The receiving builder isn't asked, and pays if they send it back.
 - **Is it enough for a diverted load to arrive in time?** No: it also has to be poured, at the receiving order's rate, within its working life. It waits for the loads that are on their way there, even if it could be poured before they come.
-- **How far does a plant shortfall excuse small loads?** Until the order is fully batched again, even if the builder changes the quantity meanwhile. A top-up that's called after that pays the fee. So do these, which could be counted as the plant's doing:
-  - The site isn't ready for the 1 m³ that makes up a short load, so it's batched again.
-  - The plant sends 5 m³ of an estimated 9 to avoid a small last load, and the final quantity is 8.
+- **How far does a plant shortfall excuse small loads?** Until the order is fully batched again, even if the builder changes the quantity meanwhile. A top-up that's called after that pays the fee. So does the 1 m³ that makes up a short load, if the site isn't ready for it and it's batched again.
 - **Does a builder pay for what they poured of a wrong or off-spec load?** Yes, and it counts toward their quantity. A load that was all poured can't be given a fault.
 - **Who pays for a queue that the records don't explain?** The builder. A truck that breaks down on site excuses those behind it only for the time to pour what it poured. And if a due truck stands at an idle site, even for a minute, until a later one comes and is poured first, all of its wait is charged.
 - **Is a load that hasn't been recorded still to be poured?** Yes, all of it, after the last recorded finish. So a truck that's refused while another is pouring puts the next load back, by up to that one's pouring time, until it's recorded too.
@@ -45,7 +43,7 @@ Diversions
 
 Bills
 - The small-load fee is flat. A ticket has it if the builder's quantity, refusal or slow rate calls for less than the minimum load.
-- Batching less than the next load, leaving a small remainder, or partly filling an order with a diverted load counts as a plant shortfall.
+- Batching less than the next load, making a load smaller to keep the later ones at the minimum, leaving a small remainder, or partly filling an order with a diverted load counts as a plant shortfall. A load that fills its truck, or is all that the site can pour within the working life, holds nothing back.
 - A load with any reason that's the plant's fault is billed for what was poured, with no fee and no waiting. Recording it also takes the fee off every later ticket that the order has, recorded or not. Earlier tickets keep theirs.
 - Waiting is the whole minutes on site past the free ones, pouring included. They count from when the truck has arrived, is due, and would have had its turn at the ordered rate.
 - A turn goes to the truck that has been there and due for longest, unless the one that the site really poured next was there by then.

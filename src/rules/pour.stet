@@ -307,14 +307,12 @@ pub fn Pour.batch(edit self, truck: Truck, volume: LoadSize?, now: Moment) {
     @progress.is_making_up and not ticket.load.has_small_load_fee
   }
 
-  // The plant is left making up if it batched too little, or left a small load to follow.
-  claim if succeeds
-      and @tickets.last() is some(ticket)
-      and old @next_load(truck.capacity, now) is some(planned) {
+  // The plant is left making up if it held some back, or left a small load to follow.
+  claim if succeeds and @tickets.last() is some(ticket) {
     @progress.is_making_up
       == (@remaining() > 0
         and (old @progress.is_making_up
-          or ticket.load.volume < planned.volume
+          or ticket.load.volume < min(truck.capacity, old @called_for())
           or (@remaining() < @order.tariff.minimum_load and not ticket.load.has_small_load_fee)))
   }
 
@@ -337,10 +335,10 @@ pub fn Pour.batch(edit self, truck: Truck, volume: LoadSize?, now: Moment) {
     has_small_load_fee: @is_fee_due() and batched == @called_for(),
   }
 
-  @add_ticket(Ticket { load }, is_short: batched < planned.volume)
+  @add_ticket(Ticket { load }, is_short: batched < min(truck.capacity, @called_for()))
 }
 
-// A load that's short of the plan, or that leaves a small one to follow, is the plant's doing,
+// A load that holds some back, or that leaves a small one to follow, is the plant's doing,
 // unless it was the builder's slow rate that kept it small.
 fn Pour.add_ticket(edit self, ticket: Ticket, is_short: Bool) {
   proved require not @progress.is_invoiced

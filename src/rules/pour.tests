@@ -165,3 +165,10 @@ test "a pour that's too slow for a minimum load pays for each" {
   var pour = new_pour(7, rate: 3)
   expect pour.send() and pour.send() and pour.remaining() == 0
 }
+
+test "a load that's all the site can pour in time holds nothing back" {
+  var pour = new_pour(20, rate: 6)
+  expect not pour.send() and pour.on_the_road() == 7
+  pour.call_quantity(8, true)
+  expect pour.send()
+}
