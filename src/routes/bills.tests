@@ -220,3 +220,41 @@ test "a small load after a full truck has its fee" {
     expect ann.fees(id) == [false, true] and ann.total(id) == "1075.00"
   })
 }
+
+// ## Waiting
+
+// Three loads of 8 m³ arrive as they're due, at 09:30, 10:00 and 10:30. The first stays to 10:40,
+// and the second is then poured in half an hour. This returns what each pays for waiting.
+fn waiting_behind(poured: CubicMetres, reason: Str, last_finish: Str) -> List<Text> {
+  ann = add_builder("ann", travel_minutes: 10)
+  id = ann.order(24)
+  for truck, due_at in ["09:30", "10:00", "10:30"] {
+    expect batch(id, truck + 1).text_at("due_at") == "2027-03-01T{due_at}:00.000Z"
+    move_clock(30m)
+  }
+
+  move_clock(2h)
+  expect ann.record(id, 1, outcome_body(poured, reason, "09:30", "10:40")).status() == 200
+  expect ann.record(id, 2, outcome_body(8, none, "10:00", "11:10")).status() == 200
+  expect ann.record(id, 3, outcome_body(8, none, "10:30", last_finish)).status() == 200
+  bill = ann.buyer.get("/orders/{id}/bill")
+  List.filled_by(3, at => bill.json_at("lines.{at}.waiting"))
+}
+
+test "the queue behind a broken truck is free, whether or not that poured any" {
+  with_plant(() => {
+    expect waiting_behind(each(2, 0), "breakdown", "11:40") == ["0.00", "0.00", "0.00"]
+  })
+}
+
+test "a site that's slow after a breakdown pays for its own delay" {
+  with_plant(() => {
+    expect waiting_behind(2, "breakdown", "11:50") == ["0.00", "0.00", "15.00"]
+  })
+}
+
+test "the queue behind a truck that could have left is charged" {
+  with_plant(() => {
+    expect waiting_behind(2, "off_spec", "11:40") == ["0.00", "60.00", "60.00"]
+  })
+}
