@@ -30,6 +30,15 @@ pub fn bill(pour: Pour) -> Bill {
     line.ticket == at + 1 and is_in_full(line, pour.tickets[at], pour.order, queue.turns(stays)[at])
   }
 
+  // The time that a truck spent behind a broken one is never charged.
+  claim every at, line in result.lines {
+    every other in pour.tickets {
+      if since_breakdown(pour.tickets[at], other) is some(time) {
+        line.waiting_minutes <= max(time / 1m - pour.order.tariff.free_minutes, 0)
+      }
+    }
+  }
+
   claim result.price == pour.order.price
   claim result.total == result.lines.sum(line => line.concrete + line.small_load + line.waiting)
 
@@ -81,6 +90,16 @@ spec fn is_in_full(line: Line, ticket: Ticket, order: Order, turn: Moment) -> Bo
           - order.tariff.free_minutes,
         0,
       ))
+}
+
+// How long a truck stayed after a broken one had gone, if that one was there, and due, before it.
+spec fn since_breakdown(ticket: Ticket, broken: Ticket) -> Duration? {
+  (visit, stand) = (try ticket.outcome?.visit, try broken.outcome?.visit)
+  is_behind = broken.outcome?.reason is some(:breakdown)
+    and stand.arrived_at <= visit.arrived_at
+    and max(stand.arrived_at, broken.load.due_at) < max(visit.arrived_at, ticket.load.due_at)
+    and stand.finished_at < visit.finished_at
+  if is_behind { visit.finished_at - stand.finished_at } else { none }
 }
 
 fn line_for(order: Order, number: Int, ticket: Ticket, turn: Moment) -> Line {

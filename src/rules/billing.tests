@@ -133,17 +133,43 @@ fn pour_load(edit order: Pour, index: Int, arrived_at: Moment, starts_at: Moment
   finished_at
 }
 
-test "a site that keeps up pays for no queue, however the trucks come and whichever it takes" (
-  deliveries: Deliveries,
-  starts_early: Bool,
+type Standing = Int where 1 <= it <= 120
+
+// A broken truck stands for some minutes. One that gives up is sent away if it's behind one of
+// those at the pump, and is otherwise poured.
+type Fate =
+  | poured
+  | breaks_at_pump(Standing, has_poured: Bool)
+  | breaks_in_queue(Standing)
+  | gives_up
+
+fn leave(
+  edit order: Pour,
+  index: Int,
+  poured: Volume,
+  reason: Reason,
+  from: Moment,
+  until: Moment,
 ) {
+  visit = Visit { arrived_at: from, finished_at: until }
+  order.record(index + 1, Outcome { poured, reason, visit }, until)
+}
+
+// Plays a day at a site that never stands idle while a truck is there and due. Returns the order,
+// and the minutes that each truck spent being poured once it was due.
+fn keep_up(deliveries: [Delivery], fates: [Fate], starts_early: Bool) -> (Pour, List<Int>) {
   var order = batched(deliveries)
   dues = order.tickets.map(ticket => ticket.load.due_at)
   arrivals = List.filled_by(dues.size, index => dues[index] + 1m * deliveries[index].minutes_late)
-  var left = List.filled_by(dues.size, index => index)
-  var minutes = List.filled(dues.size, 0), now = at(0)
+  var left = List<Int>(), minutes = List.filled(dues.size, 0), now = at(0)
+  for index, fate in fates {
+    if fate is :breaks_in_queue(standing) {
+      leave(edit order, index, 0, :breakdown, arrivals[index], arrivals[index] + 1m * standing)
+    } else {
+      left.push(index)
+    }
+  }
 
-  // It never stands idle while a truck is there and due.
   while left
         .map(index => if starts_early {
           arrivals[index]
@@ -157,12 +183,49 @@ test "a site that keeps up pays for no queue, however the trucks come and whiche
         .filter(index => arrivals[index] <= starts_at)
         .min_by(index => deliveries[index].rank)
       else panic("a truck is there")
-    now = pour_load(edit order, next, arrivals[next], starts_at)
-    minutes[next] = max((now - max(starts_at, dues[next])) / 1m, 0)
-    left.retain(index => index != next)
+    if fates[next] is :breaks_at_pump(standing, has_poured) {
+      now = starts_at + 1m * standing
+      leave(edit order, next, if has_poured { 0.25 } else { 0 }, :breakdown, arrivals[next], now)
+      for index in left {
+        if fates[index] is :gives_up and arrivals[index] < now {
+          leave(edit order, index, 0, :not_needed, arrivals[index], max(arrivals[index], now - 1s))
+        }
+      }
+    } else {
+      now = pour_load(edit order, next, arrivals[next], starts_at)
+      minutes[next] = max((now - max(starts_at, dues[next])) / 1m, 0)
+    }
+
+    left.retain(index => order.tickets[index].outcome is none)
   }
 
+  (order, minutes)
+}
+
+test "a site that keeps up pays for no queue, however the trucks come and whichever it takes" (
+  deliveries: Deliveries,
+  starts_early: Bool,
+) {
+  (order, minutes) = keep_up(deliveries, deliveries.map(_ => Fate.poured), starts_early)
   expect bill(order).lines.map(line => line.waiting_minutes) == minutes
+}
+
+type TroubledDay = List<(Delivery, Fate)> where it.size <= 6
+
+test "a site that keeps up pays for no queue, wherever trucks break down" (
+  day: TroubledDay,
+  starts_early: Bool,
+) {
+  fates = day.map(pair => pair.1)
+  (order, minutes) = keep_up(day.map(pair => pair.0), fates, starts_early)
+  charged = bill(order).lines.map(line => line.waiting_minutes)
+
+  // One that broke down in the queue is taken to have blocked the site, which may excuse more.
+  if fates.any(fate => fate is :breaks_in_queue(_)) {
+    for index, most in minutes { expect charged[index] <= most }
+  } else {
+    expect charged == minutes
+  }
 }
 
 test "a site that's behind pays for that on every truck, however early they come" (
