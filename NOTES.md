@@ -8,7 +8,7 @@ SPEC.md is a brief, so these were decided without the owner.
 - **Is it enough for a diverted load to arrive in time?** No: it also has to be poured, at the receiving order's rate, within its working life. It waits for the loads that are on their way there, even if it could be poured before they come.
 - **How far does a plant shortfall excuse small loads?** Until the order is fully batched again, even if the builder changes the quantity meanwhile. A top-up that's called after that pays the fee. So does the 1 m³ that makes up a short load, if the site isn't ready for it and it's batched again.
 - **Does a builder pay for what they poured of a wrong or off-spec load?** Yes, and it counts toward their quantity. A load that was all poured can't be given a fault.
-- **Who pays for a queue that the records don't explain?** The builder. A truck that breaks down on site excuses those behind it only for the time to pour what it poured. And if a due truck stands at an idle site, even for a minute, until a later one comes and is poured first, all of its wait is charged.
+- **Who pays for a queue that the records don't explain?** The builder. If a due truck stands at an idle site, even for a minute, until a later one comes and is poured first, all of its wait is charged.
 - **Is a load that hasn't been recorded still to be poured?** Yes, all of it, after the last recorded finish. So a truck that's refused while another is pouring puts the next load back, by up to that one's pouring time, until it's recorded too.
 - **How long does an order's price hold?** Until the invoice, however far its quantity is raised or its start put back.
 - **Does a builder pay for concrete that they send back, or refuse for their own reasons?** Yes, at the order's price, apart from what's diverted to another order.
@@ -18,7 +18,7 @@ SPEC.md is a brief, so these were decided without the owner.
 1. **My remainder is never batched twice.** Loads on the road count against my order, and no ticket takes it past my quantity.
 2. **I get all that I ordered.** What's refused or lost is batched again, and what I send back as not needed isn't.
 3. **I'm never sent someone else's load unless it suits my mix,** and can reach me and be poured within its working life.
-4. **I never pay for the plant's mistakes.** A shortfall that the plant caused brings no small-load fee, however late I record it, and of a load that it got wrong, I pay only for what I poured.
+4. **I never pay for the plant's mistakes.** A shortfall that the plant caused brings no small-load fee, however late I record it, and of a load that it got wrong, I pay only for what I poured. If my site keeps to its rate, I never pay for the queue behind a broken truck.
 5. **No concrete is sold twice.** What's diverted comes off the first builder's bill, and goes to one order only.
 6. **My bill doesn't change behind my back.** An order keeps the prices that it was placed at, and an invoice is final.
 7. **No other builder sees or changes my orders.**
@@ -47,6 +47,7 @@ Bills
 - A load with any reason that's the plant's fault is billed for what was poured, with no fee and no waiting. Recording it also takes the fee off every later ticket that the order has, recorded or not. Earlier tickets keep theirs.
 - Waiting is the whole minutes on site past the free ones, pouring included. They count from when the truck has arrived, is due, and would have had its turn at the ordered rate.
 - A turn goes to the truck that has been there and due for longest, unless the one that the site really poured next was there by then.
+- A `breakdown` with a visit takes its turn like a truck that was poured, even if it poured nothing, and keeps it until its recorded finish. A truck that poured nothing waits behind it, even if it leaves first. A broken truck that comes and goes during another's turn, pouring nothing, doesn't cost that one its turn.
 - Each load's concrete is rounded to the cent, half up. There's one currency, and no tax.
 
 Limits

@@ -64,6 +64,8 @@ Callers send a bearer token. An account is a builder's `foreman` or `buyer`, or 
 | `late` | the plant's | yes | if the truck reached the site |
 | `wrong_mix`, `off_spec`, `short_load`, `breakdown` | the plant's | yes | no |
 
+The records can't tell whether a truck that broke down on site really blocked it, so a bill always takes it that it did, from its turn until its recorded finish. The trucks behind it wait for free, even if the site could have poured them. But one that was there when that turn came, and finished pouring before the broken truck left, counts as ahead of it.
+
 A list gives 100 `items` at a time, and a `next` to pass as `?after=`. A request that the rules refuse gets 409, with an `error` and a `code`. A write that's sent again with the same `Idempotency-Key` header is done once, apart from making a token.
 
 ## What's proved, and what's tested
@@ -73,7 +75,7 @@ The numbers are those of the rules in NOTES.md. These are proved of the function
 - **Diversions (3, 5).** A ticket's load is diverted at most once, and only to another order whose grade it can replace and that can pour it before its original expiry, after the loads that are already on their way there. The truck is timed from now or its recorded finish, whichever is later, and by the drive that the plant set or else by way of the plant. The rules refuse no open order that meets those conditions, and give it as much as it needs and can pour in time. Looking up the load's grade, the drive that was set and whether the truck has been reloaded, and finding and ranking the orders, are only tested.
 - **Small loads (4).** After an outcome that's the plant's fault, or a load that held back concrete which its truck and the site could have taken, no new ticket has a small-load fee until the order is fully batched again. Recording such an outcome takes the fee off every later ticket that the order already has, and nothing else takes a fee off. Batching or diverting a load never makes a fee due.
 - **Bills (4, 5).** A bill charges for all that was poured, to the nearest cent, and for nothing that was diverted. A load that the plant got wrong costs nothing more. Any other that's been recorded is charged in full, for its unused concrete, its fee if it has one, and each whole minute past the free ones from when its truck was there, due and had its turn.
-- **Turns.** A truck's turn comes after the trucks that were poured before it, as long as they had all arrived by then. It's only ever put back for the time that another should take to pour. That these add up to no charge for a queue at a site that keeps up, in whatever order the trucks come, is only tested.
+- **Turns.** A truck's turn comes after the trucks that were poured before it, as long as they had all arrived by then. It's only ever put back for the time that another should take to pour, or until a broken one has gone. A truck that came after a broken one, began waiting after it and left after it is charged for no time before that one's finish. That these add up to no charge for a queue at a site that keeps up, in whatever order the trucks come and wherever they break down, is only tested.
 - **Records (6).** A ticket is never rewritten, apart from losing its fee: its outcome and what's diverted from it are each set once. No change alters an order's prices, and an invoiced order never changes. Until then, any outcome that could have happened to a load on the road is accepted, and so are a new start, any quantity that covers what was poured, and the invoice of a complete order.
 
 Outside src/rules, the one thing that's proved is that the route which diverts a load times the drive between those two orders' sites. So the proofs don't cover reading a request, loading and saving an order, or writing the reply.
@@ -84,6 +86,6 @@ The database checks at run time, on every write, that a new ticket doesn't overf
 
 The rest is only tested, on the real server and Postgres:
 - Generated days at the plant, with various trucks, rates, drives and prices, are compared with a plain ledger. It works out each ticket's volume and times, and each charge on the bill, while the price list changes.
-- Waiting is also checked on generated pours whose answer is known, with trucks that come early, late and out of order.
+- Waiting is also checked on generated pours whose answer is known, with trucks that come early, late and out of order, break down, or are sent away from behind a broken one.
 - Every route is tried as another builder and in each role (7). A builder gets the same replies whatever another has ordered, been sent or been billed, apart from what NOTES.md says that ids and diverted tickets give away. How long a reply takes isn't compared.
 - Callers act at once, on one copy of the server and on two.

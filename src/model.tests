@@ -44,7 +44,7 @@ table Truck | capacity: Int {
 const fleet: List<Truck> = [:large, :large, :large, :large, :medium, :mini]
 
 type Sending = when_due | at_once | half_full
-type Why = not_needed | site_not_ready | late | off_spec
+type Why = not_needed | site_not_ready | late | off_spec | breakdown
 type Portion = nothing | half | most
 type Result = poured | left(Why, Portion)
 
@@ -187,7 +187,22 @@ fn Ledger.next_volume(self, truck: Truck) -> Int {
 data Charges { concrete: Int = 0, small_load: Int = 0, waiting: Int = 0 }
 
 // A truck that reached the site. It waits from when it's there and due.
-data Caller { index: Int, arrived_at: Moment, waits_from: Moment, finished_at: Moment, poured: Int }
+data Caller {
+  index: Int,
+  arrived_at: Moment,
+  waits_from: Moment,
+  finished_at: Moment,
+  poured: Int,
+  is_broken: Bool,
+}
+
+fn Caller.takes_pump(self) -> Bool { @poured > 0 or @is_broken }
+
+// When the site should be done with a truck whose turn comes at this time.
+fn Ledger.done_at(self, caller: Caller, turn: Moment) -> Moment {
+  if caller.is_broken { return caller.finished_at }
+  min(turn + @pouring(caller.poured), caller.finished_at)
+}
 
 // Plays the trucks' visits at a site that keeps to its rate, and gives each one's charged minutes.
 fn Ledger.minutes_waited(self) -> List<Int> {
@@ -196,17 +211,29 @@ fn Ledger.minutes_waited(self) -> List<Int> {
     arrived_at = trip.arrived_at else continue
     finished_at = trip.finished_at else continue
     waits_from = max(arrived_at, trip.due_at)
-    queue.push(Caller { index, arrived_at, waits_from, finished_at, poured: trip.poured else 0 })
+    queue.push(Caller {
+      index,
+      arrived_at,
+      waits_from,
+      finished_at,
+      poured: trip.poured else 0,
+      is_broken: trip.why is some(:breakdown),
+    })
   }
 
   var minutes = List.filled(@trips.size, 0), site_free_at = Moment.epoch()
   while queue.min_by(caller => caller.waits_from) is some(longest) {
     turn = max(site_free_at, longest.waits_from)
-    poured_first =
-      queue.filter(caller => caller.poured > 0 and caller.finished_at < longest.finished_at)
-    next = match poured_first.min_by(caller => caller.finished_at) {
-      some(other) if other.arrived_at <= turn => other
-      else => longest
+    pumped = queue.filter(caller => caller.takes_pump()).sorted_by(caller => caller.finished_at)
+
+    // The first of those that's there may go ahead, if any before it only broke down in its queue.
+    var next = longest
+    if pumped.find_where(caller => caller.arrived_at <= turn) is some(place) {
+      first = pumped[place]
+      done_at = @done_at(first, turn)
+      was_next = pumped[..place].all(other => other.poured == 0 and other.finished_at <= done_at)
+      blocks = first.is_broken and not longest.takes_pump()
+      if was_next and (first.finished_at < longest.finished_at or blocks) { next = first }
     }
 
     charged_from = max(turn, next.waits_from) + 1m * @terms.free_minutes
@@ -214,10 +241,7 @@ fn Ledger.minutes_waited(self) -> List<Int> {
       minutes[next.index] += 1
     }
 
-    if next.poured > 0 {
-      site_free_at = max(site_free_at, min(turn + @pouring(next.poured), next.finished_at))
-    }
-
+    if next.takes_pump() { site_free_at = max(site_free_at, @done_at(next, turn)) }
     queue.retain(caller => caller.index != next.index)
   }
 
@@ -229,7 +253,7 @@ fn Ledger.charges(self) -> List<Charges> {
   waited = @minutes_waited()
   for index, trip in @trips {
     poured = trip.poured else continue
-    charges[index] = if trip.why is some(:late | :off_spec) {
+    charges[index] = if trip.why is some(:late | :off_spec | :breakdown) {
       Charges { concrete: @cost(poured) }
     } else {
       Charges {
@@ -360,7 +384,7 @@ fn Plant.record(edit self, at: Int, result: Result, stay: Stay?) {
   if result is :left(why, _) {
     body = body.put("reason", why.name)
     order.trips[index].why = why
-    if why is :late | :off_spec {
+    if why is :late | :off_spec | :breakdown {
       order.is_excused = true
       for later in index + 1..order.trips.size { order.trips[later].has_fee = false }
     }
@@ -379,7 +403,7 @@ fn Plant.divert_last(edit self, at: Int) {
   (from, to) = (copy @orders[at], copy @orders[1 - at])
   index = from.trips.find_last_where(trip => trip.why is not none) else return
   trip = from.trips[index]
-  is_allowed = trip.why is not some(:off_spec)
+  is_allowed = trip.why is not some(:off_spec | :breakdown)
     and (trip.why is not some(:late) or trip.arrived_at is not none)
     and @last_tickets.get(trip.truck) == (from.id, index + 1)
     and trip.strength >= to.terms.strength
@@ -621,5 +645,13 @@ test "the quantity comes down after a full truck, or one that held some back" {
     :call_quantity(site, 200),
     :crash,
     :deliver(site, :poured, :brief),
+  ])
+}
+
+test "a truck waits behind one that has broken down" {
+  setting = Setting { paces: (:steady, :brisk), distances: (:near, :near), has_shortcut: false }
+  run_day(setting, [
+    :pass_time,
+    :deliver_two(:second, :left(:breakdown, each(:nothing, :half)), :long, :delayed),
   ])
 }

@@ -134,7 +134,7 @@ fn cost(volume: Volume, price: Price) -> Money {
   Money.units((volume.units * price.units + 50) / 100)
 }
 
-// A truck that poured nothing, or hasn't been seen at the site, holds nobody up.
+// A truck holds nobody up if it hasn't been seen at the site, or poured nothing and could leave.
 fn stay_of(ticket: Ticket, rate: Rate) -> Stay {
   claim if ticket.outcome is some(outcome) and outcome.visit is some(visit) {
     result.arrived_at == visit.arrived_at
@@ -142,8 +142,9 @@ fn stay_of(ticket: Ticket, rate: Rate) -> Stay {
       and result.finished_at == visit.finished_at
       and result.pouring
         == if outcome.poured == 0 { 0s } else { pouring_time(outcome.poured, rate) }
+      and result.is_broken == (outcome.reason is some(:breakdown))
   } else {
-    result.pouring == 0s and result.finished_at == result.waits_from
+    result.pouring == 0s and not result.is_broken and result.finished_at == result.waits_from
   }
 
   due_at = ticket.load.due_at
@@ -154,5 +155,6 @@ fn stay_of(ticket: Ticket, rate: Rate) -> Stay {
     waits_from: max(visit.arrived_at, due_at),
     finished_at: visit.finished_at,
     pouring: LoadSize.of(ticket.poured()).map(poured => pouring_time(poured, rate)) else 0s,
+    is_broken: ticket.outcome?.reason is some(:breakdown),
   }
 }

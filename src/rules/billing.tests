@@ -97,6 +97,37 @@ test "a truck that's left standing at an idle site pays, even if a later one is 
   expect bill(order).lines.map(line => line.waiting_minutes) == [60, 0]
 }
 
+test "a broken truck that was taken out of turn excuses the one that had waited longer" {
+  var order = two_loads()
+  order.record(1, each(visited(8, none, 50, 160), visited(0, :not_needed, 50, 110)), at(160))
+  order.record(2, visited(each(0, 2), :breakdown, 45, 130), at(160))
+  expect bill(order).lines.map(line => line.waiting_minutes) == [0, 0]
+}
+
+test "a truck that breaks down in the queue doesn't upset the turns of the others" {
+  var order = new_pour(24)
+  for minute in [10, 20, 30] { order.batch(truck, none, at(minute)) }
+  order.record(1, visited(8, none, 45, 105), at(105))
+  order.record(2, visited(8, none, 40, 75), at(105))
+  order.record(3, visited(0, :breakdown, 55, 65), at(105))
+  expect bill(order).lines.map(line => line.waiting_minutes) == [0, 0, 0]
+}
+
+test "a broken truck is taken to have blocked all but a truck that was there and poured first" {
+  var order = two_loads()
+  (arrived, minutes) = each((31, 0), (30, 10))
+  order.record(1, visited(0, :breakdown, 30, 120), at(120))
+  order.record(2, visited(8, none, arrived, 100), at(120))
+  expect bill(order).lines.map(line => line.waiting_minutes) == [0, minutes]
+}
+
+test "a truck that's left standing at an idle site pays, even if a later one breaks down" {
+  var order = two_loads()
+  order.record(1, visited(8, none, 30, 120), at(120))
+  order.record(2, visited(0, :breakdown, 60, 90), at(120))
+  expect bill(order).lines.map(line => line.waiting_minutes) == [60, 0]
+}
+
 test "a load that's sent on still pays for its waiting, and for its fee" {
   var first = one_load(3), second = new_pour(3, id: 2)
   first.record(1, visited(0, :site_not_ready, 30, 70), at(70))
@@ -162,21 +193,19 @@ fn keep_up(deliveries: [Delivery], fates: [Fate], starts_early: Bool) -> (Pour, 
   dues = order.tickets.map(ticket => ticket.load.due_at)
   arrivals = List.filled_by(dues.size, index => dues[index] + 1m * deliveries[index].minutes_late)
   var left = List<Int>(), minutes = List.filled(dues.size, 0), now = at(0)
+
+  // A truck may be started before it's due from this time on. A broken one that's due counts too.
+  var early_from = if starts_early { at(-60) } else { at(1440) }
   for index, fate in fates {
     if fate is :breaks_in_queue(standing) {
+      early_from = min(early_from, max(arrivals[index], dues[index]))
       leave(edit order, index, 0, :breakdown, arrivals[index], arrivals[index] + 1m * standing)
     } else {
       left.push(index)
     }
   }
 
-  while left
-        .map(index => if starts_early {
-          arrivals[index]
-        } else {
-          max(arrivals[index], dues[index])
-        })
-        .min()
+  while left.map(index => max(arrivals[index], min(dues[index], early_from))).min()
       is some(soonest) {
     starts_at = max(now, soonest)
     next = left

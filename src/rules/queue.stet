@@ -1,18 +1,34 @@
 // The queue of trucks at a site. A builder pays for a truck's time only from its turn, which is
 // when a site that kept to its rate would have got to it. So the queue that forms when the plant's
-// trucks bunch up is free, and the one behind a slow site isn't.
+// trucks bunch up or break down is free, and the one behind a slow site isn't.
 
 // A truck waits from when it's both there and due. `pouring` is how long the site should take over
 // what it poured from that truck.
-pub data Stay { arrived_at: Moment, waits_from: Moment, finished_at: Moment, pouring: Duration }
-  where arrived_at <= waits_from, pouring >= 0s
+pub data Stay {
+  arrived_at: Moment,
+  waits_from: Moment,
+  finished_at: Moment,
+  pouring: Duration,
+  is_broken: Bool = false,
+} where arrived_at <= waits_from, pouring >= 0s
+
+// A broken truck counts as poured, since the records can't tell whether it blocked the site.
+fn Stay.is_poured(self) -> Bool {
+  claim result == (@pouring > 0s or @is_broken)
+
+  @pouring > 0s or @is_broken
+}
+
+fn Stay.turn_ends_at(self, turn: Moment) -> Moment {
+  if @is_broken { @finished_at } else { min(turn + @pouring, @finished_at) }
+}
 
 // Each turn goes to the truck that has waited longest, unless the one that the site really poured
 // next was there by then.
 pub fn turns(stays: [Stay]) -> List<Moment> {
   claim result.size == stays.size
 
-  // No turn comes until the truck is there, and it or one that was kept for longer is due.
+  // No turn comes until the truck is there, and it or one that it kept waiting is due.
   claim every at in 0..stays.size { is_not_too_soon(stays, at, result[at]) }
 
   // The site is never expected to pour two trucks at once.
@@ -20,11 +36,12 @@ pub fn turns(stays: [Stay]) -> List<Moment> {
     comes_after(stays, result, at, other) or comes_after(stays, result, other, at)
   }
 
-  // A truck's turn comes after any that has waited longer, unless it was poured before that one.
+  // A truck's turn comes after any that has waited longer, unless it was poured before that one, or
+  // that one came and went meanwhile.
   claim every at in 0..stays.size, other in 0..stays.size {
     if has_waited_longer(stays, other, at)
-        and (stays[at].pouring == 0s or was_poured_before(stays[other], stays[at])) {
-      comes_after(stays, result, at, other)
+        and (not stays[at].is_poured() or was_poured_before(stays[other], stays[at])) {
+      comes_after(stays, result, at, other) or came_and_went(stays[other], stays[at], result[at])
     }
   }
 
@@ -47,17 +64,17 @@ pub fn turns(stays: [Stay]) -> List<Moment> {
 
   places = List.filled_by(stays.size, at => at)
   by_wait = places.sorted_by(at => stays[at].waits_from)
-  by_finish = places.filter(at => stays[at].pouring > 0s).sorted_by(at => stays[at].finished_at)
+  by_finish = places.filter(at => stays[at].is_poured()).sorted_by(at => stays[at].finished_at)
 
   var given = List.filled(stays.size, Moment.epoch()), has_turn = List.filled(stays.size, false)
   var free_at = stays.map(stay => stay.waits_from).min() else return given
   var waited = 0, finished = 0
   prove every at in 0..stays.size { by_wait.has(at) }
   prove every at in 0..stays.size {
-    if stays[at].pouring > 0s { by_finish.has(at) }
+    if stays[at].is_poured() { by_finish.has(at) }
   }
 
-  prove every at in by_finish { 0 <= at < stays.size and stays[at].pouring > 0s }
+  prove every at in by_finish { 0 <= at < stays.size and stays[at].is_poured() }
   prove every j in 0..by_wait.size, i in 0..j { has_waited_longer(stays, by_wait[i], by_wait[j]) }
   prove every j in 0..by_finish.size, i in 0..j {
     stays[by_finish[i]].finished_at <= stays[by_finish[j]].finished_at
@@ -84,8 +101,9 @@ pub fn turns(stays: [Stay]) -> List<Moment> {
     invariant every at in 0..stays.size, other in 0..stays.size {
       if has_turn[at]
           and has_waited_longer(stays, other, at)
-          and (stays[at].pouring == 0s or was_poured_before(stays[other], stays[at])) {
-        has_turn[other] and comes_after(stays, given, at, other)
+          and (not stays[at].is_poured() or was_poured_before(stays[other], stays[at])) {
+        (has_turn[other] and comes_after(stays, given, at, other))
+          or came_and_went(stays[other], stays[at], given[at])
       }
     }
 
@@ -112,8 +130,7 @@ pub fn turns(stays: [Stay]) -> List<Moment> {
       continue
     }
 
-    poured_next = by_finish.get(finished) else longest
-    if has_turn[poured_next] {
+    if by_finish.get(finished) is some(first) and has_turn[first] {
       finished += 1
       continue
     }
@@ -123,20 +140,43 @@ pub fn turns(stays: [Stay]) -> List<Moment> {
     }
 
     turn = max(free_at, stays[longest].waits_from)
-    goes_ahead = stays[poured_next].arrived_at <= turn
-      and stays[poured_next].finished_at < stays[longest].finished_at
+    poured_next = next_poured(stays, by_finish[finished..], has_turn, turn) else longest
+
+    // A truck that poured nothing may have been sent away from behind a broken one.
+    goes_ahead = stays[poured_next].finished_at < stays[longest].finished_at
+      or (stays[poured_next].is_broken and not stays[longest].is_poured())
     at = if goes_ahead { poured_next } else { longest }
     given[at] = turn
     has_turn[at] = true
-    free_at = max(free_at, min(turn + stays[at].pouring, stays[at].finished_at))
+    free_at = max(free_at, stays[at].turn_ends_at(turn))
   }
 
   given
 }
 
-// When a truck with this turn should have made way for the next.
+// The truck that the site poured next, if it was there by `turn`. That's the first to finish, apart
+// from any that came, broke down in the queue and left during its turn.
+fn next_poured(stays: [Stay], by_finish: [Int], has_turn: [Bool], turn: Moment) -> Int? {
+  place = try by_finish.find_where(
+    at => not has_turn[at] and (stays[at].pouring > 0s or stays[at].arrived_at <= turn)
+  )
+  next = by_finish[place]
+  ends_at = stays[next].turn_ends_at(turn)
+  is_first = by_finish[..place].all(at => has_turn[at] or stays[at].finished_at <= ends_at)
+  if is_first and stays[next].arrived_at <= turn { next } else { none }
+}
+
+// When a truck with this turn should have made way for the next. A broken one can't until it goes.
 spec fn cleared_at(stay: Stay, turn: Moment) -> Moment {
-  min(turn + stay.pouring, stay.finished_at)
+  if stay.is_broken { stay.finished_at } else { min(turn + stay.pouring, stay.finished_at) }
+}
+
+// Whether a truck that poured nothing came after another's turn began, and left before it ended.
+spec fn came_and_went(stay: Stay, other: Stay, turn: Moment) -> Bool {
+  stay.pouring == 0s
+    and other.is_poured()
+    and turn < stay.arrived_at
+    and stay.finished_at <= cleared_at(other, turn)
 }
 
 spec fn comes_after(stays: [Stay], turns: [Moment], at: Int, other: Int) -> Bool {
@@ -150,7 +190,7 @@ spec fn has_waited_longer(stays: [Stay], at: Int, other: Int) -> Bool {
 }
 
 spec fn was_poured_before(stay: Stay, other: Stay) -> Bool {
-  stay.pouring > 0s and stay.finished_at < other.finished_at
+  stay.is_poured() and stay.finished_at < other.finished_at
 }
 
 spec fn may_go_first(stays: [Stay], at: Int, other: Int) -> Bool {
@@ -161,7 +201,9 @@ spec fn may_go_first(stays: [Stay], at: Int, other: Int) -> Bool {
 
 spec fn is_not_too_soon(stays: [Stay], at: Int, turn: Moment) -> Bool {
   stays[at].arrived_at <= turn and any other in stays {
-    other.waits_from <= turn and other.finished_at >= stays[at].finished_at
+    other.waits_from <= turn
+      and (other.finished_at >= stays[at].finished_at
+        or (stays[at].is_broken and not other.is_poured()))
   }
 }
 
