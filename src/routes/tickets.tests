@@ -82,3 +82,28 @@ test "a foreman records each load, and a refused one is sent again" {
     expect ann.foreman.get("/orders/{id}").body == lost.body
   })
 }
+
+// The first load is being poured from 09:30 to 10:00 when the second is refused whole, at 09:45.
+test "a truck that's refused at the gate doesn't hold up its replacement" {
+  with_plant(() => {
+    ann = add_builder("ann", travel_minutes: 10)
+    id = ann.order(24)
+    move_clock(20m)
+    _ = batch(id, truck: 1)
+    move_clock(10m)
+    _ = batch(id, truck: 2)
+    move_clock(15m)
+    (reason, batch_at, due_at) = each(
+      ("off_spec", "09:50", "10:00"),
+      ("site_not_ready", "10:05", "10:15"),
+      ("breakdown", "10:05", "10:15"),
+    )
+    expect ann.record(id, 2, outcome_body(0, reason, "09:40", "09:45")).status() == 200
+
+    next = plant().get("/orders/{id}/next-load")
+    expect next.json_at("volume") == "8.00"
+    expect next.text_at("batch_at").starts_with("2027-03-01T{batch_at}:00")
+    expect next.text_at("due_at").starts_with("2027-03-01T{due_at}:00")
+    expect batch(id, truck: 3).text_at("due_at") == next.text_at("due_at")
+  })
+}
