@@ -158,7 +158,8 @@ fn Ledger.pourable(self, limit: Int, time: Duration) -> Int {
 
 // The site pours the loads that are on the road in ticket order, and gives up on one that expires.
 fn Ledger.ready_at(self) -> Moment {
-  var ready_at = @trips.filter_map(trip => trip.finished_at).max() else @starts_at
+  took_time = @trips.filter(trip => trip.poured != 0 or trip.why is not some(:late | :off_spec))
+  var ready_at = took_time.filter_map(trip => trip.finished_at).max() else @starts_at
   ready_at = max(ready_at, @starts_at)
   for trip in @trips {
     if trip.poured is not none or trip.expires_at <= ready_at { continue }
@@ -653,5 +654,14 @@ test "a truck waits behind one that has broken down" {
   run_day(setting, [
     :pass_time,
     :deliver_two(:second, :left(:breakdown, each(:nothing, :half)), :long, :delayed),
+  ])
+}
+
+test "a load is refused at the gate while the one before it is being poured" {
+  setting = Setting { paces: (:steady, :steady), distances: (:near, :near), has_shortcut: true }
+  run_day(setting, [
+    :send(:first, :large, :when_due),
+    :deliver(:first, :left(each(:late, :breakdown), each(:nothing, :half)), :brief),
+    :send(:first, :large, :at_once),
   ])
 }

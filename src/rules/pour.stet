@@ -8,7 +8,7 @@ import sql { Row }
 import ./grade { Grade }
 import ./loads { next_size, pourable, pouring_time }
 import ./order { Order }
-import ./outcome { Outcome }
+import ./outcome { Outcome, Visit }
 import ./refusal { Refusal }
 import ./ticket { Load, Source, Ticket }
 import ./units { CubicMetres, LoadSize, Rate, Volume }
@@ -171,6 +171,16 @@ fn Pour.check_not_invoiced(self) {
   if @progress.is_invoiced { fail Refusal.invoiced }
 }
 
+// A ticket's visit, unless none of the load was poured because of what the plant sent, or when.
+spec fn site_time(ticket: Ticket) -> Visit? {
+  outcome = try ticket.outcome
+  if outcome.poured == 0 and outcome.reason is some(:late | :wrong_mix | :off_spec | :short_load) {
+    return none
+  }
+
+  outcome.visit
+}
+
 // When the site should have poured all that's been sent to it.
 pub fn Pour.ready_at(self) -> Moment {
   // It's never before the start, a recorded finish, or the pouring of a load that's on the road.
@@ -186,9 +196,9 @@ pub fn Pour.ready_at(self) -> Moment {
     }
   }
 
-  // Nothing else holds the site up.
+  // Nothing else holds the site up, and a load that was refused at the gate never does.
   claim result == @progress.starts_at or any ticket in @tickets {
-    (ticket.outcome?.visit is some(visit) and result == visit.finished_at)
+    (site_time(ticket) is some(visit) and result == visit.finished_at)
       or (ticket.outcome is none and result <= ticket.load.expires_at)
   }
 

@@ -53,6 +53,29 @@ test "a site that runs slow or fast moves the next load" {
   expect pour.plan(finished).due_at == at(expected)
 }
 
+type Minute = Int where 30 <= it <= 150
+type Finishes = List<Minute?> where it.size <= 4
+
+// Each of the other loads is poured by its finish, or is still on the road.
+test "a load that's refused at the gate leaves the site as ready as if it had never come" (
+  finishes: Finishes,
+  refused_at: Minute,
+) {
+  var pour = new_pour(40, rate: 60)
+  for _ in 0..=finishes.size { pour.batch(truck, none, at(10)) }
+  refused = each(0..=finishes.size)
+  for index, finish in finishes {
+    number = if index < refused { index + 1 } else { index + 2 }
+    if finish is some(until) { pour.record(number, visited(8, none, 30, until), at(150)) }
+  }
+
+  reason: outcome.Reason = each(:late, :wrong_mix, :off_spec, :short_load)
+  var unseen = copy pour
+  unseen.record(refused + 1, never_came(reason), at(150))
+  pour.record(refused + 1, visited(0, reason, 30, refused_at), at(150))
+  expect pour.ready_at() == unseen.ready_at()
+}
+
 test "what's refused is batched again, and what's sent back isn't" {
   var pour = new_pour(8)
   pour.batch(truck, none, at(10))
