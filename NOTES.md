@@ -9,7 +9,7 @@ SPEC.md is a brief, so these were decided without the owner.
 - **How far does a plant shortfall excuse small loads?** Until the order is fully batched again, even if the builder changes the quantity meanwhile. A top-up that's called after that pays the fee. So does the 1 m³ that makes up a short load, if the site isn't ready for it and it's batched again.
 - **Does a builder pay for what they poured of a wrong or off-spec load?** Yes, and it counts toward their quantity. A load that was all poured can't be given a fault.
 - **Who pays for a queue that the records don't explain?** The builder. If a due truck stands at an idle site, even for a minute, until a later one comes and is poured first, all of its wait is charged.
-- **Is a load that hasn't been recorded still to be poured?** Yes, all of it, after the last recorded finish. So a truck that's refused while another is pouring puts the next load back, by up to that one's pouring time, until it's recorded too.
+- **Is a load that hasn't been recorded still to be poured?** Yes, all of it, after the last recorded finish. So a truck that breaks down or is turned away for the builder's reasons while another is pouring puts the next load back, by up to that one's pouring time, until it's recorded too.
 - **How long does an order's price hold?** Until the invoice, however far its quantity is raised or its start put back.
 - **Does a builder pay for concrete that they send back, or refuse for their own reasons?** Yes, at the order's price, apart from what's diverted to another order.
 - **May builders tell how busy the plant is?** Yes: ids count up across all builders, so a new order's id gives away how many there have been, though nothing about them. A diverted ticket also shows its truck, mix and times, but not whose it was.
@@ -27,6 +27,7 @@ SPEC.md is a brief, so these were decided without the owner.
 Loads
 - A load fills its truck, but is no more than the site can pour within the working life. It's made smaller if that keeps the later loads at the minimum, so 17 m³ goes as 8, 5 and 4.
 - The next load is due when the site should have poured what's been sent, going by the last recorded finish and the order's rate. Loads on the road are taken in the order of their tickets, so a new one, batched or diverted, is due after them all. It may be batched early, unless it would be too old to pour.
+- A load of which nothing was poured, with the reason `late`, `wrong_mix`, `off_spec` or `short_load`, never had the site's time, so its finish doesn't count toward when the site is ready. Every other recorded finish does.
 - A load counts against its order, and keeps its truck, until somebody records it. The plant may do that too, as for a breakdown.
 - A recorded time may be up to 5 minutes ahead of the server's clock. Concrete that was poured after its working life is still recorded and billed.
 

@@ -71,7 +71,7 @@ A list gives 100 `items` at a time, and a `next` to pass as `?after=`. A request
 ## What's proved, and what's tested
 The numbers are those of the rules in NOTES.md. These are proved of the functions in src/rules, for every input:
 - **Batching (1, 2).** No ticket, batched or diverted, takes what's poured and on the road past the order's quantity. What's refused stops counting against the order, and sending concrete back leaves what's still to batch as it was. An open order's next load isn't refused once the site would be ready for it.
-- **Loads.** A load fits its truck, is due no sooner than its truck can arrive, and can be poured within its working life. Holding some back to avoid a small last load never takes an extra truck of that size. A site isn't taken to be ready before its start or a recorded finish. A new load, batched or diverted, is due no sooner than the site is ready, and the site is next ready just when that load should have been poured. How a record or a new start moves the times of several loads on the road is only tested.
+- **Loads.** A load fits its truck, is due no sooner than its truck can arrive, and can be poured within its working life. Holding some back to avoid a small last load never takes an extra truck of that size. A site isn't taken to be ready before its start or a recorded finish, except that it never waits for the finish of a load that was refused whole as `late`, `wrong_mix`, `off_spec` or `short_load`. A new load, batched or diverted, is due no sooner than the site is ready, and the site is next ready just when that load should have been poured. How a record or a new start moves the times of several loads on the road is only tested.
 - **Diversions (3, 5).** A ticket's load is diverted at most once, and only to another order whose grade it can replace and that can pour it before its original expiry, after the loads that are already on their way there. The truck is timed from now or its recorded finish, whichever is later, and by the drive that the plant set or else by way of the plant. The rules refuse no open order that meets those conditions, and give it as much as it needs and can pour in time. Looking up the load's grade, the drive that was set and whether the truck has been reloaded, and finding and ranking the orders, are only tested.
 - **Small loads (4).** After an outcome that's the plant's fault, or a load that held back concrete which its truck and the site could have taken, no new ticket has a small-load fee until the order is fully batched again. Recording such an outcome takes the fee off every later ticket that the order already has, and nothing else takes a fee off. Batching or diverting a load never makes a fee due.
 - **Bills (4, 5).** A bill charges for all that was poured, to the nearest cent, and for nothing that was diverted. A load that the plant got wrong costs nothing more. Any other that's been recorded is charged in full, for its unused concrete, its fee if it has one, and each whole minute past the free ones from when its truck was there, due and had its turn.

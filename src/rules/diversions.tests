@@ -48,6 +48,15 @@ test "a load that overtakes a diverted one doesn't leave room for a third" {
   expect busy.next_load(8, at(45))?.due_at == at(130)
 }
 
+test "a diverted load doesn't wait for one that was refused at the gate" {
+  var from = refused(), to = new_pour(24, id: 2)
+  for minute in [10, 20] { to.batch(truck, none, at(minute)) }
+  poured: Volume = each(0, 1)
+  to.record(2, visited(poured, :off_spec, 40, 45), at(45))
+  divert(edit from, 1, edit to, c30, 5m, at(45))
+  expect to.tickets[2].load.due_at == at(if poured == 0 { 60 } else { 75 })
+}
+
 test "a load stands in only for the same mix, or a weaker one" {
   leftover = refused().leftover(1, c30, at(40))
   expect new_pour(8, id: 2, grade: Grade { ..c30, strength_mpa: 20 })
@@ -99,7 +108,7 @@ test "the small load that a diversion leaves to batch has no fee" {
 test "a truck doesn't leave before its recorded finish, even if that's still to come" {
   var from = new_pour(8), to = new_pour(8, id: 2)
   from.batch(truck, none, at(10))
-  from.record(1, visited(0, :site_not_ready, 30, 45), at(40))
+  from.record(1, visited(0, each(:site_not_ready, :late), 30, 45), at(40))
   expect divert(edit from, 1, edit to, c30, 55m, at(40)) fails :too_old
 
   divert(edit from, 1, edit to, c30, 40m, at(40))

@@ -33,3 +33,8 @@ pub fn Outcome.is_plants_fault(self) -> Bool {
 
   @reason?.fault is some(:plant)
 }
+
+// Such a load never had the site's time. A broken truck may have, since it can't be sent away.
+pub fn Outcome.is_refused_at_gate(self) -> Bool {
+  @poured == 0 and @is_plants_fault() and @reason is not some(:breakdown)
+}

@@ -183,10 +183,11 @@ spec fn site_time(ticket: Ticket) -> Visit? {
 
 // When the site should have poured all that's been sent to it.
 pub fn Pour.ready_at(self) -> Moment {
-  // It's never before the start, a recorded finish, or the pouring of a load that's on the road.
+  // It's never before the start, the finish of a truck that had the site's time, or the pouring of
+  // a load that's on the road.
   claim result >= @progress.starts_at
   claim every ticket in @tickets {
-    if ticket.outcome?.visit is some(visit) { result >= visit.finished_at }
+    if site_time(ticket) is some(visit) { result >= visit.finished_at }
   }
 
   claim every ticket in @tickets {
@@ -208,7 +209,9 @@ pub fn Pour.ready_at(self) -> Moment {
 fn last_finish(tickets: [Ticket], starts_at: Moment) -> Moment {
   var finished_at = starts_at
   for ticket in tickets {
-    if ticket.outcome?.visit is some(visit) { finished_at = max(finished_at, visit.finished_at) }
+    outcome = ticket.outcome else continue
+    if outcome.is_refused_at_gate() { continue }
+    if outcome.visit is some(visit) { finished_at = max(finished_at, visit.finished_at) }
   }
 
   finished_at
