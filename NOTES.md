@@ -1,18 +1,7 @@
 # Notes
 
 ## Open questions
-SPEC.md is a brief, so these were decided without the owner.
-
-- **Who decides whose fault a refusal is?** Whoever records the load gives the reason and the times, and is believed. A record can't be corrected or disputed afterward. So a foreman can cancel a load for nothing by calling it `late` before it's due, or record a visit from before the truck could have come.
-- **Which mixes are compatible?** A load may stand in for a mix with the same exposure class, slump class and aggregate size, and the same or a lower strength. The receiving builder isn't asked, and pays if they send it back.
-- **Is it enough for a diverted load to arrive in time?** No: it also has to be poured, at the receiving order's rate, within its working life. It waits for the loads that are on their way there, even if it could be poured before they come.
-- **How far does a plant shortfall excuse small loads?** Until the order is fully batched again, even if the builder changes the quantity meanwhile. A top-up that's called after that pays the fee. So does the 1 m³ that makes up a short load, if the site isn't ready for it and it's batched again.
-- **Does a builder pay for what they poured of a wrong or off-spec load?** Yes, and it counts toward their quantity. A load that was all poured can't be given a fault.
-- **Who pays for a queue that the records don't explain?** The builder. If a due truck stands at an idle site, even for a minute, until a later one comes and is poured first, all of its wait is charged.
-- **Is a load that hasn't been recorded still to be poured?** Yes, all of it, after the last recorded finish. So a truck that breaks down or is turned away for the builder's reasons while another is pouring puts the next load back, by up to that one's pouring time, until it's recorded too.
-- **How long does an order's price hold?** Until the invoice, however far its quantity is raised or its start put back.
-- **Does a builder pay for concrete that they send back, or refuse for their own reasons?** Yes, at the order's price, apart from what's diverted to another order.
-- **May builders tell how busy the plant is?** Yes: ids count up across all builders, so a new order's id gives away how many there have been, though nothing about them. A diverted ticket also shows its truck, mix and times, but not whose it was.
+- **Should a record be open to correction or dispute?** For now it isn't: once a load is recorded, nobody can change its reason, volume or times.
 
 ## Rules that must always hold
 1. **My remainder is never batched twice.** Loads on the road count against my order, and no ticket takes it past my quantity.
@@ -28,7 +17,12 @@ Loads
 - A load fills its truck, but is no more than the site can pour within the working life. It's made smaller if that keeps the later loads at the minimum, so 17 m³ goes as 8, 5 and 4.
 - The next load is due when the site should have poured what's been sent, going by the last recorded finish and the order's rate. Loads on the road are taken in the order of their tickets, so a new one, batched or diverted, is due after them all. It may be batched early, unless it would be too old to pour.
 - A load of which nothing was poured, with the reason `late`, `wrong_mix`, `off_spec` or `short_load`, never had the site's time, so its finish doesn't count toward when the site is ready. Every other recorded finish does.
+- A load that hasn't been recorded is taken as all still to be poured, after the last finish that counts. So another truck's finish while it's pouring puts the next load back, by up to its pouring time, until it's recorded too.
+
+Records
 - A load counts against its order, and keeps its truck, until somebody records it. The plant may do that too, as for a breakdown.
+- Whoever records a load gives the reason and the times, and is believed, even about a visit from before the truck could have come. So is a `late` that's recorded before the due time, since a load that the plant batched late can be late and still keep its due time.
+- A load that was all poured can't be given a fault.
 - A recorded time may be up to 5 minutes ahead of the server's clock. Concrete that was poured after its working life is still recorded and billed.
 
 Quantities
@@ -37,17 +31,23 @@ Quantities
 - What's sent back comes off the quantity, as far as is needed to keep it from being replaced.
 
 Diversions
+- A load may stand in for a mix with the same exposure class, slump class and aggregate size, and the same or a lower strength. The receiving builder isn't asked, and pays if they send it back.
+- It has to be poured, at the receiving order's rate, within its working life, and not just arrive by then. It waits for the loads that are on their way there, even if it could be poured before they come.
 - The receiving order takes the least of what's left, what it needs and what it can pour in time, at its own price and with no small-load fee. The rest is wasted.
 - A diverted load that's refused may be diverted again, and keeps its first expiry. No load can be diverted once its truck has a later ticket.
 - The truck is taken to be waiting at the site that refused it, and can't leave before its recorded finish. One that was called off on its way is taken to carry on to there first.
 - If the plant hasn't set the drive between two sites, it's timed by way of the plant.
 
 Bills
+- An order's price holds until the invoice, however far its quantity is raised or its start put back.
+- A builder pays the order's price for concrete that they send back, or refuse for their own reasons, apart from what's diverted to another order.
 - The small-load fee is flat. A ticket has it if the builder's quantity, refusal or slow rate calls for less than the minimum load.
 - Batching less than the next load, making a load smaller to keep the later ones at the minimum, leaving a small remainder, or partly filling an order with a diverted load counts as a plant shortfall. A load that fills its truck, or is all that the site can pour within the working life, holds nothing back.
-- A load with any reason that's the plant's fault is billed for what was poured, with no fee and no waiting. Recording it also takes the fee off every later ticket that the order has, recorded or not. Earlier tickets keep theirs.
+- After a plant shortfall no ticket has a fee, even if the builder changes the quantity, until one leaves nothing to batch. A top-up that's called after that pays the fee. So does a make-up load that's batched again because the site turned it away.
+- A load with any reason that's the plant's fault is billed for what was poured, with no fee and no waiting, and what was poured counts toward the quantity. Recording it also takes the fee off every later ticket that the order has, recorded or not. Earlier tickets keep theirs.
 - Waiting is the whole minutes on site past the free ones, pouring included. They count from when the truck has arrived, is due, and would have had its turn at the ordered rate.
 - A turn goes to the truck that has been there and due for longest, unless the one that the site really poured next was there by then.
+- The builder pays for a queue that the records don't explain. If a due truck stands at an idle site, even for a minute, until a later one comes and is poured first, all of its wait is charged.
 - A `breakdown` with a visit takes its turn like a truck that was poured, even if it poured nothing, and keeps it until its recorded finish. A truck that poured nothing waits behind it, even if it leaves first. A broken truck that comes and goes during another's turn, pouring nothing, doesn't cost that one its turn.
 - Each load's concrete is rounded to the cent, half up. There's one currency, and no tax.
 
@@ -55,4 +55,5 @@ Limits
 - There's one plant. No order is taken before it has a tariff, or for a site that's as far away as the mix's working life.
 - A site's drive from the plant, a mix's grade and a truck's capacity can't be changed. Add a new one instead.
 - A foreman reaches all of their builder's orders, at any site.
+- Ids count up across all builders, so a new order's id gives away how many there have been, though nothing about them. A diverted ticket shows its truck, mix and times, but not whose it was.
 - An order is for at most 20,000 m³, at 1 to 1,000 m³ an hour, and starts in the years 1970 to 2999. A builder may have 1,000 that aren't invoiced.
