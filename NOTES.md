@@ -45,6 +45,7 @@ Bills
 - Batching less than the next load, making a load smaller to keep the later ones at the minimum, leaving a small remainder, or partly filling an order with a diverted load counts as a plant shortfall. A load that fills its truck, or is all that the site can pour within the working life, holds nothing back.
 - After a plant shortfall no ticket has a fee, even if the builder changes the quantity, until one leaves nothing to batch. A top-up that's called after that pays the fee. So does a make-up load that's batched again because the site turned it away.
 - A load with any reason that's the plant's fault is billed for what was poured, with no fee and no waiting, and what was poured counts toward the quantity. Recording it also takes the fee off every later ticket that the order has, recorded or not. Earlier tickets keep theirs.
+- Fees are settled as loads are batched and recorded, and a later change of these rules doesn't go back over them. Waiting is worked out afresh until the invoice.
 - Waiting is the whole minutes on site past the free ones, pouring included. They count from when the truck has arrived, is due, and would have had its turn at the ordered rate.
 - A turn goes to the truck that has been there and due for longest, unless the one that the site really poured next was there by then.
 - The builder pays for a queue that the records don't explain. If a due truck stands at an idle site, even for a minute, until a later one comes and is poured first, all of its wait is charged.

@@ -73,9 +73,9 @@ The numbers are those of the rules in NOTES.md. These are proved of the function
 - **Batching (1, 2).** No ticket, batched or diverted, takes what's poured and on the road past the order's quantity. What's refused stops counting against the order, and sending concrete back leaves what's still to batch as it was. An open order's next load isn't refused once the site would be ready for it.
 - **Loads.** A load fits its truck, is due no sooner than its truck can arrive, and can be poured within its working life. Holding some back to avoid a small last load never takes an extra truck of that size. A site isn't taken to be ready before its start or a recorded finish, except that it never waits for the finish of a load that was refused whole as `late`, `wrong_mix`, `off_spec` or `short_load`. A new load, batched or diverted, is due no sooner than the site is ready, and the site is next ready just when that load should have been poured. How a record or a new start moves the times of several loads on the road is only tested.
 - **Diversions (3, 5).** A ticket's load is diverted at most once, and only to another order whose grade it can replace and that can pour it before its original expiry, after the loads that are already on their way there. The truck is timed from now or its recorded finish, whichever is later, and by the drive that the plant set or else by way of the plant. The rules refuse no open order that meets those conditions, and give it as much as it needs and can pour in time. Looking up the load's grade, the drive that was set and whether the truck has been reloaded, and finding and ranking the orders, are only tested.
-- **Small loads (4).** After an outcome that's the plant's fault, or a load that held back concrete which its truck and the site could have taken, no new ticket has a small-load fee until the order is fully batched again. Recording such an outcome takes the fee off every later ticket that the order already has, and nothing else takes a fee off. Batching or diverting a load never makes a fee due.
+- **Small loads (4).** After an outcome that's the plant's fault, or a load that held back concrete which its truck and the site could have taken, no new ticket has a small-load fee until the order is fully batched again. Recording a fault of the plant's takes the fee off every later ticket that the order already has, and nothing else takes a fee off. Batching or diverting a load never makes a fee due.
 - **Bills (4, 5).** A bill charges for all that was poured, to the nearest cent, and for nothing that was diverted. A load that the plant got wrong costs nothing more. Any other that's been recorded is charged in full, for its unused concrete, its fee if it has one, and each whole minute past the free ones from when its truck was there, due and had its turn.
-- **Turns.** A truck's turn comes after the trucks that were poured before it, as long as they had all arrived by then. It's only ever put back for the time that another should take to pour, or until a broken one has gone. A truck that came after a broken one, began waiting after it and left after it is charged for no time before that one's finish. That these add up to no charge for a queue at a site that keeps up, in whatever order the trucks come and wherever they break down, is only tested.
+- **Turns.** A truck's turn comes after the trucks that were poured before it, as long as they had all arrived by then. One that broke down on site counts as poured. It's only ever put back for the time that another should take to pour, or until a broken one has gone. A truck that came after a broken one, was there and due later than it, and left after it, is charged for no time before that one's finish. That these add up to no charge for a queue at a site that keeps up, in whatever order the trucks come and wherever they break down, is only tested.
 - **Records (6).** A ticket is never rewritten, apart from losing its fee: its outcome and what's diverted from it are each set once. No change alters an order's prices, and an invoiced order never changes. Until then, any outcome that could have happened to a load on the road is accepted, and so are a new start, any quantity that covers what was poured, and the invoice of a complete order.
 
 Outside src/rules, the one thing that's proved is that the route which diverts a load times the drive between those two orders' sites. So the proofs don't cover reading a request, loading and saving an order, or writing the reply.
