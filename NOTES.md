@@ -1,16 +1,18 @@
 # Notes
 
 ## Open questions
-- **Should a record be open to correction or dispute?** For now it isn't: once a load is recorded, nobody can change its reason, volume or times.
+None.
 
 ## Rules that must always hold
-1. **My remainder is never batched twice.** Loads on the road count against my order, and no ticket takes it past my quantity.
+1. **My remainder is never batched twice.** Loads on the road count against my order, and no new ticket takes it past my quantity.
 2. **I get all that I ordered.** What's refused or lost is batched again, and what I send back as not needed isn't.
 3. **I'm never sent someone else's load unless it suits my mix,** and can reach me and be poured within its working life.
 4. **I never pay for the plant's mistakes.** A shortfall that the plant caused brings no small-load fee, however late I record it, and of a load that it got wrong, I pay only for what I poured. If my site keeps to its rate, I never pay for the queue behind a broken truck.
 5. **No concrete is sold twice.** What's diverted comes off the first builder's bill, and goes to one order only.
 6. **My bill doesn't change behind my back.** An order keeps the prices that it was placed at, and an invoice is final.
 7. **No other builder sees or changes my orders.**
+8. **A record changes only to just what one side proposed and the other accepted,** and every earlier version can still be read.
+9. **Until it's accepted, a correction changes no record, quantity or charge.**
 
 ## Other rules
 Loads
@@ -21,9 +23,19 @@ Loads
 
 Records
 - A load counts against its order, and keeps its truck, until somebody records it. The plant may do that too, as for a breakdown.
-- Whoever records a load gives the reason and the times, and is believed, even about a visit from before the truck could have come. So is a `late` that's recorded before the due time, since a load that the plant batched late can be late and still keep its due time.
+- Whoever records a load gives the reason and the times, and is believed until it's corrected, even about a visit from before the truck could have come. So is a `late` that's recorded before the due time, since a load that the plant batched late can be late and still keep its due time.
 - A load that was all poured can't be given a fault.
 - A recorded time may be up to 5 minutes ahead of the server's clock. Concrete that was poured after its working life is still recorded and billed.
+
+Corrections
+- Either side may propose a whole new outcome for a recorded load, until the invoice. The builder's side is its foremen and buyers, and the plant acts only for itself. Anyone on the other side may accept or reject it, and anyone on the proposing side may withdraw it.
+- A ticket has one open correction at a time, and at most ten from each side. One has to differ from the record, and leave at least as much unpoured as has been diverted.
+- While one is open, that load can't be offered or diverted, and the order can't be invoiced.
+- While a builder's is open, and accepting it now would leave less to batch, the order has no next load, is offered no leftover and takes no ticket. It still shows as `open`, with what's left by the records.
+- Accepting replaces the record. What's left to batch, when the site is ready, what can be diverted and the bill all follow the new one.
+- If more is now sent back, the difference comes off the quantity, as far as is needed to keep it from being replaced. If less is, the difference goes back on, up to what that load has taken off since a quantity was last called. Calling the same quantity again counts as a call. A record from before there were corrections has taken nothing off.
+- If the load becomes the plant's fault, or stays so with less poured, that counts as a plant's fault recorded now. No other correction drops or excuses a later fee, and none brings one back or ends an excuse. The load's own fee is billed, or not, by its new record.
+- Tickets already issued stand, on any order, and the truck isn't put back on the road. If they now exceed the quantity, the rest is the builder's to send back.
 
 Quantities
 - The last truck isn't held for the final quantity. The estimate is batched, and the order then waits for the call.
@@ -45,7 +57,7 @@ Bills
 - Batching less than the next load, making a load smaller to keep the later ones at the minimum, leaving a small remainder, or partly filling an order with a diverted load counts as a plant shortfall. A load that fills its truck, or is all that the site can pour within the working life, holds nothing back.
 - After a plant shortfall no ticket has a fee, even if the builder changes the quantity, until one leaves nothing to batch. A top-up that's called after that pays the fee. So does a make-up load that's batched again because the site turned it away.
 - A load with any reason that's the plant's fault is billed for what was poured, with no fee and no waiting, and what was poured counts toward the quantity. Recording it also takes the fee off every later ticket that the order has, recorded or not. Earlier tickets keep theirs.
-- Fees are settled as loads are batched and recorded, and a later change of these rules doesn't go back over them. Waiting is worked out afresh until the invoice.
+- Fees are settled as loads are batched, recorded and corrected, and a later change of these rules doesn't go back over them. Waiting is worked out afresh until the invoice.
 - Waiting is the whole minutes on site past the free ones, pouring included. They count from when the truck has arrived, is due, and would have had its turn at the ordered rate.
 - A turn goes to the truck that has been there and due for longest, unless the one that the site really poured next was there by then.
 - The builder pays for a queue that the records don't explain. If a due truck stands at an idle site, even for a minute, until a later one comes and is poured first, all of its wait is charged.
