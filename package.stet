@@ -11,7 +11,8 @@ limits src/main.stet
   only src/access may use tables.any_owner_references
   nobody may use other opt-outs
 
-  // Tickets are only written from a Pour, and the rules reach nothing outside themselves.
+  // Tickets and corrections are only written from a Pour, and the rules reach nothing outside themselves.
   only src/pours may use src/access.User.tickets
+  only src/pours may use src/access.User.corrections
   only src/pours may use src/rules/pour.Pour.new
   only src/main, src/access, src/pours, src/routes/ may use ports

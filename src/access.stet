@@ -10,6 +10,7 @@ import server/http { SignedIn, Staff }
 import server/row
 import server/tables
 import server/verbs
+import ./rules/pour { Person }
 
 // ## Callers
 // A handler's first parameter is one of the callers below, or one of the library's.
@@ -73,6 +74,19 @@ pub Dispatcher is verbs.Caller<Text> {
   checks = ["plant"]
   fn admit(take by: Staff<Text>, _given: (), edit _tx: Tx) -> Dispatcher {
     Dispatcher { staff: by, user: User { builder_id: none } }
+  }
+}
+
+// A user who proposes or answers a correction. Here the plant's staff act only for the plant.
+pub check Signatory { pub user: User, pub person: Person }
+
+pub Signatory is verbs.Caller<Text> {
+  checks = ["account"]
+  fn admit(take by: SignedIn<Text>, given: (), edit tx: Tx) -> Signatory {
+    name = row.required(tx.one<Text>("select name from {Accounts.readable(by.owner())}"))
+    user = User.admit(by, given, edit tx)
+    person = Person { name, side: if user.builder_id is none { :plant } else { :builder } }
+    Signatory { user, person }
   }
 }
 
@@ -165,6 +179,24 @@ Tickets is tables.OfParent {
 pub fn User.tickets(self) -> sql.Writable<Tickets, sql.Children> {
   tables.any_owner_references<Tickets>()  // A diverted load may come from any builder.
   Tickets.under(@orders().as_parents()).writable()
+}
+
+pub type Corrections {}
+
+// Only a correction's answer is ever updated.
+Corrections is tables.OfParent {
+  Parent = Orders
+  name = "correction"
+  parent_column = "order_id"
+  mentions = ["ticket_number"]  // That ticket is of the same order.
+  fixed = [
+    "ticket_number", "number", "side", "note", "poured", "reason", "arrived_at", "finished_at",
+    "was_poured", "was_reason", "was_arrived_at", "was_finished_at", "proposed_by", "proposed_at",
+  ]
+}
+
+pub fn User.corrections(self) -> sql.Writable<Corrections, sql.Children> {
+  Corrections.under(@orders().as_parents()).writable()
 }
 
 pub type Invoices {}

@@ -204,5 +204,33 @@ pub Migrations is db.Schema {
     db_rules.on_update("invoiced_order_is_final", "pour_order", "not old.is_invoiced"),
     db_rules.on_update("invoice_is_final", "invoice", "false"),
     db_rules.on_delete("invoice_is_kept", "invoice", "false"),
+    db.step(
+      "create_correction",
+      """
+        create table correction (
+          order_id bigint not null references pour_order,
+          ticket_number bigint not null,
+          number bigint not null,
+          side text not null,
+          note text not null,
+          poured numeric(5, 2) not null,
+          reason text,
+          arrived_at timestamptz,
+          finished_at timestamptz,
+          was_poured numeric(5, 2) not null,
+          was_reason text,
+          was_arrived_at timestamptz,
+          was_finished_at timestamptz,
+          status text not null,
+          proposed_by text not null,
+          proposed_at timestamptz not null,
+          answered_by text,
+          answered_at timestamptz,
+          primary key (order_id, ticket_number, number),
+          foreign key (order_id, ticket_number) references ticket);
+        create unique index one_open_correction on correction (order_id, ticket_number)
+          where status = 'open'
+        """,
+    ),
   ]
 }

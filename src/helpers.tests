@@ -107,6 +107,10 @@ pub fn Builder.record(self, order_id: Int, number: Int, body: Str) -> Reply {
   @foreman.post("/orders/{order_id}/tickets/{number}/outcome", body)
 }
 
+pub fn correction_body(outcome: Str, note: Str) -> Text {
+  `{"outcome":` + outcome + `,"note":` + json.quote(note) + `}`
+}
+
 pub fn Builder.call_final(self, order_id: Int, quantity: CubicMetres) -> Reply {
   body = json.object().put("quantity", quantity).put("is_final", true).finish()
   @foreman.put("/orders/{order_id}/quantity", body)

@@ -14,6 +14,7 @@ import ./database
 import ./pours
 import ./routes/accounts
 import ./routes/bills
+import ./routes/corrections
 import ./routes/diversions
 import ./routes/mixes
 import ./routes/orders
@@ -26,6 +27,7 @@ import ./routes/trucks
 // Don't list a function here that updates an order or a ticket.
 claim never uses Db.write except [
   pours.save,
+  pours.save_correction,
   orders.place_order,
   bills.save_invoice,
   accounts.add_builder,
@@ -47,6 +49,7 @@ fn add_routes(edit router: http.Router<Text>) {
   trucks.add_routes(edit router)
   orders.add_routes(edit router)
   tickets.add_routes(edit router)
+  corrections.add_routes(edit router)
   diversions.add_routes(edit router)
   bills.add_routes(edit router)
   router.health("/healthz", () => true)

@@ -107,7 +107,7 @@ fn with_long_ids(scene: fn()) {
   })
 }
 
-// Leaves the builder with an invoice, a refused load, a load on the road and orders to fill.
+// Leaves the builder with an invoice, a disputed load, a load on the road and orders to fill.
 fn set_up_builder(name: Str) -> Customer {
   builder = add_builder(name)
   _ = plant().post("/accounts", `{"name":"dispatcher","role":"plant"}`)
@@ -124,6 +124,11 @@ fn set_up_builder(name: Str) -> Customer {
   _ = builder.record(id, 1, `{"poured":0,"reason":"not_needed"}`)
   _ = plant().get("/orders/{id}/tickets/1/diversions")
   _ = helpers.divert(id, other)
+  corrections = "/orders/{id}/tickets/1/corrections"
+  _ = builder.foreman.post(
+    corrections,
+    helpers.correction_body(`{"poured":0,"reason":"late"}`, name),
+  )
   _ = builder.foreman.put("/orders/{id}/start", `{"starts_at":"2027-03-01T09:40:00Z"}`)
   _ = builder.buyer.get("/orders?after={builder.buyer.get("/orders?limit=1").text_at("next")}")
 

@@ -3,15 +3,15 @@
 import error
 import sql { Row }
 import server/db { Tx }
-import ./access { Dispatcher, Orders, User }
+import ./access { Corrections, Dispatcher, Orders, User }
 import ./rules/order { Order }
-import ./rules/outcome { Outcome, Reason, Visit }
-import ./rules/pour { Leftover, Pour, Progress }
+import ./rules/outcome { Outcome, Party, Reason, Visit }
+import ./rules/pour { Correction, CorrectionStatus, Leftover, Note, Pour, Progress }
 import ./rules/refusal { Refusal }
-import ./rules/ticket { Load, Source, Ticket }
+import ./rules/ticket { Load, Proposal, Source, Ticket }
 import ./rules/units { Volume }
 
-data OrderRow is Row { order: Order, progress: Progress }
+data OrderRow is Row { order: Order, progress: Progress, is_disputed: Bool }
 data ProgressRow is Row { id: Int, progress: Progress }
 
 data TicketRow {
@@ -48,16 +48,93 @@ fn TicketRow.source(self) -> Source? {
   Source { order_id: try @source_order_id, number: try @source_number }
 }
 
-fn TicketRow.visit(self) -> Visit? {
-  Visit { arrived_at: try @arrived_at, finished_at: try @finished_at }
+fn visit_of(arrived_at: Moment?, finished_at: Moment?) -> Visit? {
+  Visit { arrived_at: try arrived_at, finished_at: try finished_at }
 }
 
 fn TicketRow.outcome(self) -> Outcome? {
-  Outcome { poured: try @poured, reason: @reason, visit: @visit() }
+  Outcome { poured: try @poured, reason: @reason, visit: visit_of(@arrived_at, @finished_at) }
 }
 
 fn TicketRow.ticket(self) -> Ticket {
   Ticket { load: @load, source: @source(), outcome: @outcome(), diverted: @diverted }
+}
+
+data ProposalRow is Row {
+  ticket_number: Int,
+  side: Party,
+  poured: Volume,
+  reason: Reason?,
+  arrived_at: Moment?,
+  finished_at: Moment?,
+}
+
+fn ProposalRow.outcome(self) -> Outcome {
+  Outcome { poured: @poured, reason: @reason, visit: visit_of(@arrived_at, @finished_at) }
+}
+
+data CorrectionRow {
+  proposal: ProposalRow,
+  number: Int,
+  note: Note,
+  was_poured: Volume,
+  was_reason: Reason?,
+  was_arrived_at: Moment?,
+  was_finished_at: Moment?,
+  status: CorrectionStatus,
+  proposed_by: Text,
+  proposed_at: Moment,
+  answered_by: Text?,
+  answered_at: Moment?,
+}
+
+CorrectionRow is Row { keyed_by = ["ticket_number", "number"] }
+
+fn CorrectionRow.new(ticket_number: Int, correction: Correction) -> CorrectionRow {
+  CorrectionRow {
+    proposal: ProposalRow {
+      ticket_number,
+      side: correction.side,
+      poured: correction.outcome.poured,
+      reason: correction.outcome.reason,
+      arrived_at: correction.outcome.visit?.arrived_at,
+      finished_at: correction.outcome.visit?.finished_at,
+    },
+    number: correction.number,
+    note: correction.note,
+    was_poured: correction.was.poured,
+    was_reason: correction.was.reason,
+    was_arrived_at: correction.was.visit?.arrived_at,
+    was_finished_at: correction.was.visit?.finished_at,
+    status: correction.status,
+    proposed_by: correction.proposed_by,
+    proposed_at: correction.proposed_at,
+    answered_by: correction.answered_by,
+    answered_at: correction.answered_at,
+  }
+}
+
+fn CorrectionRow.correction(self) -> Correction {
+  Correction {
+    number: @number,
+    side: @proposal.side,
+    note: @note,
+    outcome: @proposal.outcome(),
+    was: Outcome {
+      poured: @was_poured,
+      reason: @was_reason,
+      visit: visit_of(@was_arrived_at, @was_finished_at),
+    },
+    status: @status,
+    proposed_by: @proposed_by,
+    proposed_at: @proposed_at,
+    answered_by: @answered_by,
+    answered_at: @answered_at,
+  }
+}
+
+fn open_corrections(user: User) -> sql.Rows<Corrections> {
+  user.corrections().where("status = 'open'").read_only()
 }
 
 // Someone else's order gets 404, as if it didn't exist.
@@ -65,16 +142,31 @@ pub fn load(edit tx: Tx, user: User, id: Int) -> Pour {
   row = error.found(tx.one<OrderRow>("""
     select pour_order.*, travel_minutes,
       strength_mpa, exposure_class, slump_class, aggregate_mm, life_minutes,
-      minimum_load, small_load_fee, free_minutes, waiting_per_minute
+      minimum_load, small_load_fee, free_minutes, waiting_per_minute,
+      exists (select from {open_corrections(user)} where order_id = {id}) as is_disputed
     from {user.orders()}
       join {user.sites()} on site.id = pour_order.site_id
       join {access.mixes()} on mix.id = pour_order.mix_id
       join {access.tariffs()} on tariff.id = pour_order.tariff_id
     where pour_order.id = {id}
     """))
-  tickets =
-    tx.all<TicketRow>("select * from {user.tickets()} where order_id = {id} order by number")
-  Pour(row.order, row.progress, tickets.map(each => each.ticket()))
+  var tickets = tx.all<TicketRow>(
+    "select * from {user.tickets()} where order_id = {id} order by number"
+  ).map(each => each.ticket())
+  if row.is_disputed {
+    proposals = tx.all<ProposalRow>("""
+      select ticket_number, side, poured, reason, arrived_at, finished_at
+      from {open_corrections(user)} where order_id = {id}
+      """)
+    for each in proposals {
+      tickets[each.ticket_number - 1].proposal = Proposal {
+        side: each.side,
+        outcome: each.outcome(),
+      }
+    }
+  }
+
+  Pour(row.order, row.progress, tickets)
 }
 
 // Loads an order, applies `update` to it, and saves the difference. A refusal becomes a 409.
@@ -101,6 +193,48 @@ pub fn save(edit tx: Tx, user: User, before: Pour, after: Pour) {
       some(was) => tx.save(tickets, TicketRow(id, at + 1, was), row)
       none => tx.insert(tickets, row)
     }
+  }
+}
+
+// A ticket's corrections, oldest first.
+pub fn load_corrections(edit tx: Tx, user: User, id: Int, number: Int) -> List<Correction> {
+  rows = tx.all<CorrectionRow>("""
+    select * from {user.corrections()}
+    where order_id = {id} and ticket_number = {number} order by number
+    """)
+  rows.map(each => each.correction())
+}
+
+// Like `change`, but `update` is also given a ticket's corrections, and returns one to save.
+pub fn change_correction(
+  edit tx: Tx,
+  user: User,
+  id: Int,
+  number: Int,
+  update: fn(edit Pour, [Correction]) -> Correction fails Refusal,
+) -> Correction {
+  before = load(edit tx, user, id)
+  history = load_corrections(edit tx, user, id, number)
+  var after = copy before
+  correction = update(edit after, history) catch reason { fail reason.error() }
+  save(edit tx, user, before, after)
+  save_correction(edit tx, user, id, number, history, correction)
+  correction
+}
+
+fn save_correction(
+  edit tx: Tx,
+  user: User,
+  id: Int,
+  number: Int,
+  history: [Correction],
+  correction: Correction,
+) {
+  corrections = user.corrections().under_parent(id)
+  row = CorrectionRow(number, correction)
+  match history.get(correction.number - 1) {
+    some(was) => tx.save(corrections, CorrectionRow(number, was), row)
+    none => tx.insert(corrections, row)
   }
 }
 

@@ -14,6 +14,7 @@ pub data TicketView is Json {
   is_diverted_here: Bool,
   outcome: Outcome?,
   diverted_away: Volume,
+  has_open_correction: Bool,
 }
 
 pub fn of_ticket(pour: Pour, number: Int) -> TicketView {
@@ -25,6 +26,7 @@ pub fn of_ticket(pour: Pour, number: Int) -> TicketView {
     is_diverted_here: ticket.source is not none,
     outcome: ticket.outcome,
     diverted_away: ticket.diverted,
+    has_open_correction: ticket.proposal is not none,
   }
 }
 

@@ -4,11 +4,13 @@ part of pour
 // Concrete that's left in a truck, which can leave its site at `free_at`.
 pub data Leftover { source: Source, load: Load, grade: Grade, volume: LoadSize, free_at: Moment }
 
-// Whether this ticket's truck holds sound concrete that nobody has taken, at a place that's known.
+// Whether this ticket's truck holds sound concrete that nobody has taken or disputes, at a place
+// that's known.
 spec fn has_leftover(pour: Pour, number: Int) -> Bool {
   not pour.progress.is_invoiced
     and pour.tickets.get(number - 1) is some(ticket)
     and ticket.diverted == 0
+    and ticket.proposal is none
     and ticket.outcome is some(outcome)
     and outcome.poured < ticket.load.volume
     and (outcome.reason is some(:not_needed | :site_not_ready)
@@ -37,6 +39,7 @@ pub fn Pour.leftover(self, number: Int, grade: Grade, now: Moment) -> Leftover {
 
   @check_not_invoiced()
   ticket = @tickets[@position_of(number)]
+  if ticket.proposal is not none { fail Refusal.correction_open }
   if ticket.diverted > 0 { fail Refusal.already_diverted }
   outcome = ticket.outcome else fail Refusal.nothing_to_divert
   reason = outcome.reason else fail Refusal.nothing_to_divert
@@ -178,6 +181,7 @@ fn Pour.mark_diverted(edit self, at: Int, volume: LoadSize) {
   proved require not @progress.is_invoiced
   proved require @tickets.get(at) is some(ticket)
     and ticket.diverted == 0
+    and ticket.proposal is none
     and ticket.outcome is some(outcome)
     and outcome.poured + volume <= ticket.load.volume
 

@@ -6,6 +6,8 @@ import sql { Row }
 import ./units { Volume }
 
 pub type Party = builder | plant
+pub Party is Json
+pub Party is Row
 
 // Why some of a load wasn't poured. The first is for sending it back, and the others refuse it.
 // Concrete is sound if it's still in the truck, and is what its ticket says.

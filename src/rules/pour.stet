@@ -1,5 +1,5 @@
 // An order as it's being filled. Every change to one is a method here.
-part diversions
+part corrections, diversions
 
 must only panic explicitly
 
@@ -8,9 +8,9 @@ import sql { Row }
 import ./grade { Grade }
 import ./loads { next_size, pourable, pouring_time }
 import ./order { Order }
-import ./outcome { Outcome, Visit }
+import ./outcome { Outcome, Party, Visit }
 import ./refusal { Refusal }
-import ./ticket { Load, Source, Ticket }
+import ./ticket { Load, Proposal, Source, Ticket }
 import ./units { CubicMetres, LoadSize, Rate, Volume }
 
 // The part of an order that changes. The quantity is an estimate until it's final.
@@ -438,6 +438,7 @@ pub fn Pour.record(edit self, number: Int, outcome: Outcome, now: Moment) {
 
   @check_not_invoiced()
   at = @position_of(number)
+  if @tickets[at].outcome is not none { fail Refusal.already_recorded }
   @tickets[at].check_outcome(outcome, now)
 
   was_remaining = @remaining()

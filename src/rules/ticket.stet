@@ -2,7 +2,7 @@ must only panic explicitly
 
 import json { Json }
 import sql { Row }
-import ./outcome { Outcome }
+import ./outcome { Outcome, Party }
 import ./refusal { Refusal }
 import ./units { LoadSize, Volume }
 
@@ -21,13 +21,20 @@ pub data Load is Json, Row {
 // The ticket that a diverted load was left over from.
 pub data Source is Row { order_id: Int, number: Int }
 
+// What one side says that a record should be, while the other has yet to answer.
+pub data Proposal { side: Party, outcome: Outcome }
+
 // A load is on the road until its ticket has an outcome. `diverted` went on to another order.
 pub data Ticket {
   load: Load,
   source: Source? = none,
   outcome: Outcome? = none,
   diverted: Volume = 0,
-} where (outcome?.poured else 0) + diverted <= load.volume, outcome is not none or diverted == 0
+  proposal: Proposal? = none,
+}
+  where (outcome?.poured else 0) + diverted <= load.volume,
+    (proposal?.outcome.poured else 0) + diverted <= load.volume,
+    outcome is not none or (diverted == 0 and proposal is none)
 
 pub fn Ticket.poured(self) -> Volume { @outcome?.poured else 0 }
 
@@ -40,7 +47,6 @@ const clock_allowance = 5m
 
 // Fails unless this could have happened to the load by now.
 pub fn Ticket.check_outcome(self, outcome: Outcome, now: Moment) {
-  if @outcome is not none { fail Refusal.already_recorded }
   if outcome.poured > @load.volume { fail Refusal.more_than_carried }
   if (outcome.reason is none) != (outcome.poured == @load.volume) { fail Refusal.wrong_reason }
 

@@ -1,0 +1,46 @@
+// The builder or the plant proposes a new record for a load, and the other side answers.
+import format
+import json { Json }
+import server/db { Tx }
+import server/http { Created }
+import server/row_ids
+import server/verbs { Verbs }
+import /src/access { Signatory, User }
+import /src/pours
+import /src/rules/outcome { Outcome }
+import /src/rules/pour { Correction, Note }
+
+pub fn add_routes(edit router: http.Router<Text>) {
+  router.query("GET /orders/:id/tickets/:number/corrections", list_corrections)
+  router.change("POST /orders/:id/tickets/:number/corrections", propose_correction)
+}
+
+// A correction is never deleted, so a repeated request may always be shown its text again.
+data CorrectionView is Json { correction: format.Flat<Correction> }
+CorrectionView is row_ids.Searchable { skip correction }
+
+// A ticket has at most twenty, so they need no paging.
+data History is Json { items: List<Correction> }
+
+fn list_corrections(user: User, edit tx: Tx, id: Int, number: Int) -> History {
+  pour = pours.load(edit tx, user, id)
+  _ = pour.position_of(number) catch reason { fail reason.error() }
+  History { items: pours.load_corrections(edit tx, user, id, number) }
+}
+
+data NewCorrection is Json { outcome: Outcome, note: Note }
+
+fn propose_correction(
+  by: Signatory,
+  edit tx: Tx,
+  id: Int,
+  number: Int,
+  new: NewCorrection,
+) -> Created<CorrectionView> {
+  now = Clock.now()
+  proposed = pours.change_correction(edit tx, by.user, id, number, (pour, earlier) => {
+    pour.propose(number, earlier, by.person, new.outcome, new.note, now)
+  })
+
+  Created(CorrectionView { correction: format.Flat(proposed) })
+}
