@@ -232,5 +232,6 @@ pub Migrations is db.Schema {
           where status = 'open'
         """,
     ),
+    db.step("add_taken_off", "alter table ticket add taken_off numeric(5, 2) not null default 0"),
   ]
 }

@@ -25,6 +25,7 @@ data TicketRow {
   arrived_at: Moment?,
   finished_at: Moment?,
   diverted: Volume,
+  taken_off: Volume,
 }
 
 TicketRow is Row { keyed_by = ["order_id", "number"] }
@@ -41,6 +42,7 @@ fn TicketRow.new(order_id: Int, number: Int, ticket: Ticket) -> TicketRow {
     arrived_at: ticket.outcome?.visit?.arrived_at,
     finished_at: ticket.outcome?.visit?.finished_at,
     diverted: ticket.diverted,
+    taken_off: ticket.taken_off,
   }
 }
 
@@ -57,7 +59,13 @@ fn TicketRow.outcome(self) -> Outcome? {
 }
 
 fn TicketRow.ticket(self) -> Ticket {
-  Ticket { load: @load, source: @source(), outcome: @outcome(), diverted: @diverted }
+  Ticket {
+    load: @load,
+    source: @source(),
+    outcome: @outcome(),
+    diverted: @diverted,
+    taken_off: @taken_off,
+  }
 }
 
 data ProposalRow is Row {

@@ -56,6 +56,9 @@ pub type Pour {
     every at, ticket in @tickets { ticket.diverted == ((old @tickets).get(at)?.diverted else 0) }
   }
 
+  // Between calls, the quantity is the one that was called, less what each load has taken off.
+  claim every method except [call_quantity] { last_called(self) == last_called(old self) }
+
   // A new ticket is on the road, is due no sooner than its truck can arrive, and can be poured
   // before it expires.
   claim every method {
@@ -106,6 +109,10 @@ spec fn supplied(tickets: [Ticket]) -> CubicMetres {
   })
 }
 
+spec fn last_called(pour: Pour) -> CubicMetres {
+  pour.progress.quantity + pour.tickets.sum(ticket => ticket.taken_off)
+}
+
 spec fn without_fee(load: Load) -> Load { Load { ..load, has_small_load_fee: false } }
 
 spec fn is_in_time(load: Load, order: Order) -> Bool {
@@ -129,7 +136,14 @@ pub fn Pour.on_the_road(self) -> CubicMetres { @tickets.sum(ticket => ticket.on_
 pub fn Pour.remaining(self) -> Volume {
   claim result == max(@progress.quantity - supplied(@tickets), 0)
 
-  max(@progress.quantity - @tickets.sum(ticket => ticket.poured() + ticket.on_the_road()), 0)
+  max(@unfilled(), 0)
+}
+
+// This is negative if more has been sent than the quantity.
+fn Pour.unfilled(self) -> CubicMetres {
+  claim result == @progress.quantity - supplied(@tickets)
+
+  @progress.quantity - @tickets.sum(ticket => ticket.poured() + ticket.on_the_road())
 }
 
 // The load that the builder's own quantity and rate call for, however large the truck.
@@ -412,7 +426,7 @@ pub fn Pour.record(edit self, number: Int, outcome: Outcome, now: Moment) {
     every at, was in old @tickets {
       @tickets[at]
         == if at == number - 1 {
-          Ticket { ..was, outcome }
+          Ticket { ..was, outcome, taken_off: @tickets[at].taken_off }
         } else if at >= number and outcome.is_plants_fault() {
           Ticket { ..was, load: without_fee(was.load) }
         } else {
@@ -440,18 +454,25 @@ pub fn Pour.record(edit self, number: Int, outcome: Outcome, now: Moment) {
   at = @position_of(number)
   if @tickets[at].outcome is not none { fail Refusal.already_recorded }
   @tickets[at].check_outcome(outcome, now)
+  @set_outcome(at, outcome)
+}
 
-  was_remaining = @remaining()
-  @tickets[at].outcome = outcome
+fn Pour.set_outcome(edit self, at: Int, outcome: Outcome) {
+  proved require not @progress.is_invoiced
+  proved require @tickets.get(at) is some(ticket)
+    and ticket.outcome is none
+    and outcome.poured + ticket.diverted <= ticket.load.volume
+
+  was = @tickets[at]
+  comes_off = was.comes_off(outcome, @unfilled() + was.drop_in_supply(outcome))
+  @tickets[at] = Ticket { ..was, outcome, taken_off: was.taken_off + comes_off }
+  @progress.quantity = Volume.of(@progress.quantity - comes_off)
+    else panic("only what came off a quantity goes back on")
   if outcome.is_plants_fault() {
     @progress.is_making_up = true
 
     // A top-up may have been called for to cover this load, before it was recorded.
     for later in at + 1..@tickets.size { @tickets[later].load.has_small_load_fee = false }
-  }
-
-  if outcome.reason is some(reason) and not reason.is_replaced {
-    @progress.quantity -= @remaining() - was_remaining
   }
 }
 
@@ -461,13 +482,16 @@ pub fn Pour.call_quantity(edit self, quantity: Volume, is_final: Bool) {
   claim fails == (quantity < old @poured() or old @progress.is_invoiced)
   claim if succeeds { @remaining() == max(quantity - supplied(old @tickets), 0) }
   claim if succeeds {
-    @tickets == old @tickets and @progress == Progress { ..old @progress, quantity, is_final }
+    @progress == Progress { ..old @progress, quantity, is_final }
+      and @tickets.size == (old @tickets).size
+      and every at, was in old @tickets { @tickets[at] == Ticket { ..was, taken_off: 0 } }
   }
 
   @check_not_invoiced()
   if quantity < @poured() { fail Refusal.less_than_poured }
   @progress.quantity = quantity
   @progress.is_final = is_final
+  for edit ticket in @tickets { ticket.taken_off = 0 }
 }
 
 // No later load is due before this, so it also pauses a pour that has begun.

@@ -87,6 +87,17 @@ test "what's refused is batched again, and what's sent back isn't" {
   expect pour.progress.quantity == if reason is :not_needed { 5.5 } else { 8 }
 }
 
+test "a ticket keeps what it took off the quantity, until another is called" {
+  var pour = new_pour(8)
+  pour.batch(truck, none, at(10))
+  pour.call_quantity(7, false)
+  pour.record(1, visited(5, :not_needed, 30, 50), at(50))
+  expect pour.progress.quantity == 5 and pour.tickets[0].taken_off == 2
+
+  pour.call_quantity(5, true)
+  expect pour.tickets[0].taken_off == 0
+}
+
 test "a load is recorded once, and only as it could have happened" {
   var pour = new_pour(8)
   pour.batch(truck, none, at(10))

@@ -4,7 +4,7 @@ import json { Json }
 import sql { Row }
 import ./outcome { Outcome, Party }
 import ./refusal { Refusal }
-import ./units { LoadSize, Volume }
+import ./units { CubicMetres, LoadSize, Volume }
 
 // What the plant prints on a ticket.
 pub data Load is Json, Row {
@@ -31,15 +31,38 @@ pub data Ticket {
   outcome: Outcome? = none,
   diverted: Volume = 0,
   proposal: Proposal? = none,
+  taken_off: Volume = 0,  // what sending it back has taken off the quantity that was last called
 }
   where (outcome?.poured else 0) + diverted <= load.volume,
     (proposal?.outcome.poured else 0) + diverted <= load.volume,
+    taken_off <= sent_back(load, outcome),
     outcome is not none or (diverted == 0 and proposal is none)
+
+fn sent_back(load: Load, outcome: Outcome?) -> CubicMetres {
+  recorded = outcome else return 0
+  if recorded.reason is some(reason) and not reason.is_replaced {
+    load.volume - recorded.poured
+  } else {
+    0
+  }
+}
 
 pub fn Ticket.poured(self) -> Volume { @outcome?.poured else 0 }
 
 pub fn Ticket.on_the_road(self) -> Volume {
   if @outcome is none { @load.volume } else { 0 }
+}
+
+// How much less the load counts against its order if this becomes its record.
+pub fn Ticket.drop_in_supply(self, outcome: Outcome) -> CubicMetres {
+  @poured() + @on_the_road() - outcome.poured
+}
+
+// What comes off the quantity if this becomes the load's record, and leaves the order short by
+// `unfilled`. It's negative if some goes back on.
+pub fn Ticket.comes_off(self, outcome: Outcome, unfilled: CubicMetres) -> CubicMetres {
+  more = sent_back(@load, outcome) - sent_back(@load, @outcome)
+  if more > 0 { min(more, max(unfilled, 0)) } else { max(more, -@taken_off) }
 }
 
 // A foreman's phone may be this far ahead of the server's clock.
