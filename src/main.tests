@@ -107,7 +107,14 @@ fn with_long_ids(scene: fn()) {
   })
 }
 
-// Leaves the builder with an invoice, a disputed load, a load on the road and orders to fill.
+// Tries to propose a correction for the order's first load, and then to withdraw it.
+fn Builder.dispute(self, id: Int) -> Reply {
+  path = "/orders/{id}/tickets/1/corrections"
+  _ = @foreman.post(path, helpers.correction_body(`{"poured":0,"reason":"late"}`, "late"))
+  @foreman.put("{path}/1/status", `{"status":"withdrawn"}`)
+}
+
+// Leaves the builder with an invoice, a refused load, a load on the road and orders to fill.
 fn set_up_builder(name: Str) -> Customer {
   builder = add_builder(name)
   _ = plant().post("/accounts", `{"name":"dispatcher","role":"plant"}`)
@@ -124,11 +131,7 @@ fn set_up_builder(name: Str) -> Customer {
   _ = builder.record(id, 1, `{"poured":0,"reason":"not_needed"}`)
   _ = plant().get("/orders/{id}/tickets/1/diversions")
   _ = helpers.divert(id, other)
-  corrections = "/orders/{id}/tickets/1/corrections"
-  _ = builder.foreman.post(
-    corrections,
-    helpers.correction_body(`{"poured":0,"reason":"late"}`, name),
-  )
+  expect builder.dispute(id).status() == 200
   _ = builder.foreman.put("/orders/{id}/start", `{"starts_at":"2027-03-01T09:40:00Z"}`)
   _ = builder.buyer.get("/orders?after={builder.buyer.get("/orders?limit=1").text_at("next")}")
 
@@ -154,27 +157,35 @@ test "each route keeps builders apart" {
   ])
 }
 
-// Fills an order of 3 m³, and invoices it.
+// Fills an order of 3 m³, disputes it, and invoices it.
 fn Builder.finish(self, id: Int) -> Reply {
   _ = helpers.batch(id, truck: 2)
   _ = @record(id, 1, `{"poured":0,"reason":"not_needed"}`)
+  expect @dispute(id).status() == 200
   _ = @call_final(id, 0)
   invoice = plant().post("/orders/{id}/invoice", "")
   expect invoice.status() == 201
   invoice
 }
 
+// two_worlds takes many minutes to search for these routes' arguments, so the scenes send them with
+// `dispute`, and those replies are compared.
+const proposing: Str = "POST /orders/:id/tickets/:number/corrections"
+const answering: Str = "PUT /orders/:id/tickets/:number/corrections/:correction/status"
+
 test "a builder can't tell what another has ordered, been sent or been billed" {
   set_time_limit(5m)
-  two_worlds.run(with_long_ids, worlds => {
+  two_worlds.run(with_long_ids, except: [proposing, answering], worlds => {
     (ann, bo) = (add_builder("ann"), add_builder("bo"))
-    _ = helpers.batch(bo.order(17), truck: 1)
+    own = bo.order(17)
+    _ = helpers.batch(own, truck: 1)
     _ = worlds.secretly_either(
       owner: ann.buyer,
       outsiders: [bo.buyer, bo.foreman, anonymous()],
       () => ann.finish(ann.order(3)),
       () => ann.buyer.post("/orders", helpers.order_body(ann, 40, mix_id: 2, rate: 25)),
     )
+    expect bo.dispute(own + 1).status() == 404
     worlds.also_get(["/orders?only_open=true", "/orders?limit=1"])
   })
 }
@@ -182,15 +193,20 @@ test "a builder can't tell what another has ordered, been sent or been billed" {
 // The id of a new order does tell how many the plant has taken (NOTES.md).
 test "a builder can't tell another's order from one that doesn't exist" {
   set_time_limit(5m)
-  two_worlds.run(with_long_ids, except: ["POST /orders"], worlds => {
+  two_worlds.run(with_long_ids, except: ["POST /orders", proposing, answering], worlds => {
     (ann, bo) = (add_builder("ann"), add_builder("bo"))
     _ = helpers.batch(bo.order(17), truck: 1)
-    _ = worlds.secretly(owner: ann.buyer, outsiders: [bo.buyer, bo.foreman, anonymous()], () => {
-      placed = ann.buyer.post("/orders", helpers.order_body(ann, 3))
-      _ = ann.finish(placed.int_at("id"))
-      placed
-    })
+    secret = worlds.secretly(
+      owner: ann.buyer,
+      outsiders: [bo.buyer, bo.foreman, anonymous()],
+      () => {
+        placed = ann.buyer.post("/orders", helpers.order_body(ann, 3))
+        _ = ann.finish(placed.int_at("id"))
+        placed
+      },
+    )
 
+    expect bo.dispute(secret.int_at("id")).status() == 404
     worlds.also_get(["/orders?only_open=true", "/orders?limit=1"])
   })
 }

@@ -8,11 +8,12 @@ import server/verbs { Verbs }
 import /src/access { Signatory, User }
 import /src/pours
 import /src/rules/outcome { Outcome }
-import /src/rules/pour { Correction, Note }
+import /src/rules/pour { Answer, Correction, Note }
 
 pub fn add_routes(edit router: http.Router<Text>) {
   router.query("GET /orders/:id/tickets/:number/corrections", list_corrections)
   router.change("POST /orders/:id/tickets/:number/corrections", propose_correction)
+  router.change("PUT /orders/:id/tickets/:number/corrections/:correction/status", answer_correction)
 }
 
 // A correction is never deleted, so a repeated request may always be shown its text again.
@@ -43,4 +44,22 @@ fn propose_correction(
   })
 
   Created(CorrectionView { correction: format.Flat(proposed) })
+}
+
+data NewStatus is Json { status: Answer }
+
+fn answer_correction(
+  by: Signatory,
+  edit tx: Tx,
+  id: Int,
+  number: Int,
+  correction: Int,
+  new: NewStatus,
+) -> CorrectionView {
+  now = Clock.now()
+  answered = pours.change_correction(edit tx, by.user, id, number, (pour, history) => {
+    pour.answer(number, history, correction, by.person, new.status, now)
+  })
+
+  CorrectionView { correction: format.Flat(answered) }
 }

@@ -138,3 +138,230 @@ test "a load can't be offered or diverted while it has an open correction" {
     expect is_refused(divert(id, other), "correction_open")
   })
 }
+
+// ## Answering
+
+fn answer(by: TestClient, id: Int, status: Str, correction: Int = 1, number: Int = 1) -> Reply {
+  by.put(
+    "{corrections(id, number)}/{correction}/status",
+    json.object().put("status", status).finish(),
+  )
+}
+
+test "the other side accepts or rejects, the proposing side withdraws, and each does so once" {
+  with_ann(ann => {
+    id = ann.recorded_order(8, 7, "short_load")
+    (is_plants, status) = (each(false, true), each("accepted", "rejected", "withdrawn"))
+    proposed = propose(if is_plants { plant() } else { ann.foreman }, id, outcome(8))
+    (right, name, wrong) = if is_plants == (status == "withdrawn") {
+      (plant(), "admin", ann.buyer)
+    } else {
+      (ann.buyer, "ann's buyer", plant())
+    }
+
+    expect answer(wrong, id, status).status() == 403
+    expect answer(right, id, "open").status() == 400
+    wait_until("09:25")
+    answered = answer(right, id, status)
+    expect answered.status() == 200 and answered.text_at("status") == status
+    expect answered.text_at("answered_by") == name
+    expect answered.text_at("answered_at").starts_with("2027-03-02T09:25:00")
+    expect plant().get(corrections(id)).json_at("items") == "[{answered.body}]"
+    expect shown(id, "tickets.0.has_open_correction") == "false"
+    expect shown(id, "tickets.0.outcome")
+      == proposed.json_at(if status == "accepted" { "outcome" } else { "was" })
+
+    expect answer(wrong, id, status).status() == 403
+    expect is_refused(answer(right, id, status), "already_answered")
+  })
+}
+
+test "an answer to a withdrawn correction isn't taken for the next one" {
+  with_ann(ann => {
+    id = ann.recorded_order(8, 8)
+    _ = propose(ann.foreman, id, outcome(7, "short_load"))
+    _ = answer(ann.foreman, id, "withdrawn")
+    expect propose(ann.foreman, id, outcome(1, "short_load")).int_at("number") == 2
+    expect is_refused(answer(plant(), id, "accepted"), "already_answered")
+    for missing in [0, 3] {
+      expect answer(plant(), id, "accepted", missing).status() == 404
+    }
+
+    expect answer(plant(), id, "accepted", 2, number: 2).status() == 404
+
+    bo = add_builder("bo").buyer
+    expect bo.get(corrections(id)).status() == 404
+    expect propose(bo, id, outcome(2, "short_load")).status() == 404
+    expect answer(bo, id, "withdrawn", 2).status() == 404
+    expect shown(id, "poured") == "8.00"
+  })
+}
+
+test "each side may propose ten corrections for a ticket" {
+  with_ann(ann => {
+    id = ann.recorded_order(8, 8)
+    short = outcome(7, "short_load")
+    for (by, other) in [(ann.foreman, plant()), (plant(), ann.buyer)] {
+      for _ in 0..5 {
+        _ = answer(by, id, "withdrawn", propose(by, id, short).int_at("number"))
+        _ = answer(other, id, "rejected", propose(by, id, short).int_at("number"))
+      }
+
+      expect is_refused(propose(by, id, short), "too_many_corrections")
+      expect is_refused(propose(ann.buyer, id, short), "too_many_corrections")
+    }
+
+    history = ann.foreman.get(corrections(id))
+    expect history.int_at("items.size") == 20
+    for place in 0..20 { expect history.int_at("items.{place}.number") == place + 1 }
+  })
+}
+
+// ## What follows the new record
+
+// The foreman proposes it, and the plant accepts.
+fn Builder.correct(self, id: Int, new: Str) {
+  correction = propose(@foreman, id, new).int_at("number")
+  expect answer(plant(), id, "accepted", correction).status() == 200
+}
+
+fn has_quantity(id: Int, quantity: CubicMetres, to_batch: CubicMetres) -> Bool {
+  shown(id, "quantity") == "{quantity}" and shown(id, "remaining") == "{to_batch}"
+}
+
+fn total(id: Int) -> Text { plant().get("/orders/{id}/bill").json_at("total") }
+
+test "the quantity follows what's sent back" {
+  with_ann(ann => {
+    id = ann.recorded_order(16, 5, "not_needed")
+    ann.correct(id, outcome(5, "not_needed", until: "09:25"))
+    expect has_quantity(id, 13, to_batch: 8)
+    ann.correct(id, outcome(4, "not_needed"))
+    expect has_quantity(id, 12, to_batch: 8)
+    ann.correct(id, outcome(6, "not_needed"))
+    expect has_quantity(id, 14, to_batch: 8)
+    ann.correct(id, outcome(6, "off_spec"))
+    expect has_quantity(id, 16, to_batch: 10)
+    ann.correct(id, outcome(7, "not_needed"))
+    expect has_quantity(id, 15, to_batch: 8)
+
+    history = ann.foreman.get(corrections(id))
+    for place, poured in ["5.00", "5.00", "4.00", "6.00", "6.00"] {
+      expect history.json_at("items.{place}.was.poured") == poured
+    }
+  })
+}
+
+test "nothing goes back on a quantity that was called after the record" {
+  with_ann(ann => {
+    id = ann.recorded_order(16, 5, "not_needed")
+    _ = ann.call_final(id, 13)
+    ann.correct(id, outcome(5, "not_needed", until: "09:25"))
+    expect has_quantity(id, 13, to_batch: 8)
+    ann.correct(id, outcome(6, "off_spec"))
+    expect has_quantity(id, 13, to_batch: 7)
+  })
+}
+
+test "no more goes back on the quantity than came off it" {
+  with_ann(ann => {
+    id = ann.order_at_nine(8)
+    _ = batch(id, truck: 1)
+    _ = ann.call_final(id, 7)
+    _ = ann.record(id, 1, outcome(5, "not_needed"))
+    expect has_quantity(id, 5, to_batch: 0)
+    ann.correct(id, outcome(5, "off_spec"))
+    expect has_quantity(id, 7, to_batch: 2)
+  })
+}
+
+// Batches the 1 m³ that's left, and pours it.
+fn Builder.top_up(self, id: Int, from: Str, until: Str) {
+  number = batch(id, truck: 1).int_at("number")
+  expect @record(id, number, outcome(1, none, from, until)).status() == 200
+}
+
+test "a load that becomes the plant's fault drops a later fee for good" {
+  with_ann(ann => {
+    id = ann.recorded_order(8, 8)
+    _ = ann.call_final(id, 9)
+    ann.top_up(id, "09:35", "09:40")
+    expect total(id) == "975.00"
+
+    ann.correct(id, outcome(7, "short_load"))
+    expect shown(id, "tickets.1.has_small_load_fee") == "false"
+    expect has_quantity(id, 9, to_batch: 1) and total(id) == "800.00"
+    ann.correct(id, outcome(8))
+    expect total(id) == "900.00"
+  })
+}
+
+test "a load that stays the plant's fault drops a later fee only if less was poured" {
+  with_ann(ann => {
+    id = ann.recorded_order(8, 7, "short_load")
+    ann.top_up(id, "09:35", "09:40")
+    _ = ann.call_final(id, 9)
+    ann.top_up(id, "09:55", "10:00")
+    ann.correct(id, outcome(7, "short_load", until: "09:25"))
+    expect total(id) == "975.00"
+    ann.correct(id, outcome(6, "short_load"))
+    expect total(id) == "800.00"
+    expect batch(id, truck: 1).json_at("has_small_load_fee") == "false"
+  })
+}
+
+test "a load's own fee is billed by its latest record" {
+  with_ann(ann => {
+    id = ann.recorded_order(2, 2)
+    ann.correct(id, outcome(1, "off_spec"))
+    expect total(id) == "100.00"
+    ann.correct(id, outcome(2))
+    expect total(id) == "275.00"
+  })
+}
+
+test "a correction leaves unpoured what has been diverted" {
+  with_ann(ann => {
+    (id, other) = (ann.recorded_order(8, 3, "not_needed"), ann.order_at_nine(4))
+    _ = propose(plant(), id, outcome(8))
+    _ = answer(plant(), id, "withdrawn")
+    expect divert(id, other).json_at("volume") == "4.00" and total(id) == "400.00"
+    receiver = plant().get("/orders/{other}").body
+
+    expect is_refused(propose(ann.foreman, id, outcome(5, "not_needed")), "already_diverted")
+    ann.correct(id, outcome(4, "not_needed"))
+    bill = ann.buyer.get("/orders/{id}/bill")
+    expect bill.json_at("lines.0.poured") == "4.00" and bill.json_at("lines.0.unused") == "0.00"
+    expect total(id) == "400.00" and plant().get("/orders/{other}").body == receiver
+  })
+}
+
+test "the trucks behind one that turns out to have broken down wait for free" {
+  with_ann(ann => {
+    id = ann.order_at_nine(24)
+    for place, (batch_at, due_at) in [("08:45", "09:00"), ("09:15", "09:30"), ("09:45", "10:00")] {
+      wait_until(batch_at)
+      expect batch(id, truck: place + 1).json_at("due_at") == json.encode(at(due_at))
+    }
+
+    _ = ann.record(id, 1, outcome(2, "off_spec", "09:00", "10:10"))
+    _ = ann.record(id, 2, outcome(8, none, "09:30", "10:40"))
+    _ = ann.record(id, 3, outcome(8, none, "10:00", "11:10"))
+    expect total(id) == "1920.00"
+    ann.correct(id, outcome(2, "breakdown", "09:00", "10:10"))
+    expect total(id) == "1800.00"
+  })
+}
+
+test "a replacement that's already on the road stands, and is the builder's to send back" {
+  with_ann(ann => {
+    id = ann.recorded_order(8, 0, "site_not_ready")
+    expect batch(id, truck: 1).json_at("volume") == "8.00"
+    ann.correct(id, outcome(8))
+    expect has_quantity(id, 8, to_batch: 0)
+    expect shown(id, "poured") == "8.00" and shown(id, "on_the_road") == "8.00"
+
+    _ = ann.record(id, 2, outcome(0, "not_needed", "09:35", "09:40"))
+    expect has_quantity(id, 8, to_batch: 0) and total(id) == "1600.00"
+  })
+}

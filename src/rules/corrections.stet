@@ -97,3 +97,126 @@ pub fn Pour.propose(
 }
 
 fn Correction.proposal(self) -> Proposal { Proposal { side: @side, outcome: @outcome } }
+
+pub table Answer | status: CorrectionStatus | is_proposers: Bool {
+  accepted       | :accepted                | false
+  rejected       | :rejected                | false
+  withdrawn      | :withdrawn               | true
+}
+
+pub Answer is Json
+
+// Closes one of the corrections in a ticket's `history`, and returns it.
+pub fn Pour.answer(
+  edit self,
+  number: Int,
+  history: [Correction],
+  correction_number: Int,
+  person: Person,
+  answer: Answer,
+  now: Moment,
+) -> Correction {
+  require history.all(each => each.status is not :open or @is_waiting_on(number, each))
+
+  // Only the proposing side may withdraw it, and only the other may accept or reject it.
+  claim succeeds
+    == (not old @progress.is_invoiced
+      and history.get(correction_number - 1) is some(asked)
+      and asked.status is :open
+      and (person.side == asked.side) == (answer is :withdrawn))
+
+  // The correction is only given its answer, so it still has the record that it may have replaced.
+  claim if succeeds {
+    (old @tickets)[number - 1].outcome == result.was
+      and result == Correction {
+        ..history[correction_number - 1],
+        status: answer.status,
+        answered_by: person.name,
+        answered_at: now,
+      }
+  }
+
+  // A record changes only to just what one side proposed and the other accepted.
+  claim @tickets.size == (old @tickets).size and every at, was in old @tickets {
+    if succeeds and at == number - 1 and result.status is :accepted {
+      @tickets[at].outcome == result.outcome and answer is :accepted and person.side != result.side
+    } else {
+      @tickets[at].outcome == was.outcome
+    }
+  }
+
+  // The quantity and the fees follow an accepted one.
+  claim if succeeds and answer is :accepted {
+    result.status is :accepted and is_accepted(old self, number - 1, self)
+  }
+
+  // Any other answer changes no record, quantity or fee.
+  claim if succeeds and answer is not :accepted {
+    @progress == old @progress and every at, was in old @tickets {
+      @tickets[at] == if at == number - 1 { Ticket { ..was, proposal: none } } else { was }
+    }
+  }
+
+  at = @position_of(number)
+  if not (1 <= correction_number <= history.size) { fail Refusal.no_such_correction }
+  correction = history[correction_number - 1]
+  if (person.side == correction.side) != answer.is_proposers { fail Refusal.wrong_side }
+  if correction.status is not :open { fail Refusal.already_answered }
+  @check_not_invoiced()
+
+  if answer is :accepted {
+    @set_outcome(at, correction.outcome)
+  } else {
+    @tickets[at].proposal = none
+  }
+
+  Correction { ..correction, status: answer.status, answered_by: person.name, answered_at: now }
+}
+
+fn Pour.is_waiting_on(self, number: Int, correction: Correction) -> Bool {
+  1 <= number <= @tickets.size
+    and @tickets[number - 1].proposal == correction.proposal()
+    and @tickets[number - 1].outcome == correction.was
+}
+
+spec fn not_needed(ticket: Ticket) -> CubicMetres {
+  if ticket.outcome?.reason is some(:not_needed) { ticket.load.volume - ticket.poured() } else { 0 }
+}
+
+// All that changes when the open correction of the ticket at this position is accepted.
+spec fn is_accepted(before: Pour, at: Int, after: Pour) -> Bool {
+  was = before.tickets.get(at) else return false
+  ticket = after.tickets.get(at) else return false
+  proposal = was.proposal else return false
+  more = not_needed(ticket) - not_needed(was)
+  comes_off = before.progress.quantity - after.progress.quantity
+  is_excused = is_worse(was.outcome, proposal.outcome)
+
+  // What's now sent back comes off until nothing is left to batch, and what no longer is goes on.
+  has_quantity = if more > 0 {
+    comes_off == min(more, max(before.progress.quantity - supplied(after.tickets), 0))
+  } else {
+    -comes_off == min(-more, was.taken_off)
+  }
+
+  has_quantity
+    and ticket.taken_off == was.taken_off + comes_off
+    and ticket.outcome == proposal.outcome
+    and ticket.proposal is none
+    and ticket.load == was.load
+    and after.progress == Progress {
+      ..before.progress,
+      quantity: after.progress.quantity,
+      is_making_up: before.progress.is_making_up or is_excused,
+    }
+    and after.tickets.size == before.tickets.size
+    and every place, other in before.tickets {
+      place == at
+        or after.tickets[place]
+          == if place > at and is_excused {
+            Ticket { ..other, load: without_fee(other.load) }
+          } else {
+            other
+          }
+    }
+}

@@ -35,20 +35,24 @@ pub type Pour {
     if fails or old @progress.is_invoiced { identical(self, old self) }
   }
 
-  // A ticket is never taken back or rewritten, though it may lose its fee. Its outcome and what's
-  // diverted are each set once.
+  // A ticket is never taken back or rewritten, though it may lose its fee. What's diverted is set
+  // once, and a record is only ever replaced by what was proposed for it.
   claim every method {
     @tickets.size >= (old @tickets).size and every at, was in old @tickets {
       (@tickets[at].load == was.load or @tickets[at].load == without_fee(was.load))
         and @tickets[at].source == was.source
-        and (was.outcome is none or @tickets[at].outcome == was.outcome)
+        and (was.outcome is none
+          or @tickets[at].outcome == was.outcome
+          or (was.proposal is some(proposal) and @tickets[at].outcome == proposal.outcome))
         and (was.diverted == 0 or @tickets[at].diverted == was.diverted)
     }
   }
 
-  // Only a record takes a fee off a ticket.
-  claim every method except [record] {
-    every at, was in old @tickets { @tickets[at].load == was.load }
+  // Only a record, or the answer to a correction, sets an outcome or takes a fee off a ticket.
+  claim every method except [record, answer, set_outcome] {
+    every at, was in old @tickets {
+      @tickets[at].load == was.load and @tickets[at].outcome == was.outcome
+    }
   }
 
   // Only a diversion takes concrete off a ticket.
@@ -92,9 +96,7 @@ pub type Pour {
   // However late a fault of the plant's is recorded, no ticket after that load is left with a fee.
   claim every method {
     every at, was in old @tickets {
-      if was.outcome is none
-          and @tickets[at].outcome is some(outcome)
-          and outcome.is_plants_fault() {
+      if @tickets[at].outcome is some(outcome) and is_worse(was.outcome, outcome) {
         every later in at + 1..@tickets.size { not @tickets[later].load.has_small_load_fee }
       }
     }
@@ -111,6 +113,12 @@ spec fn supplied(tickets: [Ticket]) -> CubicMetres {
 
 spec fn last_called(pour: Pour) -> CubicMetres {
   pour.progress.quantity + pour.tickets.sum(ticket => ticket.taken_off)
+}
+
+// Whether a load becomes the plant's fault, or stays so with less poured.
+spec fn is_worse(was: Outcome?, outcome: Outcome) -> Bool {
+  outcome.is_plants_fault()
+    and not (was is some(known) and known.is_plants_fault() and known.poured <= outcome.poured)
 }
 
 spec fn without_fee(load: Load) -> Load { Load { ..load, has_small_load_fee: false } }
@@ -457,18 +465,19 @@ pub fn Pour.record(edit self, number: Int, outcome: Outcome, now: Moment) {
   @set_outcome(at, outcome)
 }
 
+// Gives a load its first record, or the one that was proposed for it.
 fn Pour.set_outcome(edit self, at: Int, outcome: Outcome) {
   proved require not @progress.is_invoiced
   proved require @tickets.get(at) is some(ticket)
-    and ticket.outcome is none
+    and (ticket.outcome is none or ticket.proposal?.outcome == outcome)
     and outcome.poured + ticket.diverted <= ticket.load.volume
 
   was = @tickets[at]
   comes_off = was.comes_off(outcome, @unfilled() + was.drop_in_supply(outcome))
-  @tickets[at] = Ticket { ..was, outcome, taken_off: was.taken_off + comes_off }
+  @tickets[at] = Ticket { ..was, outcome, proposal: none, taken_off: was.taken_off + comes_off }
   @progress.quantity = Volume.of(@progress.quantity - comes_off)
     else panic("only what came off a quantity goes back on")
-  if outcome.is_plants_fault() {
+  if was.is_new_fault(outcome) {
     @progress.is_making_up = true
 
     // A top-up may have been called for to cover this load, before it was recorded.

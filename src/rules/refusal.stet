@@ -24,10 +24,19 @@ pub table Refusal      | message: Literal {
   no_change            | "That's just what the record says."
   correction_open      | "A correction has to be answered or withdrawn first."
   too_many_corrections | "Your side has proposed ten corrections for that load already."
+  no_such_correction   | "The ticket has no correction with that number."
+  wrong_side           | "The side that proposed a correction may withdraw it, and the other may accept or reject it."
+  already_answered     | "That correction is no longer open."
   not_complete         | "The order needs its final quantity, with all of it poured and every load recorded."
   invoiced             | "The order has been invoiced, so it can't change."
 }
 
 pub fn Refusal.error(self) -> error.Error {
-  error.new(if self is :no_such_ticket { 404 } else { 409 }, "{@message}", code: "{self}")
+  status: u16 = match self {
+    :no_such_ticket | :no_such_correction => 404
+    :wrong_side => 403
+    else => 409
+  }
+
+  error.new(status, "{@message}", code: "{self}")
 }

@@ -65,6 +65,13 @@ pub fn Ticket.comes_off(self, outcome: Outcome, unfilled: CubicMetres) -> CubicM
   if more > 0 { min(more, max(unfilled, 0)) } else { max(more, -@taken_off) }
 }
 
+// Whether this outcome blames the plant for something that the load's record doesn't.
+pub fn Ticket.is_new_fault(self, outcome: Outcome) -> Bool {
+  if not outcome.is_plants_fault() { return false }
+  was = @outcome else return true
+  not was.is_plants_fault() or outcome.poured < was.poured
+}
+
 // A foreman's phone may be this far ahead of the server's clock.
 const clock_allowance = 5m
 
