@@ -2,6 +2,7 @@
 // begins too late to batch for that time.
 import json
 import keys
+import tasks
 import server/db { Schema }
 import server/scenarios { Reply, TestClient, move_clock }
 import server/test_db
@@ -192,7 +193,10 @@ test "an answer to a withdrawn correction isn't taken for the next one" {
     bo = add_builder("bo").buyer
     expect bo.get(corrections(id)).status() == 404
     expect propose(bo, id, outcome(2, "short_load")).status() == 404
-    expect answer(bo, id, "withdrawn", 2).status() == 404
+    for status in ["accepted", "rejected", "withdrawn"] {
+      expect answer(bo, id, status, 2).status() == 404
+    }
+
     expect shown(id, "poured") == "8.00"
   })
 }
@@ -363,5 +367,126 @@ test "a replacement that's already on the road stands, and is the builder's to s
 
     _ = ann.record(id, 2, outcome(0, "not_needed", "09:35", "09:40"))
     expect has_quantity(id, 8, to_batch: 0) and total(id) == "1600.00"
+  })
+}
+
+// ## What an open correction holds up
+
+test "nothing is sent while the builder says that less is needed" {
+  with_ann(ann => {
+    (id, other) = (ann.order_at_nine(16), ann.order_at_nine(8))
+    _ = (batch(id, truck: 1), batch(other, truck: 2))
+    _ = ann.record(id, 1, outcome(0.8, "site_not_ready"))
+    _ = ann.record(other, 1, outcome(3, "not_needed"))
+    offers = "/orders/{other}/tickets/1/diversions"
+
+    _ = propose(ann.foreman, id, outcome(8))
+    expect has_quantity(id, 16, to_batch: 15.2)
+    expect is_refused(plant().get("/orders/{id}/next-load"), "correction_open")
+    expect is_refused(batch(id, truck: 1), "correction_open")
+    expect plant().get(offers).int_at("orders.size") == 0
+    expect is_refused(divert(other, id), "correction_open")
+    expect answer(ann.buyer, id, "accepted").status() == 403
+
+    status = each("accepted", "rejected")
+    _ = answer(plant(), id, status)
+    expect has_quantity(id, 16, to_batch: if status == "accepted" { 8 } else { 15.2 })
+    expect plant().get("/orders/{id}/next-load").json_at("volume") == "8.00"
+    expect plant().get(offers).int_at("orders.0.order_id") == id
+    expect batch(id, truck: 1).status() == 201
+
+    history = plant().get(corrections(id))
+    expect history.int_at("items.size") == 1 and history.int_at("items.0.number") == 1
+    expect history.text_at("items.0.side") == "builder"
+    expect history.text_at("items.0.status") == status
+    expect history.json_at("items.0.was.poured") == "0.80"
+  })
+}
+
+test "batching goes on if the plant proposed it, or if it would leave no less to batch" {
+  with_ann(ann => {
+    id = ann.recorded_order(16, 0.8, "site_not_ready")
+    proposed = match each(0..3) {
+      0 => propose(plant(), id, outcome(8))
+      1 => propose(ann.foreman, id, outcome(0.8, "off_spec"))
+      else => propose(ann.foreman, id, outcome(0, "site_not_ready"))
+    }
+
+    expect proposed.status() == 201 and plant().get("/orders/{id}/next-load").status() == 200
+    expect batch(id, truck: 1).status() == 201
+  })
+}
+
+test "whether a correction holds its order depends on the quantity as it is now" {
+  with_ann(ann => {
+    id = ann.recorded_order(16, 5, "not_needed")
+    _ = propose(ann.foreman, id, outcome(8))
+    expect plant().get("/orders/{id}/next-load").status() == 200
+    _ = ann.call_final(id, 13)
+    expect is_refused(batch(id, truck: 1), "correction_open")
+    _ = ann.call_final(id, 5)
+    expect is_refused(batch(id, truck: 1), "nothing_to_batch")
+  })
+}
+
+fn invoice(id: Int) -> Reply { plant().post("/orders/{id}/invoice", "") }
+
+test "an order isn't invoiced until its correction is answered, or corrected afterwards" {
+  with_ann(ann => {
+    id = ann.order_at_nine(8)
+    _ = batch(id, truck: 1)
+    _ = ann.record(id, 1, outcome(7.99, "off_spec", until: "10:10"))
+    _ = ann.call_final(id, 7.99)
+    _ = propose(plant(), id, outcome(8, until: "10:10"))
+    expect total(id) == "799.00"
+    expect is_refused(invoice(id), "correction_open")
+    expect answer(plant(), id, "accepted").status() == 403
+
+    status = each("accepted", "rejected", "withdrawn")
+    by = if status == "withdrawn" { plant() } else { ann.buyer }
+    _ = answer(by, id, status)
+    expect invoice(id).json_at("total") == if status == "accepted" { "860.00" } else { "799.00" }
+    expect is_refused(propose(plant(), id, outcome(7, "late")), "invoiced")
+    expect is_refused(answer(by, id, status), "already_answered")
+  })
+}
+
+// ## Both sides at once
+
+test "when both sides propose at once, one correction is opened" {
+  with_ann(ann => {
+    id = ann.recorded_order(8, 7, "late")
+    (sides, new) = ([ann.foreman, plant()], outcome(8))
+    replies = simulate(only: [], () => tasks.map_index(2, side => propose(sides[side], id, new)))
+    expect replies.count(reply => reply.status() == 201) == 1
+    expect replies.count(reply => is_refused(reply, "correction_open")) == 1
+  })
+}
+
+test "a correction that's accepted as it's withdrawn ends one way, and the record agrees" {
+  with_ann(ann => {
+    id = ann.recorded_order(8, 7, "late")
+    _ = propose(ann.foreman, id, outcome(8))
+    (accepted, withdrawn) = simulate(only: [], () => {
+      tasks.all(() => answer(plant(), id, "accepted"), () => answer(ann.buyer, id, "withdrawn"))
+    })
+
+    is_accepted = accepted.status() == 200
+    (first, second) = if is_accepted { (accepted, withdrawn) } else { (withdrawn, accepted) }
+    expect is_refused(second, "already_answered")
+    expect plant().get(corrections(id)).json_at("items") == "[{first.body}]"
+    expect shown(id, "poured") == if is_accepted { "8.00" } else { "7.00" }
+  })
+}
+
+test "an order that's disputed as it's invoiced is never both" {
+  with_ann(ann => {
+    id = ann.recorded_order(8, 8)
+    _ = ann.call_final(id, 8)
+    short = outcome(7, "short_load")
+    (issued, proposed) =
+      simulate(only: [], () => tasks.all(() => invoice(id), () => propose(ann.buyer, id, short)))
+    expect (issued.status() == 201 and is_refused(proposed, "invoiced"))
+      or (proposed.status() == 201 and is_refused(issued, "correction_open"))
   })
 }

@@ -28,7 +28,7 @@ fn show_next_load(dispatcher: Dispatcher, edit tx: Tx, id: Int, query: InTruck) 
   if query.truck_id is some(truck_id) { trucks = trucks.where("id = {truck_id}") }
   truck = tx.one<Truck>("select id, capacity from {trucks} order by capacity desc limit 1")
     else fail error.not_found("There's no such truck.")
-  pour.next_load(truck.capacity, Clock.now()) else fail Refusal.nothing_to_batch.error()
+  pour.next_load(truck.capacity, Clock.now()) catch reason { fail reason.error() }
 }
 
 data NewTicket is Json { truck_id: Int, volume: LoadSize? }

@@ -150,6 +150,10 @@ pub fn Pour.answer(
     result.status is :accepted and is_accepted(old self, number - 1, self)
   }
 
+  claim if succeeds and answer is :accepted {
+    @remaining() == remaining_if_accepted((old @tickets)[number - 1], old @unfilled())
+  }
+
   // Any other answer changes no record, quantity or fee.
   claim if succeeds and answer is not :accepted {
     @progress == old @progress and every at, was in old @tickets {
@@ -219,4 +223,20 @@ spec fn is_accepted(before: Pour, at: Int, after: Pour) -> Bool {
             other
           }
     }
+}
+
+// Whether the builder has an open correction that would leave less to batch if it was accepted now.
+fn Pour.is_held(self) -> Bool {
+  unfilled = @unfilled()
+  @tickets.any(
+    ticket => ticket.proposal?.side is some(:builder)
+      and remaining_if_accepted(ticket, unfilled) < max(unfilled, 0)
+  )
+}
+
+// This gives what accepting would leave, without a pass over the order for each correction.
+fn remaining_if_accepted(ticket: Ticket, unfilled: CubicMetres) -> CubicMetres {
+  outcome = ticket.proposal?.outcome else return max(unfilled, 0)
+  short_by = unfilled + ticket.drop_in_supply(outcome)
+  max(short_by - ticket.comes_off(outcome, short_by), 0)
 }

@@ -92,6 +92,7 @@ pub fn Pour.could_take(self, leftover: Leftover, travel: Duration) -> Load {
     == (leftover.source.order_id != @order.id
       and leftover.grade.can_replace(@order.grade)
       and @status() is :open
+      and not @is_held()
       and pouring_time(0.01, @order.rate)
         <= leftover.load.expires_at - max(leftover.free_at + travel, @ready_at()))
 
@@ -99,6 +100,7 @@ pub fn Pour.could_take(self, leftover: Leftover, travel: Duration) -> Load {
   if leftover.source.order_id == @order.id { fail Refusal.same_order }
   if not leftover.grade.can_replace(@order.grade) { fail Refusal.incompatible_mix }
   if @remaining() == 0 { fail Refusal.nothing_to_batch }
+  if @is_held() { fail Refusal.correction_open }
 
   expected_at = leftover.free_at + travel
   due_at = max(expected_at, @ready_at())

@@ -45,7 +45,7 @@ test "a load that overtakes a diverted one doesn't leave room for a third" {
   next_door.batch(truck, none, at(40))
   next_door.record(1, never_came(:not_needed), at(45))
   expect divert(edit next_door, 1, edit busy, c30, 1m, at(45)) fails :too_old
-  expect busy.next_load(8, at(45))?.due_at == at(130)
+  expect busy.next_load(8, at(45)).due_at == at(130)
 }
 
 test "a diverted load doesn't wait for one that was refused at the gate" {

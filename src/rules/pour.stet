@@ -84,6 +84,11 @@ pub type Pour {
     if @tickets.size > (old @tickets).size { supplied(@tickets) <= @progress.quantity }
   }
 
+  // Nothing is sent while the builder disputes that it's needed.
+  claim every method {
+    if @tickets.size > (old @tickets).size { not old @is_held() }
+  }
+
   // While the plant is making up a shortfall, no ticket has a small-load fee. That only ends with
   // the ticket that leaves nothing to batch.
   claim every method {
@@ -258,22 +263,27 @@ fn poured_by(tickets: [Ticket], rate: Rate, free_at: Moment) -> Moment {
 pub data NextLoad is Json { volume: LoadSize, batch_at: Moment, due_at: Moment, is_last: Bool }
 
 // The load to send next in a truck of this capacity, timed to arrive as the site is ready for it.
-pub fn Pour.next_load(self, capacity: LoadSize, now: Moment) -> NextLoad? {
-  claim (result is none) == (@remaining() == 0)
-  claim if result is some(load) { load.volume <= @remaining() and load.volume <= capacity }
-  claim if result is some(load) {
-    load.due_at == max(@ready_at(), now + 1m * @order.travel_minutes)
-      and load.batch_at == load.due_at - 1m * @order.travel_minutes
-      and load.volume
+pub fn Pour.next_load(self, capacity: LoadSize, now: Moment) -> NextLoad {
+  claim fails == (@remaining() == 0 or @is_held())
+  claim if succeeds { result.volume <= @remaining() and result.volume <= capacity }
+  claim if succeeds {
+    result.due_at == max(@ready_at(), now + 1m * @order.travel_minutes)
+      and result.batch_at == result.due_at - 1m * @order.travel_minutes
+      and result.volume
         == next_size(@remaining(), min(capacity, @order.largest_load()), @order.tariff.minimum_load)
-      and load.is_last == (load.volume == @remaining())
+      and result.is_last == (result.volume == @remaining())
   }
 
   remaining = @remaining()
-  if remaining == 0 { return none }
+  if remaining == 0 { fail Refusal.nothing_to_batch }
+  if @is_held() { fail Refusal.correction_open }
   volume = next_size(remaining, min(capacity, @order.largest_load()), @order.tariff.minimum_load)
   due_at = max(@ready_at(), now + @order.travel_time())
   NextLoad { volume, batch_at: due_at - @order.travel_time(), due_at, is_last: volume == remaining }
+}
+
+spec fn planned_load(pour: Pour, capacity: LoadSize, now: Moment) -> NextLoad? {
+  pour.next_load(capacity, now) catch _ { return none }
 }
 
 pub data Truck is Row { id: Int, capacity: LoadSize }
@@ -301,7 +311,7 @@ pub fn Pour.batch(edit self, truck: Truck, volume: LoadSize?, now: Moment) {
 
   // It has the volume that was planned or asked for, and the order's quantity stays as it was.
   claim if succeeds and @tickets.last() is some(ticket) {
-    old @next_load(truck.capacity, now) is some(planned)
+    planned_load(old self, truck.capacity, now) is some(planned)
       and ticket.load.volume == (volume else planned.volume)
   }
 
@@ -310,13 +320,14 @@ pub fn Pour.batch(edit self, truck: Truck, volume: LoadSize?, now: Moment) {
   // It takes any part of the next load that could be poured in time.
   claim succeeds
     == (not old @progress.is_invoiced
-      and old @next_load(truck.capacity, now) is some(planned)
+      and planned_load(old self, truck.capacity, now) is some(planned)
       and (volume else planned.volume) <= planned.volume
       and planned.due_at + pouring_time(volume else planned.volume, @order.rate)
         <= now + 1m * @order.grade.life_minutes)
 
-  // An open order's next load is never refused once the site would be ready for it.
+  // Only a correction holds back an open order's next load, once the site would be ready for it.
   claim if old @status() is :open
+      and not old @is_held()
       and volume is none
       and old @ready_at() <= now + @order.travel_time() {
     succeeds
@@ -352,7 +363,7 @@ pub fn Pour.batch(edit self, truck: Truck, volume: LoadSize?, now: Moment) {
   }
 
   @check_not_invoiced()
-  planned = @next_load(truck.capacity, now) else fail Refusal.nothing_to_batch
+  planned = @next_load(truck.capacity, now)
   batched = volume else planned.volume
   if batched > planned.volume { fail Refusal.load_too_large }
 
@@ -378,6 +389,7 @@ pub fn Pour.batch(edit self, truck: Truck, volume: LoadSize?, now: Moment) {
 fn Pour.add_ticket(edit self, ticket: Ticket, is_short: Bool) {
   proved require not @progress.is_invoiced
   proved require ticket.outcome is none and ticket.load.volume <= @remaining()
+  proved require not @is_held()
   proved require is_in_time(ticket.load, @order)
   proved require ticket.load.due_at == max(ticket.load.expected_at, @ready_at())
   proved require not (ticket.load.has_small_load_fee and @progress.is_making_up)
@@ -520,16 +532,18 @@ pub fn Pour.invoice(edit self) {
     @progress.is_invoiced
       and @progress.is_final
       and supplied(@tickets) >= @progress.quantity
-      and every ticket in @tickets { ticket.outcome is not none }
+      and every ticket in @tickets { ticket.outcome is not none and ticket.proposal is none }
   }
 
-  // It's accepted for every complete order, and changes nothing that's billed.
-  claim succeeds == (old @status() is :complete)
+  // It's accepted for every complete order that's not disputed, and changes nothing that's billed.
+  claim succeeds
+    == (old @status() is :complete and every ticket in old @tickets { ticket.proposal is none })
   claim if succeeds {
     @tickets == old @tickets and @progress == Progress { ..old @progress, is_invoiced: true }
   }
 
   @check_not_invoiced()
   if @status() is not :complete { fail Refusal.not_complete }
+  if @tickets.any(ticket => ticket.proposal is not none) { fail Refusal.correction_open }
   @progress.is_invoiced = true
 }

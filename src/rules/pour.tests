@@ -1,8 +1,6 @@
 import ./samples { at, never_came, new_pour, truck, visited }
 
-fn Pour.plan(self, minute: Int) -> NextLoad {
-  @next_load(8, at(minute)) else panic("there should be a next load")
-}
+fn Pour.plan(self, minute: Int) -> NextLoad { @next_load(8, at(minute)) }
 
 test "loads are timed to keep the site pouring, and count against the order" {
   var pour = new_pour(17)
@@ -17,7 +15,8 @@ test "loads are timed to keep the site pouring, and count against the order" {
   expect pour.plan(40).due_at == at(78) + 45s
 
   pour.batch(truck, none, at(60))
-  expect pour.on_the_road() == 17 and pour.next_load(8, at(60)) is none
+  expect pour.on_the_road() == 17
+  expect pour.next_load(8, at(60)) fails :nothing_to_batch
   expect pour.batch(truck, none, at(60)) fails :nothing_to_batch
 }
 
