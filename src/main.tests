@@ -186,7 +186,7 @@ test "a builder can't tell what another has ordered, been sent or been billed" {
       () => ann.buyer.post("/orders", helpers.order_body(ann, 40, mix_id: 2, rate: 25)),
     )
     expect bo.dispute(own + 1).status() == 404
-    worlds.also_get(["/orders?only_open=true", "/orders?limit=1"])
+    worlds.also_get(["/orders?only_open=true", "/orders?only_disputed=true", "/orders?limit=1"])
   })
 }
 
@@ -207,7 +207,7 @@ test "a builder can't tell another's order from one that doesn't exist" {
     )
 
     expect bo.dispute(secret.int_at("id")).status() == 404
-    worlds.also_get(["/orders?only_open=true", "/orders?limit=1"])
+    worlds.also_get(["/orders?only_open=true", "/orders?only_disputed=true", "/orders?limit=1"])
   })
 }
 

@@ -268,3 +268,8 @@ pub fn open_orders(user: User) -> sql.Writable<Orders, sql.Everyone> {
       from {user.tickets()} where ticket.order_id = pour_order.id)
     """)
 }
+
+// Whether an order has a ticket with an open correction.
+pub fn is_disputed(user: User) -> sql.Where<Orders> {
+  "exists (select from {open_corrections(user)} where correction.order_id = pour_order.id)"
+}

@@ -24,13 +24,14 @@ fn Invoice.view(self) -> BillView {
   BillView { invoiced_at: @invoiced_at, bill: format.Flat(@bill.value) }
 }
 
-fn show_bill(buyer: Buyer, edit tx: Tx, id: Int) -> BillView {
+data Preview is http.Query { if_corrected: Bool = false }
+
+fn show_bill(buyer: Buyer, edit tx: Tx, id: Int, preview: Preview) -> BillView {
   issued = tx.one<Invoice>("select * from {buyer.invoices()} where order_id = {id}")
   if issued is some(invoice) { return invoice.view() }
-  BillView {
-    invoiced_at: none,
-    bill: format.Flat(billing.bill(pours.load(edit tx, buyer.user, id))),
-  }
+  var pour = pours.load(edit tx, buyer.user, id)
+  if preview.if_corrected { pour = pour.if_corrected() }
+  BillView { invoiced_at: none, bill: format.Flat(billing.bill(pour)) }
 }
 
 fn issue_invoice(dispatcher: Dispatcher, edit tx: Tx, id: Int) -> Created<BillView> {

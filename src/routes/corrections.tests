@@ -381,7 +381,7 @@ test "nothing is sent while the builder says that less is needed" {
     offers = "/orders/{other}/tickets/1/diversions"
 
     _ = propose(ann.foreman, id, outcome(8))
-    expect has_quantity(id, 16, to_batch: 15.2)
+    expect has_quantity(id, 16, to_batch: 15.2) and disputed(ann.foreman) == [id]
     expect is_refused(plant().get("/orders/{id}/next-load"), "correction_open")
     expect is_refused(batch(id, truck: 1), "correction_open")
     expect plant().get(offers).int_at("orders.size") == 0
@@ -438,7 +438,7 @@ test "an order isn't invoiced until its correction is answered, or corrected aft
     _ = ann.record(id, 1, outcome(7.99, "off_spec", until: "10:10"))
     _ = ann.call_final(id, 7.99)
     _ = propose(plant(), id, outcome(8, until: "10:10"))
-    expect total(id) == "799.00"
+    expect total(id) == "799.00" and bill_if_corrected(id).json_at("total") == "860.00"
     expect is_refused(invoice(id), "correction_open")
     expect answer(plant(), id, "accepted").status() == 403
 
@@ -448,6 +448,50 @@ test "an order isn't invoiced until its correction is answered, or corrected aft
     expect invoice(id).json_at("total") == if status == "accepted" { "860.00" } else { "799.00" }
     expect is_refused(propose(plant(), id, outcome(7, "late")), "invoiced")
     expect is_refused(answer(by, id, status), "already_answered")
+    expect bill_if_corrected(id).body == ann.buyer.get("/orders/{id}/bill").body
+  })
+}
+
+// ## Finding disputes, and what they would cost
+
+fn disputed(by: TestClient, only_open: Bool = false) -> List<Int> {
+  page = by.get("/orders?only_disputed=true&only_open={only_open}")
+  List.filled_by(page.int_at("items.size"), place => page.int_at("items.{place}.id"))
+}
+
+test "an order is listed as disputed while it has an open correction, but not to another builder" {
+  with_ann(ann => {
+    ids = [ann.order_at_nine(8), ann.order_at_nine(16), ann.order_at_nine(16)]
+    for id in ids { _ = batch(id, truck: id) }
+    for id in ids {
+      _ = ann.record(id, 1, outcome(8))
+      _ = propose(ann.foreman, id, outcome(7, "short_load"))
+    }
+
+    _ = answer(plant(), 3, "rejected")
+    expect disputed(ann.foreman) == [1, 2] and disputed(plant()) == [1, 2]
+    expect disputed(plant(), only_open: true) == [2]
+    expect disputed(add_builder("bo").buyer).is_empty()
+  })
+}
+
+fn bill_if_corrected(id: Int) -> Reply { plant().get("/orders/{id}/bill?if_corrected=true") }
+
+test "the bill if corrected is the one that accepting gives, in either order" {
+  with_ann(ann => {
+    id = ann.recorded_order(8, 8)
+    _ = ann.call_final(id, 9)
+    ann.top_up(id, "09:35", "09:40")
+    _ = propose(ann.foreman, id, outcome(7, "short_load"))
+    _ = propose(plant(), id, outcome(1, none, "09:35", "10:15"), number: 2)
+    preview = bill_if_corrected(id)
+    expect preview.json_at("total") == "815.00" and total(id) == "975.00"
+
+    for number in each([1, 2], [2, 1]) {
+      _ = answer(if number == 1 { plant() } else { ann.buyer }, id, "accepted", number: number)
+    }
+
+    expect ann.buyer.get("/orders/{id}/bill").body == preview.body
   })
 }
 

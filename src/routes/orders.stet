@@ -76,10 +76,11 @@ data OrderSummary is Json, Row {
   starts_at: Moment,
 }
 
-data Filter is http.Query { only_open: Bool = false }
+data Filter is http.Query { only_open: Bool = false, only_disputed: Bool = false }
 
 fn list_orders(user: User, edit tx: Tx, filter: Filter, paging: Paging) -> Page<OrderSummary> {
-  orders = if filter.only_open { pours.open_orders(user) } else { user.orders() }
+  var orders = if filter.only_open { pours.open_orders(user) } else { user.orders() }
+  if filter.only_disputed { orders = orders.where(pours.is_disputed(user)) }
   tx.page<OrderSummary>(orders, "id", paging.page())
 }
 

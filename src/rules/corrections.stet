@@ -240,3 +240,21 @@ fn remaining_if_accepted(ticket: Ticket, unfilled: CubicMetres) -> CubicMetres {
   short_by = unfilled + ticket.drop_in_supply(outcome)
   max(short_by - ticket.comes_off(outcome, short_by), 0)
 }
+
+// The order as it would be with every open correction accepted. It's to be shown, and not saved.
+pub fn Pour.if_corrected(self) -> Pour {
+  claim result.order == @order and result.tickets.size == @tickets.size
+  claim if not @progress.is_invoiced {
+    every at, ticket in @tickets {
+      result.tickets[at].outcome == (ticket.proposal?.outcome else ticket.outcome)
+    }
+  }
+
+  if @progress.is_invoiced { return self }
+  var corrected = copy self
+  for at, ticket in @tickets {
+    if ticket.proposal is some(proposal) { corrected.set_outcome(at, proposal.outcome) }
+  }
+
+  corrected
+}
