@@ -233,5 +233,27 @@ pub Migrations is db.Schema {
         """,
     ),
     db.step("add_taken_off", "alter table ticket add taken_off numeric(5, 2) not null default 0"),
+    db_rules.on_update(
+      "record_changes_as_agreed",
+      "ticket",
+      """
+        old.poured is null
+          or (new.poured, new.reason, new.arrived_at, new.finished_at)
+            is not distinct from (old.poured, old.reason, old.arrived_at, old.finished_at)
+          or exists (
+            select from correction c
+            where c.order_id = new.order_id and c.ticket_number = new.number
+              and c.number = (
+                select max(a.number) from correction a
+                where a.order_id = new.order_id and a.ticket_number = new.number
+                  and a.status = 'accepted')
+              and (c.was_poured, c.was_reason, c.was_arrived_at, c.was_finished_at)
+                is not distinct from (old.poured, old.reason, old.arrived_at, old.finished_at)
+              and (c.poured, c.reason, c.arrived_at, c.finished_at)
+                is not distinct from (new.poured, new.reason, new.arrived_at, new.finished_at))
+        """,
+    ),
+    db_rules.on_update("answer_is_final", "correction", "old.status = 'open'"),
+    db_rules.on_delete("correction_is_kept", "correction", "false"),
   ]
 }

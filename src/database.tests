@@ -72,3 +72,18 @@ test "an invoiced order and its invoice can't change" {
     expect is_accepted(["update pour_order set quantity = 1 where id = 3"])
   })
 }
+
+test "a record changes only to what was accepted, and the correction is kept" {
+  with_orders(() => {
+    late = helpers.correction_body(outcome_body(0, "late", "09:20", "09:30"), "it was late")
+    expect plant().post("/orders/1/tickets/1/corrections", late).status() == 201
+
+    accept: Sql = "update correction set status = 'accepted'"
+    expect not is_accepted(["update ticket set reason = 'late'"])
+    expect not is_accepted([accept, "update ticket set reason = 'off_spec'"])
+    expect not is_accepted([accept, "update ticket set reason = 'late', finished_at = null"])
+    expect is_accepted([accept, "update ticket set reason = 'late'"])
+    expect not is_accepted(["update correction set status = 'rejected'"])
+    expect not is_accepted(["delete from correction"])
+  })
+}
