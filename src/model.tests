@@ -4,7 +4,7 @@
 import json
 import keys
 import server/db { Schema }
-import server/scenarios { Reply, kill, move_clock, start }
+import server/scenarios { Reply, TestClient, kill, move_clock, start }
 import server/test_db
 import ./database
 import ./helpers {
@@ -58,6 +58,10 @@ table Stay    | late: Duration | length: Duration | ahead: Duration {
 
 type Extra = Int where -300 <= it <= 900
 
+type Side = builder | plant
+type Which = oldest | newest
+type Verdict = accepted | rejected | withdrawn
+
 type Action =
   | send(Site, Truck, Sending)
   | record(Site, Result, Stay)
@@ -68,11 +72,16 @@ type Action =
   | call_off(Site, Why)
   | divert_last(Site)
   | call_quantity(Site, Extra)
+  | propose(Site, Which, Side, Result, Stay)
+  | answer(Site, Verdict)
+  | correct(Site, Which, Side, Result, Stay)
   | postpone(Site)
   | pass_time
   | crash
 
 type Day = List<Action> where it.size <= 14
+
+data Proposed { side: Side, poured: Int, why: Why?, arrived_at: Moment, finished_at: Moment }
 
 data Trip {
   truck: Int,
@@ -87,6 +96,9 @@ data Trip {
   poured: Int? = none,
   why: Why? = none,
   diverted: Int = 0,
+  taken_off: Int = 0,
+  proposed: Proposed? = none,
+  proposers: List<Side> = [],
 }
 
 // What the plant was selling when an order was placed. `waiting` is the charge for a minute.
@@ -133,6 +145,7 @@ const later_terms = Terms {
 
 data Ledger {
   id: Int,
+  foreman: TestClient,
   terms: Terms,
   rate: Int,
   drive: Duration,
@@ -144,6 +157,57 @@ data Ledger {
 
 fn Ledger.supplied(self) -> Int { @trips.sum(trip => trip.poured else trip.volume) }
 fn Ledger.remaining(self) -> Int { max(@quantity - @supplied(), 0) }
+
+fn Trip.sent_back(self) -> Int {
+  if @why is some(:not_needed) { @volume - (@poured else 0) } else { 0 }
+}
+
+fn Trip.blames_plant(self) -> Bool { @why is some(:late | :off_spec | :breakdown) }
+
+// The ledger as it would be with this trip's open correction accepted, if it has one.
+fn Ledger.accepting(self, index: Int) -> Ledger {
+  before = @trips[index]
+  new = before.proposed else return self
+  var order = copy self
+  trip = Trip {
+    ..before,
+    poured: new.poured,
+    why: new.why,
+    arrived_at: new.arrived_at,
+    finished_at: new.finished_at,
+    proposed: none,
+  }
+
+  order.trips[index] = trip
+  for _ in before.sent_back()..trip.sent_back() {
+    if order.remaining() == 0 { break }
+    order.quantity -= 1
+    order.trips[index].taken_off += 1
+  }
+
+  for _ in trip.sent_back()..before.sent_back() {
+    if order.trips[index].taken_off == 0 { break }
+    order.quantity += 1
+    order.trips[index].taken_off -= 1
+  }
+
+  if trip.blames_plant() and (not before.blames_plant() or new.poured < (before.poured else 0)) {
+    order.is_excused = true
+    for later in index + 1..order.trips.size { order.trips[later].has_fee = false }
+  }
+
+  order
+}
+
+fn Ledger.is_held(self) -> Bool {
+  for index, trip in @trips {
+    if trip.proposed?.side is some(:builder) and @accepting(index).remaining() < @remaining() {
+      return true
+    }
+  }
+
+  false
+}
 
 fn Ledger.pouring(self, volume: Int) -> Duration { 1s * (volume * 36).ceil_div(@rate) }
 
@@ -320,6 +384,12 @@ fn Plant.send(edit self, at: Int, size: Truck = :large, sending: Sending = :when
     return
   }
 
+  if order.is_held() {
+    expect is_refused(plant().get("/orders/{order.id}/next-load"), "correction_open")
+    expect is_refused(batch(order.id, truck), "correction_open")
+    return
+  }
+
   planned = order.next_volume(size)
   next = plant().get("/orders/{order.id}/next-load?truck_id={truck}")
   expect hundredths(next, "volume") == planned
@@ -356,17 +426,21 @@ fn Plant.send(edit self, at: Int, size: Truck = :large, sending: Sending = :when
   @orders[at].is_excused = left > 0 and (order.is_excused or is_short)
 }
 
-// Records the newest load that's on the road, once its stay is over. With no stay, it never came.
-fn Plant.record(edit self, at: Int, result: Result, stay: Stay?) {
-  edit order = @orders[at]
-  index = order.trips.find_last_where(trip => trip.poured is none) else return
-  (volume, was_remaining) = (order.trips[index].volume, order.remaining())
-  poured = match result {
+fn Result.poured_of(self, volume: Int) -> Int {
+  match self {
     :poured => volume
     :left(_, :nothing) => 0
     :left(_, :half) => volume / 2
     :left(_, :most) => volume * 9 / 10
   }
+}
+
+// Records the newest load that's on the road, once its stay is over. With no stay, it never came.
+fn Plant.record(edit self, at: Int, result: Result, stay: Stay?) {
+  edit order = @orders[at]
+  index = order.trips.find_last_where(trip => trip.poured is none) else return
+  (volume, was_remaining) = (order.trips[index].volume, order.remaining())
+  poured = result.poured_of(volume)
 
   var body = json.object().put("poured", CubicMetres.units(poured))
   if stay is some(visit) {
@@ -391,12 +465,79 @@ fn Plant.record(edit self, at: Int, result: Result, stay: Stay?) {
     }
 
     if why is :not_needed {
-      order.quantity = min(order.quantity, order.supplied() + was_remaining)
+      lowered = min(order.quantity, order.supplied() + was_remaining)
+      order.trips[index].taken_off = order.quantity - lowered
+      order.quantity = lowered
     }
   }
 
   expect plant().post("/orders/{order.id}/tickets/{index + 1}/outcome", body.finish()).status()
     == 200
+}
+
+// Proposes another record for one of the loads that have one.
+fn Ledger.propose(edit self, which: Which, side: Side, result: Result, stay: Stay) {
+  found = match which {
+    :oldest => @trips.find_where(trip => trip.poured is not none)
+    :newest => @trips.find_last_where(trip => trip.poured is not none)
+  }
+
+  index = found else return
+  trip = copy @trips[index]
+  new = Proposed {
+    side,
+    poured: result.poured_of(trip.volume),
+    why: if result is :left(why, _) { why } else { none },
+    arrived_at: trip.expected_at + stay.late,
+    finished_at: trip.expected_at + stay.late + stay.length,
+  }
+
+  move_clock(max(new.finished_at - stay.ahead - Clock.now(), 0s))
+  visit = json.object().put("arrived_at", new.arrived_at).put("finished_at", new.finished_at)
+  var outcome = json.object().put("poured", CubicMetres.units(new.poured)).object("visit", visit)
+  if new.why is some(why) { outcome = outcome.put("reason", why.name) }
+  reply = @client(side).post(
+    "/orders/{@id}/tickets/{index + 1}/corrections",
+    helpers.correction_body(outcome.finish(), "a slip"),
+  )
+
+  is_same = trip.poured == new.poured
+    and trip.why == new.why
+    and trip.arrived_at == new.arrived_at
+    and trip.finished_at == new.finished_at
+  if trip.proposed is not none {
+    expect is_refused(reply, "correction_open")
+  } else if trip.proposers.count(proposer => proposer == side) == 10 {
+    expect is_refused(reply, "too_many_corrections")
+  } else if is_same {
+    expect is_refused(reply, "no_change")
+  } else if trip.volume - new.poured < trip.diverted {
+    expect is_refused(reply, "already_diverted")
+  } else {
+    expect reply.int_at("number") == trip.proposers.size + 1
+    @trips[index].proposed = new
+    @trips[index].proposers.push(side)
+  }
+}
+
+fn Ledger.client(self, side: Side) -> TestClient {
+  if side is :plant { plant() } else { @foreman }
+}
+
+// Answers the open correction of the latest ticket that has one.
+fn Ledger.answer(edit self, verdict: Verdict) {
+  index = @trips.find_last_where(trip => trip.proposed is not none) else return
+  number = @trips[index].proposers.size
+  proposer = @trips[index].proposers[number - 1]
+  other: Side = if proposer is :plant { :builder } else { :plant }
+  reply = @client(if verdict is :withdrawn { proposer } else { other }).put(
+    "/orders/{@id}/tickets/{index + 1}/corrections/{number}/status",
+    json.object().put("status", verdict.name).finish(),
+  )
+
+  expect reply.text_at("status") == verdict.name
+  expect @trips[index].poured == hundredths(reply, "was.poured")
+  if verdict is :accepted { self = @accepting(index) } else { @trips[index].proposed = none }
 }
 
 // Tries to send the newest load that wasn't all poured to the other order.
@@ -409,6 +550,8 @@ fn Plant.divert_last(edit self, at: Int) {
     and @last_tickets.get(trip.truck) == (from.id, index + 1)
     and trip.strength >= to.terms.strength
     and to.remaining() > 0
+    and trip.proposed is none
+    and not to.is_held()
 
   asked_at = Clock.now()
   offers = plant().get("/orders/{from.id}/tickets/{index + 1}/diversions")
@@ -464,6 +607,7 @@ fn Plant.call_quantity(edit self, at: Int, extra: Int) {
     expect is_refused(reply, "less_than_poured")
   } else {
     order.quantity = quantity
+    for edit trip in order.trips { trip.taken_off = 0 }
   }
 }
 
@@ -507,6 +651,13 @@ fn Plant.act(edit self, action: Action) {
     }
     :divert_last(site) => @divert_last(Int(site))
     :call_quantity(site, extra) => @call_quantity(Int(site), extra)
+    :propose(site, which, side, result, stay) =>
+      @orders[Int(site)].propose(which, side, result, stay)
+    :answer(site, verdict) => @orders[Int(site)].answer(verdict)
+    :correct(site, which, side, result, stay) => {
+      @orders[Int(site)].propose(which, side, result, stay)
+      @orders[Int(site)].answer(:accepted)
+    }
     :postpone(site) => @postpone(Int(site))
     :pass_time => move_clock(35m)
     :crash => {
@@ -516,8 +667,10 @@ fn Plant.act(edit self, action: Action) {
   }
 }
 
-// Pours what's still on the road, calls that the final quantity, and invoices it.
+// Accepts what's proposed, pours what's on the road, calls that the final quantity, and invoices
+// it.
 fn Plant.close(edit self, at: Int) {
+  while @orders[at].trips.any(trip => trip.proposed is not none) { @orders[at].answer(:accepted) }
   while @orders[at].trips.any(trip => trip.poured is none) { @record(at, :poured, :long) }
   order = @orders[at]
   body = json.object().put("quantity", CubicMetres.units(order.supplied())).put("is_final", true)
@@ -547,6 +700,7 @@ fn place_order(
   body = order_body(builder, CubicMetres.units(quantity), terms.mix_id, pace.rate)
   Ledger {
     id: builder.buyer.post("/orders", body).int_at("id"),
+    foreman: builder.foreman,
     terms,
     rate: pace.rate,
     drive: 1m * distance.minutes,
@@ -581,11 +735,15 @@ fn run_day(setting: Setting, day: [Action]) {
         expect hundredths(shown, "quantity") == order.quantity
         expect hundredths(shown, "remaining") == order.remaining()
         expect shown.int_at("tickets.size") == order.trips.size
+        var corrected = copy order
         for at, trip in order.trips {
+          corrected = corrected.accepting(at)
+          expect shown.json_at("tickets.{at}.has_open_correction") == "{trip.proposed is not none}"
           expect shown.json_at("tickets.{at}.has_small_load_fee") == "{trip.has_fee}"
         }
 
         order.check_bill(plant().get("/orders/{order.id}/bill"))
+        corrected.check_bill(plant().get("/orders/{order.id}/bill?if_corrected=true"))
       }
     }
 
@@ -596,6 +754,45 @@ fn run_day(setting: Setting, day: [Action]) {
 test "the server agrees with a plain ledger" (setting: Setting, day: Day) {
   set_time_limit(5m)
   run_day(setting, day)
+}
+
+// A load is recorded and another record proposed, and the day goes on before any answer.
+data Dispute {
+  recorded: Result,
+  which: Which,
+  side: Side,
+  proposed: Result,
+  stay: Stay,
+  meanwhile: Action,
+  verdict: Verdict?,
+}
+
+type Disputes = List<Dispute> where it.size <= 4
+
+test "the server agrees with the ledger on a day of disputes" (
+  setting: Setting,
+  disputes: Disputes,
+) {
+  set_time_limit(5m)
+  var day = List<Action>()
+  for dispute in disputes {
+    day.push(:deliver(:first, dispute.recorded, :long))
+    day.push(:propose(:first, dispute.which, dispute.side, dispute.proposed, dispute.stay))
+    day.push(dispute.meanwhile)
+    if dispute.verdict is some(verdict) { day.push(:answer(:first, verdict)) }
+  }
+
+  run_day(setting, day)
+}
+
+test "a load that was recorded as poured is corrected, and then diverted" {
+  setting = Setting { paces: (:steady, :steady), distances: (:near, :near), has_shortcut: true }
+  run_day(setting, [
+    :deliver(:first, :poured, :long),
+    :correct(:first, :oldest, :plant, :left(each(Why.all), :half), :brief),
+    :divert_last(:first),
+    :deliver(:first, :poured, :brief),
+  ])
 }
 
 test "a load goes there and back, and a shortfall is excused after a crash" {
