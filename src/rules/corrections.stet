@@ -150,8 +150,14 @@ pub fn Pour.answer(
     result.status is :accepted and is_accepted(old self, number - 1, self)
   }
 
-  claim if succeeds and answer is :accepted {
-    @remaining() == remaining_if_accepted((old @tickets)[number - 1], old @unfilled())
+  claim if succeeds and answer is :accepted and old @remaining() > 0 {
+    @remaining() == remaining_if_accepted((old @tickets)[number - 1], old @remaining())
+  }
+
+  // It never orders more than the builder called for, and only what's refused is batched again.
+  claim @progress.quantity <= last_called(old self)
+  claim if succeeds and @tickets.get(number - 1) is some(ticket) {
+    @remaining() - old @remaining() <= ticket.load.volume - ticket.poured() - not_needed(ticket)
   }
 
   // Any other answer changes no record, quantity or fee.
@@ -227,18 +233,25 @@ spec fn is_accepted(before: Pour, at: Int, after: Pour) -> Bool {
 
 // Whether the builder has an open correction that would leave less to batch if it was accepted now.
 fn Pour.is_held(self) -> Bool {
-  unfilled = @unfilled()
-  @tickets.any(
-    ticket => ticket.proposal?.side is some(:builder)
-      and remaining_if_accepted(ticket, unfilled) < max(unfilled, 0)
-  )
+  claim result
+    == (@remaining() > 0 and any ticket in @tickets {
+      ticket.proposal is some(proposal)
+        and proposal.side is :builder
+        and remaining_if_accepted(ticket, @remaining()) < @remaining()
+    })
+
+  remaining = @remaining()
+  remaining > 0 and @tickets.any(ticket => {
+    ticket.proposal?.side is some(:builder) and remaining_if_accepted(ticket, remaining) < remaining
+  })
 }
 
-// This gives what accepting would leave, without a pass over the order for each correction.
-fn remaining_if_accepted(ticket: Ticket, unfilled: CubicMetres) -> CubicMetres {
-  outcome = ticket.proposal?.outcome else return max(unfilled, 0)
-  short_by = unfilled + ticket.drop_in_supply(outcome)
-  max(short_by - ticket.comes_off(outcome, short_by), 0)
+// What accepting would leave of an open order. `answer` claims that it agrees, and this takes no
+// pass over the other tickets.
+fn remaining_if_accepted(ticket: Ticket, remaining: Volume) -> CubicMetres {
+  outcome = ticket.proposal?.outcome else return remaining
+  unfilled = remaining + ticket.drop_in_supply(outcome)
+  max(unfilled - ticket.comes_off(outcome, unfilled), 0)
 }
 
 // The order as it would be with every open correction accepted. It's to be shown, and not saved.
