@@ -13,13 +13,13 @@ PORT = int(os.environ["PORT"])
 opener = urllib.request.build_opener(urllib.request.ProxyHandler({}))
 
 
-def call(method, path, body=None, port=PORT):
-    """Calls as the plant, and returns the status and the reply's JSON."""
+def call(method, path, body=None, port=PORT, token=TOKEN):
+    """Calls as the plant by default, and returns the status and the reply's JSON."""
     request = urllib.request.Request(
         f"http://127.0.0.1:{port}{path}",
         method=method,
         data=None if body is None else json.dumps(body).encode(),
-        headers={"authorization": f"Bearer {TOKEN}", "content-type": "application/json"},
+        headers={"authorization": f"Bearer {token}", "content-type": "application/json"},
     )
     try:
         reply = opener.open(request, timeout=60)
