@@ -13,19 +13,28 @@ None.
 7. **No other builder sees or changes my orders.**
 8. **A record changes only to just what one side proposed and the other accepted,** and every earlier version can still be read.
 9. **Until it's accepted, a correction changes no record, quantity or charge.**
+10. **A cancelled ticket is never billed, and never comes back into use.**
+11. **A load that has been recorded is never cancelled.**
 
 ## Other rules
 Loads
 - A load fills its truck, but is no more than the site can pour within the working life. It's made smaller if that keeps the later loads at the minimum, so 17 m³ goes as 8, 5 and 4.
 - The next load is due when the site should have poured what's been sent, going by the last recorded finish and the order's rate. Loads on the road are taken in the order of their tickets, so a new one, batched or diverted, is due after them all. It may be batched early, unless it would be too old to pour.
 - A load of which nothing was poured, with the reason `late`, `wrong_mix`, `off_spec` or `short_load`, never had the site's time, so its finish doesn't count toward when the site is ready. Every other recorded finish does.
-- A load that hasn't been recorded is taken as all still to be poured, after the last finish that counts. So another truck's finish while it's pouring puts the next load back, by up to its pouring time, until it's recorded too.
+- A load on the road is taken as all still to be poured, after the last finish that counts. So another truck's finish while it's pouring puts the next load back, by up to its pouring time, until it's recorded too.
 
 Records
-- A load counts against its order, and keeps its truck, until somebody records it. The plant may do that too, as for a breakdown.
+- A load counts against its order, and keeps its truck, until it's recorded or cancelled. The plant may record it too, as for a breakdown.
 - Whoever records a load gives the reason and the times, and is believed until it's corrected, even about a visit from before the truck could have come. So is a `late` that's recorded before the due time, since a load that the plant batched late can be late and still keep its due time.
 - A load that was all poured can't be given a fault.
 - A recorded time may be up to 5 minutes ahead of the server's clock. Concrete that was poured after its working life is still recorded and billed.
+
+Cancellations
+- Until the invoice, the plant may cancel an order's latest ticket that isn't cancelled, up to 10 minutes after it was batched, unless the load has a record or was diverted here. An open correction doesn't stop that.
+- A cancelled ticket keeps its number and has no outcome. It doesn't count against the order, take the site's time or a place in its queue, keep its truck or hold up the invoice. It can't be recorded, corrected or diverted. It may still show its fee, but its line on the bill is all zeros.
+- The quantity stays as it was, so all of it that the ticket covered is to be batched again, even if an earlier load was sent back meanwhile.
+- Cancelling isn't a shortfall, and leaves the order excused a fee only if it would be without that ticket. So a cancelled make-up load's replacement has no fee (rule 4), and a plant's fault that was recorded meanwhile still counts. An excuse that came only from the ticket's own size goes with it.
+- A ticket from before there were cancellations is taken as a make-up load, unless it has a fee or is its order's first.
 
 Corrections
 - Either side may propose a whole new outcome for a recorded load, until the invoice. The builder's side is its foremen and buyers, and the plant acts only for itself. Anyone on the other side may accept or reject it, and anyone on the proposing side may withdraw it.
@@ -46,7 +55,7 @@ Diversions
 - A load may stand in for a mix with the same exposure class, slump class and aggregate size, and the same or a lower strength. The receiving builder isn't asked, and pays if they send it back.
 - It has to be poured, at the receiving order's rate, within its working life, and not just arrive by then. It waits for the loads that are on their way there, even if it could be poured before they come.
 - The receiving order takes the least of what's left, what it needs and what it can pour in time, at its own price and with no small-load fee. The rest is wasted.
-- A diverted load that's refused may be diverted again, and keeps its first expiry. No load can be diverted once its truck has a later ticket.
+- A diverted load that's refused may be diverted again, and keeps its first expiry. No load can be diverted once its truck has a later ticket, even a cancelled one.
 - The truck is taken to be waiting at the site that refused it, and can't leave before its recorded finish. One that was called off on its way is taken to carry on to there first.
 - If the plant hasn't set the drive between two sites, it's timed by way of the plant.
 
@@ -55,7 +64,7 @@ Bills
 - A builder pays the order's price for concrete that they send back, or refuse for their own reasons, apart from what's diverted to another order.
 - The small-load fee is flat. A ticket has it if the builder's quantity, refusal or slow rate calls for less than the minimum load.
 - Batching less than the next load, making a load smaller to keep the later ones at the minimum, leaving a small remainder, or partly filling an order with a diverted load counts as a plant shortfall. A load that fills its truck, or is all that the site can pour within the working life, holds nothing back.
-- After a plant shortfall no ticket has a fee, even if the builder changes the quantity, until one leaves nothing to batch. A top-up that's called after that pays the fee. So does a make-up load that's batched again because the site turned it away.
+- After a plant shortfall no ticket has a fee, even if the builder changes the quantity, until one that isn't cancelled leaves nothing to batch. A top-up that's called after that pays the fee. So does a make-up load that's batched again because the site turned it away.
 - A load with any reason that's the plant's fault is billed for what was poured, with no fee and no waiting, and what was poured counts toward the quantity. Recording it also takes the fee off every later ticket that the order has, recorded or not. Earlier tickets keep theirs.
 - Fees are settled as loads are batched, recorded and corrected, and a later change of these rules doesn't go back over them. Waiting is worked out afresh until the invoice.
 - Waiting is the whole minutes on site past the free ones, pouring included. They count from when the truck has arrived, is due, and would have had its turn at the ordered rate.
