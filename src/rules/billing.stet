@@ -21,7 +21,8 @@ pub data Line {
 pub data Bill { price: Price, lines: List<Line>, total: Money }
 pub Bill is Json { is_saved = true }
 
-// Has a line for each ticket. One that's still on the road costs nothing yet.
+// Has a line for each ticket. One that's on the road costs nothing yet, and a cancelled one never
+// will.
 pub fn bill(pour: Pour) -> Bill {
   spec stays = pour.tickets.map(ticket => stay_of(ticket, pour.order.rate))
   claim result.lines.size == pour.tickets.size
@@ -37,6 +38,11 @@ pub fn bill(pour: Pour) -> Bill {
         line.waiting_minutes <= max(time / 1m - pour.order.tariff.free_minutes, 0)
       }
     }
+  }
+
+  // A cancelled ticket's line is all zeros.
+  claim every at, ticket in pour.tickets {
+    if ticket.is_cancelled { result.lines[at] == Line { ticket: at + 1 } }
   }
 
   claim result.price == pour.order.price

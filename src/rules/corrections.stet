@@ -70,7 +70,7 @@ pub fn Pour.propose(
   }
 
   @check_not_invoiced()
-  at = @position_of(number)
+  at = @position_in_use(number)
   ticket = @tickets[at]
   was = ticket.outcome else fail Refusal.not_recorded
   if ticket.proposal is not none { fail Refusal.correction_open }

@@ -38,7 +38,7 @@ pub fn Pour.leftover(self, number: Int, grade: Grade, now: Moment) -> Leftover {
   claim succeeds == has_leftover(self, number)
 
   @check_not_invoiced()
-  ticket = @tickets[@position_of(number)]
+  ticket = @tickets[@position_in_use(number)]
   if ticket.proposal is not none { fail Refusal.correction_open }
   if ticket.diverted > 0 { fail Refusal.already_diverted }
   outcome = ticket.outcome else fail Refusal.nothing_to_divert

@@ -1,5 +1,5 @@
 // An order as it's being filled. Every change to one is a method here.
-part corrections, diversions
+part cancellations, corrections, diversions
 
 must only panic explicitly
 
@@ -35,7 +35,7 @@ pub type Pour {
     if fails or old @progress.is_invoiced { identical(self, old self) }
   }
 
-  // A ticket is never taken back or rewritten, though it may lose its fee. What's diverted is set
+  // A ticket is never removed or rewritten, though it may lose its fee. What's diverted is set
   // once, and a record is only ever replaced by what was proposed for it.
   claim every method {
     @tickets.size >= (old @tickets).size and every at, was in old @tickets {
@@ -55,6 +55,21 @@ pub type Pour {
     }
   }
 
+  // A cancelled ticket never comes back into use, and a recorded load is never cancelled.
+  claim every method {
+    every at, was in old @tickets {
+      (not was.is_cancelled or (@tickets[at].is_cancelled and @tickets[at].outcome is none))
+        and (was.outcome is none or not @tickets[at].is_cancelled)
+    }
+  }
+
+  // No other change cancels a ticket.
+  claim every method except [cancel] {
+    every at, ticket in @tickets {
+      ticket.is_cancelled == ((old @tickets).get(at)?.is_cancelled else false)
+    }
+  }
+
   // Only a diversion takes concrete off a ticket.
   claim every method except [mark_diverted] {
     every at, ticket in @tickets { ticket.diverted == ((old @tickets).get(at)?.diverted else 0) }
@@ -67,7 +82,7 @@ pub type Pour {
   // before it expires.
   claim every method {
     every at in (old @tickets).size..@tickets.size {
-      @tickets[at].outcome is none and is_in_time(@tickets[at].load, @order)
+      @tickets[at].is_on_the_road() and is_in_time(@tickets[at].load, @order)
     }
   }
 
@@ -107,10 +122,12 @@ pub type Pour {
     }
   }
 
-// A load counts in full until it's recorded, and from then on for what was poured.
+// A load counts in full until it's recorded or cancelled, and from then on for what was poured.
 spec fn supplied(tickets: [Ticket]) -> CubicMetres {
   tickets.sum(ticket => if ticket.outcome is some(outcome) {
     outcome.poured
+  } else if ticket.is_cancelled {
+    0
   } else {
     ticket.load.volume
   })
@@ -178,7 +195,7 @@ pub Status is Json
 
 pub fn Pour.status(self) -> Status {
   spec is_short = supplied(@tickets) < @progress.quantity
-  spec is_recorded = every ticket in @tickets { ticket.outcome is not none }
+  spec is_recorded = every ticket in @tickets { ticket.outcome is not none or ticket.is_cancelled }
   claim (result is :invoiced) == @progress.is_invoiced
   claim match result {
     :open => is_short
@@ -190,7 +207,7 @@ pub fn Pour.status(self) -> Status {
 
   if @progress.is_invoiced { return :invoiced }
   if @remaining() > 0 { return :open }
-  if @tickets.any(ticket => ticket.outcome is none) { return :on_the_road }
+  if @tickets.any(ticket => ticket.is_on_the_road()) { return :on_the_road }
   if @progress.is_final { :complete } else { :awaiting_final }
 }
 
@@ -218,16 +235,17 @@ pub fn Pour.ready_at(self) -> Moment {
   }
 
   claim every ticket in @tickets {
-    if ticket.outcome is none {
+    if ticket.is_on_the_road() {
       load = ticket.load
       result >= min(load.expected_at + pouring_time(load.volume, @order.rate), load.expires_at)
     }
   }
 
-  // Nothing else holds the site up, and a load that was refused at the gate never does.
+  // Nothing else holds the site up, and a load that was cancelled or refused at the gate never
+  // does.
   claim result == @progress.starts_at or any ticket in @tickets {
     (site_time(ticket) is some(visit) and result == visit.finished_at)
-      or (ticket.outcome is none and result <= ticket.load.expires_at)
+      or (ticket.is_on_the_road() and result <= ticket.load.expires_at)
   }
 
   poured_by(@tickets, @order.rate, last_finish(@tickets, @progress.starts_at))
@@ -249,7 +267,7 @@ fn last_finish(tickets: [Ticket], starts_at: Moment) -> Moment {
 fn poured_by(tickets: [Ticket], rate: Rate, free_at: Moment) -> Moment {
   var ready_at = free_at
   for ticket in tickets {
-    if ticket.outcome is not none { continue }
+    if not ticket.is_on_the_road() { continue }
     load = ticket.load
     poured_at = max(ready_at, load.expected_at) + pouring_time(load.volume, rate)
 
@@ -388,7 +406,7 @@ pub fn Pour.batch(edit self, truck: Truck, volume: LoadSize?, now: Moment) {
 // unless it was the builder's slow rate that kept it small.
 fn Pour.add_ticket(edit self, ticket: Ticket, is_short: Bool) {
   proved require not @progress.is_invoiced
-  proved require ticket.outcome is none and ticket.load.volume <= @remaining()
+  proved require ticket.is_on_the_road() and ticket.load.volume <= @remaining()
   proved require not @is_held()
   proved require is_in_time(ticket.load, @order)
   proved require ticket.load.due_at == max(ticket.load.expected_at, @ready_at())
@@ -404,6 +422,13 @@ fn Pour.add_ticket(edit self, ticket: Ticket, is_short: Bool) {
 pub fn Pour.position_of(self, number: Int) -> Int {
   if not (1 <= number <= @tickets.size) { fail Refusal.no_such_ticket }
   number - 1
+}
+
+// The same, for a ticket that mustn't have been cancelled.
+fn Pour.position_in_use(self, number: Int) -> Int {
+  at = @position_of(number)
+  if @tickets[at].is_cancelled { fail Refusal.cancelled }
+  at
 }
 
 // A foreman's phone may be up to 5 minutes ahead.
@@ -437,7 +462,7 @@ pub fn Pour.record(edit self, number: Int, outcome: Outcome, now: Moment) {
   claim succeeds
     == (not old @progress.is_invoiced
       and (old @tickets).get(number - 1) is some(ticket)
-      and ticket.outcome is none
+      and ticket.is_on_the_road()
       and could_happen(outcome, ticket.load, now))
 
   // A fault of the plant's takes the fee off each later ticket, and no other ticket changes.
@@ -471,7 +496,7 @@ pub fn Pour.record(edit self, number: Int, outcome: Outcome, now: Moment) {
   }
 
   @check_not_invoiced()
-  at = @position_of(number)
+  at = @position_in_use(number)
   if @tickets[at].outcome is not none { fail Refusal.already_recorded }
   @tickets[at].check_outcome(outcome, now)
   @set_outcome(at, outcome)
@@ -481,7 +506,7 @@ pub fn Pour.record(edit self, number: Int, outcome: Outcome, now: Moment) {
 fn Pour.set_outcome(edit self, at: Int, outcome: Outcome) {
   proved require not @progress.is_invoiced
   proved require @tickets.get(at) is some(ticket)
-    and (ticket.outcome is none or ticket.proposal?.outcome == outcome)
+    and (ticket.is_on_the_road() or ticket.proposal?.outcome == outcome)
     and outcome.poured + ticket.diverted <= ticket.load.volume
 
   was = @tickets[at]
@@ -532,7 +557,7 @@ pub fn Pour.invoice(edit self) {
     @progress.is_invoiced
       and @progress.is_final
       and supplied(@tickets) >= @progress.quantity
-      and every ticket in @tickets { ticket.outcome is not none and ticket.proposal is none }
+      and every ticket in @tickets { not ticket.is_on_the_road() and ticket.proposal is none }
   }
 
   // It's accepted for every complete order that's not disputed, and changes nothing that's billed.

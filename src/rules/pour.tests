@@ -205,3 +205,45 @@ test "a load that's all the site can pour in time holds nothing back" {
   pour.call_quantity(8, true)
   expect pour.send()
 }
+
+// ## Cancelling
+
+test "a cancelled ticket doesn't count against the order, take the site's time or hold the invoice" {
+  var pour = new_pour(16)
+  pour.batch(truck, none, at(10))
+  pour.cancel(1, at(12))
+  expect pour.status() is :open and pour.on_the_road() == 0 and pour.remaining() == 16
+  expect pour.plan(12) == new_pour(16).plan(12)
+
+  pour.call_quantity(0, true)
+  pour.invoice()
+  expect pour.cancel(1, at(12)) fails :invoiced
+}
+
+test "a ticket can be cancelled for just 10 minutes" {
+  var pour = new_pour(8)
+  pour.batch(truck, none, at(10))
+  expect pour.cancel(1, at(20) + each(1us, 1s)) fails :too_late
+  pour.cancel(1, at(20))
+}
+
+test "a cancellation is refused for the first reason that applies" {
+  var other = new_pour(8, id: 2), pour = new_pour(40, rate: 60)
+  other.batch(truck, none, at(10))
+  other.record(1, never_came(:not_needed), at(10))
+  divert(edit other, 1, edit pour, samples.c30, 0m, at(10))
+  for _ in 0..3 { pour.batch(truck, none, at(10)) }
+  pour.cancel(4, at(10))
+  pour.batch(truck, none, at(10))
+
+  now = at(25)
+  expect pour.cancel(each(0, 6), now) fails :no_such_ticket
+  expect pour.cancel(5, now) fails :too_late
+  expect pour.cancel(4, now) fails :cancelled
+  expect pour.cancel(3, now) fails :not_latest
+  expect pour.cancel(1, now) fails :diverted_load
+
+  for number in [1, 5] { pour.record(number, never_came(:breakdown), now) }
+  expect pour.cancel(1, now) fails :already_recorded
+  expect pour.cancel(3, now) fails :not_latest
+}

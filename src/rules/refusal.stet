@@ -27,6 +27,10 @@ pub table Refusal      | message: Literal {
   no_such_correction   | "The ticket has no correction with that number."
   wrong_side           | "The side that proposed a correction may withdraw it, and the other may accept or reject it."
   already_answered     | "That correction is no longer open."
+  cancelled            | "That ticket has been cancelled."
+  diverted_load        | "A load that was diverted here can't be cancelled."
+  not_latest           | "The order has a later ticket that isn't cancelled."
+  too_late             | "That load was batched more than 10 minutes ago."
   not_complete         | "The order needs its final quantity, with all of it poured and every load recorded."
   invoiced             | "The order has been invoiced, so it can't change."
 }

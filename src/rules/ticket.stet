@@ -24,7 +24,8 @@ pub data Source is Row { order_id: Int, number: Int }
 // What one side says that a record should be, while the other has yet to answer.
 pub data Proposal { side: Party, outcome: Outcome }
 
-// A load is on the road until its ticket has an outcome. `diverted` went on to another order.
+// A load is on the road until its ticket has an outcome, or is cancelled. `diverted` went on to
+// another order.
 pub data Ticket {
   load: Load,
   source: Source? = none,
@@ -32,11 +33,13 @@ pub data Ticket {
   diverted: Volume = 0,
   proposal: Proposal? = none,
   taken_off: Volume = 0,  // what sending it back has taken off the quantity that was last called
+  is_cancelled: Bool = false,
 }
   where (outcome?.poured else 0) + diverted <= load.volume,
     (proposal?.outcome.poured else 0) + diverted <= load.volume,
     taken_off <= sent_back(load, outcome),
-    outcome is not none or (diverted == 0 and proposal is none)
+    outcome is not none or (diverted == 0 and proposal is none),
+    not is_cancelled or (outcome is none and source is none)
 
 fn sent_back(load: Load, outcome: Outcome?) -> CubicMetres {
   recorded = outcome else return 0
@@ -49,8 +52,14 @@ fn sent_back(load: Load, outcome: Outcome?) -> CubicMetres {
 
 pub fn Ticket.poured(self) -> Volume { @outcome?.poured else 0 }
 
+pub fn Ticket.is_on_the_road(self) -> Bool {
+  claim result == (@outcome is none and not @is_cancelled)
+
+  @outcome is none and not @is_cancelled
+}
+
 pub fn Ticket.on_the_road(self) -> Volume {
-  if @outcome is none { @load.volume } else { 0 }
+  if @is_on_the_road() { @load.volume } else { 0 }
 }
 
 // How much less the load counts against its order if this becomes its record.
