@@ -23,7 +23,10 @@ pub fn Pour.cancel(edit self, number: Int, now: Moment) {
     }
   }
 
-  claim @progress == old @progress
+  // The order is excused a fee just if it would have been without this ticket.
+  claim if succeeds {
+    @progress == Progress { ..old @progress, is_making_up: @tickets[number - 1].covers_shortfall }
+  }
 
   @check_not_invoiced()
   at = @position_in_use(number)
@@ -34,4 +37,5 @@ pub fn Pour.cancel(edit self, number: Int, now: Moment) {
   if now - ticket.load.batched_at > cancelling_time { fail Refusal.too_late }
 
   @tickets[at].is_cancelled = true
+  @progress.is_making_up = ticket.covers_shortfall
 }

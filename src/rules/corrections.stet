@@ -223,11 +223,7 @@ spec fn is_accepted(before: Pour, at: Int, after: Pour) -> Bool {
     and every place, other in before.tickets {
       place == at
         or after.tickets[place]
-          == if place > at and is_excused {
-            Ticket { ..other, load: without_fee(other.load) }
-          } else {
-            other
-          }
+          == if place > at and is_excused { after_fault(other) } else { other }
     }
 }
 

@@ -48,10 +48,12 @@ pub type Pour {
     }
   }
 
-  // Only a record, or the answer to a correction, sets an outcome or takes a fee off a ticket.
+  // Only a record, or the answer to a correction, sets an outcome or excuses a ticket.
   claim every method except [record, answer, set_outcome] {
     every at, was in old @tickets {
-      @tickets[at].load == was.load and @tickets[at].outcome == was.outcome
+      @tickets[at].load == was.load
+        and @tickets[at].outcome == was.outcome
+        and @tickets[at].covers_shortfall == was.covers_shortfall
     }
   }
 
@@ -105,11 +107,18 @@ pub type Pour {
   }
 
   // While the plant is making up a shortfall, no ticket has a small-load fee. That only ends with
-  // the ticket that leaves nothing to batch.
-  claim every method {
+  // the ticket that leaves nothing to batch, or by cancelling the one that left it short.
+  claim every method except [cancel] {
     if old @progress.is_making_up {
       (every at in (old @tickets).size..@tickets.size { not @tickets[at].load.has_small_load_fee })
         and (@progress.is_making_up or (@tickets.size > (old @tickets).size and @remaining() == 0))
+    }
+  }
+
+  // A new ticket keeps the order's excuse, in case it's cancelled.
+  claim every method {
+    every at in (old @tickets).size..@tickets.size {
+      @tickets[at].covers_shortfall == old @progress.is_making_up
     }
   }
 
@@ -144,6 +153,15 @@ spec fn is_worse(was: Outcome?, outcome: Outcome) -> Bool {
 }
 
 spec fn without_fee(load: Load) -> Load { Load { ..load, has_small_load_fee: false } }
+
+// What becomes of a ticket when the plant is blamed for an earlier load.
+spec fn after_fault(ticket: Ticket) -> Ticket {
+  Ticket {
+    ..ticket,
+    load: without_fee(ticket.load),
+    covers_shortfall: ticket.covers_shortfall or ticket.is_on_the_road(),
+  }
+}
 
 spec fn is_in_time(load: Load, order: Order) -> Bool {
   load.expected_at <= load.due_at
@@ -414,7 +432,7 @@ fn Pour.add_ticket(edit self, ticket: Ticket, is_short: Bool) {
 
   left = @remaining() - ticket.load.volume
   leaves_small_load = left < @order.tariff.minimum_load and not ticket.load.has_small_load_fee
-  @tickets.push(ticket)
+  @tickets.push(Ticket { ..ticket, covers_shortfall: @progress.is_making_up })
   @progress.is_making_up = left > 0 and (@progress.is_making_up or is_short or leaves_small_load)
 }
 
@@ -473,7 +491,7 @@ pub fn Pour.record(edit self, number: Int, outcome: Outcome, now: Moment) {
         == if at == number - 1 {
           Ticket { ..was, outcome, taken_off: @tickets[at].taken_off }
         } else if at >= number and outcome.is_plants_fault() {
-          Ticket { ..was, load: without_fee(was.load) }
+          after_fault(was)
         } else {
           was
         }
@@ -518,7 +536,10 @@ fn Pour.set_outcome(edit self, at: Int, outcome: Outcome) {
     @progress.is_making_up = true
 
     // A top-up may have been called for to cover this load, before it was recorded.
-    for later in at + 1..@tickets.size { @tickets[later].load.has_small_load_fee = false }
+    for later in at + 1..@tickets.size {
+      @tickets[later].load.has_small_load_fee = false
+      if @tickets[later].is_on_the_road() { @tickets[later].covers_shortfall = true }
+    }
   }
 }
 

@@ -247,3 +247,51 @@ test "a cancellation is refused for the first reason that applies" {
   expect pour.cancel(1, now) fails :already_recorded
   expect pour.cancel(3, now) fails :not_latest
 }
+
+fn Pour.cancel_at_once(edit self, number: Int) {
+  @cancel(number, @tickets[number - 1].load.batched_at)
+}
+
+test "a make-up load that's cancelled is replaced with no fee" {
+  var pour = new_pour(8)
+  _ = pour.send()
+  pour.record(1, visited(7, :short_load, 30, 60), at(60))
+  for number in [2, 3] {
+    expect not pour.send() and pour.remaining() == 0
+    pour.cancel_at_once(number)
+  }
+
+  expect not pour.send()
+  pour.call_quantity(9, true)
+  expect pour.send()
+}
+
+test "an under-filled truck excuses a fee only until it's cancelled" {
+  var pour = new_pour(3)
+  expect not pour.send(2) and not pour.send()
+  pour.cancel_at_once(2)
+  expect not pour.send()
+  for number in [3, 1] { pour.cancel_at_once(number) }
+  expect pour.send()
+}
+
+test "a fault still excuses a fee once the tickets that were on the road are cancelled" {
+  var pour = new_pour(24, rate: 60)
+  for _ in 0..3 { pour.batch(truck, none, at(10)) }
+  reason: outcome.Reason = each(:short_load, :site_not_ready)
+  pour.record(1, visited(7, reason, 12, 15), at(15))
+  for number in [3, 2] { pour.cancel(number, at(15)) }
+  pour.call_quantity(8, true)
+  expect pour.send() == (reason is :site_not_ready)
+}
+
+test "cancelling a top-up doesn't bring back an excuse that was used up" {
+  var pour = new_pour(8)
+  _ = pour.send()
+  pour.record(1, visited(7, :short_load, 30, 60), at(60))
+  expect not pour.send()
+  pour.call_quantity(9, true)
+  expect pour.send()
+  pour.cancel_at_once(3)
+  expect pour.send()
+}

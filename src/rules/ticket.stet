@@ -34,6 +34,10 @@ pub data Ticket {
   proposal: Proposal? = none,
   taken_off: Volume = 0,  // what sending it back has taken off the quantity that was last called
   is_cancelled: Bool = false,
+
+  // Whether the plant was making up a shortfall when this was issued, or was blamed for an earlier
+  // load while this one was on the road.
+  covers_shortfall: Bool = false,
 }
   where (outcome?.poured else 0) + diverted <= load.volume,
     (proposal?.outcome.poured else 0) + diverted <= load.volume,
