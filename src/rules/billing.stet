@@ -153,7 +153,8 @@ fn stay_of(ticket: Ticket, rate: Rate) -> Stay {
     result.pouring == 0s and not result.is_broken and result.finished_at == result.waits_from
   }
 
-  due_at = ticket.load.due_at
+  // A cancelled ticket is put before any truck came, where it can't change whose turn is next.
+  due_at = if ticket.is_cancelled { Moment.epoch() } else { ticket.load.due_at }
   visit = ticket.outcome?.visit
     else return Stay { arrived_at: due_at, waits_from: due_at, finished_at: due_at, pouring: 0s }
   Stay {

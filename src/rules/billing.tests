@@ -271,3 +271,23 @@ test "a site that's behind pays for that on every truck, however early they come
 
   expect bill(order).lines.map(line => line.waiting_minutes) == minutes
 }
+
+// A truck that's due at minute 65 stands broken from 30 to 100, beside one that's there and due at
+// 60. If the cancelled one were waiting at 30, the broken one would be given that turn.
+test "a cancelled ticket has no place in the queue" {
+  var order = new_pour(24)
+  if each(false, true) {
+    order.batch(truck, none, at(10))
+    order.cancel(1, at(10))
+  }
+
+  for start in [65, 30] {
+    order.reschedule(at(start))
+    order.batch(truck, none, at(10))
+  }
+
+  last = order.tickets.size
+  order.record(last - 1, visited(0, :breakdown, 30, 100), at(100))
+  order.record(last, visited(8, none, 60, 100), at(100))
+  expect bill(order).total == 800 + 15
+}
