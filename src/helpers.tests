@@ -89,6 +89,12 @@ pub fn Builder.order(self, quantity: CubicMetres, mix_id: Int = 1) -> Int {
   @buyer.post("/orders", order_body(self, quantity, mix_id)).int_at("id")
 }
 
+// This one starts at 09:00 on the scene's second day.
+pub fn Builder.order_at_nine(self, quantity: CubicMetres) -> Int {
+  body = order_body(self, quantity).replace("03-01T09:30", "03-02T09:00")
+  @buyer.post("/orders", body).int_at("id")
+}
+
 pub fn batch(order_id: Int, truck: Int) -> Reply {
   plant().post("/orders/{order_id}/tickets", json.object().put("truck_id", truck).finish())
 }

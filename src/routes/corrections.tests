@@ -1,47 +1,16 @@
-// Ann's site is 10 minutes away. Orders start at 09:00 on the scene's second day, since its first
-// begins too late to batch for that time.
 import json
 import keys
 import tasks
-import server/db { Schema }
-import server/scenarios { Reply, TestClient, move_clock }
-import server/test_db
-import /src/database
-import /src/helpers { Builder, add_builder, batch, divert, is_refused, open_plant, plant }
-import /src/main
+import server/scenarios { Reply, TestClient }
+import /src/helpers { Builder, add_builder, batch, divert, is_refused, plant }
 import /src/rules/units { CubicMetres }
+import ./second_day {
+  answer, at, corrections, has_quantity, invoice, outcome, propose, shown, total, wait_until,
+  with_ann,
+}
 
 with scenarios
 with keys.Keys, KeyChecks = helpers.server_keys()
-
-fn at(time: Str) -> Moment { json.decode<Moment>(json.quote("2027-03-02T{time}:00Z")) }
-
-fn wait_until(time: Str) { move_clock(max(at(time) - Clock.now(), 0s)) }
-
-fn with_ann(scene: fn(Builder)) {
-  test_db.run(main.main, database.Migrations.steps, () => {
-    open_plant()
-    ann = add_builder("ann", travel_minutes: 10)
-    wait_until("08:45")
-    scene(ann)
-  })
-}
-
-fn Builder.order_at_nine(self, quantity: CubicMetres) -> Int {
-  body = helpers.order_body(self, quantity).replace("03-01T09:30", "03-02T09:00")
-  @buyer.post("/orders", body).int_at("id")
-}
-
-// Waits for the visit to end, so that it can be recorded.
-fn outcome(
-  poured: CubicMetres,
-  reason: Str? = none,
-  from: Str = "09:00",
-  until: Str = "09:20",
-) -> Text {
-  wait_until(until)
-  helpers.outcome_body(poured, reason, from, until).replace("03-01T", "03-02T")
-}
 
 // An order whose first load, in truck 1, has been recorded.
 fn Builder.recorded_order(
@@ -55,14 +24,6 @@ fn Builder.recorded_order(
   expect @record(id, 1, outcome(poured, reason)).status() == 200
   id
 }
-
-fn corrections(id: Int, number: Int = 1) -> Text { "/orders/{id}/tickets/{number}/corrections" }
-
-fn propose(by: TestClient, id: Int, new: Str, note: Str = "a slip", number: Int = 1) -> Reply {
-  by.post(corrections(id, number), helpers.correction_body(new, note))
-}
-
-fn shown(id: Int, path: Str) -> Text { plant().get("/orders/{id}").json_at(path) }
 
 // ## Proposing
 
@@ -141,13 +102,6 @@ test "a load can't be offered or diverted while it has an open correction" {
 }
 
 // ## Answering
-
-fn answer(by: TestClient, id: Int, status: Str, correction: Int = 1, number: Int = 1) -> Reply {
-  by.put(
-    "{corrections(id, number)}/{correction}/status",
-    json.object().put("status", status).finish(),
-  )
-}
 
 test "the other side accepts or rejects, the proposing side withdraws, and each does so once" {
   with_ann(ann => {
@@ -228,12 +182,6 @@ fn Builder.correct(self, id: Int, new: Str) {
   correction = propose(@foreman, id, new).int_at("number")
   expect answer(plant(), id, "accepted", correction).status() == 200
 }
-
-fn has_quantity(id: Int, quantity: CubicMetres, to_batch: CubicMetres) -> Bool {
-  shown(id, "quantity") == "{quantity}" and shown(id, "remaining") == "{to_batch}"
-}
-
-fn total(id: Int) -> Text { plant().get("/orders/{id}/bill").json_at("total") }
 
 test "the quantity follows what's sent back" {
   with_ann(ann => {
@@ -428,8 +376,6 @@ test "whether a correction holds its order depends on the quantity as it is now"
     expect is_refused(batch(id, truck: 1), "nothing_to_batch")
   })
 }
-
-fn invoice(id: Int) -> Reply { plant().post("/orders/{id}/invoice", "") }
 
 test "an order isn't invoiced until its correction is answered, or corrected afterwards" {
   with_ann(ann => {
