@@ -255,5 +255,28 @@ pub Migrations is db.Schema {
     ),
     db_rules.on_update("answer_is_final", "correction", "old.status = 'open'"),
     db_rules.on_delete("correction_is_kept", "correction", "false"),
+
+    // An older build would put a cancelled ticket back on the road, so it must not start.
+    db.step(
+      "add_cancellations",
+      """
+        alter table ticket
+          add is_cancelled boolean not null default false,
+          add covers_shortfall boolean not null default false;
+        drop index one_load_at_a_time;
+        create unique index one_load_at_a_time on ticket (truck_id)
+          where poured is null and not is_cancelled
+        """,
+    ).block_rollback(),
+    db_rules.on_insert(
+      "never_batched_twice_unless_cancelled",
+      "ticket",
+      """
+        (select sum(coalesce(t.poured, t.volume)) from ticket t
+          where t.order_id = new.order_id and not t.is_cancelled)
+          <= (select o.quantity from pour_order o where o.id = new.order_id)
+        """,
+    ),
+    db_rules.drop("never_batched_twice"),
   ]
 }

@@ -99,6 +99,10 @@ pub fn batch(order_id: Int, truck: Int) -> Reply {
   plant().post("/orders/{order_id}/tickets", json.object().put("truck_id", truck).finish())
 }
 
+pub fn cancel(order_id: Int, number: Int) -> Reply {
+  plant().post("/orders/{order_id}/tickets/{number}/cancellation", "")
+}
+
 // The times are of the scene's first day, as in "09:30".
 pub fn outcome_body(poured: CubicMetres, reason: Str?, from: Str, until: Str) -> Text {
   visit = json.object()

@@ -114,7 +114,12 @@ fn Builder.dispute(self, id: Int) -> Reply {
   @foreman.put("{path}/1/status", `{"status":"withdrawn"}`)
 }
 
-// Leaves the builder with an invoice, a refused load, a load on the road and orders to fill.
+fn add_truck(name: Str) -> Int {
+  plant().post("/trucks", json.object().put("name", name).put("capacity", 8).finish()).int_at("id")
+}
+
+// Leaves the builder with an invoice, a cancelled ticket, a refused load, a load on the road and
+// orders to fill.
 fn set_up_builder(name: Str) -> Customer {
   builder = add_builder(name)
   _ = plant().post("/accounts", `{"name":"dispatcher","role":"plant"}`)
@@ -123,9 +128,7 @@ fn set_up_builder(name: Str) -> Customer {
   _ = plant().post("/orders/{canceled}/invoice", "")
 
   (id, other) = (builder.order(17), builder.order(9))
-  truck = plant()
-    .post("/trucks", json.object().put("name", "truck {builder.id}").put("capacity", 8).finish())
-    .int_at("id")
+  truck = add_truck("truck {builder.id}")
   _ = plant()
     .post("/orders/{id}/tickets", json.object().put("truck_id", truck).put("volume", 7).finish())
   _ = builder.record(id, 1, `{"poured":0,"reason":"not_needed"}`)
@@ -134,6 +137,8 @@ fn set_up_builder(name: Str) -> Customer {
   expect builder.dispute(id).status() == 200
   _ = builder.foreman.put("/orders/{id}/start", `{"starts_at":"2027-03-01T09:40:00Z"}`)
   _ = builder.buyer.get("/orders?after={builder.buyer.get("/orders?limit=1").text_at("next")}")
+  mistake = helpers.batch(id, add_truck("spare {builder.id}")).int_at("number")
+  expect helpers.cancel(id, mistake).status() == 200
 
   Customer {
     people: [builder.buyer, builder.foreman],
@@ -142,6 +147,7 @@ fn set_up_builder(name: Str) -> Customer {
       "/builders", "/accounts/*", "POST /mixes", "/mixes/:id/price", "PUT /tariff", "/trucks",
       "POST /sites", "/sites/:id/travel/:other_id", "/orders/:id/next-load",
       "/orders/:id/tickets", "/orders/:id/tickets/:number/diversions", "/orders/:id/invoice",
+      "/orders/:id/tickets/:number/cancellation",
     ],
     refused: [(builder.foreman, "POST /orders"), (builder.foreman, "GET /orders/:id/bill")],
   }

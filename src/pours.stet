@@ -26,6 +26,8 @@ data TicketRow {
   finished_at: Moment?,
   diverted: Volume,
   taken_off: Volume,
+  is_cancelled: Bool,
+  covers_shortfall: Bool,
 }
 
 TicketRow is Row { keyed_by = ["order_id", "number"] }
@@ -43,6 +45,8 @@ fn TicketRow.new(order_id: Int, number: Int, ticket: Ticket) -> TicketRow {
     finished_at: ticket.outcome?.visit?.finished_at,
     diverted: ticket.diverted,
     taken_off: ticket.taken_off,
+    is_cancelled: ticket.is_cancelled,
+    covers_shortfall: ticket.covers_shortfall,
   }
 }
 
@@ -65,6 +69,8 @@ fn TicketRow.ticket(self) -> Ticket {
     outcome: @outcome(),
     diverted: @diverted,
     taken_off: @taken_off,
+    is_cancelled: @is_cancelled,
+    covers_shortfall: @covers_shortfall,
   }
 }
 
@@ -248,11 +254,14 @@ fn save_correction(
 
 pub fn is_on_the_road(edit tx: Tx, dispatcher: Dispatcher, truck_id: Int) -> Bool {
   tickets = dispatcher.user.tickets()
-  tx.one<Int>("select number from {tickets} where truck_id = {truck_id} and poured is null")
+  tx.one<Int>("""
+    select number from {tickets} where truck_id = {truck_id} and poured is null and not is_cancelled
+    """)
     is not none
 }
 
-// Whether the truck has had a later ticket, so that the leftover is no longer in it.
+// Whether the truck has had a later ticket, so that the leftover is no longer in it. A cancelled
+// one counts, since the drum may have been emptied for it.
 pub fn is_reloaded(edit tx: Tx, dispatcher: Dispatcher, leftover: Leftover) -> Bool {
   latest = tx.one<Source>("""
     select order_id, number from {dispatcher.user.tickets()}
@@ -265,7 +274,7 @@ pub fn is_reloaded(edit tx: Tx, dispatcher: Dispatcher, leftover: Leftover) -> B
 pub fn open_orders(user: User) -> sql.Writable<Orders, sql.Everyone> {
   user.orders().where("""
     not is_invoiced and quantity > (select coalesce(sum(coalesce(ticket.poured, ticket.volume)), 0)
-      from {user.tickets()} where ticket.order_id = pour_order.id)
+      from {user.tickets()} where ticket.order_id = pour_order.id and not ticket.is_cancelled)
     """)
 }
 

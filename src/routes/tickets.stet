@@ -1,5 +1,5 @@
-// The plant asks what to send next, and issues a ticket for each load. Foremen record what
-// became of it.
+// The plant asks what to send next, issues a ticket for each load, and cancels one that was a
+// mistake. Foremen record what became of each load.
 import error
 import json { Json }
 import server/db { Tx }
@@ -17,6 +17,7 @@ pub fn add_routes(edit router: http.Router<Text>) {
   router.query("GET /orders/:id/next-load", show_next_load)
   router.change("POST /orders/:id/tickets", issue_ticket)
   router.change("POST /orders/:id/tickets/:number/outcome", record_outcome)
+  router.change("POST /orders/:id/tickets/:number/cancellation", cancel_ticket)
 }
 
 data InTruck is http.Query { truck_id: Int? = none }
@@ -51,4 +52,9 @@ fn issue_ticket(
 fn record_outcome(user: User, edit tx: Tx, id: Int, number: Int, outcome: Outcome) -> OrderView {
   now = Clock.now()
   views.of_order(pours.change(edit tx, user, id, pour => pour.record(number, outcome, now)))
+}
+
+fn cancel_ticket(dispatcher: Dispatcher, edit tx: Tx, id: Int, number: Int) -> OrderView {
+  now = Clock.now()
+  views.of_order(pours.change(edit tx, dispatcher.user, id, pour => pour.cancel(number, now)))
 }

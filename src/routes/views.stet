@@ -15,6 +15,7 @@ pub data TicketView is Json {
   outcome: Outcome?,
   diverted_away: Volume,
   has_open_correction: Bool,
+  is_cancelled: Bool,
 }
 
 pub fn of_ticket(pour: Pour, number: Int) -> TicketView {
@@ -27,6 +28,7 @@ pub fn of_ticket(pour: Pour, number: Int) -> TicketView {
     outcome: ticket.outcome,
     diverted_away: ticket.diverted,
     has_open_correction: ticket.proposal is not none,
+    is_cancelled: ticket.is_cancelled,
   }
 }
 
