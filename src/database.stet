@@ -278,5 +278,14 @@ pub Migrations is db.Schema {
         """,
     ),
     db_rules.drop("never_batched_twice"),
+
+    // Nothing says whether these made up a shortfall, so the builder has the benefit of the doubt.
+    db.step(
+      "fill_covers_shortfall",
+      """
+        update ticket set covers_shortfall = true
+        where poured is null and number > 1 and not has_small_load_fee
+        """,
+    ),
   ]
 }

@@ -87,3 +87,34 @@ test "a record changes only to what was accepted, and the correction is kept" {
     expect not is_accepted(["delete from correction"])
   })
 }
+
+// Each order has a small load on the road: one to make up a shortfall, a top-up, and a first load
+// that the plant under-filled.
+const before_cancellations: Sql = """
+  insert into builder (name) values ('ann');
+  insert into site values (1, 1, 'yard', 20);
+  insert into mix values (1, 'C30', 100, 30, 'XC2', 'S3', 20, 90);
+  insert into tariff values (1, 4, 75, 30, 1.5);
+  insert into truck select id, 'T' || id, 8 from generate_series(1, 3) id;
+  insert into pour_order
+    select id, 1, 1, 1, 1, 100, 16, quantity, true, '2027-03-01 08:00Z', is_making_up
+    from (values (1, 8, false), (2, 9, false), (3, 3, true)) o (id, quantity, is_making_up);
+  insert into ticket (order_id, number, volume, poured, reason, has_small_load_fee, truck_id,
+      mix_id, batched_at, expires_at, expected_at, due_at)
+    select t.*, t.order_id, 1,
+      '2027-03-01 08:55Z', '2027-03-01 10:25Z', '2027-03-01 09:15Z', '2027-03-01 09:15Z'
+    from (values
+      (1, 1, 8, 7, 'short_load', false), (1, 2, 1, null, null, false),
+      (2, 1, 8, 8, null, false), (2, 2, 1, null, null, true),
+      (3, 1, 2, null, null, false)) t (order_id)
+  """
+
+test "a ticket from before there were cancellations can be cancelled, and keeps its excuse" {
+  // These are the steps before add_cancellations.
+  test_db.run(main.main, Migrations.steps[..26], inserts: [before_cancellations], () => {
+    for (id, number, has_fee) in [(1, 2, false), (2, 2, true), (3, 1, true)] {
+      expect helpers.cancel(id, number).status() == 200
+      expect batch(id, truck: id).json_at("has_small_load_fee") == "{has_fee}"
+    }
+  })
+}
