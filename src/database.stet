@@ -287,5 +287,13 @@ pub Migrations is db.Schema {
         where poured is null and number > 1 and not has_small_load_fee
         """,
     ),
+    db.step(
+      "add_cancelled_is_unused",
+      """
+        alter table ticket add constraint cancelled_is_unused
+          check (not is_cancelled or (poured is null and source_order_id is null))
+        """,
+    ),
+    db_rules.on_update("cancelling_is_final", "ticket", "new.is_cancelled or not old.is_cancelled"),
   ]
 }

@@ -88,6 +88,17 @@ test "a record changes only to what was accepted, and the correction is kept" {
   })
 }
 
+test "a cancelled ticket never comes back, and a recorded load is never cancelled" {
+  with_orders(() => {
+    _ = batch(2, truck: 2)
+    expect not is_accepted(["update ticket set is_cancelled = true where order_id = 1"])
+    expect not is_accepted(["update ticket set is_cancelled = true, poured = null"])
+    expect is_accepted(["update ticket set is_cancelled = true where order_id = 2"])
+    expect not is_accepted(["update ticket set is_cancelled = false where order_id = 2"])
+    expect not is_accepted(["update ticket set poured = 8 where order_id = 2"])
+  })
+}
+
 // Each order has a small load on the road: one to make up a shortfall, a top-up, and a first load
 // that the plant under-filled.
 const before_cancellations: Sql = """
