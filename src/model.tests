@@ -8,7 +8,8 @@ import server/scenarios { Reply, TestClient, kill, move_clock, start }
 import server/test_db
 import ./database
 import ./helpers {
-  Builder, add_builder, batch, divert, is_refused, open_plant, order_body, plant, set_travel,
+  Builder, add_builder, batch, cancel, divert, is_refused, open_plant, order_body, plant,
+  set_travel,
 }
 import ./main
 import ./rules/units { CubicMetres, Money }
@@ -70,11 +71,13 @@ type Action =
   | top_up(Site, Extra, Result, Stay)
   | turn_away(Site, Why, Portion, Stay)
   | call_off(Site, Why)
+  | call_off_oldest(Site, Why)
   | divert_last(Site)
   | call_quantity(Site, Extra)
   | propose(Site, Which, Side, Result, Stay)
   | answer(Site, Verdict)
   | correct(Site, Which, Side, Result, Stay)
+  | cancel(Site, Which)
   | postpone(Site)
   | pass_time
   | crash
@@ -99,7 +102,14 @@ data Trip {
   taken_off: Int = 0,
   proposed: Proposed? = none,
   proposers: List<Side> = [],
+  is_diverted_here: Bool = false,
+  is_cancelled: Bool = false,
 }
+
+fn Trip.is_on_the_road(self) -> Bool { @poured is none and not @is_cancelled }
+
+// Whether fees were excused once a trip had been sent. One with no trip is for a plant's fault.
+data Excuse { trip: Int?, applies: Bool }
 
 // What the plant was selling when an order was placed. `waiting` is the charge for a minute.
 data Terms {
@@ -152,11 +162,31 @@ data Ledger {
   starts_at: Moment,
   quantity: Int,
   trips: List<Trip> = [],
-  is_excused: Bool = false,
+  excuses: List<Excuse> = [],
 }
 
-fn Ledger.supplied(self) -> Int { @trips.sum(trip => trip.poured else trip.volume) }
+// The latest has the say, as if the cancelled trips had never been sent.
+fn Ledger.is_excused(self) -> Bool {
+  for excuse in reverse @excuses {
+    if excuse.trip is some(index) and @trips[index].is_cancelled { continue }
+    return excuse.applies
+  }
+
+  false
+}
+
+fn Ledger.supplied(self) -> Int {
+  @trips.filter(trip => not trip.is_cancelled).sum(trip => trip.poured else trip.volume)
+}
+
 fn Ledger.remaining(self) -> Int { max(@quantity - @supplied(), 0) }
+
+fn Ledger.find(self, which: Which, is_wanted: fn(Trip) -> Bool) -> Int? {
+  match which {
+    :oldest => @trips.find_where(is_wanted)
+    :newest => @trips.find_last_where(is_wanted)
+  }
+}
 
 fn Trip.sent_back(self) -> Int {
   if @why is some(:not_needed) { @volume - (@poured else 0) } else { 0 }
@@ -192,7 +222,7 @@ fn Ledger.accepting(self, index: Int) -> Ledger {
   }
 
   if trip.blames_plant() and (not before.blames_plant() or new.poured < (before.poured else 0)) {
-    order.is_excused = true
+    order.excuses.push(Excuse { trip: none, applies: true })
     for later in index + 1..order.trips.size { order.trips[later].has_fee = false }
   }
 
@@ -226,7 +256,7 @@ fn Ledger.ready_at(self) -> Moment {
   var ready_at = took_time.filter_map(trip => trip.finished_at).max() else @starts_at
   ready_at = max(ready_at, @starts_at)
   for trip in @trips {
-    if trip.poured is not none or trip.expires_at <= ready_at { continue }
+    if not trip.is_on_the_road() or trip.expires_at <= ready_at { continue }
     ready_at = min(max(ready_at, trip.expected_at) + @pouring(trip.volume), trip.expires_at)
   }
 
@@ -375,7 +405,9 @@ fn Plant.add_trip(edit self, at: Int, trip: Trip, ticket: Reply) {
 fn Plant.send(edit self, at: Int, size: Truck = :large, sending: Sending = :when_due) {
   truck = List.filled_by(fleet.size, index => index + 1).first_where(id => {
     fleet[id - 1] == size
-      and @orders.all(order => order.trips.all(trip => trip.truck != id or trip.poured is not none))
+      and @orders.all(
+        order => order.trips.all(trip => trip.truck != id or not trip.is_on_the_road())
+      )
   }) else return
 
   order = copy @orders[at]
@@ -415,7 +447,9 @@ fn Plant.send(edit self, at: Int, size: Truck = :large, sending: Sending = :when
     expires_at: now + 90m,
     expected_at: now + order.drive,
     due_at: max(now + order.drive, order.ready_at()),
-    has_fee: volume == order.called_for() and volume < order.terms.minimum and not order.is_excused,
+    has_fee: volume == order.called_for()
+      and volume < order.terms.minimum
+      and not order.is_excused(),
   }
 
   expect trip.due_at + order.pouring(volume) <= trip.expires_at
@@ -423,7 +457,8 @@ fn Plant.send(edit self, at: Int, size: Truck = :large, sending: Sending = :when
   left = @orders[at].remaining()
   holds_back = volume < size.capacity and volume < order.called_for()
   is_short = holds_back or (left < order.terms.minimum and not trip.has_fee)
-  @orders[at].is_excused = left > 0 and (order.is_excused or is_short)
+  applies = left > 0 and (order.is_excused() or is_short)
+  @orders[at].excuses.push(Excuse { trip: order.trips.size, applies })
 }
 
 fn Result.poured_of(self, volume: Int) -> Int {
@@ -435,10 +470,10 @@ fn Result.poured_of(self, volume: Int) -> Int {
   }
 }
 
-// Records the newest load that's on the road, once its stay is over. With no stay, it never came.
-fn Plant.record(edit self, at: Int, result: Result, stay: Stay?) {
+// Records a load that's on the road, once its stay is over. With no stay, it never came.
+fn Plant.record(edit self, at: Int, result: Result, stay: Stay?, which: Which = :newest) {
   edit order = @orders[at]
-  index = order.trips.find_last_where(trip => trip.poured is none) else return
+  index = order.find(which, trip => trip.is_on_the_road()) else return
   (volume, was_remaining) = (order.trips[index].volume, order.remaining())
   poured = result.poured_of(volume)
 
@@ -460,7 +495,7 @@ fn Plant.record(edit self, at: Int, result: Result, stay: Stay?) {
     body = body.put("reason", why.name)
     order.trips[index].why = why
     if why is :late | :off_spec | :breakdown {
-      order.is_excused = true
+      order.excuses.push(Excuse { trip: none, applies: true })
       for later in index + 1..order.trips.size { order.trips[later].has_fee = false }
     }
 
@@ -477,12 +512,7 @@ fn Plant.record(edit self, at: Int, result: Result, stay: Stay?) {
 
 // Proposes another record for one of the loads that have one.
 fn Ledger.propose(edit self, which: Which, side: Side, result: Result, stay: Stay) {
-  found = match which {
-    :oldest => @trips.find_where(trip => trip.poured is not none)
-    :newest => @trips.find_last_where(trip => trip.poured is not none)
-  }
-
-  index = found else return
+  index = @find(which, trip => trip.poured is not none) else return
   trip = copy @trips[index]
   new = Proposed {
     side,
@@ -591,10 +621,32 @@ fn Plant.divert_last(edit self, at: Int) {
     expected_at,
     due_at: max(expected_at, to.ready_at()),
     has_fee: false,
+    is_diverted_here: true,
   }
 
   @add_trip(1 - at, diverted, ticket)
-  @orders[1 - at].is_excused = @orders[1 - at].remaining() > 0
+  @orders[1 - at].excuses.push(Excuse { trip: to.trips.size, applies: volume < to.remaining() })
+}
+
+// Tries to cancel one of the trips that haven't been.
+fn Ledger.cancel(edit self, which: Which) {
+  index = @find(which, trip => not trip.is_cancelled) else return
+  trip = copy @trips[index]
+  (batched_at, asked_at) = (trip.expires_at - 90m, Clock.now())
+  reply = cancel(@id, index + 1)
+  if trip.poured is not none {
+    expect is_refused(reply, "already_recorded")
+  } else if trip.is_diverted_here {
+    expect is_refused(reply, "diverted_load")
+  } else if @trips[index..].count(other => not other.is_cancelled) > 1 {
+    expect is_refused(reply, "not_latest")
+  } else if is_refused(reply, "too_late") {
+    // The server read its clock at some moment of the request.
+    expect Clock.now() > batched_at + 10m
+  } else {
+    expect reply.status() == 200 and asked_at <= batched_at + 10m
+    @trips[index].is_cancelled = true
+  }
 }
 
 // Calls for this much more than has been supplied.
@@ -649,6 +701,7 @@ fn Plant.act(edit self, action: Action) {
       @record(Int(site), :left(why, :nothing), none)
       @divert_last(Int(site))
     }
+    :call_off_oldest(site, why) => @record(Int(site), :left(why, :nothing), none, :oldest)
     :divert_last(site) => @divert_last(Int(site))
     :call_quantity(site, extra) => @call_quantity(Int(site), extra)
     :propose(site, which, side, result, stay) =>
@@ -658,6 +711,7 @@ fn Plant.act(edit self, action: Action) {
       @orders[Int(site)].propose(which, side, result, stay)
       @orders[Int(site)].answer(:accepted)
     }
+    :cancel(site, which) => @orders[Int(site)].cancel(which)
     :postpone(site) => @postpone(Int(site))
     :pass_time => move_clock(35m)
     :crash => {
@@ -671,7 +725,7 @@ fn Plant.act(edit self, action: Action) {
 // it.
 fn Plant.close(edit self, at: Int) {
   while @orders[at].trips.any(trip => trip.proposed is not none) { @orders[at].answer(:accepted) }
-  while @orders[at].trips.any(trip => trip.poured is none) { @record(at, :poured, :long) }
+  while @orders[at].trips.any(trip => trip.is_on_the_road()) { @record(at, :poured, :long) }
   order = @orders[at]
   body = json.object().put("quantity", CubicMetres.units(order.supplied())).put("is_final", true)
   expect plant().put("/orders/{order.id}/quantity", body.finish()).status() == 200
@@ -740,6 +794,7 @@ fn run_day(setting: Setting, day: [Action]) {
           corrected = corrected.accepting(at)
           expect shown.json_at("tickets.{at}.has_open_correction") == "{trip.proposed is not none}"
           expect shown.json_at("tickets.{at}.has_small_load_fee") == "{trip.has_fee}"
+          expect shown.json_at("tickets.{at}.is_cancelled") == "{trip.is_cancelled}"
         }
 
         order.check_bill(plant().get("/orders/{order.id}/bill"))
@@ -782,6 +837,32 @@ test "the server agrees with the ledger on a day of disputes" (
     if dispute.verdict is some(verdict) { day.push(:answer(:first, verdict)) }
   }
 
+  run_day(setting, day)
+}
+
+// A ticket is issued, and the day goes on a little before it's cancelled.
+data Mistake { truck: Truck, is_half_full: Bool, called_off: Why?, extra: Extra? }
+
+type Mistakes = List<Mistake> where it.size <= 3
+
+test "the server agrees with the ledger on a day of mistakes" (
+  setting: Setting,
+  first: Result,
+  mistakes: Mistakes,
+) {
+  set_time_limit(5m)
+  var day: List<Action> = [:deliver(:first, first, :brief), :send(:first, :mini, :when_due)]
+  for mistake in mistakes {
+    day.push(:send(:first, mistake.truck, if mistake.is_half_full { :half_full } else { :at_once }))
+    if mistake.called_off is some(why) { day.push(:call_off_oldest(:first, why)) }
+    if mistake.extra is some(extra) { day.push(:call_quantity(:first, extra)) }
+  }
+
+  for _ in mistakes { day.push(:cancel(:first, :newest)) }
+
+  // A small last load shows whether the order is excused.
+  day.push(:call_quantity(:first, 100))
+  day.push(:deliver(:first, :poured, :brief))
   run_day(setting, day)
 }
 
