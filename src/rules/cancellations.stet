@@ -28,6 +28,11 @@ pub fn Pour.cancel(edit self, number: Int, now: Moment) {
     @progress == Progress { ..old @progress, is_making_up: @tickets[number - 1].covers_shortfall }
   }
 
+  // All of the load stops counting against the order, and nothing else does.
+  claim if succeeds {
+    supplied(@tickets) == supplied(old @tickets) - @tickets[number - 1].load.volume
+  }
+
   @check_not_invoiced()
   at = @position_in_use(number)
   ticket = @tickets[at]
@@ -38,4 +43,18 @@ pub fn Pour.cancel(edit self, number: Int, now: Moment) {
 
   @tickets[at].is_cancelled = true
   @progress.is_making_up = ticket.covers_shortfall
+}
+
+spec fn after_cancelling(pour: Pour, number: Int, now: Moment) -> Pour? {
+  var after = copy pour
+  after.cancel(number, now) catch _ { return none }
+  after
+}
+
+// The site is ready just when it would be if a cancelled ticket had never been issued.
+pub proof fn cancelled_takes_no_time(before: Pour, after: Pour, ticket: Ticket) {
+  require ticket.is_cancelled and after.tickets == before.tickets + [ticket]
+  require after.order == before.order and after.progress == before.progress
+
+  claim after.ready_at() == before.ready_at()
 }

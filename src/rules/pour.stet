@@ -398,6 +398,15 @@ pub fn Pour.batch(edit self, truck: Truck, volume: LoadSize?, now: Moment) {
           or (@remaining() < @order.tariff.minimum_load and not ticket.load.has_small_load_fee)))
   }
 
+  // A mistake costs neither side: cancelling the ticket leaves what's to batch and its fee as
+  // they were.
+  claim if succeeds {
+    after_cancelling(self, @tickets.size, now) is some(undone)
+      and undone.progress == old @progress
+      and undone.remaining() == old @remaining()
+      and undone.is_fee_due() == old @is_fee_due()
+  }
+
   @check_not_invoiced()
   planned = @next_load(truck.capacity, now)
   batched = volume else planned.volume
@@ -537,8 +546,9 @@ fn Pour.set_outcome(edit self, at: Int, outcome: Outcome) {
 
     // A top-up may have been called for to cover this load, before it was recorded.
     for later in at + 1..@tickets.size {
-      @tickets[later].load.has_small_load_fee = false
-      if @tickets[later].is_on_the_road() { @tickets[later].covers_shortfall = true }
+      edit ticket = @tickets[later]
+      ticket.load.has_small_load_fee = false
+      ticket.covers_shortfall = ticket.covers_shortfall or ticket.is_on_the_road()
     }
   }
 }
