@@ -1,7 +1,7 @@
 # Notes
 
 ## Open questions
-None.
+- Should a cancellation ever lower the quantity? Say that two loads of 8 are on the road, the builder lowers the order to 8, and sends back 3 of the first. Nothing comes off, since the second load covers the quantity. If that one is then cancelled, 3 are left to batch, with a fee, unless the builder calls 5. The quantity stays, because the records can't tell whether the builder was counting on the second load (rule 2).
 
 ## Rules that must always hold
 1. **My remainder is never batched twice.** Loads on the road count against my order, and no new ticket takes it past my quantity.

@@ -248,6 +248,16 @@ test "a cancellation is refused for the first reason that applies" {
   expect pour.cancel(3, now) fails :not_latest
 }
 
+test "what a cancelled ticket covered is batched again, even if some was sent back meanwhile" {
+  var pour = new_pour(16, rate: 60)
+  for _ in 0..2 { pour.batch(truck, none, at(10)) }
+  (called, quantity, to_batch): (Volume, Volume, Volume) = each((16, 13, 8), (13, 13, 8), (8, 8, 3))
+  pour.call_quantity(called, true)
+  pour.record(1, visited(5, :not_needed, 12, 15), at(15))
+  pour.cancel(2, at(15))
+  expect pour.progress.quantity == quantity and pour.remaining() == to_batch
+}
+
 fn Pour.cancel_at_once(edit self, number: Int) {
   @cancel(number, @tickets[number - 1].load.batched_at)
 }
