@@ -91,13 +91,6 @@ test "the plant keeps a list of its trucks" {
   })
 }
 
-fn with_plant(scene: fn()) {
-  with_server(() => {
-    helpers.open_plant()
-    scene()
-  })
-}
-
 // An order is shown without any names, so a leak of one is known by its long id.
 fn with_long_ids(scene: fn()) {
   long_ids: Sql = "select setval('pour_order_id_seq', 731905482616000)"
@@ -222,5 +215,5 @@ type SearchSeed = u8 where it < 8
 
 test "no request gets a 500, or breaks a rule of the database" (seed: SearchSeed) {
   set_time_limit(5m)
-  request_search.run(with_plant, seed, set_up_builder, requests: 150)
+  request_search.run(with_long_ids, seed, set_up_builder, requests: 150)
 }
