@@ -31,3 +31,38 @@ With a final quantity of 8, the invoice should be for 1,600.00. By NOTES.md, wai
 Two limits that the owner has accepted are still there. The plant can issue itself a builder's token and accept its own correction. A truck that comes with a broken one, and is poured before that's towed away, can pay for the time that it was blocked: 28.50 in my case, and nothing if it came a minute later.
 
 One small thing: where a broken truck and a poured one have the same finish, a third load that's still on the road can lower the waiting until it's recorded. I saw 15.00, and only after moving the start twice.
+
+## 2027-01-07, at 01f80f2
+One more bug: concrete that the plant has agreed is the wrong mix can still be diverted. The code hasn't changed since the review above, so its two bugs are still open.
+
+I left waiting alone, and tried loads that are diverted twice, and corrections that follow a diversion or a top-up, all on the built program. Nothing went wrong in these:
+- An upgrade from the build before corrections, through the one before cancellations, with 150 orders and 2,000 or more random requests on each build. Orders, bills and invoices stayed as they were, and the last build but one wouldn't start again.
+- A history of 50,000 orders and 250,000 tickets, with 1,000 more orders open. The upgrade, and each request that I timed, took under a second.
+- 3,200 writes from 8 callers, who retried with their keys while the database's connections were cut 183 times. None was lost or done twice.
+- 400 diversions that only partly fit in the working life, with fractions of a second in their times, and a load that's shared among three orders of different strengths and prices.
+- A replaced token on a second copy, another builder's key, misspelt fields in a body, and paging with `only_open`.
+
+Below, every site is 10 minutes from the plant, orders start now at 16 m³ an hour, and trucks hold 8 m³. The mix costs 100.00 and lives for 90 minutes.
+
+### Bug
+**A load that's been corrected to `wrong_mix` or `off_spec` is offered and diverted again.** Builders A, B and C each have a final order of 8, with drives of 10 minutes between their sites. Each outcome has a visit that starts and ends now.
+1. Batch A's ticket 1, and record it as nothing poured, `site_not_ready`.
+2. Divert it to B, and record B's ticket 1 the same way.
+3. A proposes that its ticket 1 was nothing poured, `wrong_mix`, and the plant accepts.
+4. List the diversions of B's ticket 1, and divert it to C.
+
+Both should get 409 `unsound_load`, which is what listing gets if the load never went to B. It's the same concrete in the same truck. SPEC.md allows a diversion only to a compatible order, rule 3 in NOTES.md says that nobody is sent a load that doesn't suit their mix, and README.md says that a `wrong_mix` load may not be diverted. "Tickets already issued stand" covers B's ticket, but C's is issued after the correction.
+
+The program lists A's and C's orders, and gives **201**, with a ticket for 8 of the mix that C ordered and no warning. Once that's poured, C is invoiced 800.00. With `off_spec`, I diverted it back to A, the very order that had it condemned, and A was invoiced 800.00 for it.
+
+Both requests also succeed while the correction is still open. They should then get `correction_open`, since NOTES.md says that "while one is open, that load can't be offered or diverted". README.md lists that as proved, under Holds, but it holds only of the ticket that has the correction.
+
+### For the owner to decide
+1. **Should a builder be warned when a load on its way to them is condemned?** If the correction above is accepted before B records the load, B's order doesn't change at all, and cancelling its ticket gets `diverted_load`. The plant can record it as `wrong_mix` there too, but has to think of that itself.
+2. **Should a builder pay for a load that the next site finds is wrong?** A sends back all 8 as `not_needed`, and 3 go to B, who refuses them as `wrong_mix`. A is still invoiced 500.00 for the other 5, and can't see B's record, so has no reason to ask for a correction. Rule 4 says that they pay only for what they poured of a load that the plant got wrong.
+3. **Should the plant be able to keep two mixes of one grade apart?** A grade has no place for fibres, colour or an admixture. Plain C30 can be diverted to an order for "C30 with steel fibres" of the same grade, at 150.00. That builder isn't asked, and is invoiced 1,200.00 for 8 m³ with no fibres.
+4. **Should a forgotten estimate be offered leftovers?** An estimate of 20 with 16 poured, whose start was 30 days ago, is listed ahead of today's order when they tie on volume and time. If 4 are sent there, the ticket can't be cancelled, and calling them off as `not_needed` moves 400.00 to that builder's bill.
+5. **Should a site be able to take back a load that it refused?** On an order of 8, the load is recorded as `site_not_ready`, and then the site is ready. Diverting it there gets `same_order`, though it's fresh. With its replacement, the invoice is for 1,600.00. The site can only pour it anyway, and then have the record corrected.
+6. **Should the rest of a diverted load stay wasted when the truck is called off?** Of 8 that A sends back, 1 goes to B, who calls it off on its way. The truck still holds 8, but an order that needs 8 is offered only 1, and A pays 700.00.
+
+One small thing: README.md says that a new token ends an account's last. For account 1, the admin's, `ADMIN_TOKEN` goes on working.
