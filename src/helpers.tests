@@ -42,14 +42,14 @@ pub fn add_builder(name: Str, travel_minutes: Int = 20) -> Builder {
   }
 }
 
-// A mix that costs 100.00 a cubic metre, and lasts for 90 minutes.
-pub fn mix_body(name: Str, strength_mpa: Int = 30) -> Text {
+// A mix that costs 100.00 a cubic metre.
+pub fn mix_body(name: Str, strength_mpa: Int = 30, life_minutes: Int = 90) -> Text {
   grade = json.object()
     .put("strength_mpa", strength_mpa)
     .put("exposure_class", "XC2")
     .put("slump_class", "S3")
     .put("aggregate_mm", 20)
-    .put("life_minutes", 90)
+    .put("life_minutes", life_minutes)
   json.object().put("name", name).put("price", 100).object("grade", grade).finish()
 }
 
@@ -90,8 +90,8 @@ pub fn Builder.order(self, quantity: CubicMetres, mix_id: Int = 1) -> Int {
 }
 
 // This one starts at 09:00 on the scene's second day.
-pub fn Builder.order_at_nine(self, quantity: CubicMetres) -> Int {
-  body = order_body(self, quantity).replace("03-01T09:30", "03-02T09:00")
+pub fn Builder.order_at_nine(self, quantity: CubicMetres, mix_id: Int = 1, rate: Int = 16) -> Int {
+  body = order_body(self, quantity, mix_id, rate).replace("03-01T09:30", "03-02T09:00")
   @buyer.post("/orders", body).int_at("id")
 }
 

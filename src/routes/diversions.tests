@@ -8,6 +8,7 @@ import /src/helpers {
   Builder, add_builder, batch, divert, is_refused, open_plant, outcome_body, plant, set_travel,
 }
 import /src/main
+import ./second_day { answer, outcome, propose, shown }
 
 with scenarios
 with keys.Keys, KeyChecks = helpers.server_keys()
@@ -133,5 +134,135 @@ test "a remainder that's batched and sent a diverted load at once is filled once
 
     expect replies.count(reply => reply.status() == 201) == 1
     expect replies.count(reply => is_refused(reply, "nothing_to_batch")) == 1
+  })
+}
+
+// ## Concrete that's been to other sites
+
+// Builders A, B, C and D, whose sites are 10 minutes apart, each have an order of 8 m³.
+const order_a = 1
+const order_b = 2
+const order_c = 3
+const order_d = 4
+
+// A refuses its ticket 1, which is then on its way to B.
+fn with_passed_on_load(scene: fn([Builder])) {
+  second_day.with_ann(ann => {
+    builders = [ann] + ["bo", "cy", "di"].map(name => add_builder(name, travel_minutes: 10))
+    mix_id = second_day.add_slow_mix()
+    for at, builder in builders {
+      _ = builder.order_at_nine(8, mix_id)
+      for other in builders[..at] { set_travel(builder, other, 10) }
+    }
+
+    _ = batch(order_a, truck: 1)
+    refuse(order_a)
+    expect divert(order_a, order_b).status() == 201
+    scene(builders)
+  })
+}
+
+// Nothing was poured. A visit's times are believed, so the same ones do for every site.
+fn refusal(reason: Str = "site_not_ready") -> Text { outcome(0, reason) }
+
+fn refuse(id: Int) {
+  expect plant().post("/orders/{id}/tickets/1/outcome", refusal()).status() == 200
+}
+
+fn Builder.correct(self, id: Int, reason: Str) {
+  correction = propose(@foreman, id, refusal(reason)).int_at("number")
+  expect answer(plant(), id, "accepted", correction).status() == 200
+}
+
+// Whether the order's ticket 1 is neither offered nor diverted, for this reason.
+fn is_kept_back(from: Int, to: Int, code: Str) -> Bool {
+  is_refused(plant().get("/orders/{from}/tickets/1/diversions"), code)
+    and is_refused(divert(from, to), code)
+}
+
+test "concrete that's disputed or condemned at its first site isn't diverted from its second" {
+  with_passed_on_load(builders => {
+    (a, b) = (builders[0], builders[1])
+    refuse(order_b)
+    seen_by_b = b.buyer.get("/orders/{order_b}").body
+    reason = each("wrong_mix", "off_spec", "short_load", "breakdown")
+    expect propose(a.foreman, order_a, refusal(reason)).status() == 201
+    expect is_kept_back(order_b, order_c, "correction_open")
+    expect b.buyer.get("/orders/{order_b}").body == seen_by_b
+
+    expect answer(plant(), order_a, "accepted").status() == 200
+    for to in [order_c, order_a] { expect is_kept_back(order_b, to, "unsound_load") }
+    expect b.buyer.get("/orders/{order_b}").body == seen_by_b
+
+    _ = a.call_final(order_a, 0)
+    expect second_day.invoice(order_a).json_at("total") == "0.00"
+    for to in [order_c, order_a] { expect is_kept_back(order_b, to, "unsound_load") }
+  })
+}
+
+test "a dispute at the first site doesn't hold up the second's order, and its own refusals lead" {
+  with_passed_on_load(builders => {
+    expect propose(builders[0].foreman, order_a, refusal("wrong_mix")).status() == 201
+    expect is_kept_back(order_b, order_c, "nothing_to_divert")
+
+    refuse(order_b)
+    expect shown(order_b, "tickets.0.has_open_correction") == "false"
+    expect batch(order_b, truck: 1).status() == 201
+    expect is_kept_back(order_b, order_c, "truck_reloaded")
+
+    _ = helpers.cancel(order_b, 2)
+    _ = builders[1].call_final(order_b, 0)
+    expect second_day.invoice(order_b).json_at("total") == "800.00"
+    expect is_kept_back(order_b, order_c, "invoiced")
+  })
+}
+
+test "concrete is diverted again once its first site's record leaves it sound" {
+  with_passed_on_load(builders => {
+    a = builders[0]
+    refuse(order_b)
+    match each("rejected", "withdrawn", "late", "corrected back", "another load") {
+      "late" => a.correct(order_a, "late")
+      "corrected back" => for reason in ["wrong_mix", "site_not_ready"] {
+        a.correct(order_a, reason)
+      }
+      "another load" => {
+        _ = batch(order_a, truck: 2)
+        visit = outcome(0, "site_not_ready", "09:35", "09:40")
+        expect a.record(order_a, 2, visit).status() == 200
+        _ = propose(a.foreman, order_a, visit.replace("site_not_ready", "wrong_mix"), number: 2)
+        expect answer(plant(), order_a, "accepted", number: 2).status() == 200
+      }
+      status => {
+        _ = propose(a.foreman, order_a, refusal("wrong_mix"))
+        by = if status == "rejected" { plant() } else { a.foreman }
+        expect answer(by, order_a, status).status() == 200
+      }
+    }
+
+    offers = plant().get("/orders/{order_b}/tickets/1/diversions")
+    place = candidate_ids(order_b).find(order_c) else panic("C is offered it")
+    expect offers.json_at("orders.{place}.volume") == "8.00"
+    expect divert(order_b, order_c).status() == 201
+  })
+}
+
+test "concrete that was condemned one or two sites back isn't diverted from its third" {
+  with_passed_on_load(builders => {
+    refuse(order_b)
+    expect divert(order_b, order_c).status() == 201
+    refuse(order_c)
+    id = each(order_a, order_b)
+    builders[id - 1].correct(id, "off_spec")
+    expect is_kept_back(order_c, order_d, "unsound_load")
+  })
+}
+
+test "a ticket stands when its concrete is condemned on the way" {
+  with_passed_on_load(builders => {
+    builders[0].correct(order_a, "off_spec")
+    expect shown(order_b, "on_the_road") == "8.00"
+    refuse(order_b)
+    expect is_kept_back(order_b, order_c, "unsound_load")
   })
 }

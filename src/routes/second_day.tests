@@ -1,4 +1,4 @@
-// What the scenes about corrections and cancellations share.
+// What the scenes that keep to a timetable share.
 // Ann's site is 10 minutes away. Orders start at 09:00 on the scene's second day, since its first
 // begins too late to batch for that time.
 import json
@@ -21,6 +21,11 @@ pub fn with_ann(scene: fn(Builder)) {
     wait_until("08:45")
     scene(ann)
   })
+}
+
+// Returns the id of a new mix that lives for 180 minutes.
+pub fn add_slow_mix() -> Int {
+  plant().post("/mixes", helpers.mix_body("C30, retarded", life_minutes: 180)).int_at("id")
 }
 
 // Waits for the visit to end, so that it can be recorded.
