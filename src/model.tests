@@ -102,7 +102,7 @@ data Trip {
   taken_off: Int = 0,
   proposed: Proposed? = none,
   proposers: List<Side> = [],
-  is_diverted_here: Bool = false,
+  source: Int? = none,  // the other order's trip that this was diverted from
   is_cancelled: Bool = false,
 }
 
@@ -570,17 +570,23 @@ fn Ledger.answer(edit self, verdict: Verdict) {
   if verdict is :accepted { self = @accepting(index) } else { @trips[index].proposed = none }
 }
 
+// Whether no trip of this concrete, back to its batching, is disputed or recorded as unsound.
+fn Plant.is_trusted(self, at: Int, index: Int) -> Bool {
+  trip = @orders[at].trips[index]
+  if trip.proposed is not none or trip.why is some(:off_spec | :breakdown) { return false }
+  @is_trusted(1 - at, trip.source else return true)
+}
+
 // Tries to send the newest load that wasn't all poured to the other order.
 fn Plant.divert_last(edit self, at: Int) {
   (from, to) = (copy @orders[at], copy @orders[1 - at])
   index = from.trips.find_last_where(trip => trip.why is not none) else return
   trip = from.trips[index]
-  is_allowed = trip.why is not some(:off_spec | :breakdown)
+  is_allowed = @is_trusted(at, index)
     and (trip.why is not some(:late) or trip.arrived_at is not none)
     and @last_tickets.get(trip.truck) == (from.id, index + 1)
     and trip.strength >= to.terms.strength
     and to.remaining() > 0
-    and trip.proposed is none
     and not to.is_held()
 
   asked_at = Clock.now()
@@ -621,7 +627,7 @@ fn Plant.divert_last(edit self, at: Int) {
     expected_at,
     due_at: max(expected_at, to.ready_at()),
     has_fee: false,
-    is_diverted_here: true,
+    source: index,
   }
 
   @add_trip(1 - at, diverted, ticket)
@@ -636,7 +642,7 @@ fn Ledger.cancel(edit self, which: Which) {
   reply = cancel(@id, index + 1)
   if trip.poured is not none {
     expect is_refused(reply, "already_recorded")
-  } else if trip.is_diverted_here {
+  } else if trip.source is not none {
     expect is_refused(reply, "diverted_load")
   } else if @trips[index..].count(other => not other.is_cancelled) > 1 {
     expect is_refused(reply, "not_latest")

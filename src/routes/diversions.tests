@@ -1,14 +1,15 @@
 import keys
 import tasks
 import server/db { Schema }
-import server/scenarios { Reply, move_clock }
+import server/scenarios { Reply, TestClient, move_clock }
 import server/test_db
 import /src/database
 import /src/helpers {
   Builder, add_builder, batch, divert, is_refused, open_plant, outcome_body, plant, set_travel,
 }
 import /src/main
-import ./second_day { answer, outcome, propose, shown }
+import /src/rules/outcome { Reason }
+import ./second_day { answer, propose, shown }
 
 with scenarios
 with keys.Keys, KeyChecks = helpers.server_keys()
@@ -163,10 +164,10 @@ fn with_passed_on_load(scene: fn([Builder])) {
 }
 
 // Nothing was poured. A visit's times are believed, so the same ones do for every site.
-fn refusal(reason: Str = "site_not_ready") -> Text { outcome(0, reason) }
+fn refusal(reason: Str = "site_not_ready") -> Text { second_day.outcome(0, reason) }
 
-fn refuse(id: Int) {
-  expect plant().post("/orders/{id}/tickets/1/outcome", refusal()).status() == 200
+fn refuse(id: Int, number: Int = 1) {
+  expect plant().post("/orders/{id}/tickets/{number}/outcome", refusal()).status() == 200
 }
 
 fn Builder.correct(self, id: Int, reason: Str) {
@@ -228,7 +229,7 @@ test "concrete is diverted again once its first site's record leaves it sound" {
       }
       "another load" => {
         _ = batch(order_a, truck: 2)
-        visit = outcome(0, "site_not_ready", "09:35", "09:40")
+        visit = second_day.outcome(0, "site_not_ready", "09:35", "09:40")
         expect a.record(order_a, 2, visit).status() == 200
         _ = propose(a.foreman, order_a, visit.replace("site_not_ready", "wrong_mix"), number: 2)
         expect answer(plant(), order_a, "accepted", number: 2).status() == 200
@@ -264,5 +265,73 @@ test "a ticket stands when its concrete is condemned on the way" {
     expect shown(order_b, "on_the_road") == "8.00"
     refuse(order_b)
     expect is_kept_back(order_b, order_c, "unsound_load")
+  })
+}
+
+// One of the tickets that a load has had, and what it's recorded or proposed as.
+data Leg { id: Int, number: Int, reason: Reason = :site_not_ready, proposed: Reason? = none }
+
+type Verdict = accepted | rejected | withdrawn
+type Position = Int where 0 <= it <= 5
+
+// A `leg` counts from the load's first ticket, and wraps around.
+type Event = pass_on(Position) | correct(leg: Position, Reason, Verdict?)
+type Journey = List<Event> where it.size <= 8
+
+// What stops a load that has been these ways. Its latest ticket has the first say.
+fn obstacle(legs: [Leg]) -> Str? {
+  for part in [legs.last_items(1), legs] {
+    if part.any(leg => leg.proposed is not none) { return "correction_open" }
+    if part.any(leg => leg.reason is not (:not_needed | :site_not_ready | :late)) {
+      return "unsound_load"
+    }
+  }
+
+  none
+}
+
+// Proposes the reason, unless a correction is open already, and then gives any answer.
+fn Leg.correct(edit self, foreman: TestClient, reason: Reason, verdict: Verdict?) {
+  if @proposed is none {
+    if reason == @reason { return }
+    expect propose(foreman, @id, refusal(reason.name), number: @number).status() == 201
+    @proposed = reason
+  }
+
+  status = verdict else return
+  latest = plant().get(second_day.corrections(@id, @number)).int_at("items.size")
+  by = if status is :withdrawn { foreman } else { plant() }
+  expect answer(by, @id, status.name, latest, @number).status() == 200
+  if @proposed.take() is some(new) and status is :accepted { @reason = new }
+}
+
+test "a load is diverted just while none of its tickets is unsound or disputed" (journey: Journey) {
+  set_time_limit(5m)
+  with_passed_on_load(builders => {
+    refuse(order_b)
+    var legs: List<Leg> = [Leg { id: order_a, number: 1 }, Leg { id: order_b, number: 1 }]
+    for event in journey + [:pass_on(0)] {
+      match event {
+        :correct(position, reason, verdict) => {
+          edit leg = legs[position % legs.size]
+          leg.correct(builders[leg.id - 1].foreman, reason, verdict)
+        }
+        :pass_on(position) => {
+          from = legs[legs.size - 1]
+          to = (from.id + position % 3) % 4 + 1
+          _ = builders[to - 1].call_final(to, 8)
+          offers = plant().get("/orders/{from.id}/tickets/{from.number}/diversions")
+          ticket = divert(from.id, to, from.number)
+          if obstacle(legs) is some(code) {
+            expect is_refused(offers, code) and is_refused(ticket, code)
+            continue
+          }
+
+          expect offers.status() == 200 and ticket.status() == 201
+          legs.push(Leg { id: to, number: ticket.int_at("number") })
+          refuse(to, ticket.int_at("number"))
+        }
+      }
+    }
   })
 }
