@@ -6,7 +6,7 @@
 ## Rules that must always hold
 1. **My remainder is never batched twice.** Loads on the road count against my order, and no new ticket takes it past my quantity.
 2. **I get all that I ordered.** What's refused or lost is batched again, and what I send back as not needed isn't.
-3. **I'm never sent someone else's load unless it suits my mix,** and can reach me and be poured within its working life.
+3. **I'm never sent someone else's load unless it suits my mix,** and can reach me and be poured within its working life. Concrete that any of its tickets records as unsound, or has in dispute, isn't diverted.
 4. **I never pay for the plant's mistakes.** A shortfall that the plant caused brings no small-load fee, however late I record it, and of a load that it got wrong, I pay only for what I poured. If my site keeps to its rate, I never pay for the queue behind a broken truck.
 5. **No concrete is sold twice.** What's diverted comes off the first builder's bill, and goes to one order only.
 6. **My bill doesn't change behind my back.** An order keeps the prices that it was placed at, and an invoice is final.
@@ -39,7 +39,7 @@ Cancellations
 Corrections
 - Either side may propose a whole new outcome for a recorded load, until the invoice. The builder's side is its foremen and buyers, and the plant acts only for itself. Anyone on the other side may accept or reject it, and anyone on the proposing side may withdraw it.
 - A ticket has one open correction at a time, and at most ten from each side. One has to differ from the record, and leave at least as much unpoured as has been diverted.
-- While one is open, that load can't be offered or diverted, and the order can't be invoiced.
+- While one is open, that load can't be offered or diverted, even from a later site, and the order can't be invoiced.
 - While a builder's is open, and accepting it now would leave less to batch, the order has no next load, is offered no leftover and takes no ticket. It still shows as `open`, with what's left by the records.
 - Accepting replaces the record. What's left to batch, when the site is ready, what can be diverted and the bill all follow the new one.
 - If more is now sent back, the difference comes off the quantity, as far as is needed to keep it from being replaced. If less is, the difference goes back on, up to what that load has taken off since a quantity was last called. Calling the same quantity again counts as a call. A record from before there were corrections has taken nothing off.

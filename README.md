@@ -70,6 +70,8 @@ Callers send a bearer token. An account is a builder's `foreman` or `buyer`, or 
 | `late` | the plant's | yes | if the truck reached the site |
 | `wrong_mix`, `off_spec`, `short_load`, `breakdown` | the plant's | yes | no |
 
+A load that was diverted here also answers for its earlier tickets, however many sites back, and even if those orders are invoiced. After the ticket's own refusals, and before any of the receiving order's, listing or making its diversions gets `correction_open` while one of those has an open correction, and otherwise `unsound_load` while one is recorded as `wrong_mix`, `off_spec`, `short_load` or `breakdown`.
+
 The records can't tell whether a truck that broke down on site really blocked it, so a bill always takes it that it did, from its turn until its recorded finish. The trucks behind it wait for free, even if the site could have poured them. But one that was there when that turn came, and finished pouring before the broken truck left, counts as ahead of it.
 
 A cancellation is refused with the first that applies of `invoiced`, `cancelled`, `already_recorded`, `diverted_load`, `not_latest` and `too_late`. Until the invoice, recording, correcting or diverting a cancelled ticket gets `cancelled`.
@@ -84,16 +86,16 @@ A list gives 100 `items` at a time, and a `next` to pass as `?after=`. A request
 The numbers are those of the rules in NOTES.md. These are proved of the functions in src/rules, for every input:
 - **Batching (1, 2).** No new ticket, batched or diverted, takes what's poured and on the road past the order's quantity, though a correction may. What's refused stops counting against the order, and sending concrete back leaves what's still to batch as it was. An open order's next load isn't refused once the site would be ready for it, unless a correction holds it.
 - **Loads.** A load fits its truck, is due no sooner than its truck can arrive, and can be poured within its working life. Holding some back to avoid a small last load never takes an extra truck of that size. A site isn't taken to be ready before its start or a recorded finish, except that it never waits for the finish of a load that was refused whole as `late`, `wrong_mix`, `off_spec` or `short_load`. A new load, batched or diverted, is due no sooner than the site is ready, and the site is next ready just when that load should have been poured. How a record or a new start moves the times of several loads on the road is only tested.
-- **Diversions (3, 5).** A ticket's load is diverted at most once, and only to another order whose grade it can replace and that can pour it before its original expiry, after the loads that are already on their way there. The truck is timed from now or its recorded finish, whichever is later, and by the drive that the plant set or else by way of the plant. The rules refuse no open order that meets those conditions, unless a correction holds it or the load, and give it as much as it needs and can pour in time. Looking up the load's grade, the drive that was set and whether the truck has been reloaded, and finding and ranking the orders, are only tested.
+- **Diversions (3, 5).** A ticket's load is diverted at most once, and only to another order whose grade it can replace and that can pour it before its original expiry, after the loads that are already on their way there. The truck is timed from now or its recorded finish, whichever is later, and by the drive that the plant set or else by way of the plant. A load isn't offered or diverted if its truck has been reloaded, or while its ticket, or any earlier one that was found for it, is recorded as unsound or has an open correction. Otherwise the rules refuse no open order that meets those conditions, unless a correction holds it, and give it as much as it needs and can pour in time. Looking up the load's earlier tickets, its grade, the drive that was set and whether the truck has been reloaded, and finding and ranking the orders, are only tested.
 - **Small loads (4).** After an outcome that's the plant's fault, or a load that held back concrete which its truck and the site could have taken, no new ticket has a small-load fee until the order is fully batched again, or a cancellation takes back the load that left it short. Recording a fault of the plant's takes the fee off every later ticket that the order already has. So does accepting a correction that makes a load the plant's fault, or leaves it so with less poured. Nothing else takes a fee off, and nothing puts one back. Batching or diverting a load never makes a fee due.
 - **Bills (4, 5).** A bill charges for all that was poured, to the nearest cent, and for nothing that was diverted to another order. A load that the plant got wrong costs nothing more. Any other that's been recorded is charged in full, for its unused concrete, its fee if it has one, and each whole minute past the free ones from when its truck was there, due and had its turn.
 - **Turns (4).** A truck's turn is the time that the site should need to pour it at the ordered rate, and ends sooner if the truck leaves. A truck that broke down on site counts as poured, and keeps its turn until it has gone. A truck's turn comes after the turns of those that were poured and gone before it left, as long as they had all arrived by its turn. Only another's turn ever puts it back. A truck that came after a broken one, was there and due later than it, and left after it, is charged for no time before that one's finish. It isn't proved that a site which keeps up pays for no queue, and REVIEWS.md has two cases where it does pay.
 - **Records (6).** A ticket's load is never rewritten, apart from losing its fee, and what's diverted from it is set once. No change alters an order's prices, and an invoiced order never changes. Until then, any outcome that could have happened to a load on the road is accepted, and so are a new start, any quantity that covers what was poured, and the invoice of a complete order with no open correction.
 - **Corrections (8, 9).** A record changes only when one side accepts the other's open correction, and to just what that proposed. The correction keeps the record that it replaced. Proposing, rejecting or withdrawing one changes no record, quantity or fee. Accepting one moves the quantity as NOTES.md says, never above the last that was called, and adds no more to what's left to batch than the new record refuses. Until the invoice, the right side's answer to an open one is never refused. That an open correction matches its ticket is checked on every answer. Telling which side a caller is on, storing the history, and the bill with `if_corrected` are only tested.
 - **Cancellations (4, 10, 11).** A ticket can be cancelled just when NOTES.md says, and so never once it's recorded. A cancelled ticket stays cancelled, never gets a record, stops counting against its order, and has a line of zeros on the bill. The quantity and the other tickets don't change, so concrete that was sent back meanwhile may be left to batch again (the open question in NOTES.md). The order is left excused a fee just if it was when that ticket was issued, or the plant has since been blamed for an earlier load. If nothing else happens in between, batching a load and cancelling it leaves what's to batch, its fee and when the site is ready as they were. Which refusal comes first, freeing the truck, listing the order as open, and leaving other trucks' waiting as it would have been are only tested.
-- **Holds.** A load with an open correction isn't diverted, and its order isn't invoiced. An order takes no ticket while accepting one of the builder's open corrections would leave it less to batch.
+- **Holds.** An order isn't invoiced while one of its tickets has an open correction. An order takes no ticket while accepting one of the builder's open corrections would leave it less to batch.
 
-Outside src/rules, the one thing that's proved is that the route which diverts a load times the drive between those two orders' sites. So the proofs don't cover reading a request, loading and saving an order, or writing the reply.
+Outside src/rules, all that's proved is that the route which diverts a load gives the rules what it looked up for that ticket, and the drive between those two orders' sites. So the proofs don't cover reading a request, loading and saving an order, or writing the reply.
 
 `stet check` refuses a database write that doesn't go through one of the functions listed in src/main.stet, of which only `pours.save` updates orders or writes tickets. `stet test` refuses a statement that updates an order's price, a tariff, a mix's grade, a site's drive from the plant, or any of a correction but its answer.
 
@@ -101,6 +103,7 @@ The database checks at run time, on every write, that a new ticket doesn't overf
 
 The rest is only tested, on the real server and Postgres:
 - Generated days at the plant, with various trucks, rates, drives, prices, corrections and cancellations, are compared with a plain ledger. It works out each ticket's volume and times, and each charge on the bill, while the price list changes.
+- A load is sent on generated journeys from site to site, while its records are disputed and corrected.
 - Waiting is also checked on generated pours whose answer is known, with trucks that come early, late and out of order, break down, or are sent away from behind a broken one. Those pours have no truck that's refused at the gate, or sent away while a sound one is being poured.
 - Every route is tried as another builder and in each role (7). A builder gets the same replies whatever another has ordered, been sent or been billed, apart from what NOTES.md says that ids and diverted tickets give away. How long a reply takes isn't compared.
 - Callers act at once, on one copy of the server and on two.

@@ -6,7 +6,7 @@ import server/db { Tx }
 import ./access { Corrections, Dispatcher, Orders, User }
 import ./rules/order { Order }
 import ./rules/outcome { Outcome, Party, Reason, Visit }
-import ./rules/pour { Correction, CorrectionStatus, Leftover, Note, Pour, Progress }
+import ./rules/pour { Correction, CorrectionStatus, EarlierTicket, Note, Pour, Progress }
 import ./rules/refusal { Refusal }
 import ./rules/ticket { Load, Proposal, Source, Ticket }
 import ./rules/units { Volume }
@@ -260,14 +260,35 @@ pub fn is_on_the_road(edit tx: Tx, dispatcher: Dispatcher, truck_id: Int) -> Boo
     is not none
 }
 
-// Whether the truck has had a later ticket, so that the leftover is no longer in it. A cancelled
+// Whether the truck has had a later ticket, so that this one's load is no longer in it. A cancelled
 // one counts, since the drum may have been emptied for it.
-pub fn is_reloaded(edit tx: Tx, dispatcher: Dispatcher, leftover: Leftover) -> Bool {
+pub fn is_reloaded(edit tx: Tx, dispatcher: Dispatcher, truck_id: Int, ticket: Source) -> Bool {
   latest = tx.one<Source>("""
     select order_id, number from {dispatcher.user.tickets()}
-    where truck_id = {leftover.load.truck_id} order by trip desc limit 1
+    where truck_id = {truck_id} order by trip desc limit 1
     """)
-  latest != leftover.source
+  latest != ticket
+}
+
+// The tickets that the same concrete had before this one, on any builder's orders.
+pub fn earlier_tickets(edit tx: Tx, dispatcher: Dispatcher, ticket: Ticket) -> List<EarlierTicket> {
+  source = ticket.source else return []
+  user = dispatcher.user
+  tx.all<EarlierTicket>("""
+    with recursive earlier as (
+      select order_id, number, source_order_id, source_number, reason from {user.tickets()}
+      where order_id = {source.order_id} and number = {source.number}
+      union all
+      select ticket.order_id, ticket.number, ticket.source_order_id, ticket.source_number,
+        ticket.reason
+      from earlier join {user.tickets()}
+        on ticket.order_id = earlier.source_order_id and ticket.number = earlier.source_number)
+    select reason, exists (
+      select from {open_corrections(user)}
+      where correction.order_id = earlier.order_id and correction.ticket_number = earlier.number
+    ) as has_open_correction
+    from earlier
+    """)
 }
 
 // The orders that have concrete left to batch.

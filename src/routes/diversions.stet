@@ -6,8 +6,9 @@ import server/row
 import server/verbs { Verbs }
 import /src/access { Dispatcher }
 import /src/pours
-import /src/rules/pour { Leftover, Pour }
+import /src/rules/pour { History, Pour }
 import /src/rules/refusal { Refusal }
+import /src/rules/ticket { Source }
 import /src/rules/units { LoadSize }
 import ./mixes { Mix }
 import ./sites
@@ -18,18 +19,14 @@ pub fn add_routes(edit router: http.Router<Text>) {
   router.change("POST /orders/:id/tickets/:number/diversions", divert_load)
 }
 
-fn find_leftover(
-  edit tx: Tx,
-  dispatcher: Dispatcher,
-  from: Pour,
-  number: Int,
-  now: Moment,
-) -> Leftover {
-  load = from.tickets[from.position_of(number) catch reason { fail reason.error() }].load
-  grade = row.required(tx.find<Mix>(access.mixes(), load.mix_id)).grade
-  leftover = from.leftover(number, grade, now) catch reason { fail reason.error() }
-  if pours.is_reloaded(edit tx, dispatcher, leftover) { fail Refusal.truck_reloaded.error() }
-  leftover
+fn find_history(edit tx: Tx, dispatcher: Dispatcher, from: Pour, number: Int) -> History {
+  ticket = from.tickets[from.position_of(number) catch reason { fail reason.error() }]
+  source = Source { order_id: from.order.id, number }
+  History {
+    grade: row.required(tx.find<Mix>(access.mixes(), ticket.load.mix_id)).grade,
+    earlier: pours.earlier_tickets(edit tx, dispatcher, ticket),
+    is_reloaded: pours.is_reloaded(edit tx, dispatcher, ticket.load.truck_id, source),
+  }
 }
 
 data Candidate is Json {
@@ -45,7 +42,8 @@ data Candidates is Json { leftover: LoadSize, expires_at: Moment, orders: List<C
 // The order that would use the most comes first, and of those, the one that would pour it soonest.
 fn list_candidates(dispatcher: Dispatcher, edit tx: Tx, id: Int, number: Int) -> Candidates {
   from = pours.load(edit tx, dispatcher.user, id)
-  leftover = find_leftover(edit tx, dispatcher, from, number, Clock.now())
+  history = find_history(edit tx, dispatcher, from, number)
+  leftover = from.leftover(number, history, Clock.now()) catch reason { fail reason.error() }
 
   // The query only saves loading orders that couldn't take it. `could_take` decides.
   mix_ids = tx.all<Mix>("select * from {access.mixes()}")
@@ -89,14 +87,19 @@ fn divert_load(
     sites.travel_between(_, _, giver.order, taker.order) returned drive
   }
 
+  // The history that they're given is this ticket's.
+  claim before pour.divert(giver, given_number, _, history, _, _) {
+    find_history(_, _, giver, given_number) returned history
+  }
+
   from_before = pours.load(edit tx, dispatcher.user, id)
   to_before = pours.load(edit tx, dispatcher.user, destination.order_id)
   now = Clock.now()
-  grade = find_leftover(edit tx, dispatcher, from_before, number, now).grade
+  history = find_history(edit tx, dispatcher, from_before, number)
   travel = sites.travel_between(edit tx, dispatcher.staff, from_before.order, to_before.order)
 
   var from = copy from_before, to = copy to_before
-  pour.divert(edit from, number, edit to, grade, travel, now) catch reason { fail reason.error() }
+  pour.divert(edit from, number, edit to, history, travel, now) catch reason { fail reason.error() }
   pours.save(edit tx, dispatcher.user, from_before, from)
   pours.save(edit tx, dispatcher.user, to_before, to)
   Created(views.of_ticket(to, to.tickets.size))

@@ -268,6 +268,19 @@ test "a ticket stands when its concrete is condemned on the way" {
   })
 }
 
+test "a diversion that races an earlier ticket's correction finds it open or condemned" {
+  with_passed_on_load(builders => {
+    refuse(order_b)
+    _ = propose(builders[0].foreman, order_a, refusal("wrong_mix"))
+    (ticket, accepted) = simulate(
+      only: [],
+      () => tasks.all(() => divert(order_b, order_c), () => answer(plant(), order_a, "accepted")),
+    )
+    expect accepted.status() == 200
+    expect is_refused(ticket, "correction_open") or is_refused(ticket, "unsound_load")
+  })
+}
+
 // One of the tickets that a load has had, and what it's recorded or proposed as.
 data Leg { id: Int, number: Int, reason: Reason = :site_not_ready, proposed: Reason? = none }
 

@@ -1,5 +1,5 @@
 import ./outcome { Outcome, Reason, Visit }
-import ./samples { at, c30, never_came, new_pour, truck, visited }
+import ./samples { at, c30_load, never_came, new_pour, truck, visited }
 
 // Its one load is due at minute 30.
 fn one_load(quantity: Volume = 8) -> Pour {
@@ -30,7 +30,7 @@ test "what's diverted moves to the other builder's bill" {
   first.record(1, visited(1, :not_needed, 30, 40), at(40))
   expect bill(first).total == 800
 
-  pour.divert(edit first, 1, edit second, c30, 10m, at(40))
+  pour.divert(edit first, 1, edit second, c30_load, 10m, at(40))
   second.record(1, visited(3, none, 50, 60), at(60))
   expect bill(first).total == 500 and bill(second).total == 300
 }
@@ -131,7 +131,7 @@ test "a truck that's left standing at an idle site pays, even if a later one bre
 test "a load that's sent on still pays for its waiting, and for its fee" {
   var first = one_load(3), second = new_pour(3, id: 2)
   first.record(1, visited(0, :site_not_ready, 30, 70), at(70))
-  pour.divert(edit first, 1, edit second, c30, 10m, at(70))
+  pour.divert(edit first, 1, edit second, c30_load, 10m, at(70))
   expect bill(first).lines == [Line { ticket: 1, waiting_minutes: 10, small_load: 75, waiting: 15 }]
 }
 

@@ -4,6 +4,24 @@ part of pour
 // Concrete that's left in a truck, which can leave its site at `free_at`.
 pub data Leftover { source: Source, load: Load, grade: Grade, volume: LoadSize, free_at: Moment }
 
+// A ticket that a load had before it was diverted.
+pub data EarlierTicket is Row { reason: Reason?, has_open_correction: Bool }
+
+// What a ticket's own order doesn't know of its load.
+pub data History {
+  grade: Grade,                  // of its own mix, which may not be the order's
+  earlier: List<EarlierTicket>,  // back to the one that it was batched for
+  is_reloaded: Bool,             // whether its truck has had a later ticket
+}
+
+// Whether the load is still in its truck, and no earlier ticket disputes or condemns it.
+spec fn is_clean(history: History) -> Bool {
+  not history.is_reloaded and every ticket in history.earlier {
+    not ticket.has_open_correction
+      and ticket.reason is not some(:wrong_mix | :off_spec | :short_load | :breakdown)
+  }
+}
+
 // Whether this ticket's truck holds sound concrete that nobody has taken or disputes, at a place
 // that's known.
 spec fn has_leftover(pour: Pour, number: Int) -> Bool {
@@ -17,8 +35,7 @@ spec fn has_leftover(pour: Pour, number: Int) -> Bool {
       or (outcome.reason is some(:late) and outcome.visit is not none))
 }
 
-// `grade` is that of the load's own mix, which isn't this order's if the load was diverted here.
-pub fn Pour.leftover(self, number: Int, grade: Grade, now: Moment) -> Leftover {
+pub fn Pour.leftover(self, number: Int, history: History, now: Moment) -> Leftover {
   claim if succeeds {
     @tickets.get(number - 1) is some(ticket)
       and ticket.outcome is some(outcome)
@@ -26,7 +43,7 @@ pub fn Pour.leftover(self, number: Int, grade: Grade, now: Moment) -> Leftover {
       and ticket.diverted == 0
       and result.volume == ticket.load.volume - outcome.poured
       and result.load == ticket.load
-      and result.grade == grade
+      and result.grade == history.grade
       and result.source == Source { order_id: @order.id, number }
       // The truck leaves as soon as it can, but not before the site has finished with it.
       and result.free_at == max(
@@ -35,7 +52,7 @@ pub fn Pour.leftover(self, number: Int, grade: Grade, now: Moment) -> Leftover {
       )
   }
 
-  claim succeeds == has_leftover(self, number)
+  claim succeeds == (has_leftover(self, number) and is_clean(history))
 
   @check_not_invoiced()
   ticket = @tickets[@position_in_use(number)]
@@ -51,8 +68,12 @@ pub fn Pour.leftover(self, number: Int, grade: Grade, now: Moment) -> Leftover {
   if outcome.visit is none and reason is :late { fail Refusal.truck_not_seen }
   at_site = outcome.visit?.finished_at else ticket.load.expected_at
 
+  if history.is_reloaded { fail Refusal.truck_reloaded }
+  if history.earlier.any(earlier => earlier.has_open_correction) { fail Refusal.correction_open }
+  if history.earlier.any(earlier => earlier.reason?.is_sound == false) { fail Refusal.unsound_load }
+
   source = Source { order_id: @order.id, number }
-  Leftover { source, load: ticket.load, grade, volume, free_at: max(now, at_site) }
+  Leftover { source, load: ticket.load, grade: history.grade, volume, free_at: max(now, at_site) }
 }
 
 // As much of the leftover as this order needs and can pour in time, after a drive of `travel`.
@@ -116,11 +137,11 @@ spec fn offer(
   from: Pour,
   number: Int,
   to: Pour,
-  grade: Grade,
+  history: History,
   travel: Duration,
   now: Moment,
 ) -> Load? {
-  to.could_take(from.leftover(number, grade, now), travel) catch _ { return none }
+  to.could_take(from.leftover(number, history, now), travel) catch _ { return none }
 }
 
 // Moves the leftover of one order's ticket onto a new ticket of another's. A truck goes to one
@@ -129,7 +150,7 @@ pub fn divert(
   edit from: Pour,
   number: Int,
   edit to: Pour,
-  grade: Grade,
+  history: History,
   travel: Duration,
   now: Moment,
 ) {
@@ -143,15 +164,18 @@ pub fn divert(
       and new.load.expires_at == from.tickets[number - 1].load.expires_at
       and now + travel <= new.load.due_at
       and pouring_time(new.load.volume, to.order.rate) <= new.load.expires_at - new.load.due_at
-      and grade.can_replace(to.order.grade)
+      and history.grade.can_replace(to.order.grade)
       and not new.load.has_small_load_fee
   }
 
+  // None of the concrete's tickets disputes or condemns it.
+  claim if succeeds { has_leftover(old from, number) and is_clean(history) }
+
   // It's refused only if there's no leftover, or the other order could take none of it. Otherwise
   // the new ticket is just what that order was offered.
-  claim succeeds == (offer(old from, number, old to, grade, travel, now) is not none)
+  claim succeeds == (offer(old from, number, old to, history, travel, now) is not none)
   claim if succeeds and to.tickets.last() is some(new) {
-    some(new.load) == offer(old from, number, old to, grade, travel, now)
+    some(new.load) == offer(old from, number, old to, history, travel, now)
       and new.source == Source { order_id: from.order.id, number }
       and new.outcome is none
   }
@@ -172,7 +196,7 @@ pub fn divert(
     not to.is_fee_due() and to.progress.is_making_up == (to.remaining() > 0)
   }
 
-  leftover = from.leftover(number, grade, now)
+  leftover = from.leftover(number, history, now)
   load = to.could_take(leftover, travel)
   from.mark_diverted(number - 1, load.volume)
   to.add_ticket(Ticket { load, source: leftover.source }, is_short: true)

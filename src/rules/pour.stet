@@ -8,7 +8,7 @@ import sql { Row }
 import ./grade { Grade }
 import ./loads { next_size, pourable, pouring_time }
 import ./order { Order }
-import ./outcome { Outcome, Party, Visit }
+import ./outcome { Outcome, Party, Reason, Visit }
 import ./refusal { Refusal }
 import ./ticket { Load, Proposal, Source, Ticket }
 import ./units { CubicMetres, LoadSize, Rate, Volume }

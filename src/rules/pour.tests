@@ -231,7 +231,7 @@ test "a cancellation is refused for the first reason that applies" {
   var other = new_pour(8, id: 2), pour = new_pour(40, rate: 60)
   other.batch(truck, none, at(10))
   other.record(1, never_came(:not_needed), at(10))
-  divert(edit other, 1, edit pour, samples.c30, 0m, at(10))
+  divert(edit other, 1, edit pour, samples.c30_load, 0m, at(10))
   for _ in 0..3 { pour.batch(truck, none, at(10)) }
   pour.cancel(4, at(10))
   pour.batch(truck, none, at(10))
