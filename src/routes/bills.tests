@@ -10,6 +10,7 @@ import /src/helpers {
 }
 import /src/main
 import /src/rules/units { CubicMetres }
+import ./second_day { outcome, wait_until, with_ann }
 
 with scenarios
 with keys.Keys, KeyChecks = helpers.server_keys()
@@ -256,5 +257,71 @@ test "a site that's slow after a breakdown pays for its own delay" {
 test "the queue behind a truck that could have left is charged" {
   with_plant(() => {
     expect waiting_behind(2, "off_spec", "11:40") == ["0.00", "60.00", "60.00"]
+  })
+}
+
+// ## Trucks that stand by, are sent away or never come
+
+// Batches each load at the first of its times, and expects it to be due at the second.
+fn Builder.batched_order(self, quantity: CubicMetres, rate: Int, times: [(Str, Str)]) -> Int {
+  id = @order_at_nine(quantity, second_day.add_slow_mix(), rate)
+  for at, (batched_at, due_at) in times {
+    wait_until(batched_at)
+    expect batch(id, truck: at + 1).text_at("due_at") == "2027-03-02T{due_at}:00.000Z"
+  }
+
+  id
+}
+
+fn Builder.visited(self, id: Int, number: Int, reason: Str?, from: Str, until: Str) {
+  body = outcome(if reason is none { 8 } else { 0 }, reason, from, until)
+  expect @record(id, number, body).status() == 200
+}
+
+// Invoices what was poured, and returns each ticket's minutes of waiting, and the total.
+fn Builder.settle(self, id: Int, quantity: CubicMetres) -> (List<Int>, Text) {
+  _ = @call_final(id, quantity)
+  invoice = second_day.invoice(id)
+  minutes =
+    List.filled_by(invoice.int_at("lines.size"), at => invoice.int_at("lines.{at}.waiting_minutes"))
+  (minutes, invoice.json_at("total"))
+}
+
+// Ticket 3 comes early, and is poured just when it's due. Ticket 2 comes late, and is poured next.
+fn Builder.order_with_early_truck(self, last_finish: Str = "11:00") -> Int {
+  id = @batched_order(24, 16, [("08:49", "09:00"), ("09:19", "09:30"), ("09:20", "10:00")])
+  @visited(id, 3, none, "09:30", "10:30")
+  @visited(id, 2, none, "10:05", last_finish)
+  id
+}
+
+test "a load that's refused at the gate leaves the others' waiting as if it had never come" {
+  with_ann(ann => {
+    (last_finish, minutes, total) = each(("11:00", 0, "1600.00"), ("11:10", 10, "1615.00"))
+    id = ann.order_with_early_truck(last_finish)
+    ann.visited(id, 1, each("late", "wrong_mix", "off_spec", "short_load"), "09:30", "10:31")
+    expect ann.settle(id, 16) == ([0, minutes, 0], total)
+  })
+}
+
+test "a load that never came doesn't change another truck's waiting" {
+  with_ann(ann => {
+    id = ann.order_at_nine(24, second_day.add_slow_mix())
+    wait_until("09:10")
+    extra = each("none", "broken", "on the road")
+    if extra != "none" { _ = batch(id, truck: 3) }
+    if extra == "broken" { _ = ann.record(id, 1, `{"poured":0,"reason":"breakdown"}`) }
+
+    for at, start in ["10:05", "09:30"] {
+      body = json.object().put("starts_at", second_day.at(start)).finish()
+      expect ann.foreman.put("/orders/{id}/start", body).status() == 200
+      _ = batch(id, truck: at + 1)
+    }
+
+    first = if extra == "none" { 1 } else { 2 }
+    (from, until) = if extra == "on the road" { ("10:30", "11:10") } else { ("10:00", "10:40") }
+    ann.visited(id, first, "breakdown", "09:15", until)
+    ann.visited(id, first + 1, none, from, until)
+    expect ann.total(id) == "815.00"
   })
 }
