@@ -291,3 +291,62 @@ test "a cancelled ticket has no place in the queue" {
   order.record(last, visited(8, none, 60, 100), at(100))
   expect bill(order).total == 800 + 15
 }
+
+// ## Pours with any records
+
+// Times are in quarters of an hour, so that they often tie.
+type Quarter = Int where 0 <= it <= 8
+type Portion = nothing | half
+
+// A truck that `is_seen` comes at a time of its own, however that fits with the others.
+data Trip {
+  starts: Quarter,
+  is_recorded: Bool,
+  left: (Reason, Portion)?,
+  is_seen: Bool,
+  arrives: Quarter,
+  stays: Quarter,
+}
+
+type Trips = List<Trip> where it.size <= 6
+
+fn Trip.outcome(self) -> Outcome {
+  (from, until) = (15 * @arrives, 15 * (@arrives + @stays))
+  (reason, portion) = @left else return visited(8, none, from, until)
+  if portion is :half { return visited(4, reason, from, until) }
+  if @is_seen { visited(0, reason, from, until) } else { never_came(reason) }
+}
+
+fn Trip.ticket(self) -> Ticket {
+  var order = new_pour(8)
+  order.reschedule(at(15 * @starts))
+  order.batch(truck, none, at(15 * @starts - 20))
+  Ticket { ..order.tickets[0], outcome: if @is_recorded { @outcome() } else { none } }
+}
+
+fn minutes_charged(tickets: [Ticket]) -> List<Int> {
+  order = new_pour(100, free_minutes: 0)
+  bill(Pour(order.order, order.progress, tickets)).lines.map(line => line.waiting_minutes)
+}
+
+test "a load that hasn't come, or was refused at the gate, changes no other's waiting" (
+  trips: Trips,
+  extra: Trip,
+  place: u8,
+) {
+  tickets = trips.map(trip => trip.ticket())
+  outcome: Outcome? = match each(0..3) {
+    0 => none
+    1 => never_came(each(:not_needed, :late, :breakdown))
+    else => {
+      reason: Reason = each(:late, :wrong_mix, :off_spec, :short_load)
+      visited(0, reason, 15 * extra.arrives, 15 * (extra.arrives + extra.stays))
+    }
+  }
+
+  index = Int(place) % (tickets.size + 1)
+  var with_it = copy tickets, expected = minutes_charged(tickets)
+  with_it.insert(index, Ticket { ..extra.ticket(), outcome })
+  expected.insert(index, 0)
+  expect minutes_charged(with_it) == expected
+}
