@@ -15,6 +15,7 @@
 9. **Until it's accepted, a correction changes no record, quantity or charge.**
 10. **A cancelled ticket is never billed, and never comes back into use.**
 11. **A load that has been recorded is never cancelled.**
+12. **A load that hasn't come has no place in my site's queue.** Nor has one that I refused whole as `late`, `wrong_mix`, `off_spec` or `short_load`.
 
 ## Other rules
 Loads

@@ -192,6 +192,8 @@ fn Trip.sent_back(self) -> Int {
   if @why is some(:not_needed) { @volume - (@poured else 0) } else { 0 }
 }
 
+fn Trip.is_refused_at_gate(self) -> Bool { @poured == 0 and @why is some(:late | :off_spec) }
+
 fn Trip.blames_plant(self) -> Bool { @why is some(:late | :off_spec | :breakdown) }
 
 // The ledger as it would be with this trip's open correction accepted, if it has one.
@@ -252,7 +254,7 @@ fn Ledger.pourable(self, limit: Int, time: Duration) -> Int {
 
 // The site pours the loads that are on the road in ticket order, and gives up on one that expires.
 fn Ledger.ready_at(self) -> Moment {
-  took_time = @trips.filter(trip => trip.poured != 0 or trip.why is not some(:late | :off_spec))
+  took_time = @trips.filter(trip => not trip.is_refused_at_gate())
   var ready_at = took_time.filter_map(trip => trip.finished_at).max() else @starts_at
   ready_at = max(ready_at, @starts_at)
   for trip in @trips {
@@ -303,6 +305,7 @@ fn Ledger.done_at(self, caller: Caller, turn: Moment) -> Moment {
 fn Ledger.minutes_waited(self) -> List<Int> {
   var queue = List<Caller>()
   for index, trip in @trips {
+    if trip.is_refused_at_gate() { continue }
     arrived_at = trip.arrived_at else continue
     finished_at = trip.finished_at else continue
     waits_from = max(arrived_at, trip.due_at)

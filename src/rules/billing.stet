@@ -24,11 +24,10 @@ pub Bill is Json { is_saved = true }
 // Has a line for each ticket. One that's on the road costs nothing yet, and a cancelled one never
 // will.
 pub fn bill(pour: Pour) -> Bill {
-  spec stays = pour.tickets.map(ticket => stay_of(ticket, pour.order.rate))
   claim result.lines.size == pour.tickets.size
   claim every at, line in result.lines { is_fair(line, pour.tickets[at], pour.order) }
   claim every at, line in result.lines {
-    line.ticket == at + 1 and is_in_full(line, pour.tickets[at], pour.order, queue.turns(stays)[at])
+    line.ticket == at + 1 and is_in_full(line, pour.tickets[at], pour.order, turns_of(pour)[at])
   }
 
   // The time that a truck spent behind a broken one is never charged.
@@ -48,7 +47,7 @@ pub fn bill(pour: Pour) -> Bill {
   claim result.price == pour.order.price
   claim result.total == result.lines.sum(line => line.concrete + line.small_load + line.waiting)
 
-  turns = queue.turns(pour.tickets.map(ticket => stay_of(ticket, pour.order.rate)))
+  turns = turns_of(pour)
   var lines = List<Line>()
   for at, ticket in pour.tickets { lines.push(line_for(pour.order, at + 1, ticket, turns[at])) }
 
@@ -140,28 +139,58 @@ fn cost(volume: Volume, price: Price) -> Money {
   Money.units((volume.units * price.units + 50) / 100)
 }
 
-// A truck holds nobody up if it hasn't been seen at the site, or poured nothing and could leave.
-fn stay_of(ticket: Ticket, rate: Rate) -> Stay {
-  claim if ticket.outcome is some(outcome) and outcome.visit is some(visit) {
-    result.arrived_at == visit.arrived_at
-      and result.waits_from == max(visit.arrived_at, ticket.load.due_at)
-      and result.finished_at == visit.finished_at
-      and result.pouring
-        == if outcome.poured == 0 { 0s } else { pouring_time(outcome.poured, rate) }
-      and result.is_broken == (outcome.reason is some(:breakdown))
-  } else {
-    result.pouring == 0s and not result.is_broken and result.finished_at == result.waits_from
+// When each ticket's turn comes. One that has no place in the queue waits for nobody.
+fn turns_of(pour: Pour) -> List<Moment> {
+  spec queued = queue.turns(pour.tickets.filter_map(ticket => stay_of(ticket, pour.order.rate)))
+  claim result.size == pour.tickets.size
+  claim every at, ticket in pour.tickets {
+    if is_in_queue(ticket) {
+      result[at] == queued[pour.tickets[..at].count(earlier => is_in_queue(earlier))]
+    }
   }
 
-  // A cancelled ticket is put before any truck came, where it can't change whose turn is next.
-  due_at = if ticket.is_cancelled { Moment.epoch() } else { ticket.load.due_at }
-  visit = ticket.outcome?.visit
-    else return Stay { arrived_at: due_at, waits_from: due_at, finished_at: due_at, pouring: 0s }
+  given = queue.turns(pour.tickets.filter_map(ticket => stay_of(ticket, pour.order.rate)))
+  var turns = List<Moment>(), place = 0
+  for ticket in pour.tickets {
+    if stay_of(ticket, pour.order.rate) is none {
+      turns.push(ticket.load.due_at)
+    } else {
+      turns.push(given[place])
+      place += 1
+    }
+  }
+
+  turns
+}
+
+// A load has no place in the queue unless it came, and wasn't refused at the gate.
+spec fn is_in_queue(ticket: Ticket) -> Bool {
+  ticket.outcome is some(outcome)
+    and outcome.visit is not none
+    and (outcome.poured > 0
+      or outcome.reason is not some(:late | :wrong_mix | :off_spec | :short_load))
+}
+
+fn stay_of(ticket: Ticket, rate: Rate) -> Stay? {
+  claim (result is not none) == is_in_queue(ticket)
+  claim if result is some(stay)
+      and ticket.outcome is some(outcome)
+      and outcome.visit is some(visit) {
+    stay.arrived_at == visit.arrived_at
+      and stay.waits_from == max(visit.arrived_at, ticket.load.due_at)
+      and stay.finished_at == visit.finished_at
+      and stay.pouring == if outcome.poured == 0 { 0s } else { pouring_time(outcome.poured, rate) }
+      and stay.is_broken == (outcome.reason is some(:breakdown))
+  }
+
+  outcome = try ticket.outcome
+  visit = try outcome.visit
+  if outcome.is_refused_at_gate() { return none }
   Stay {
     arrived_at: visit.arrived_at,
-    waits_from: max(visit.arrived_at, due_at),
+    waits_from: max(visit.arrived_at, ticket.load.due_at),
     finished_at: visit.finished_at,
-    pouring: LoadSize.of(ticket.poured()).map(poured => pouring_time(poured, rate)) else 0s,
-    is_broken: ticket.outcome?.reason is some(:breakdown),
+    pouring: LoadSize.of(outcome.poured).map(poured => pouring_time(poured, rate)) else 0s,
+    is_broken: outcome.reason is some(:breakdown),
   }
 }
