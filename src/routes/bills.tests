@@ -304,6 +304,15 @@ test "a load that's refused at the gate leaves the others' waiting as if it had 
   })
 }
 
+test "a broken truck that stands by doesn't make the site pay for the others" {
+  with_ann(ann => {
+    id = ann.order_with_early_truck()
+    expect ann.total(id) == "1600.00"
+    ann.visited(id, 1, "breakdown", "09:40", "11:05")
+    expect ann.settle(id, 16) == ([0, 0, 0], "1600.00")
+  })
+}
+
 test "a load that never came doesn't change another truck's waiting" {
   with_ann(ann => {
     id = ann.order_at_nine(24, second_day.add_slow_mix())
