@@ -186,27 +186,29 @@ fn leave(
   order.record(index + 1, Outcome { poured, reason, visit }, until)
 }
 
-// Plays a day at a site that never stands idle while a truck is there and due. Returns the order,
-// and the minutes that each truck spent being poured once it was due.
+// Plays a day at a site that never stands idle while a sound truck is there and due. Returns the
+// order, and the minutes that each truck spent being poured once it was due.
 fn keep_up(deliveries: [Delivery], fates: [Fate], starts_early: Bool) -> (Pour, List<Int>) {
   var order = batched(deliveries)
   dues = order.tickets.map(ticket => ticket.load.due_at)
   arrivals = List.filled_by(dues.size, index => dues[index] + 1m * deliveries[index].minutes_late)
+  start_times = List.filled_by(dues.size, index => if starts_early {
+    arrivals[index]
+  } else {
+    max(arrivals[index], dues[index])
+  })
+
   var left = List<Int>(), minutes = List.filled(dues.size, 0), now = at(0)
 
-  // A truck may be started before it's due from this time on. A broken one that's due counts too.
-  var early_from = if starts_early { at(-60) } else { at(1440) }
   for index, fate in fates {
     if fate is :breaks_in_queue(standing) {
-      early_from = min(early_from, max(arrivals[index], dues[index]))
       leave(edit order, index, 0, :breakdown, arrivals[index], arrivals[index] + 1m * standing)
     } else {
       left.push(index)
     }
   }
 
-  while left.map(index => max(arrivals[index], min(dues[index], early_from))).min()
-      is some(soonest) {
+  while left.map(index => start_times[index]).min() is some(soonest) {
     starts_at = max(now, soonest)
     next = left
         .filter(index => arrivals[index] <= starts_at)
