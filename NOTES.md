@@ -7,7 +7,7 @@
 1. **My remainder is never batched twice.** Loads on the road count against my order, and no new ticket takes it past my quantity.
 2. **I get all that I ordered.** What's refused or lost is batched again, and what I send back as not needed isn't.
 3. **I'm never sent someone else's load unless it suits my mix,** and can reach me and be poured within its working life. Concrete that any of its tickets records as unsound, or has in dispute, isn't diverted.
-4. **I never pay for the plant's mistakes.** A shortfall that the plant caused brings no small-load fee, however late I record it, and of a load that it got wrong, I pay only for what I poured. If my site keeps to its rate, I never pay for the queue behind a broken truck.
+4. **I never pay for the plant's mistakes.** A shortfall that the plant caused brings no small-load fee, however late I record it, and of a load that it got wrong, I pay only for what I poured. If my site keeps to its rate, and never stands idle with a sound truck due, I pay for no queue, whatever trucks stand by or are sent away. README.md gives the limit on trucks that pour ahead of a broken one.
 5. **No concrete is sold twice.** What's diverted comes off the first builder's bill, and goes to one order only.
 6. **My bill doesn't change behind my back.** An order keeps the prices that it was placed at, and an invoice is final.
 7. **No other builder sees or changes my orders.**
@@ -70,6 +70,7 @@ Bills
 - Fees are settled as loads are batched, recorded and corrected, and a later change of these rules doesn't go back over them. Waiting is worked out afresh until the invoice.
 - Waiting is the whole minutes on site past the free ones, pouring included. They count from when the truck has arrived, is due, and would have had its turn at the ordered rate.
 - A turn goes to the truck that has been there and due for longest, unless the one that the site really poured next was there by then.
+- A truck's turn may come before it's due, but only if a sound one is waiting to be poured. A broken truck that's due doesn't bring it forward.
 - The builder pays for a queue that the records don't explain. If a due truck stands at an idle site, even for a minute, until a later one comes and is poured first, all of its wait is charged.
 - A `breakdown` with a visit takes its turn like a truck that was poured, even if it poured nothing, and keeps it until its recorded finish. A truck that poured nothing waits behind it, even if it leaves first. A broken truck that comes and goes during another's turn, pouring nothing, doesn't cost that one its turn.
 - Each load's concrete is rounded to the cent, half up. There's one currency, and no tax.

@@ -334,6 +334,15 @@ fn Ledger.minutes_waited(self) -> List<Int> {
       if was_next and (first.finished_at < longest.finished_at or blocks) { next = first }
     }
 
+    // The site may stand idle beside a broken truck, until that one or a sound one is due.
+    if longest.is_broken {
+      sound_dues = pumped.filter(caller => not caller.is_broken).map(caller => caller.waits_from)
+      if (sound_dues + [next.waits_from, next.finished_at]).min() is some(due) and turn < due {
+        site_free_at = due
+        continue
+      }
+    }
+
     charged_from = max(turn, next.waits_from) + 1m * @terms.free_minutes
     while charged_from + 1m * (minutes[next.index] + 1) <= next.finished_at {
       minutes[next.index] += 1

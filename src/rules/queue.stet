@@ -19,6 +19,8 @@ fn Stay.is_poured(self) -> Bool {
   @pouring > 0s or @is_broken
 }
 
+fn Stay.is_sound_pour(self) -> Bool { @pouring > 0s and not @is_broken }
+
 fn Stay.turn_ends_at(self, turn: Moment) -> Moment {
   if @is_broken { @finished_at } else { min(turn + @pouring, @finished_at) }
 }
@@ -146,6 +148,14 @@ pub fn turns(stays: [Stay]) -> List<Moment> {
     goes_ahead = stays[poured_next].finished_at < stays[longest].finished_at
       or (stays[poured_next].is_broken and not stays[longest].is_poured())
     at = if goes_ahead { poured_next } else { longest }
+
+    // A broken truck that stands by is no reason to start an early one.
+    wanted_at = latest_start(stays, by_wait[waited..], has_turn, at)
+    if stays[longest].is_broken and turn < wanted_at {
+      free_at = wanted_at
+      continue
+    }
+
     given[at] = turn
     has_turn[at] = true
     free_at = max(free_at, stays[at].turn_ends_at(turn))
@@ -164,6 +174,14 @@ fn next_poured(stays: [Stay], by_finish: [Int], has_turn: [Bool], turn: Moment) 
   ends_at = stays[next].turn_ends_at(turn)
   is_first = by_finish[..place].all(at => has_turn[at] or stays[at].finished_at <= ends_at)
   if is_first and stays[next].arrived_at <= turn { next } else { none }
+}
+
+// The site needn't start on a truck until it's due, or a sound one is waiting to be poured.
+fn latest_start(stays: [Stay], by_wait: [Int], has_turn: [Bool], at: Int) -> Moment {
+  own = min(stays[at].waits_from, stays[at].finished_at)
+  other = by_wait.first_where(other => not has_turn[other] and stays[other].is_sound_pour())
+    else return own
+  min(own, stays[other].waits_from)
 }
 
 // When a truck with this turn should have made way for the next. A broken one can't until it goes.
