@@ -313,6 +313,36 @@ test "a broken truck that stands by doesn't make the site pay for the others" {
   })
 }
 
+test "a truck that's sent away doesn't make the site pay for the others" {
+  with_ann(ann => {
+    id = ann.order_with_early_truck()
+    ann.visited(id, 1, "not_needed", "09:40", each("09:45", "10:29", "10:31"))
+    expect ann.settle(id, 16) == ([0, 0, 0], "2400.00")
+  })
+}
+
+fn Builder.slow_order(self) -> Int {
+  @batched_order(16, 8, [("08:49", "09:00"), ("09:05", "10:00")])
+}
+
+test "a truck that's sent away waits behind the one being poured, whichever leaves first" {
+  with_ann(ann => {
+    id = ann.slow_order()
+    ann.visited(id, 2, none, "09:15", "10:15")
+    ann.visited(id, 1, each("not_needed", "site_not_ready"), "09:20", each("10:10", "10:16"))
+    expect ann.settle(id, 8) == ([0, 0], "1600.00")
+  })
+}
+
+test "a truck that's sent away from an idle site is charged" {
+  with_ann(ann => {
+    id = ann.slow_order()
+    ann.visited(id, 1, "site_not_ready", "09:00", "10:00")
+    ann.visited(id, 2, none, "10:05", "10:35")
+    expect ann.settle(id, 8) == ([30, 0], "1645.00")
+  })
+}
+
 test "a load that never came doesn't change another truck's waiting" {
   with_ann(ann => {
     id = ann.order_at_nine(24, second_day.add_slow_mix())

@@ -97,6 +97,14 @@ test "a truck that's left standing at an idle site pays, even if a later one is 
   expect bill(order).lines.map(line => line.waiting_minutes) == [60, 0]
 }
 
+test "an early truck that stands at an idle site too excuses only its pouring time" {
+  var order = two_loads()
+  until = each(119, 121)
+  order.record(1, visited(0, :site_not_ready, 30, until), at(121))
+  order.record(2, visited(8, none, 25, 120), at(121))
+  expect bill(order).lines.map(line => line.waiting_minutes) == [until - 90, 30]
+}
+
 test "a broken truck that was taken out of turn excuses the one that had waited longer" {
   var order = two_loads()
   order.record(1, each(visited(8, none, 50, 160), visited(0, :not_needed, 50, 110)), at(160))
