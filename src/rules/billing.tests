@@ -175,12 +175,14 @@ fn pour_load(edit order: Pour, index: Int, arrived_at: Moment, starts_at: Moment
 type Standing = Int where 1 <= it <= 120
 
 // A broken truck stands for some minutes. One that gives up is sent away if it's behind one of
-// those at the pump, and is otherwise poured.
+// those at the pump, and is otherwise poured. One that's `sent_away` leaves up to some minutes
+// before any truck that it's behind.
 type Fate =
   | poured
   | breaks_at_pump(Standing, has_poured: Bool)
   | breaks_in_queue(Standing)
   | gives_up
+  | sent_away(Standing)
 
 fn leave(
   edit order: Pour,
@@ -235,6 +237,13 @@ fn keep_up(deliveries: [Delivery], fates: [Fate], starts_early: Bool) -> (Pour, 
       minutes[next] = max((now - max(starts_at, dues[next])) / 1m, 0)
     }
 
+    for index in left {
+      if fates[index] is :sent_away(sooner) and index != next and arrivals[index] <= now {
+        until = max(arrivals[index], now - 1m * (sooner - 1))
+        leave(edit order, index, 0, :site_not_ready, arrivals[index], until)
+      }
+    }
+
     left.retain(index => order.tickets[index].outcome is none)
   }
 
@@ -251,7 +260,7 @@ test "a site that keeps up pays for no queue, however the trucks come and whiche
 
 type TroubledDay = List<(Delivery, Fate)> where it.size <= 6
 
-test "a site that keeps up pays for no queue, wherever trucks break down" (
+test "a site that keeps up pays for no queue, wherever trucks break down or are sent away" (
   day: TroubledDay,
   starts_early: Bool,
 ) {
@@ -359,4 +368,17 @@ test "a load that hasn't come, or was refused at the gate, changes no other's wa
   with_it.insert(index, Ticket { ..extra.ticket(), outcome })
   expected.insert(index, 0)
   expect minutes_charged(with_it) == expected
+}
+
+test "a truck that's sent away is never charged less for being kept longer" (
+  trips: Trips,
+  extra: Trip,
+  longer: Quarter,
+) {
+  minutes = [extra.stays, extra.stays + longer].map(stays => {
+    outcome = visited(0, :not_needed, 15 * extra.arrives, 15 * (extra.arrives + stays))
+    minutes_charged([Ticket { ..extra.ticket(), outcome }] + trips.map(trip => trip.ticket()))[0]
+  })
+
+  expect minutes[0] <= minutes[1] <= minutes[0] + 15 * longer
 }
