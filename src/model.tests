@@ -321,7 +321,7 @@ fn Ledger.minutes_waited(self) -> List<Int> {
 
   var minutes = List.filled(@trips.size, 0), site_free_at = Moment.epoch()
   while queue.min_by(caller => caller.waits_from) is some(longest) {
-    turn = max(site_free_at, longest.waits_from)
+    var turn = max(site_free_at, longest.waits_from)
     pumped = queue.filter(caller => caller.takes_pump()).sorted_by(caller => caller.finished_at)
 
     // The first of those that's there may go ahead, if any before it only broke down in its queue.
@@ -330,16 +330,26 @@ fn Ledger.minutes_waited(self) -> List<Int> {
       first = pumped[place]
       done_at = @done_at(first, turn)
       was_next = pumped[..place].all(other => other.poured == 0 and other.finished_at <= done_at)
-      blocks = first.is_broken and not longest.takes_pump()
-      if was_next and (first.finished_at < longest.finished_at or blocks) { next = first }
+      if was_next and (first.finished_at < longest.finished_at or not longest.takes_pump()) {
+        next = first
+      }
     }
 
-    // The site may stand idle beside a broken truck, until that one or a sound one is due.
-    if longest.is_broken {
-      sound_dues = pumped.filter(caller => not caller.is_broken).map(caller => caller.waits_from)
-      if (sound_dues + [next.waits_from, next.finished_at]).min() is some(due) and turn < due {
-        site_free_at = due
-        continue
+    // The site may leave that one until it's due, or a sound one is.
+    sound_dues = pumped.filter(caller => not caller.is_broken).map(caller => caller.waits_from)
+    due_at = (sound_dues + [next.waits_from, next.finished_at]).min() else turn
+    is_early = turn < due_at
+    if is_early and longest.is_broken {
+      site_free_at = due_at
+      continue
+    }
+
+    // A truck that's sent away meanwhile is let off the time that those ahead of it should take.
+    if is_early and not longest.takes_pump() and @done_at(next, turn) < next.finished_at {
+      next = longest
+      for caller in pumped {
+        if caller.arrived_at > turn and caller.poured > 0 { break }
+        if caller.arrived_at <= turn { turn = max(turn, @done_at(caller, turn)) }
       }
     }
 

@@ -21,6 +21,12 @@ fn Stay.is_poured(self) -> Bool {
 
 fn Stay.is_sound_pour(self) -> Bool { @pouring > 0s and not @is_broken }
 
+// A site that kept to its rate would have been pouring it by then. A broken truck may have been at
+// the pump at any time.
+fn Stay.begun_by(self) -> Moment {
+  if @is_broken { @arrived_at } else { max(@arrived_at, @finished_at - @pouring) }
+}
+
 fn Stay.turn_ends_at(self, turn: Moment) -> Moment {
   if @is_broken { @finished_at } else { min(turn + @pouring, @finished_at) }
 }
@@ -144,15 +150,21 @@ pub fn turns(stays: [Stay]) -> List<Moment> {
     turn = max(free_at, stays[longest].waits_from)
     poured_next = next_poured(stays, by_finish[finished..], has_turn, turn) else longest
 
-    // A truck that poured nothing may have been sent away from behind a broken one.
-    goes_ahead = stays[poured_next].finished_at < stays[longest].finished_at
-      or (stays[poured_next].is_broken and not stays[longest].is_poured())
+    goes_ahead =
+      stays[poured_next].finished_at < stays[longest].finished_at or not stays[longest].is_poured()
     at = if goes_ahead { poured_next } else { longest }
 
     // A broken truck that stands by is no reason to start an early one.
     wanted_at = latest_start(stays, by_wait[waited..], has_turn, at)
     if stays[longest].is_broken and turn < wanted_at {
       free_at = wanted_at
+      continue
+    }
+
+    // Nor is one that's sent away. It's let off the early one's time, but not the idle time too.
+    if not stays[longest].is_poured() and turn < min(wanted_at, stays[at].begun_by()) {
+      given[longest] = after_pouring(stays, by_finish[finished..], has_turn, turn, longest)
+      has_turn[longest] = true
       continue
     }
 
@@ -182,6 +194,23 @@ fn latest_start(stays: [Stay], by_wait: [Int], has_turn: [Bool], at: Int) -> Mom
   other = by_wait.first_where(other => not has_turn[other] and stays[other].is_sound_pour())
     else return own
   min(own, stays[other].waits_from)
+}
+
+// When the site would get to a truck, if from `turn` it took the others in the order that it really
+// did, for as long as the next was there.
+fn after_pouring(stays: [Stay], by_finish: [Int], has_turn: [Bool], turn: Moment, at: Int) -> Moment {
+  var free_at = turn
+  for other in by_finish {
+    if free_at >= stays[at].finished_at { break }
+    if has_turn[other] { continue }
+    if stays[other].arrived_at <= free_at {
+      free_at = max(free_at, stays[other].turn_ends_at(free_at))
+    } else if stays[other].pouring > 0s {
+      break
+    }
+  }
+
+  free_at
 }
 
 // When a truck with this turn should have made way for the next. A broken one can't until it goes.
