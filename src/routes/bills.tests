@@ -313,6 +313,14 @@ test "a broken truck that stands by doesn't make the site pay for the others" {
   })
 }
 
+test "a part-poured load that stands by doesn't make the site pay for the others" {
+  with_ann(ann => {
+    id = ann.order_with_early_truck()
+    expect ann.record(id, 1, outcome(2, "off_spec", "09:30", "10:31")).status() == 200
+    expect ann.settle(id, 18) == ([0, 0, 0], "1800.00")
+  })
+}
+
 test "a truck that's sent away doesn't make the site pay for the others" {
   with_ann(ann => {
     id = ann.order_with_early_truck()

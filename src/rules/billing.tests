@@ -105,6 +105,14 @@ test "an early truck that stands at an idle site too excuses only its pouring ti
   expect bill(order).lines.map(line => line.waiting_minutes) == [until - 90, 30]
 }
 
+test "a load that's refused part way, and then stands by, doesn't make the site pay" {
+  var order = two_loads()
+  order.record(1, visited(4, each(:late, :wrong_mix, :off_spec, :short_load), 60, 150), at(150))
+  (finished, minutes) = each((105, 0), (115, 10))
+  order.record(2, visited(8, none, 60, finished), at(150))
+  expect bill(order).lines.map(line => line.waiting_minutes) == [0, minutes]
+}
+
 test "a broken truck that was taken out of turn excuses the one that had waited longer" {
   var order = two_loads()
   order.record(1, each(visited(8, none, 50, 160), visited(0, :not_needed, 50, 110)), at(160))
