@@ -184,13 +184,14 @@ type Standing = Int where 1 <= it <= 120
 
 // A broken truck stands for some minutes. One that gives up is sent away if it's behind one of
 // those at the pump, and is otherwise poured. One that's `sent_away` leaves up to some minutes
-// before any truck that it's behind.
+// before any truck that it's behind. One that's `found_wrong` is half poured, and stands by.
 type Fate =
   | poured
   | breaks_at_pump(Standing, has_poured: Bool)
   | breaks_in_queue(Standing)
   | gives_up
   | sent_away(Standing)
+  | found_wrong(Standing)
 
 fn leave(
   edit order: Pour,
@@ -218,6 +219,7 @@ fn keep_up(deliveries: [Delivery], fates: [Fate], starts_early: Bool) -> (Pour, 
 
   var left = List<Int>(), minutes = List.filled(dues.size, 0), now = at(0)
 
+  var stands_until = at(-1440)  // Two wrong loads are never on site at once (README.md).
   for index, fate in fates {
     if fate is :breaks_in_queue(standing) {
       leave(edit order, index, 0, :breakdown, arrivals[index], arrivals[index] + 1m * standing)
@@ -240,6 +242,11 @@ fn keep_up(deliveries: [Delivery], fates: [Fate], starts_early: Bool) -> (Pour, 
           leave(edit order, index, 0, :not_needed, arrivals[index], max(arrivals[index], now - 1s))
         }
       }
+    } else if fates[next] is :found_wrong(standing) and stands_until <= arrivals[next] {
+      half = Volume.units(deliveries[next].volume * 50)
+      now = starts_at + 1h * half.units / 1600
+      stands_until = now + 1m * (standing - 1)
+      leave(edit order, next, half, :off_spec, arrivals[next], stands_until)
     } else {
       now = pour_load(edit order, next, arrivals[next], starts_at)
       minutes[next] = max((now - max(starts_at, dues[next])) / 1m, 0)
@@ -268,7 +275,7 @@ test "a site that keeps up pays for no queue, however the trucks come and whiche
 
 type TroubledDay = List<(Delivery, Fate)> where it.size <= 6
 
-test "a site that keeps up pays for no queue, wherever trucks break down or are sent away" (
+test "a site that keeps up pays for no queue, whatever trucks break down, stand by or are sent away" (
   day: TroubledDay,
   starts_early: Bool,
 ) {
@@ -276,8 +283,8 @@ test "a site that keeps up pays for no queue, wherever trucks break down or are 
   (order, minutes) = keep_up(day.map(pair => pair.0), fates, starts_early)
   charged = bill(order).lines.map(line => line.waiting_minutes)
 
-  // One that broke down in the queue is taken to have blocked the site, which may excuse more.
-  if fates.any(fate => fate is :breaks_in_queue(_)) {
+  // One that stands by may be taken to have had the site's time, which excuses more.
+  if fates.any(fate => fate is :breaks_in_queue(_) | :found_wrong(_)) {
     for index, most in minutes { expect charged[index] <= most }
   } else {
     expect charged == minutes
