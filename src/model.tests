@@ -291,6 +291,8 @@ data Caller {
   finished_at: Moment,
   poured: Int,
   is_broken: Bool,
+  is_sound: Bool,
+  spare: Duration,  // what's left of its pouring time, if it was refused part way
 }
 
 fn Caller.takes_pump(self) -> Bool { @poured > 0 or @is_broken }
@@ -299,6 +301,10 @@ fn Caller.takes_pump(self) -> Bool { @poured > 0 or @is_broken }
 fn Ledger.done_at(self, caller: Caller, turn: Moment) -> Moment {
   if caller.is_broken { return caller.finished_at }
   min(turn + @pouring(caller.poured), caller.finished_at)
+}
+
+fn Ledger.begun_at(self, caller: Caller) -> Moment {
+  max(caller.arrived_at, caller.finished_at - @pouring(caller.poured))
 }
 
 // Plays the trucks' visits at a site that keeps to its rate, and gives each one's charged minutes.
@@ -316,6 +322,8 @@ fn Ledger.minutes_waited(self) -> List<Int> {
       finished_at,
       poured: trip.poured else 0,
       is_broken: trip.why is some(:breakdown),
+      is_sound: not trip.blames_plant(),
+      spare: if trip.why is some(:late | :off_spec) { @pouring(trip.poured else 0) } else { 0s },
     })
   }
 
@@ -328,24 +336,39 @@ fn Ledger.minutes_waited(self) -> List<Int> {
     var next = longest
     if pumped.find_where(caller => caller.arrived_at <= turn) is some(place) {
       first = pumped[place]
-      done_at = @done_at(first, turn)
+      done_at = if first.is_sound { @done_at(first, turn) } else { first.finished_at }
       was_next = pumped[..place].all(other => other.poured == 0 and other.finished_at <= done_at)
-      if was_next and (first.finished_at < longest.finished_at or not longest.takes_pump()) {
-        next = first
-      }
+      is_behind = not longest.takes_pump() and turn < longest.finished_at
+      if was_next and (first.finished_at < longest.finished_at or is_behind) { next = first }
     }
 
     // The site may leave that one until it's due, or a sound one is.
-    sound_dues = pumped.filter(caller => not caller.is_broken).map(caller => caller.waits_from)
+    sound = pumped.filter(caller => caller.is_sound)
+    sound_dues = sound.map(caller => caller.waits_from)
     due_at = (sound_dues + [next.waits_from, next.finished_at]).min() else turn
     is_early = turn < due_at
-    if is_early and longest.is_broken {
+    if is_early and not longest.is_sound {
       site_free_at = due_at
       continue
     }
 
+    // Until the next sound pour began, the site may have been pouring a load that it then refused.
+    until =
+      min(sound.first().map(caller => @begun_at(caller)) else next.finished_at, next.finished_at)
+    standing = pumped.first_where(
+      caller => caller.spare > 0s and caller.arrived_at <= turn < caller.finished_at
+    )
+    if next.is_sound and turn < until and standing is some(refused) {
+      site_free_at = min(turn + refused.spare, min(until, refused.finished_at))
+      for edit caller in queue {
+        if caller.index == refused.index { caller.spare -= site_free_at - turn }
+      }
+
+      continue
+    }
+
     // A truck that's sent away meanwhile is let off the time that those ahead of it should take.
-    if is_early and not longest.takes_pump() and @done_at(next, turn) < next.finished_at {
+    if is_early and not longest.takes_pump() and next.is_sound and turn < @begun_at(next) {
       next = longest
       for caller in pumped {
         if caller.arrived_at > turn and caller.poured > 0 { break }

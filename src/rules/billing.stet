@@ -181,16 +181,19 @@ fn stay_of(ticket: Ticket, rate: Rate) -> Stay? {
       and stay.finished_at == visit.finished_at
       and stay.pouring == if outcome.poured == 0 { 0s } else { pouring_time(outcome.poured, rate) }
       and stay.is_broken == (outcome.reason is some(:breakdown))
+      and stay.is_refused == (outcome.reason is some(:late | :wrong_mix | :off_spec | :short_load))
   }
 
   outcome = try ticket.outcome
   visit = try outcome.visit
   if outcome.is_refused_at_gate() { return none }
+  is_broken = outcome.reason is some(:breakdown)
   Stay {
     arrived_at: visit.arrived_at,
     waits_from: max(visit.arrived_at, ticket.load.due_at),
     finished_at: visit.finished_at,
     pouring: LoadSize.of(outcome.poured).map(poured => pouring_time(poured, rate)) else 0s,
-    is_broken: outcome.reason is some(:breakdown),
+    is_broken,
+    is_refused: outcome.is_plants_fault() and not is_broken,
   }
 }

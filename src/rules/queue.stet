@@ -9,8 +9,9 @@ pub data Stay {
   waits_from: Moment,
   finished_at: Moment,
   pouring: Duration,
-  is_broken: Bool = false,
-} where arrived_at <= waits_from, pouring >= 0s
+  is_broken: Bool,
+  is_refused: Bool,  // part way, for some other fault of the plant's
+} where arrived_at <= waits_from, pouring >= 0s, not is_refused or (pouring > 0s and not is_broken)
 
 // A broken truck counts as poured, since the records can't tell whether it blocked the site.
 fn Stay.is_poured(self) -> Bool {
@@ -19,12 +20,16 @@ fn Stay.is_poured(self) -> Bool {
   @pouring > 0s or @is_broken
 }
 
-fn Stay.is_sound_pour(self) -> Bool { @pouring > 0s and not @is_broken }
+fn Stay.is_sound(self) -> Bool { not @is_broken and not @is_refused }
 
-// A site that kept to its rate would have been pouring it by then. A broken truck may have been at
-// the pump at any time.
+fn Stay.is_sound_pour(self) -> Bool { @pouring > 0s and @is_sound() }
+
+fn Stay.is_there_at(self, moment: Moment) -> Bool { @arrived_at <= moment < @finished_at }
+
+// A site that kept to its rate would have been pouring it by then. One that's not sound may have
+// been at the pump at any time, and then stood by.
 fn Stay.begun_by(self) -> Moment {
-  if @is_broken { @arrived_at } else { max(@arrived_at, @finished_at - @pouring) }
+  if @is_sound() { max(@arrived_at, @finished_at - @pouring) } else { @arrived_at }
 }
 
 fn Stay.turn_ends_at(self, turn: Moment) -> Moment {
@@ -77,6 +82,10 @@ pub fn turns(stays: [Stay]) -> List<Moment> {
   var given = List.filled(stays.size, Moment.epoch()), has_turn = List.filled(stays.size, false)
   var free_at = stays.map(stay => stay.waits_from).min() else return given
   var waited = 0, finished = 0
+
+  // How much of each refused load's pouring time hasn't yet been used to explain a delay.
+  refused = by_finish.filter(at => stays[at].is_refused)
+  var spare = stays.map(stay => stay.pouring)
   prove every at in 0..stays.size { by_wait.has(at) }
   prove every at in 0..stays.size {
     if stays[at].is_poured() { by_finish.has(at) }
@@ -149,19 +158,32 @@ pub fn turns(stays: [Stay]) -> List<Moment> {
 
     turn = max(free_at, stays[longest].waits_from)
     poured_next = next_poured(stays, by_finish[finished..], has_turn, turn) else longest
-
-    goes_ahead =
-      stays[poured_next].finished_at < stays[longest].finished_at or not stays[longest].is_poured()
+    goes_ahead = stays[poured_next].finished_at < stays[longest].finished_at
+      or (not stays[longest].is_poured() and turn < stays[longest].finished_at)
     at = if goes_ahead { poured_next } else { longest }
 
-    // A broken truck that stands by is no reason to start an early one.
+    // A broken or refused truck that stands by is no reason to start an early one.
     wanted_at = latest_start(stays, by_wait[waited..], has_turn, at)
-    if stays[longest].is_broken and turn < wanted_at {
+    if not stays[longest].is_sound() and turn < wanted_at {
       free_at = wanted_at
       continue
     }
 
-    // Nor is one that's sent away. It's let off the early one's time, but not the idle time too.
+    // A refused load that hasn't had its turn may have been poured now, if no sound one was.
+    standing = refused.first_where(
+      other => not has_turn[other] and spare[other] > 0s and stays[other].is_there_at(turn)
+    )
+    if stays[at].is_sound() and standing is some(other) {
+      begun_by = next_begun_by(stays, by_finish[finished..], has_turn, at)
+      if turn < begun_by {
+        free_at = min(turn + spare[other], min(begun_by, stays[other].finished_at))
+        spare[other] -= free_at - turn
+        continue
+      }
+    }
+
+    // A truck that's sent away from beside an early one is let off that one's time, but not the
+    // time that the site stood idle.
     if not stays[longest].is_poured() and turn < min(wanted_at, stays[at].begun_by()) {
       given[longest] = after_pouring(stays, by_finish[finished..], has_turn, turn, longest)
       has_turn[longest] = true
@@ -177,15 +199,17 @@ pub fn turns(stays: [Stay]) -> List<Moment> {
 }
 
 // The truck that the site poured next, if it was there by `turn`. That's the first to finish, apart
-// from any that came, broke down in the queue and left during its turn.
+// from any that came, broke down in the queue and left during its turn. A refused load may have
+// been poured long before it left.
 fn next_poured(stays: [Stay], by_finish: [Int], has_turn: [Bool], turn: Moment) -> Int? {
   place = try by_finish.find_where(
     at => not has_turn[at] and (stays[at].pouring > 0s or stays[at].arrived_at <= turn)
   )
   next = by_finish[place]
-  ends_at = stays[next].turn_ends_at(turn)
+  stay = stays[next]
+  ends_at = if stay.is_refused { stay.finished_at } else { stay.turn_ends_at(turn) }
   is_first = by_finish[..place].all(at => has_turn[at] or stays[at].finished_at <= ends_at)
-  if is_first and stays[next].arrived_at <= turn { next } else { none }
+  if is_first and stay.arrived_at <= turn { next } else { none }
 }
 
 // The site needn't start on a truck until it's due, or a sound one is waiting to be poured.
@@ -196,9 +220,22 @@ fn latest_start(stays: [Stay], by_wait: [Int], has_turn: [Bool], at: Int) -> Mom
   min(own, stays[other].waits_from)
 }
 
+// When the site began its next sound pour, or else finished with this truck.
+fn next_begun_by(stays: [Stay], by_finish: [Int], has_turn: [Bool], at: Int) -> Moment {
+  next = by_finish.first_where(other => not has_turn[other] and stays[other].is_sound_pour())
+    else return stays[at].finished_at
+  min(stays[next].begun_by(), stays[at].finished_at)
+}
+
 // When the site would get to a truck, if from `turn` it took the others in the order that it really
 // did, for as long as the next was there.
-fn after_pouring(stays: [Stay], by_finish: [Int], has_turn: [Bool], turn: Moment, at: Int) -> Moment {
+fn after_pouring(
+  stays: [Stay],
+  by_finish: [Int],
+  has_turn: [Bool],
+  turn: Moment,
+  at: Int,
+) -> Moment {
   var free_at = turn
   for other in by_finish {
     if free_at >= stays[at].finished_at { break }
