@@ -74,6 +74,8 @@ A load that was diverted here also answers for its earlier tickets, however many
 
 The records can't tell whether a truck that broke down on site really blocked it, so a bill always takes it that it did, from its turn until its recorded finish. The trucks behind it wait for free, even if the site could have poured them. But one that was there when that turn came, and finished pouring before the broken truck left, counts as ahead of it.
 
+Nor can they tell when a load that was refused part way was poured. A bill allows for that while one such truck stands by. If two are on site at once, it may take them in the wrong order, and charge for some of the queue.
+
 A cancellation is refused with the first that applies of `invoiced`, `cancelled`, `already_recorded`, `diverted_load`, `not_latest` and `too_late`. Until the invoice, recording, correcting or diverting a cancelled ticket gets `cancelled`.
 
 A correction has its `number`, `side` (`builder` or `plant`), `note`, `outcome`, `status`, and the record as it `was` when it was proposed. It has `proposed_by` and `proposed_at`, and once it's no longer `open`, `answered_by` and `answered_at`. Accounts are given by name. What an open correction holds up is refused with `correction_open`, and the plant can always end that, by answering or withdrawing it.
@@ -89,10 +91,14 @@ The numbers are those of the rules in NOTES.md. These are proved of the function
 - **Diversions (3, 5).** A ticket's load is diverted at most once, and only to another order whose grade it can replace and that can pour it before its original expiry, after the loads that are already on their way there. The truck is timed from now or its recorded finish, whichever is later, and by the drive that the plant set or else by way of the plant. A load isn't offered or diverted if its truck has been reloaded, or while its ticket, or any earlier one that was found for it, is recorded as unsound or has an open correction. Otherwise the rules refuse no open order that meets those conditions, unless a correction holds it, and give it as much as it needs and can pour in time. Looking up the load's earlier tickets, its grade, the drive that was set and whether the truck has been reloaded, and finding and ranking the orders, are only tested.
 - **Small loads (4).** After an outcome that's the plant's fault, or a load that held back concrete which its truck and the site could have taken, no new ticket has a small-load fee until the order is fully batched again, or a cancellation takes back the load that left it short. Recording a fault of the plant's takes the fee off every later ticket that the order already has. So does accepting a correction that makes a load the plant's fault, or leaves it so with less poured. Nothing else takes a fee off, and nothing puts one back. Batching or diverting a load never makes a fee due.
 - **Bills (4, 5).** A bill charges for all that was poured, to the nearest cent, and for nothing that was diverted to another order. A load that the plant got wrong costs nothing more. Any other that's been recorded is charged in full, for its unused concrete, its fee if it has one, and each whole minute past the free ones from when its truck was there, due and had its turn.
-- **Turns (4).** A truck's turn is the time that the site should need to pour it at the ordered rate, and ends sooner if the truck leaves. A truck that broke down on site counts as poured, and keeps its turn until it has gone. A truck's turn comes after the turns of those that were poured and gone before it left, as long as they had all arrived by its turn. Only another's turn ever puts it back. A truck that came after a broken one, was there and due later than it, and left after it, is charged for no time before that one's finish. It isn't proved that a site which keeps up pays for no queue, and REVIEWS.md has two cases where it does pay.
+- **Turns (4, 12).** Turns are worked out from just the loads that came and weren't refused at the gate. A truck's turn is the time that the site should need to pour it at the ordered rate, and ends sooner if the truck leaves. A truck that broke down on site counts as poured, and keeps its turn until it has gone.
+  - Say that whenever a sound truck was there and due, the site was pouring one at just the ordered rate, or was blocked by a broken one until that left. Then no truck is charged for more than its own pouring, and one that was sent away is charged for none, whatever broken trucks stood by. A faster site, and a day with a load that was refused part way, are only tested.
+  - A poured truck's turn comes after the turns of those that were poured and gone before it left, as long as they had all arrived by its turn. One that's sent away isn't charged until a truck that was poured next, and was there by then, should have been poured, whichever left first.
+  - A sound truck's turn comes no sooner than it was begun, unless it, or another that's sound and poured no sooner, is due. Only another's turn puts it back, or a load on site that was refused part way. A truck that's sent away is let off only another's turn, or time when a poured or broken truck was on site. How much those last two excuse is only tested.
+  - A truck that came after a broken one, was there and due later than it, and left after it, is charged for no time before that one's finish.
 - **Records (6).** A ticket's load is never rewritten, apart from losing its fee, and what's diverted from it is set once. No change alters an order's prices, and an invoiced order never changes. Until then, any outcome that could have happened to a load on the road is accepted, and so are a new start, any quantity that covers what was poured, and the invoice of a complete order with no open correction.
 - **Corrections (8, 9).** A record changes only when one side accepts the other's open correction, and to just what that proposed. The correction keeps the record that it replaced. Proposing, rejecting or withdrawing one changes no record, quantity or fee. Accepting one moves the quantity as NOTES.md says, never above the last that was called, and adds no more to what's left to batch than the new record refuses. Until the invoice, the right side's answer to an open one is never refused. That an open correction matches its ticket is checked on every answer. Telling which side a caller is on, storing the history, and the bill with `if_corrected` are only tested.
-- **Cancellations (4, 10, 11).** A ticket can be cancelled just when NOTES.md says, and so never once it's recorded. A cancelled ticket stays cancelled, never gets a record, stops counting against its order, and has a line of zeros on the bill. The quantity and the other tickets don't change, so concrete that was sent back meanwhile may be left to batch again (the open question in NOTES.md). The order is left excused a fee just if it was when that ticket was issued, or the plant has since been blamed for an earlier load. If nothing else happens in between, batching a load and cancelling it leaves what's to batch, its fee and when the site is ready as they were. Which refusal comes first, freeing the truck, listing the order as open, and leaving other trucks' waiting as it would have been are only tested.
+- **Cancellations (4, 10, 11).** A ticket can be cancelled just when NOTES.md says, and so never once it's recorded. A cancelled ticket stays cancelled, never gets a record, stops counting against its order, and has a line of zeros on the bill. The quantity and the other tickets don't change, so concrete that was sent back meanwhile may be left to batch again (the open question in NOTES.md). The order is left excused a fee just if it was when that ticket was issued, or the plant has since been blamed for an earlier load. If nothing else happens in between, batching a load and cancelling it leaves what's to batch, its fee and when the site is ready as they were. Which refusal comes first, freeing the truck, and listing the order as open are only tested.
 - **Holds.** An order isn't invoiced while one of its tickets has an open correction. An order takes no ticket while accepting one of the builder's open corrections would leave it less to batch.
 
 Outside src/rules, all that's proved is that the route which diverts a load gives the rules what it looked up for that ticket, and the drive between those two orders' sites. So the proofs don't cover reading a request, loading and saving an order, or writing the reply.
@@ -104,6 +110,6 @@ The database checks at run time, on every write, that a new ticket doesn't overf
 The rest is only tested, on the real server and Postgres:
 - Generated days at the plant, with various trucks, rates, drives, prices, corrections and cancellations, are compared with a plain ledger. It works out each ticket's volume and times, and each charge on the bill, while the price list changes.
 - A load is sent on generated journeys from site to site, while its records are disputed and corrected.
-- Waiting is also checked on generated pours whose answer is known, with trucks that come early, late and out of order, break down, or are sent away from behind a broken one. Those pours have no truck that's refused at the gate, or sent away while a sound one is being poured.
+- Waiting is also checked on generated pours whose answer is known, with trucks that come early, late and out of order, break down, are sent away, or stand by once they're refused part way. On records of any kind, a load that's on the road, called off or refused at the gate changes no other's waiting.
 - Every route is tried as another builder and in each role (7). A builder gets the same replies whatever another has ordered, been sent or been billed, apart from what NOTES.md says that ids and diverted tickets give away. How long a reply takes isn't compared.
 - Callers act at once, on one copy of the server and on two.

@@ -149,18 +149,46 @@ fn turns_of(pour: Pour) -> List<Moment> {
     }
   }
 
-  given = queue.turns(pour.tickets.filter_map(ticket => stay_of(ticket, pour.order.rate)))
-  var turns = List<Moment>(), place = 0
-  for ticket in pour.tickets {
-    if stay_of(ticket, pour.order.rate) is none {
-      turns.push(ticket.load.due_at)
-    } else {
-      turns.push(given[place])
-      place += 1
+  // No truck's turn comes while a broken one that was there, and due, before it is still on site.
+  claim every at, ticket in pour.tickets {
+    every other in pour.tickets {
+      if since_breakdown(ticket, other) is some(time)
+          and is_in_queue(ticket)
+          and ticket.outcome?.visit is some(visit) {
+        visit.finished_at - result[at] <= time
+      }
     }
   }
 
-  turns
+  var stays = List<Stay>(), places = List<Int?>()
+  for at, ticket in pour.tickets {
+    invariant places.size == at
+    invariant stays == pour.tickets[..at].filter_map(done => stay_of(done, pour.order.rate))
+    invariant stays.size == pour.tickets[..at].count(done => is_in_queue(done))
+    invariant every done in 0..at {
+      if places[done] is some(place) {
+        0 <= place < stays.size
+          and place == pour.tickets[..done].count(earlier => is_in_queue(earlier))
+          and some(stays[place]) == stay_of(pour.tickets[done], pour.order.rate)
+      } else {
+        not is_in_queue(pour.tickets[done])
+      }
+    }
+
+    if stay_of(ticket, pour.order.rate) is some(stay) {
+      places.push(stays.size)
+      stays.push(stay)
+    } else {
+      places.push(none)
+    }
+  }
+
+  turns = queue.turns(stays)
+  List.filled_by(places.size, at => if places[at] is some(place) {
+    turns[place]
+  } else {
+    pour.tickets[at].load.due_at
+  })
 }
 
 // A load has no place in the queue unless it came, and wasn't refused at the gate.

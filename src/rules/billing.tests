@@ -291,6 +291,17 @@ test "a site that keeps up pays for no queue, whatever trucks break down, stand 
   }
 }
 
+test "a site that's faster than its rate pays for no more than each truck's time at the rate" (
+  day: TroubledDay,
+  starts_early: Bool,
+) {
+  (order, _) = keep_up(day.map(pair => pair.0), day.map(pair => pair.1), starts_early)
+  at_half_rate = Pour(Order { ..order.order, rate: 8 }, order.progress, order.tickets)
+  for line in bill(at_half_rate).lines {
+    expect line.waiting_minutes <= line.poured.units * 60 / 800
+  }
+}
+
 test "a site that's behind pays for that on every truck, however early they come" (
   deliveries: Deliveries,
   minutes_behind: u8,

@@ -44,35 +44,58 @@ pub fn turns(stays: [Stay]) -> List<Moment> {
   // No turn comes until the truck is there, and it or one that it kept waiting is due.
   claim every at in 0..stays.size { is_not_too_soon(stays, at, result[at]) }
 
+  // No truck that's broken, refused or sent away hurries a sound one that the site hadn't begun.
+  claim every at in 0..stays.size { is_not_hurried(stays, at, result[at]) }
+
   // The site is never expected to pour two trucks at once.
   claim every at in 0..stays.size, other in 0..at {
-    comes_after(stays, result, at, other) or comes_after(stays, result, other, at)
+    if stays[at].is_poured() and stays[other].is_poured() {
+      comes_after(stays, result, at, other) or comes_after(stays, result, other, at)
+    }
   }
 
-  // A truck's turn comes after any that has waited longer, unless it was poured before that one, or
-  // that one came and went meanwhile.
+  // A truck's turn comes after any poured one that has waited longer, unless it was poured before
+  // that one, or that one came and went meanwhile.
   claim every at in 0..stays.size, other in 0..stays.size {
-    if has_waited_longer(stays, other, at)
-        and (not stays[at].is_poured() or was_poured_before(stays[other], stays[at])) {
+    if is_behind(stays, at, other) {
       comes_after(stays, result, at, other) or came_and_went(stays[other], stays[at], result[at])
     }
   }
 
   // It comes after all that were poured before it, if they were there in time.
   claim every at in 0..stays.size, other in 0..stays.size {
-    if was_poured_before(stays[other], stays[at]) and were_all_there(stays, at, result[at]) {
+    if stays[at].is_poured()
+        and was_poured_before(stays[other], stays[at])
+        and were_all_there(stays, at, result[at]) {
       comes_after(stays, result, at, other)
     }
   }
 
-  // A truck is only ever kept from its turn by another's, which had a reason to go first.
+  // A truck that's sent away waits for those that were poured next, whichever leaves first.
+  claim every at in 0..stays.size, other in 0..stays.size {
+    if was_next_for(stays, other, at, result[at]) {
+      result[at] >= min(stays[at].finished_at, cleared_at(stays[other], result[other]))
+        or result[at]
+          >= cleared_at(stays[other], max(stays[at].waits_from, stays[other].arrived_at))
+    }
+  }
+
+  // A truck is only ever kept from its turn by another's, which had a reason to go first, or by one
+  // on site that may have been at the pump.
   claim every at in 0..stays.size, moment: Moment {
     if stays[at].waits_from <= moment < result[at] {
       any other in 0..stays.size {
-        result[other] <= moment < cleared_at(stays[other], result[other])
-          and may_go_first(stays, other, at)
+        (result[other] <= moment < cleared_at(stays[other], result[other])
+            and may_go_first(stays, other, at))
+          or may_be_at_pump(stays[other], stays[at], moment)
       }
     }
+  }
+
+  // At a site that kept up, a sound truck has no more than its own pouring left when its turn
+  // comes.
+  claim every at in 0..stays.size {
+    if kept_up(stays) and stays[at].is_sound() { result[at] >= real_start(stays[at]) }
   }
 
   places = List.filled_by(stays.size, at => at)
@@ -102,23 +125,25 @@ pub fn turns(stays: [Stay]) -> List<Moment> {
     invariant every i in 0..waited { has_turn[by_wait[i]] }
     invariant every i in 0..finished { has_turn[by_finish[i]] }
     invariant every at in 0..stays.size {
-      if has_turn[at] { cleared_at(stays[at], given[at]) <= free_at }
+      if has_turn[at] and stays[at].is_poured() { cleared_at(stays[at], given[at]) <= free_at }
     }
 
     invariant every at in 0..stays.size {
       if has_turn[at] { is_not_too_soon(stays, at, given[at]) }
     }
 
+    invariant every at in 0..stays.size {
+      if has_turn[at] { is_not_hurried(stays, at, given[at]) }
+    }
+
     invariant every at in 0..stays.size, other in 0..at {
-      if has_turn[at] and has_turn[other] {
+      if has_turn[at] and has_turn[other] and stays[at].is_poured() and stays[other].is_poured() {
         comes_after(stays, given, at, other) or comes_after(stays, given, other, at)
       }
     }
 
     invariant every at in 0..stays.size, other in 0..stays.size {
-      if has_turn[at]
-          and has_waited_longer(stays, other, at)
-          and (not stays[at].is_poured() or was_poured_before(stays[other], stays[at])) {
+      if has_turn[at] and is_behind(stays, at, other) {
         (has_turn[other] and comes_after(stays, given, at, other))
           or came_and_went(stays[other], stays[at], given[at])
       }
@@ -126,19 +151,36 @@ pub fn turns(stays: [Stay]) -> List<Moment> {
 
     invariant every at in 0..stays.size, other in 0..stays.size {
       if has_turn[at]
+          and stays[at].is_poured()
           and was_poured_before(stays[other], stays[at])
           and were_all_there(stays, at, given[at]) {
         has_turn[other] and comes_after(stays, given, at, other)
       }
     }
 
+    invariant every at in 0..stays.size, other in 0..stays.size {
+      if has_turn[at] and was_next_for(stays, other, at, given[at]) {
+        given[at] >= stays[at].finished_at
+          or (has_turn[other] and comes_after(stays, given, at, other))
+          or given[at]
+            >= cleared_at(stays[other], max(stays[at].waits_from, stays[other].arrived_at))
+      }
+    }
+
     invariant every at in 0..stays.size, moment: Moment {
       if stays[at].waits_from <= moment < (if has_turn[at] { given[at] } else { free_at }) {
         any other in 0..stays.size {
-          has_turn[other]
-            and given[other] <= moment < cleared_at(stays[other], given[other])
-            and may_go_first(stays, other, at)
+          (has_turn[other]
+              and given[other] <= moment < cleared_at(stays[other], given[other])
+              and may_go_first(stays, other, at))
+            or may_be_at_pump(stays[other], stays[at], moment)
         }
+      }
+    }
+
+    invariant every at in 0..stays.size {
+      if kept_up(stays) and has_turn[at] and stays[at].is_sound() {
+        given[at] >= real_start(stays[at])
       }
     }
 
@@ -168,6 +210,38 @@ pub fn turns(stays: [Stay]) -> List<Moment> {
       free_at = wanted_at
       continue
     }
+
+    // At a site that kept up, the truck that's at the pump goes first.
+    prove if kept_up(stays) {
+      every other in 0..stays.size {
+        if is_at_pump(stays, stays[other], turn) { not has_turn[other] }
+      }
+    }
+
+    prove if kept_up(stays) {
+      every other in 0..stays.size {
+        if is_at_pump(stays, stays[other], turn) {
+          stays[poured_next].is_poured()
+            and stays[poured_next].finished_at <= stays[other].finished_at
+        }
+      }
+    }
+
+    prove if kept_up(stays) and stays[longest].is_sound() and turn < real_start(stays[longest]) {
+      any other in 0..stays.size { is_at_pump(stays, stays[other], turn) }
+    }
+
+    prove if stays[at].is_sound() and wanted_at <= turn < real_start(stays[at]) {
+      any other in stays {
+        other.is_sound() and other.waits_from <= turn < other.finished_at
+      }
+    }
+
+    prove if kept_up(stays) and stays[at].is_sound() and wanted_at <= turn < real_start(stays[at]) {
+      any other in 0..stays.size { is_at_pump(stays, stays[other], turn) }
+    }
+
+    prove if kept_up(stays) and stays[at].is_sound() { turn >= real_start(stays[at]) }
 
     // A refused load that hasn't had its turn may have been poured now, if no sound one was.
     standing = refused.first_where(
@@ -236,8 +310,45 @@ fn after_pouring(
   turn: Moment,
   at: Int,
 ) -> Moment {
+  proved require has_turn.size == stays.size and 0 <= at < stays.size
+  proved require every other in by_finish { 0 <= other < stays.size and stays[other].is_poured() }
+  proved require every other in 0..stays.size {
+    if stays[other].is_poured() and not has_turn[other] { by_finish.has(other) }
+  }
+
+  proved require every j in 0..by_finish.size, i in 0..j {
+    stays[by_finish[i]].finished_at <= stays[by_finish[j]].finished_at
+  }
+
+  claim result >= turn
+  claim every other in 0..stays.size {
+    if result < stays[at].finished_at
+        and not has_turn[other]
+        and was_next_for(stays, other, at, result) {
+      result >= cleared_at(stays[other], max(turn, stays[other].arrived_at))
+    }
+  }
+
+  claim every moment: Moment {
+    if turn <= moment < result {
+      any other in stays { other.is_poured() and other.is_there_at(moment) }
+    }
+  }
+
   var free_at = turn
-  for other in by_finish {
+  for place, other in by_finish {
+    invariant free_at >= turn and every done in by_finish[..place] {
+      if not has_turn[done] and stays[done].pouring > 0s {
+        free_at >= cleared_at(stays[done], max(turn, stays[done].arrived_at))
+      }
+    }
+
+    invariant every moment: Moment {
+      if turn <= moment < free_at {
+        any stay in stays { stay.is_poured() and stay.is_there_at(moment) }
+      }
+    }
+
     if free_at >= stays[at].finished_at { break }
     if has_turn[other] { continue }
     if stays[other].arrived_at <= free_at {
@@ -260,7 +371,8 @@ spec fn came_and_went(stay: Stay, other: Stay, turn: Moment) -> Bool {
   stay.pouring == 0s
     and other.is_poured()
     and turn < stay.arrived_at
-    and stay.finished_at <= cleared_at(other, turn)
+    and stay.finished_at
+      <= if other.is_refused { other.finished_at } else { cleared_at(other, turn) }
 }
 
 spec fn comes_after(stays: [Stay], turns: [Moment], at: Int, other: Int) -> Bool {
@@ -286,13 +398,71 @@ spec fn may_go_first(stays: [Stay], at: Int, other: Int) -> Bool {
 spec fn is_not_too_soon(stays: [Stay], at: Int, turn: Moment) -> Bool {
   stays[at].arrived_at <= turn and any other in stays {
     other.waits_from <= turn
-      and (other.finished_at >= stays[at].finished_at
-        or (stays[at].is_broken and not other.is_poured()))
+      and (other.finished_at >= stays[at].finished_at or not other.is_poured())
   }
+}
+
+spec fn is_not_hurried(stays: [Stay], at: Int, turn: Moment) -> Bool {
+  not stays[at].is_sound_pour()
+    or stays[at].finished_at - turn <= stays[at].pouring
+    or any other in stays {
+      other.is_sound_pour()
+        and other.waits_from <= turn
+        and other.finished_at >= stays[at].finished_at
+    }
+}
+
+spec fn is_behind(stays: [Stay], at: Int, other: Int) -> Bool {
+  stays[other].is_poured()
+    and has_waited_longer(stays, other, at)
+    and (not stays[at].is_poured() or was_poured_before(stays[other], stays[at]))
+}
+
+// Whether one truck, and all that were poured before it, had come by the turn of one that was sent
+// away.
+spec fn was_next_for(stays: [Stay], at: Int, sent_away: Int, turn: Moment) -> Bool {
+  stays[at].pouring > 0s and not stays[sent_away].is_poured() and every other in stays {
+    if other.is_poured() and other.finished_at <= stays[at].finished_at { other.arrived_at <= turn }
+  }
+}
+
+// The only such truck that excuses a sound pour is one that was refused part way.
+spec fn may_be_at_pump(stay: Stay, waiting: Stay, moment: Moment) -> Bool {
+  stay.is_poured() and stay.is_there_at(moment) and (stay.is_refused or not waiting.is_sound_pour())
 }
 
 spec fn were_all_there(stays: [Stay], at: Int, turn: Moment) -> Bool {
   every other in stays {
     if was_poured_before(other, stays[at]) { other.arrived_at <= turn }
   }
+}
+
+// When a truck that was poured at the ordered rate, and then left, was begun.
+spec fn real_start(stay: Stay) -> Moment { stay.finished_at - stay.pouring }
+
+// Whether the site poured its trucks one at a time, at its rate, and never stood idle with a sound
+// one due. This leaves out a day on which a load was refused part way.
+spec fn kept_up(stays: [Stay]) -> Bool {
+  opaque
+
+  (every stay in stays { not stay.is_refused and stay.arrived_at <= stay.finished_at })
+    and every stay in stays, moment: Moment {
+      if stay.is_sound() and stay.waits_from <= moment < stay.finished_at {
+        any other in stays { is_at_pump(stays, other, moment) }
+      }
+    }
+}
+
+// A truck that's at the pump isn't overtaken by one that comes later. A broken one blocks it only
+// if no sound one is poured until it has gone.
+spec fn is_at_pump(stays: [Stay], stay: Stay, moment: Moment) -> Bool {
+  stay.is_there_at(moment)
+    and (stay.is_broken or real_start(stay) <= moment)
+    and every other in stays {
+      if other.is_sound_pour() {
+        other == stay or other.finished_at <= moment or real_start(other) >= stay.finished_at
+      } else {
+        other.pouring == 0s or other.arrived_at <= moment or other.finished_at > stay.finished_at
+      }
+    }
 }
