@@ -2,7 +2,6 @@
 
 ## Open questions
 - Should a record say when pouring stopped, as well as when the truck left? With two loads on site at once that were both refused part way, the records can't tell which was poured when. A site that kept to its rate may then pay for some of the queue, against rule 4. Until that's decided, it can have their finishes corrected to when they were poured.
-- Should a cancellation ever lower the quantity? Say that two loads of 8 are on the road, the builder lowers the order to 8, and sends back 3 of the first. Nothing comes off, since the second load covers the quantity. If that one is then cancelled, 3 are left to batch, with a fee, unless the builder calls 5. The quantity stays, because the records can't tell whether the builder was counting on the second load (rule 2).
 
 ## Rules that must always hold
 1. **My remainder is never batched twice.** Loads on the road count against my order, and no new ticket takes it past my quantity.

@@ -60,7 +60,7 @@ Callers send a bearer token. An account is a builder's `foreman` or `buyer`, or 
 | `PUT /tariff`, `/mixes/:id/price` | plant | Sets the tariff or a `price`, for later orders |
 | `PUT /sites/:id/travel/:other_id` | plant | Sets the `travel_minutes` between two sites |
 | `POST /accounts` | plant | Adds an account, with a `name`, a `role` and, unless it's the plant's, a `builder_id` |
-| `POST /accounts/:id/token` | plant | Gives out a new token, and ends the last |
+| `POST /accounts/:id/token` | plant | Gives out a new token, and ends the last that it gave out |
 | `GET /trucks`, `/builders`, `/accounts` | plant | Lists them |
 
 | Reason | Whose doing | Batched again | May be diverted |
@@ -84,6 +84,13 @@ The two sides are told apart only by their accounts. The plant can add an accoun
 
 A list gives 100 `items` at a time, and a `next` to pass as `?after=`. A request that the rules refuse gets 409, with an `error` and a `code`. A write that's sent again with the same `Idempotency-Key` header is done once, apart from making a token.
 
+## Limits
+- A cancellation never lowers the quantity, even if concrete was sent back while that load was on the road. The builder may have been counting on it, and running short is worse than a spare load. A builder who wants no more calls the lower quantity.
+- Each bill follows its own order's records. When a load is found wrong at one site, nobody at another is warned, and the plant has to propose a correction there too.
+- Mixes of one grade stand in for each other, whatever their names. To keep one with fibres apart, give it its own exposure class.
+- A diversion is timed as if the site pours each load on the road as soon as it can, even before the due time on its ticket.
+- `ADMIN_TOKEN` goes on working after its account gets a new token.
+
 ## What's proved, and what's tested
 The numbers are those of the rules in NOTES.md. These are proved of the functions in src/rules, for every input:
 - **Batching (1, 2).** No new ticket, batched or diverted, takes what's poured and on the road past the order's quantity, though a correction may. What's refused stops counting against the order, and sending concrete back leaves what's still to batch as it was. An open order's next load isn't refused once the site would be ready for it, unless a correction holds it.
@@ -98,7 +105,7 @@ The numbers are those of the rules in NOTES.md. These are proved of the function
   - A truck that came after a broken one, was there and due later than it, and left after it, is charged for no time before that one's finish.
 - **Records (6).** A ticket's load is never rewritten, apart from losing its fee, and what's diverted from it is set once. No change alters an order's prices, and an invoiced order never changes. Until then, any outcome that could have happened to a load on the road is accepted, and so are a new start, any quantity that covers what was poured, and the invoice of a complete order with no open correction.
 - **Corrections (8, 9).** A record changes only when one side accepts the other's open correction, and to just what that proposed. The correction keeps the record that it replaced. Proposing, rejecting or withdrawing one changes no record, quantity or fee. Accepting one moves the quantity as NOTES.md says, never above the last that was called, and adds no more to what's left to batch than the new record refuses. Until the invoice, the right side's answer to an open one is never refused. That an open correction matches its ticket is checked on every answer. Telling which side a caller is on, storing the history, and the bill with `if_corrected` are only tested.
-- **Cancellations (4, 10, 11).** A ticket can be cancelled just when NOTES.md says, and so never once it's recorded. A cancelled ticket stays cancelled, never gets a record, stops counting against its order, and has a line of zeros on the bill. The quantity and the other tickets don't change, so concrete that was sent back meanwhile may be left to batch again (the open question in NOTES.md). The order is left excused a fee just if it was when that ticket was issued, or the plant has since been blamed for an earlier load. If nothing else happens in between, batching a load and cancelling it leaves what's to batch, its fee and when the site is ready as they were. Which refusal comes first, freeing the truck, and listing the order as open are only tested.
+- **Cancellations (4, 10, 11).** A ticket can be cancelled just when NOTES.md says, and so never once it's recorded. A cancelled ticket stays cancelled, never gets a record, stops counting against its order, and has a line of zeros on the bill. The quantity and the other tickets don't change, so concrete that was sent back meanwhile may be left to batch again. The order is left excused a fee just if it was when that ticket was issued, or the plant has since been blamed for an earlier load. If nothing else happens in between, batching a load and cancelling it leaves what's to batch, its fee and when the site is ready as they were. Which refusal comes first, freeing the truck, and listing the order as open are only tested.
 - **Holds.** An order isn't invoiced while one of its tickets has an open correction. An order takes no ticket while accepting one of the builder's open corrections would leave it less to batch.
 
 Outside src/rules, all that's proved is that the route which diverts a load gives the rules what it looked up for that ticket, and the drive between those two orders' sites. So the proofs don't cover reading a request, loading and saving an order, or writing the reply.
