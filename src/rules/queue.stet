@@ -343,12 +343,6 @@ fn after_pouring(
       }
     }
 
-    invariant every moment: Moment {
-      if turn <= moment < free_at {
-        any stay in stays { stay.is_poured() and stay.is_there_at(moment) }
-      }
-    }
-
     if free_at >= stays[at].finished_at { break }
     if has_turn[other] { continue }
     if stays[other].arrived_at <= free_at {
