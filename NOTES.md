@@ -70,8 +70,8 @@ Bills
 - Fees are settled as loads are batched, recorded and corrected, and a later change of these rules doesn't go back over them. Waiting is worked out afresh until the invoice.
 - Waiting is the whole minutes on site past the free ones, pouring included. They count from when the truck has arrived, is due, and would have had its turn at the ordered rate.
 - A turn goes to the truck that has been there and due for longest, unless the one that the site really poured next was there by then.
-- A truck's turn may come before it's due, but only if a sound one is waiting to be poured. A truck that's broken, refused or sent away with nothing poured doesn't bring it forward.
-- A truck that's sent away waits behind each one that the site really poured next, if that was there by then, whichever leaves first. It's let off their time at the ordered rate, counted from when it began to wait, even if they weren't yet due.
+- A truck's turn may come before it's due, but only if a sound one is waiting to be poured. One that's the plant's fault, or that pours nothing, doesn't bring it forward.
+- A truck that's sent away waits behind each one that the site really poured next, if that was there by then, whichever leaves first. It's let off their time at the ordered rate, as if the site had started on them at once, even if they weren't yet due.
 - The builder pays for a queue that the records don't explain. If a due truck stands at an idle site, even for a minute, until a later one comes and is poured first, all of its wait is charged.
 - A `breakdown` with a visit takes its turn like a truck that was poured, even if it poured nothing, and keeps it until its recorded finish. A broken truck that comes and goes during another's turn, pouring nothing, doesn't cost that one its turn.
 - A load that's refused part way as `late`, `wrong_mix`, `off_spec` or `short_load` may have been poured first, and then stood by. So until it has had its turn, it excuses the time that others wait while it's there and no sound pour has begun, up to its own pouring time in all. It still gets that turn.
