@@ -1,13 +1,10 @@
 # Notes
 
-## Open questions
-- Should a record say when pouring stopped, as well as when the truck left? With two loads on site at once that were both refused part way, the records can't tell which was poured when. A site that kept to its rate may then pay for some of the queue, against rule 4. Until that's decided, it can have their finishes corrected to when they were poured.
-
 ## Rules that must always hold
 1. **My remainder is never batched twice.** Loads on the road count against my order, and no new ticket takes it past my quantity.
 2. **I get all that I ordered.** What's refused or lost is batched again, and what I send back as not needed isn't.
-3. **I'm never sent someone else's load unless it suits my mix,** and can reach me and be poured within its working life. Concrete that any of its tickets records as unsound, or has in dispute, isn't diverted.
-4. **I never pay for the plant's mistakes.** A shortfall that the plant caused brings no small-load fee, however late I record it, and of a load that it got wrong, I pay only for what I poured. If my site keeps to its rate, and never stands idle with a sound truck due, I pay for no queue, whatever trucks stand by or are sent away. README.md gives the limit on trucks that pour ahead of a broken one.
+3. **I'm never sent someone else's load unless it suits my mix,** and can reach me and be poured within its working life. Concrete isn't diverted while any of its tickets has an open correction, or records it as `wrong_mix`, `off_spec`, `short_load` or `breakdown`.
+4. **I never pay for the plant's mistakes.** A shortfall that the plant caused brings no small-load fee, however late I record it, and of a load that it got wrong, I pay only for what I poured. If my site keeps to its rate, and never stands idle while a truck that isn't the plant's fault is there and due, I pay for no queue, whatever trucks stand by or are sent away. README.md gives two limits on that, under Limits: trucks that pour ahead of a broken one, and two part-refused loads on site at once.
 5. **No concrete is sold twice.** What's diverted comes off the first builder's bill, and goes to one order only.
 6. **My bill doesn't change behind my back.** An order keeps the prices that it was placed at, and an invoice is final.
 7. **No other builder sees or changes my orders.**

@@ -74,7 +74,7 @@ A load that was diverted here also answers for its earlier tickets, however many
 
 The records can't tell whether a truck that broke down on site really blocked it, so a bill always takes it that it did, from its turn until its recorded finish. The trucks behind it wait for free, even if the site could have poured them. But one that was there when that turn came, and finished pouring before the broken truck left, counts as ahead of it.
 
-Nor can they tell when a load that was refused part way was poured. A bill allows for that while one such truck stands by. If two are on site at once, it may take them in the wrong order, and charge for some of the queue.
+Nor can they tell when a load that was refused part way was poured. A bill allows for that while one such truck stands by. If two are on site at once, it may take them in the wrong order, and charge for some of the queue. The remedy is to correct their finishes to when their pouring stopped.
 
 A cancellation is refused with the first that applies of `invoiced`, `cancelled`, `already_recorded`, `diverted_load`, `not_latest` and `too_late`. Until the invoice, recording, correcting or diverting a cancelled ticket gets `cancelled`.
 
