@@ -25,6 +25,23 @@ test "only the plant hands out tokens, and a new token ends the last one" {
   })
 }
 
+test "only the health check needs no token" {
+  with_server(() => {
+    expect anonymous().get("/healthz").status() == 200
+    expect anonymous().get("/mixes").status() == 401
+  })
+}
+
+test "ADMIN_TOKEN goes on working when its account is given new tokens" {
+  with_server(() => {
+    first = plant().post("/accounts/1/token", "").text_at("token")
+    second = plant().post("/accounts/1/token", "").text_at("token")
+    expect helpers.with_token("first", first).get("/trucks").status() == 401
+    expect helpers.with_token("second", second).get("/trucks").status() == 200
+    expect plant().get("/trucks").status() == 200
+  })
+}
+
 test "the plant adds mixes, each under its own name" {
   with_server(() => {
     expect add_builder("ann").buyer.post("/mixes", mix_body("C30")).status() == 403
@@ -88,6 +105,36 @@ test "the plant keeps a list of its trucks" {
     expect plant().post("/trucks", `{"name":"T2","capacity":0}`).status() == 400
     expect plant().get("/trucks").json_at("items") == `[{"id":1,"name":"T1","capacity":7.50}]`
     expect add_builder("ann").buyer.get("/trucks").status() == 403
+  })
+}
+
+test "a list is given a page at a time" {
+  with_server(() => {
+    for name in ["T1", "T2", "T3"] { _ = add_truck(name) }
+    first = plant().get("/trucks?limit=2")
+    expect first.int_at("items.size") == 2
+    expect first.int_at("items.0.id") == 1 and first.int_at("items.1.id") == 2
+
+    last = plant().get("/trucks?limit=2&after={first.text_at("next")}")
+    expect last.int_at("items.size") == 1 and last.int_at("items.0.id") == 3
+    expect not last.body.contains("next")
+  })
+}
+
+test "no order is taken before there's a tariff, but a site that's too far is told so first" {
+  with_server(() => {
+    _ = plant().post("/mixes", mix_body("C30", life_minutes: 180))
+    (minutes, code) = each((10, "no_tariff"), (180, "too_far"))
+    ann = add_builder("ann", travel_minutes: minutes)
+    expect is_refused(ann.buyer.post("/orders", helpers.order_body(ann, 8)), code)
+  })
+}
+
+test "a drive is set between two different sites that exist" {
+  with_server(() => {
+    _ = add_builder("ann")
+    expect plant().put("/sites/1/travel/1", `{"travel_minutes":10}`).status() == 400
+    expect plant().put("/sites/1/travel/2", `{"travel_minutes":10}`).status() == 404
   })
 }
 

@@ -265,9 +265,10 @@ test "the queue behind a truck that could have left is charged" {
 // Batches each load at the first of its times, and expects it to be due at the second.
 fn Builder.batched_order(self, quantity: CubicMetres, rate: Int, times: [(Str, Str)]) -> Int {
   id = @order_at_nine(quantity, second_day.add_slow_mix(), rate)
-  for at, (batched_at, due_at) in times {
-    wait_until(batched_at)
-    expect batch(id, truck: at + 1).text_at("due_at") == "2027-03-02T{due_at}:00.000Z"
+  for place, (batched_at, due_at) in times {
+    // The clock runs on during a request, which would put the load back by a fraction of a second.
+    move_clock(second_day.at(batched_at) - 1s - Clock.now())
+    expect batch(id, truck: place + 1).text_at("due_at") == "2027-03-02T{due_at}:00.000Z"
   }
 
   id
@@ -318,6 +319,37 @@ test "a part-poured load that stands by doesn't make the site pay for the others
     id = ann.order_with_early_truck()
     expect ann.record(id, 1, outcome(2, "off_spec", "09:30", "10:31")).status() == 200
     expect ann.settle(id, 18) == ([0, 0, 0], "1800.00")
+  })
+}
+
+test "two part-refused loads that stand by excuse just their own pouring time" {
+  with_ann(ann => {
+    id = ann.batched_order(24, 16, [("08:50", "09:00"), ("09:20", "09:30"), ("09:50", "10:00")])
+    (last_finish, minutes, owed) = each(("11:00", 0, "1600.00"), ("11:10", 10, "1615.00"))
+    expect ann.record(id, 1, outcome(4, "off_spec", "10:00", "11:20")).status() == 200
+    expect ann.record(id, 2, outcome(4, "off_spec", "10:00", "11:30")).status() == 200
+    ann.visited(id, 3, none, "10:00", last_finish)
+    expect ann.settle(id, 16) == ([0, 0, minutes], owed)
+  })
+}
+
+test "a part-refused load is billed alike if it's late or off spec, but only a late one is offered" {
+  with_ann(ann => {
+    id = ann.batched_order(16, 16, [("08:50", "09:00"), ("09:20", "09:30")])
+    reason = each("late", "off_spec")
+    ann.visited(id, 2, none, "09:30", "10:15")
+    expect ann.record(id, 1, outcome(4, reason, "09:30", "10:20")).status() == 200
+
+    bill = ann.buyer.get("/orders/{id}/bill")
+    expect bill.json_at("total") == "1200.00"
+    for line in 0..2 { expect bill.int_at("lines.{line}.waiting_minutes") == 0 }
+
+    offers = plant().get("/orders/{id}/tickets/1/diversions")
+    if reason == "late" {
+      expect offers.json_at("leftover") == "4.00"
+    } else {
+      expect is_refused(offers, "unsound_load")
+    }
   })
 }
 

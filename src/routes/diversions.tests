@@ -9,7 +9,7 @@ import /src/helpers {
 }
 import /src/main
 import /src/rules/outcome { Reason }
-import ./second_day { answer, propose, shown }
+import ./second_day { answer, invoice, propose, shown, wait_until, with_ann }
 
 with scenarios
 with keys.Keys, KeyChecks = helpers.server_keys()
@@ -135,6 +135,51 @@ test "a remainder that's batched and sent a diverted load at once is filled once
 
     expect replies.count(reply => reply.status() == 201) == 1
     expect replies.count(reply => is_refused(reply, "nothing_to_batch")) == 1
+  })
+}
+
+// ## What each builder pays
+
+// Bo's site is 10 minutes from ann's. At 09:05, ann has poured none of the 8 m³ for order 1.
+fn with_unpoured_load(reason: Str, scene: fn(Builder, Builder, Int)) {
+  with_ann(ann => {
+    (bo, mix_id) = (add_builder("bo", travel_minutes: 10), second_day.add_slow_mix())
+    set_travel(ann, bo, 10)
+    id = ann.order_at_nine(8, mix_id)
+    wait_until("08:50")
+    _ = batch(id, truck: 1)
+    expect ann.record(id, 1, second_day.outcome(0, reason, "09:00", "09:05")).status() == 200
+    scene(ann, bo, mix_id)
+  })
+}
+
+test "a load stands in for a dearer mix of its grade, but not for another exposure class" {
+  with_unpoured_load("site_not_ready", (ann, bo, mix_id) => {
+    ids = [("Fibres", "XC2"), ("Apart", "XF1")].map(((name, exposure_class)) => {
+      body = helpers.mix_body(name, life_minutes: 180).replace("XC2", exposure_class)
+      dearer = plant().post("/mixes", body).int_at("id")
+      expect plant().put("/mixes/{dearer}/price", `{"price":150}`).status() == 204
+      bo.order_at_nine(8, dearer)
+    })
+
+    (fibres, apart) = (ids[0], ids[1])
+    expect is_refused(divert(1, apart), "incompatible_mix")
+    expect divert(1, fibres).int_at("mix_id") == mix_id
+    expect bo.record(fibres, 1, second_day.outcome(8, none, "09:15", "09:45")).status() == 200
+
+    _ = (bo.call_final(fibres, 8), ann.call_final(1, 0))
+    expect invoice(fibres).json_at("total") == "1200.00" and invoice(1).json_at("total") == "0.00"
+  })
+}
+
+test "a load that's found wrong at its second site is billed at its first by the record there" {
+  with_unpoured_load("not_needed", (ann, bo, mix_id) => {
+    id = bo.order_at_nine(3, mix_id)
+    expect divert(1, id).json_at("volume") == "3.00"
+    expect bo.record(id, 1, second_day.outcome(0, "wrong_mix", "09:15", "09:20")).status() == 200
+
+    _ = (bo.call_final(id, 0), ann.call_final(1, 0))
+    expect invoice(id).json_at("total") == "0.00" and invoice(1).json_at("total") == "500.00"
   })
 }
 

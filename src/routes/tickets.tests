@@ -48,6 +48,23 @@ test "the plant fills an order truck by truck" {
   })
 }
 
+test "a ticket's truck is checked before its order" {
+  with_ann(ann => {
+    mix_id = second_day.add_slow_mix()
+    _ = batch(ann.order_at_nine(8, mix_id), truck: 1)
+    closed = ann.order_at_nine(8, mix_id)
+    _ = ann.call_final(closed, 0)
+    expect invoice(closed).status() == 201
+
+    expect is_refused(batch(closed, truck: 1), "truck_busy")
+    expect is_refused(batch(closed, truck: 2), "invoiced")
+    expect batch(closed, truck: 99).status() == 404
+    expect is_refused(plant().get("/orders/{closed}/next-load"), "nothing_to_batch")
+    expect is_refused(batch(99, truck: 1), "truck_busy")
+    expect batch(99, truck: 2).status() == 404
+  })
+}
+
 test "when three dispatchers batch the remainder at once, it's batched once" {
   with_plant(() => {
     id = add_builder("ann").order(6)
