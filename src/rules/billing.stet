@@ -1,11 +1,11 @@
 // What an order costs.
 import json { Json }
-import ./loads { pouring_time }
 import ./order { Order }
 import ./pour { Pour }
-import ./queue { Stay }
+import ./queue
+import ./stay { Stay, is_in_queue, stay_of }
 import ./ticket { Ticket }
-import ./units { LoadSize, Money, Price, Rate, Volume }
+import ./units { Money, Price, Volume }
 
 // `unused` is what the builder sent back or turned away, and nobody else took.
 pub data Line {
@@ -189,39 +189,4 @@ fn turns_of(pour: Pour) -> List<Moment> {
   } else {
     pour.tickets[at].load.due_at
   })
-}
-
-// A load has no place in the queue unless it came, and wasn't refused at the gate.
-spec fn is_in_queue(ticket: Ticket) -> Bool {
-  ticket.outcome is some(outcome)
-    and outcome.visit is not none
-    and (outcome.poured > 0
-      or outcome.reason is not some(:late | :wrong_mix | :off_spec | :short_load))
-}
-
-fn stay_of(ticket: Ticket, rate: Rate) -> Stay? {
-  claim (result is not none) == is_in_queue(ticket)
-  claim if result is some(stay)
-      and ticket.outcome is some(outcome)
-      and outcome.visit is some(visit) {
-    stay.arrived_at == visit.arrived_at
-      and stay.waits_from == max(visit.arrived_at, ticket.load.due_at)
-      and stay.finished_at == visit.finished_at
-      and stay.pouring == if outcome.poured == 0 { 0s } else { pouring_time(outcome.poured, rate) }
-      and stay.is_broken == (outcome.reason is some(:breakdown))
-      and stay.is_refused == (outcome.reason is some(:late | :wrong_mix | :off_spec | :short_load))
-  }
-
-  outcome = try ticket.outcome
-  visit = try outcome.visit
-  if outcome.is_refused_at_gate() { return none }
-  is_broken = outcome.reason is some(:breakdown)
-  Stay {
-    arrived_at: visit.arrived_at,
-    waits_from: max(visit.arrived_at, ticket.load.due_at),
-    finished_at: visit.finished_at,
-    pouring: LoadSize.of(outcome.poured).map(poured => pouring_time(poured, rate)) else 0s,
-    is_broken,
-    is_refused: outcome.is_plants_fault() and not is_broken,
-  }
 }

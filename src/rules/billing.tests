@@ -1,5 +1,6 @@
 import ./outcome { Outcome, Reason, Visit }
 import ./samples { at, c30_load, never_came, new_pour, truck, visited }
+import ./units { LoadSize }
 
 // Its one load is due at minute 30.
 fn one_load(quantity: Volume = 8) -> Pour {
