@@ -81,7 +81,7 @@ spec fn is_fair(line: Line, ticket: Ticket, order: Order) -> Bool {
 }
 
 // What the plant can count on, unless the load was its own fault.
-spec fn is_in_full(line: Line, ticket: Ticket, order: Order, turn: Moment) -> Bool {
+spec fn is_in_full(line: Line, ticket: Ticket, order: Order, turn: Turn?) -> Bool {
   outcome = ticket.outcome else return true
   if outcome.is_plants_fault() { return true }
 
@@ -90,11 +90,12 @@ spec fn is_in_full(line: Line, ticket: Ticket, order: Order, turn: Moment) -> Bo
     and (not ticket.load.has_small_load_fee or line.small_load == order.tariff.small_load_fee)
     // So is each whole minute past the free ones, once the truck was there, due and next to pour.
     and (outcome.visit is not some(visit)
-      or line.waiting_minutes == max(
-        (visit.finished_at - max(max(visit.arrived_at, ticket.load.due_at), turn)) / 1m
-          - order.tariff.free_minutes,
-        0,
-      ))
+      or (turn is some(given)
+        and line.waiting_minutes == max(
+          (visit.finished_at - max(max(visit.arrived_at, ticket.load.due_at), given.comes_at)) / 1m
+            - order.tariff.free_minutes,
+          0,
+        )))
 }
 
 // How long a truck stayed after a broken one had gone, if that one was there, and due, before it.
@@ -107,7 +108,8 @@ spec fn since_breakdown(ticket: Ticket, broken: Ticket) -> Duration? {
   if is_behind { visit.finished_at - stand.finished_at } else { none }
 }
 
-fn line_for(order: Order, number: Int, ticket: Ticket, turn: Moment) -> Line {
+fn line_for(order: Order, number: Int, ticket: Ticket, turn: Turn?) -> Line {
+  proved require turn?.stay == stay_of(ticket, order.rate)
   claim is_fair(result, ticket, order)
   claim result.ticket == number and is_in_full(result, ticket, order, turn)
 
@@ -118,12 +120,8 @@ fn line_for(order: Order, number: Int, ticket: Ticket, turn: Moment) -> Line {
   }
 
   unused = ticket.load.volume - poured - ticket.diverted
-  var waiting_minutes = 0
-  if outcome.visit is some(visit) {
-    on_site = visit.finished_at - max(turn, max(visit.arrived_at, ticket.load.due_at))
-    waiting_minutes = max(on_site / 1m - order.tariff.free_minutes, 0)
-  }
-
+  on_site = turn.map(given => given.time_on_site()) else 0s
+  waiting_minutes = max(on_site / 1m - order.tariff.free_minutes, 0)
   Line {
     ticket: number,
     poured,
@@ -139,13 +137,21 @@ fn cost(volume: Volume, price: Price) -> Money {
   Money.units((volume.units * price.units + 50) / 100)
 }
 
-// When each ticket's turn comes. One that has no place in the queue waits for nobody.
-fn turns_of(pour: Pour) -> List<Moment> {
+// A truck's place in the queue.
+data Turn { stay: Stay, comes_at: Moment }
+
+// How long the truck stayed once it was there and due, and had its turn.
+fn Turn.time_on_site(self) -> Duration { @stay.finished_at - max(@comes_at, @stay.waits_from) }
+
+// Each ticket's turn, or none if it has no place in the queue.
+fn turns_of(pour: Pour) -> List<Turn?> {
   spec queued = queue.turns(pour.tickets.filter_map(ticket => stay_of(ticket, pour.order.rate)))
   claim result.size == pour.tickets.size
+  claim every at, ticket in pour.tickets { result[at]?.stay == stay_of(ticket, pour.order.rate) }
+
   claim every at, ticket in pour.tickets {
     if is_in_queue(ticket) {
-      result[at] == queued[pour.tickets[..at].count(earlier => is_in_queue(earlier))]
+      result[at]?.comes_at == queued[pour.tickets[..at].count(earlier => is_in_queue(earlier))]
     }
   }
 
@@ -155,7 +161,7 @@ fn turns_of(pour: Pour) -> List<Moment> {
       if since_breakdown(ticket, other) is some(time)
           and is_in_queue(ticket)
           and ticket.outcome?.visit is some(visit) {
-        visit.finished_at - result[at] <= time
+        result[at] is some(turn) and visit.finished_at - turn.comes_at <= time
       }
     }
   }
@@ -184,9 +190,16 @@ fn turns_of(pour: Pour) -> List<Moment> {
   }
 
   turns = queue.turns(stays)
-  List.filled_by(places.size, at => if places[at] is some(place) {
-    turns[place]
-  } else {
-    pour.tickets[at].load.due_at
-  })
+  prove every at, stay in stays {
+    every other in 0..stays.size {
+      if stays[other].is_broken()
+          and stays[other].arrived_at <= stay.arrived_at
+          and stays[other].waits_from < stay.waits_from
+          and stays[other].finished_at < stay.finished_at {
+        turns[at] >= stays[other].finished_at
+      }
+    }
+  }
+
+  places.map(place => place.map(at => Turn { stay: stays[at], comes_at: turns[at] }))
 }
