@@ -3,7 +3,7 @@ import keys
 import sql
 import server/scenarios { move_clock }
 import server/test_db
-import ./helpers { add_builder, batch, open_plant, outcome_body, plant }
+import ./helpers { add_builder, batch, outcome, plant, propose, with_plant }
 import ./main
 
 with scenarios
@@ -11,13 +11,12 @@ with keys.Keys, KeyChecks = helpers.server_keys()
 
 // Order 1 has turned away its 8 m³ of C30. Orders 2 and 3 are for 8 m³ of C30 and of C40.
 fn with_orders(scene: fn()) {
-  test_db.run(main.main, Migrations.steps, () => {
-    open_plant()
+  with_plant(() => {
     ann = add_builder("ann")
     _ = batch(ann.order(8), truck: 1)
     _ = (ann.order(8), ann.order(8, mix_id: 2))
     move_clock(30m)
-    _ = ann.record(1, 1, outcome_body(0, "site_not_ready", "09:20", "09:30"))
+    _ = ann.record(1, 1, outcome(0, "site_not_ready", "09:20", "09:30"))
     scene()
   })
 }
@@ -75,8 +74,7 @@ test "an invoiced order and its invoice can't change" {
 
 test "a record changes only to what was accepted, and the correction is kept" {
   with_orders(() => {
-    late = helpers.correction_body(outcome_body(0, "late", "09:20", "09:30"), "it was late")
-    expect plant().post("/orders/1/tickets/1/corrections", late).status() == 201
+    expect propose(plant(), 1, outcome(0, "late", "09:20", "09:30"), "it was late").status() == 201
 
     accept: Sql = "update correction set status = 'accepted'"
     expect not is_accepted(["update ticket set reason = 'late'"])

@@ -2,8 +2,25 @@
 // and clock, which starts on 2027-03-01 just after 09:00 UTC.
 import json
 import keys { FakeKeys }
-import server/scenarios { Reply, TestClient, as_user }
+import server/db { Schema }
+import server/scenarios { Reply, TestClient, as_user, move_clock }
+import server/test_db
+import ./database
+import ./main
 import ./rules/units { CubicMetres }
+
+// ## The clock
+
+// A time of that day, such as "09:30".
+pub fn at(time: Str) -> Moment {
+  json.try_decode<Moment>(json.quote("2027-03-01T{time}:00Z")) else panic("that's a time of day")
+}
+
+pub fn wait_until(time: Str) {
+  if Clock.now() < at(time) { move_clock(at(time) - Clock.now()) }
+}
+
+// ## The plant and its builders
 
 const admin_token: Str = "the admin's token for tests"
 
@@ -42,6 +59,11 @@ pub fn add_builder(name: Str, travel_minutes: Int = 20) -> Builder {
   }
 }
 
+pub fn set_travel(from: Builder, to: Builder, minutes: Int) {
+  body = json.object().put("travel_minutes", minutes).finish()
+  expect plant().put("/sites/{from.site_id}/travel/{to.site_id}", body).status() == 204
+}
+
 // A mix that costs 100.00 a cubic metre.
 pub fn mix_body(name: Str, strength_mpa: Int = 30, life_minutes: Int = 90) -> Text {
   grade = json.object()
@@ -63,25 +85,49 @@ pub fn open_plant() {
     expect plant().post("/mixes", mix_body("C{strength}", strength)).status() == 201
   }
 
-  for at, capacity in [8, 8, 8, 8, 6] {
-    truck = json.object().put("name", "T{at + 1}").put("capacity", capacity).finish()
+  for place, capacity in [8, 8, 8, 8, 6] {
+    truck = json.object().put("name", "T{place + 1}").put("capacity", capacity).finish()
     expect plant().post("/trucks", truck).status() == 201
   }
 }
 
-// An order that starts at 09:30. At 16 m³ an hour, a full truck takes half an hour to pour.
+// Returns the id of a new mix that lives for 180 minutes.
+pub fn add_slow_mix() -> Int {
+  plant().post("/mixes", mix_body("C30, retarded", life_minutes: 180)).int_at("id")
+}
+
+pub fn with_plant(scene: fn()) {
+  test_db.run(main.main, database.Migrations.steps, () => {
+    open_plant()
+    scene()
+  })
+}
+
+// Ann's site is 10 minutes away. The clock is set back to 08:45, in time to batch for 09:00.
+pub fn with_ann(scene: fn(Builder)) {
+  with_plant(() => {
+    ann = add_builder("ann", travel_minutes: 10)
+    move_clock(at("08:45") - Clock.now())
+    scene(ann)
+  })
+}
+
+// ## Orders
+
+// At 16 m³ an hour, a full truck takes half an hour to pour.
 pub fn order_body(
   builder: Builder,
   quantity: CubicMetres,
   mix_id: Int = 1,
   rate: Int = 16,
+  start: Str = "09:30",
 ) -> Text {
   json.object()
     .put("site_id", builder.site_id)
     .put("mix_id", mix_id)
     .put("quantity", quantity)
     .put("rate", rate)
-    .put("starts_at", "2027-03-01T09:30:00Z")
+    .put("starts_at", at(start))
     .finish()
 }
 
@@ -89,11 +135,18 @@ pub fn Builder.order(self, quantity: CubicMetres, mix_id: Int = 1) -> Int {
   @buyer.post("/orders", order_body(self, quantity, mix_id)).int_at("id")
 }
 
-// This one starts at 09:00 on the scene's second day.
 pub fn Builder.order_at_nine(self, quantity: CubicMetres, mix_id: Int = 1, rate: Int = 16) -> Int {
-  body = order_body(self, quantity, mix_id, rate).replace("03-01T09:30", "03-02T09:00")
-  @buyer.post("/orders", body).int_at("id")
+  @buyer.post("/orders", order_body(self, quantity, mix_id, rate, "09:00")).int_at("id")
 }
+
+pub fn Builder.call_final(self, order_id: Int, quantity: CubicMetres) -> Reply {
+  body = json.object().put("quantity", quantity).put("is_final", true).finish()
+  @foreman.put("/orders/{order_id}/quantity", body)
+}
+
+pub fn invoice(id: Int) -> Reply { plant().post("/orders/{id}/invoice", "") }
+
+// ## Tickets
 
 pub fn batch(order_id: Int, truck: Int) -> Reply {
   plant().post("/orders/{order_id}/tickets", json.object().put("truck_id", truck).finish())
@@ -103,11 +156,15 @@ pub fn cancel(order_id: Int, number: Int) -> Reply {
   plant().post("/orders/{order_id}/tickets/{number}/cancellation", "")
 }
 
-// The times are of the scene's first day, as in "09:30".
-pub fn outcome_body(poured: CubicMetres, reason: Str?, from: Str, until: Str) -> Text {
-  visit = json.object()
-    .put("arrived_at", "2027-03-01T{from}:00Z")
-    .put("finished_at", "2027-03-01T{until}:00Z")
+// The body of an outcome. This waits for the visit to end, so that it can be recorded.
+pub fn outcome(
+  poured: CubicMetres,
+  reason: Str? = none,
+  from: Str = "09:00",
+  until: Str = "09:20",
+) -> Text {
+  wait_until(until)
+  visit = json.object().put("arrived_at", at(from)).put("finished_at", at(until))
   var body = json.object().put("poured", poured).object("visit", visit)
   if reason is some(name) { body = body.put("reason", name) }
   body.finish()
@@ -117,24 +174,35 @@ pub fn Builder.record(self, order_id: Int, number: Int, body: Str) -> Reply {
   @foreman.post("/orders/{order_id}/tickets/{number}/outcome", body)
 }
 
-pub fn correction_body(outcome: Str, note: Str) -> Text {
-  `{"outcome":` + outcome + `,"note":` + json.quote(note) + `}`
-}
-
-pub fn Builder.call_final(self, order_id: Int, quantity: CubicMetres) -> Reply {
-  body = json.object().put("quantity", quantity).put("is_final", true).finish()
-  @foreman.put("/orders/{order_id}/quantity", body)
-}
-
-pub fn set_travel(from: Builder, to: Builder, minutes: Int) {
-  body = json.object().put("travel_minutes", minutes).finish()
-  expect plant().put("/sites/{from.site_id}/travel/{to.site_id}", body).status() == 204
-}
-
 pub fn divert(from_id: Int, to_id: Int, number: Int = 1) -> Reply {
   body = json.object().put("order_id", to_id).finish()
   plant().post("/orders/{from_id}/tickets/{number}/diversions", body)
 }
+
+// ## Corrections
+
+pub fn corrections(id: Int, number: Int = 1) -> Text { "/orders/{id}/tickets/{number}/corrections" }
+
+pub fn propose(by: TestClient, id: Int, new: Str, note: Str = "a slip", number: Int = 1) -> Reply {
+  by.post(corrections(id, number), `{"outcome":` + new + `,"note":` + json.quote(note) + `}`)
+}
+
+pub fn answer(by: TestClient, id: Int, status: Str, correction: Int = 1, number: Int = 1) -> Reply {
+  by.put(
+    "{corrections(id, number)}/{correction}/status",
+    json.object().put("status", status).finish(),
+  )
+}
+
+// ## Reading back
+
+pub fn shown(id: Int, path: Str) -> Text { plant().get("/orders/{id}").json_at(path) }
+
+pub fn has_quantity(id: Int, quantity: CubicMetres, to_batch: CubicMetres) -> Bool {
+  shown(id, "quantity") == "{quantity}" and shown(id, "remaining") == "{to_batch}"
+}
+
+pub fn total(id: Int) -> Text { plant().get("/orders/{id}/bill").json_at("total") }
 
 pub fn is_refused(reply: Reply, code: Str) -> Bool {
   reply.status() == 409 and reply.text_at("code") == code

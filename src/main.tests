@@ -149,9 +149,8 @@ fn with_long_ids(scene: fn()) {
 
 // Tries to propose a correction for the order's first load, and then to withdraw it.
 fn Builder.dispute(self, id: Int) -> Reply {
-  path = "/orders/{id}/tickets/1/corrections"
-  _ = @foreman.post(path, helpers.correction_body(`{"poured":0,"reason":"late"}`, "late"))
-  @foreman.put("{path}/1/status", `{"status":"withdrawn"}`)
+  _ = helpers.propose(@foreman, id, `{"poured":0,"reason":"late"}`, "late")
+  helpers.answer(@foreman, id, "withdrawn")
 }
 
 fn add_truck(name: Str) -> Int {

@@ -571,10 +571,7 @@ fn Ledger.propose(edit self, which: Which, side: Side, result: Result, stay: Sta
   visit = json.object().put("arrived_at", new.arrived_at).put("finished_at", new.finished_at)
   var outcome = json.object().put("poured", CubicMetres.units(new.poured)).object("visit", visit)
   if new.why is some(why) { outcome = outcome.put("reason", why.name) }
-  reply = @client(side).post(
-    "/orders/{@id}/tickets/{index + 1}/corrections",
-    helpers.correction_body(outcome.finish(), "a slip"),
-  )
+  reply = helpers.propose(@client(side), @id, outcome.finish(), number: index + 1)
 
   is_same = trip.poured == new.poured
     and trip.why == new.why

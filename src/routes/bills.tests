@@ -1,26 +1,15 @@
 import json
 import keys
 import tasks
-import server/db { Schema }
 import server/scenarios { move_clock }
-import server/test_db
-import /src/database
 import /src/helpers {
-  Builder, add_builder, batch, divert, is_refused, open_plant, outcome_body, plant, tariff_body,
+  Builder, add_builder, add_slow_mix, at, batch, divert, invoice, is_refused, outcome, plant,
+  tariff_body, wait_until, with_ann, with_plant,
 }
-import /src/main
 import /src/rules/units { CubicMetres }
-import ./second_day { outcome, wait_until, with_ann }
 
 with scenarios
 with keys.Keys, KeyChecks = helpers.server_keys()
-
-fn with_plant(scene: fn()) {
-  test_db.run(main.main, database.Migrations.steps, () => {
-    open_plant()
-    scene()
-  })
-}
 
 test "a bill has concrete, small loads and waiting, at the prices of the day of the order" {
   with_plant(() => {
@@ -32,14 +21,14 @@ test "a bill has concrete, small loads and waiting, at the prices of the day of 
     // The plant leaves it 1 short, and makes that up. Then the foreman wants half a metre more.
     _ = batch(id, truck: 1)
     move_clock(1h)
-    _ = ann.record(id, 1, outcome_body(7, "short_load", "09:30", "10:00"))
+    _ = ann.record(id, 1, outcome(7, "short_load", "09:30", "10:00"))
     _ = batch(id, truck: 1)
     move_clock(1h)
-    _ = ann.record(id, 2, outcome_body(1, none, "10:10", "11:00"))
+    _ = ann.record(id, 2, outcome(1, none, "10:10", "11:00"))
     _ = ann.call_final(id, 8.5)
     _ = batch(id, truck: 1)
     move_clock(1h)
-    _ = ann.record(id, 3, outcome_body(0.5, none, "11:20", "11:30"))
+    _ = ann.record(id, 3, outcome(0.5, none, "11:20", "11:30"))
 
     bill = ann.buyer.get("/orders/{id}/bill")
     expect bill.json_at("lines.0.concrete") == "700.00"
@@ -59,21 +48,21 @@ test "the plant invoices a complete order once, and then nothing changes it" {
     (id, other) = (ann.order(8), ann.order(8))
     _ = batch(id, truck: 1)
     move_clock(45m)
-    expect is_refused(plant().post("/orders/{id}/invoice", ""), "not_complete")
-    expect ann.record(id, 1, outcome_body(6, "not_needed", "09:30", "09:45")).text_at("status")
+    expect is_refused(invoice(id), "not_complete")
+    expect ann.record(id, 1, outcome(6, "not_needed", "09:30", "09:45")).text_at("status")
       == "awaiting_final"
-    expect is_refused(plant().post("/orders/{id}/invoice", ""), "not_complete")
+    expect is_refused(invoice(id), "not_complete")
     expect ann.call_final(id, 6).text_at("status") == "complete"
 
     expect ann.buyer.post("/orders/{id}/invoice", "").status() == 403
-    invoice = plant().post("/orders/{id}/invoice", "")
-    expect invoice.json_at("total") == "800.00"
+    issued = invoice(id)
+    expect issued.json_at("total") == "800.00"
     expect ann.foreman.get("/orders/{id}").text_at("status") == "invoiced"
 
-    expect is_refused(plant().post("/orders/{id}/invoice", ""), "invoiced")
+    expect is_refused(invoice(id), "invoiced")
     expect is_refused(ann.call_final(id, 7), "invoiced")
     expect is_refused(divert(id, other), "invoiced")
-    expect ann.buyer.get("/orders/{id}/bill").body == invoice.body
+    expect ann.buyer.get("/orders/{id}/bill").body == issued.body
     expect add_builder("bo").buyer.get("/orders/{id}/bill").status() == 404
   })
 }
@@ -83,12 +72,10 @@ test "of an invoice and a top-up that come at once, one is refused" {
     ann = add_builder("ann")
     id = ann.order(8)
     _ = ann.call_final(id, 0)
-    (invoice, top_up) = simulate(
-      only: [],
-      () => tasks.all(() => plant().post("/orders/{id}/invoice", ""), () => ann.call_final(id, 5)),
-    )
-    expect (invoice.status() == 201 and is_refused(top_up, "invoiced"))
-      or (top_up.status() == 200 and is_refused(invoice, "not_complete"))
+    (issued, top_up) =
+      simulate(only: [], () => tasks.all(() => invoice(id), () => ann.call_final(id, 5)))
+    expect (issued.status() == 201 and is_refused(top_up, "invoiced"))
+      or (top_up.status() == 200 and is_refused(issued, "not_complete"))
   })
 }
 
@@ -108,7 +95,7 @@ fn Builder.fees(self, id: Int) -> List<Bool> {
   order = @foreman.get("/orders/{id}")
   List.filled_by(
     order.int_at("tickets.size"),
-    at => order.json_at("tickets.{at}.has_small_load_fee") == "true",
+    place => order.json_at("tickets.{place}.has_small_load_fee") == "true",
   )
 }
 
@@ -146,7 +133,7 @@ test "a top-up that's batched just as the short load is recorded has no fee" {
     _ = batch(id, truck: 1)
     _ = ann.call_final(id, 9)
     move_clock(45m)
-    short = outcome_body(7, "short_load", "09:30", "09:45")
+    short = outcome(7, "short_load", "09:30", "09:45")
     (top_up, record) =
       simulate(only: [], () => tasks.all(() => batch(id, truck: 2), () => ann.record(id, 1, short)))
     expect top_up.status() == 201 and record.status() == 200
@@ -235,11 +222,11 @@ fn waiting_behind(poured: CubicMetres, reason: Str, last_finish: Str) -> List<Te
   }
 
   move_clock(2h)
-  expect ann.record(id, 1, outcome_body(poured, reason, "09:30", "10:40")).status() == 200
-  expect ann.record(id, 2, outcome_body(8, none, "10:00", "11:10")).status() == 200
-  expect ann.record(id, 3, outcome_body(8, none, "10:30", last_finish)).status() == 200
+  expect ann.record(id, 1, outcome(poured, reason, "09:30", "10:40")).status() == 200
+  expect ann.record(id, 2, outcome(8, none, "10:00", "11:10")).status() == 200
+  expect ann.record(id, 3, outcome(8, none, "10:30", last_finish)).status() == 200
   bill = ann.buyer.get("/orders/{id}/bill")
-  List.filled_by(3, at => bill.json_at("lines.{at}.waiting"))
+  List.filled_by(3, place => bill.json_at("lines.{place}.waiting"))
 }
 
 test "the queue behind a broken truck is free, whether or not that poured any" {
@@ -264,11 +251,11 @@ test "the queue behind a truck that could have left is charged" {
 
 // Batches each load at the first of its times, and expects it to be due at the second.
 fn Builder.batched_order(self, quantity: CubicMetres, rate: Int, times: [(Str, Str)]) -> Int {
-  id = @order_at_nine(quantity, second_day.add_slow_mix(), rate)
+  id = @order_at_nine(quantity, add_slow_mix(), rate)
   for place, (batched_at, due_at) in times {
     // The clock runs on during a request, which would put the load back by a fraction of a second.
-    move_clock(second_day.at(batched_at) - 1s - Clock.now())
-    expect batch(id, truck: place + 1).text_at("due_at") == "2027-03-02T{due_at}:00.000Z"
+    move_clock(at(batched_at) - 1s - Clock.now())
+    expect batch(id, truck: place + 1).text_at("due_at") == "2027-03-01T{due_at}:00.000Z"
   }
 
   id
@@ -282,10 +269,12 @@ fn Builder.visited(self, id: Int, number: Int, reason: Str?, from: Str, until: S
 // Invoices what was poured, and returns each ticket's minutes of waiting, and the total.
 fn Builder.settle(self, id: Int, quantity: CubicMetres) -> (List<Int>, Text) {
   _ = @call_final(id, quantity)
-  invoice = second_day.invoice(id)
-  minutes =
-    List.filled_by(invoice.int_at("lines.size"), at => invoice.int_at("lines.{at}.waiting_minutes"))
-  (minutes, invoice.json_at("total"))
+  issued = invoice(id)
+  minutes = List.filled_by(
+    issued.int_at("lines.size"),
+    place => issued.int_at("lines.{place}.waiting_minutes"),
+  )
+  (minutes, issued.json_at("total"))
 }
 
 // Ticket 3 comes early, and is poured just when it's due. Ticket 2 comes late, and is poured next.
@@ -385,16 +374,16 @@ test "a truck that's sent away from an idle site is charged" {
 
 test "a load that never came doesn't change another truck's waiting" {
   with_ann(ann => {
-    id = ann.order_at_nine(24, second_day.add_slow_mix())
+    id = ann.order_at_nine(24, add_slow_mix())
     wait_until("09:10")
     extra = each("none", "broken", "on the road")
     if extra != "none" { _ = batch(id, truck: 3) }
     if extra == "broken" { _ = ann.record(id, 1, `{"poured":0,"reason":"breakdown"}`) }
 
-    for at, start in ["10:05", "09:30"] {
-      body = json.object().put("starts_at", second_day.at(start)).finish()
+    for place, start in ["10:05", "09:30"] {
+      body = json.object().put("starts_at", at(start)).finish()
       expect ann.foreman.put("/orders/{id}/start", body).status() == 200
-      _ = batch(id, truck: at + 1)
+      _ = batch(id, truck: place + 1)
     }
 
     first = if extra == "none" { 1 } else { 2 }

@@ -2,12 +2,11 @@ import json
 import keys
 import tasks
 import server/scenarios { Reply, TestClient }
-import /src/helpers { Builder, add_builder, batch, divert, is_refused, plant }
-import /src/rules/units { CubicMetres }
-import ./second_day {
-  answer, at, corrections, has_quantity, invoice, outcome, propose, shown, total, wait_until,
-  with_ann,
+import /src/helpers {
+  Builder, add_builder, answer, at, batch, corrections, divert, has_quantity, invoice, is_refused,
+  outcome, plant, propose, shown, total, wait_until, with_ann,
 }
+import /src/rules/units { CubicMetres }
 
 with scenarios
 with keys.Keys, KeyChecks = helpers.server_keys()
@@ -42,7 +41,7 @@ test "a proposal is kept beside the record, and changes nothing else" {
     proposed = propose(by, id, outcome(4, "off_spec"))
     expect proposed.status() == 201 and proposed.int_at("number") == 1
     expect proposed.text_at("side") == side and proposed.text_at("proposed_by") == name
-    expect proposed.text_at("proposed_at").starts_with("2027-03-02T09:20:00")
+    expect proposed.text_at("proposed_at").starts_with("2027-03-01T09:20:00")
     expect proposed.text_at("note") == "a slip" and proposed.text_at("status") == "open"
     expect proposed.json_at("outcome.poured") == "4.00"
     expect proposed.json_at("was") == order.json_at("tickets.0.outcome")
@@ -120,7 +119,7 @@ test "the other side accepts or rejects, the proposing side withdraws, and each 
     answered = answer(right, id, status)
     expect answered.status() == 200 and answered.text_at("status") == status
     expect answered.text_at("answered_by") == name
-    expect answered.text_at("answered_at").starts_with("2027-03-02T09:25:00")
+    expect answered.text_at("answered_at").starts_with("2027-03-01T09:25:00")
     expect plant().get(corrections(id)).json_at("items") == "[{answered.body}]"
     expect shown(id, "tickets.0.has_open_correction") == "false"
     expect shown(id, "tickets.0.outcome")

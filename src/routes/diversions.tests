@@ -1,34 +1,29 @@
 import keys
 import tasks
-import server/db { Schema }
 import server/scenarios { Reply, TestClient, move_clock }
-import server/test_db
-import /src/database
 import /src/helpers {
-  Builder, add_builder, batch, divert, is_refused, open_plant, outcome_body, plant, set_travel,
+  Builder, add_builder, add_slow_mix, answer, batch, corrections, divert, invoice, is_refused,
+  outcome, plant, propose, set_travel, shown, wait_until, with_ann, with_plant,
 }
-import /src/main
-import /src/rules/outcome { Reason }
-import ./second_day { answer, invoice, propose, shown, wait_until, with_ann }
+import /src/rules/outcome as outcomes { Reason }
 
 with scenarios
 with keys.Keys, KeyChecks = helpers.server_keys()
 
 // At 09:30, ann's site turns away the 8 m³ of C30 for order 1. It's in truck 1, and lasts to 10:30.
 fn with_refused_load(scene: fn(Builder)) {
-  test_db.run(main.main, database.Migrations.steps, () => {
-    open_plant()
+  with_plant(() => {
     ann = add_builder("ann")
     _ = batch(ann.order(8), truck: 1)
     move_clock(30m)
-    expect ann.record(1, 1, outcome_body(0, "site_not_ready", "09:20", "09:30")).status() == 200
+    expect ann.record(1, 1, outcome(0, "site_not_ready", "09:20", "09:30")).status() == 200
     scene(ann)
   })
 }
 
 fn candidate_ids(order_id: Int) -> List<Int> {
   reply = plant().get("/orders/{order_id}/tickets/1/diversions")
-  List.filled_by(reply.int_at("orders.size"), at => reply.int_at("orders.{at}.order_id"))
+  List.filled_by(reply.int_at("orders.size"), place => reply.int_at("orders.{place}.order_id"))
 }
 
 test "the plant is offered the open orders that suit a load, best first" {
@@ -64,7 +59,7 @@ test "a load from a far site has to last both drives, unless the plant knows a s
     (from, to) = (far.order(8), near.order(8))
     _ = batch(from, truck: 2)
     move_clock(50m)
-    _ = far.record(from, 1, outcome_body(0, "site_not_ready", "10:20", "10:20"))
+    _ = far.record(from, 1, outcome(0, "site_not_ready", "10:20", "10:20"))
 
     // It has 40 minutes to live, and the way by the plant takes 55. Other drives don't count.
     set_travel(ann, each(far, near), 1)
@@ -100,7 +95,7 @@ test "a load that's refused twice goes by its own mix, and not the order's" {
     (weaker, same) = (ann.order(8, mix_id: 3), ann.order(8))
     expect divert(1, weaker).status() == 201
     move_clock(5m)
-    _ = ann.record(weaker, 1, outcome_body(0, "site_not_ready", "09:31", "09:35"))
+    _ = ann.record(weaker, 1, outcome(0, "site_not_ready", "09:31", "09:35"))
     expect divert(weaker, same).int_at("mix_id") == 1
   })
 }
@@ -118,7 +113,7 @@ test "a truck that has been loaded again has nothing to divert" {
 test "a load that's diverted to two orders at once goes to one" {
   with_refused_load(ann => {
     ids = [ann.order(3), ann.order(3)]
-    replies = simulate(only: [], () => tasks.map_index(2, at => divert(1, ids[at])))
+    replies = simulate(only: [], () => tasks.map_index(2, place => divert(1, ids[place])))
     expect replies.count(reply => reply.status() == 201) == 1
     expect replies.count(reply => is_refused(reply, "already_diverted")) == 1
   })
@@ -127,7 +122,7 @@ test "a load that's diverted to two orders at once goes to one" {
 test "a remainder that's batched and sent a diverted load at once is filled once" {
   with_refused_load(ann => {
     id = ann.order(5)
-    replies = simulate(only: [], () => tasks.map_index(2, at => if at == 0 {
+    replies = simulate(only: [], () => tasks.map_index(2, place => if place == 0 {
       divert(1, id)
     } else {
       batch(id, truck: 2)
@@ -143,12 +138,12 @@ test "a remainder that's batched and sent a diverted load at once is filled once
 // Bo's site is 10 minutes from ann's. At 09:05, ann has poured none of the 8 m³ for order 1.
 fn with_unpoured_load(reason: Str, scene: fn(Builder, Builder, Int)) {
   with_ann(ann => {
-    (bo, mix_id) = (add_builder("bo", travel_minutes: 10), second_day.add_slow_mix())
+    (bo, mix_id) = (add_builder("bo", travel_minutes: 10), add_slow_mix())
     set_travel(ann, bo, 10)
     id = ann.order_at_nine(8, mix_id)
     wait_until("08:50")
     _ = batch(id, truck: 1)
-    expect ann.record(id, 1, second_day.outcome(0, reason, "09:00", "09:05")).status() == 200
+    expect ann.record(id, 1, outcome(0, reason, "09:00", "09:05")).status() == 200
     scene(ann, bo, mix_id)
   })
 }
@@ -165,7 +160,7 @@ test "a load stands in for a dearer mix of its grade, but not for another exposu
     (fibres, apart) = (ids[0], ids[1])
     expect is_refused(divert(1, apart), "incompatible_mix")
     expect divert(1, fibres).int_at("mix_id") == mix_id
-    expect bo.record(fibres, 1, second_day.outcome(8, none, "09:15", "09:45")).status() == 200
+    expect bo.record(fibres, 1, outcome(8, none, "09:15", "09:45")).status() == 200
 
     _ = (bo.call_final(fibres, 8), ann.call_final(1, 0))
     expect invoice(fibres).json_at("total") == "1200.00" and invoice(1).json_at("total") == "0.00"
@@ -176,7 +171,7 @@ test "a load that's found wrong at its second site is billed at its first by the
   with_unpoured_load("not_needed", (ann, bo, mix_id) => {
     id = bo.order_at_nine(3, mix_id)
     expect divert(1, id).json_at("volume") == "3.00"
-    expect bo.record(id, 1, second_day.outcome(0, "wrong_mix", "09:15", "09:20")).status() == 200
+    expect bo.record(id, 1, outcome(0, "wrong_mix", "09:15", "09:20")).status() == 200
 
     _ = (bo.call_final(id, 0), ann.call_final(1, 0))
     expect invoice(id).json_at("total") == "0.00" and invoice(1).json_at("total") == "500.00"
@@ -193,12 +188,12 @@ const order_d = 4
 
 // A refuses its ticket 1, which is then on its way to B.
 fn with_passed_on_load(scene: fn([Builder])) {
-  second_day.with_ann(ann => {
+  with_ann(ann => {
     builders = [ann] + ["bo", "cy", "di"].map(name => add_builder(name, travel_minutes: 10))
-    mix_id = second_day.add_slow_mix()
-    for at, builder in builders {
+    mix_id = add_slow_mix()
+    for place, builder in builders {
       _ = builder.order_at_nine(8, mix_id)
-      for other in builders[..at] { set_travel(builder, other, 10) }
+      for other in builders[..place] { set_travel(builder, other, 10) }
     }
 
     _ = batch(order_a, truck: 1)
@@ -209,7 +204,7 @@ fn with_passed_on_load(scene: fn([Builder])) {
 }
 
 // Nothing was poured. A visit's times are believed, so the same ones do for every site.
-fn refusal(reason: Str = "site_not_ready") -> Text { second_day.outcome(0, reason) }
+fn refusal(reason: Str = "site_not_ready") -> Text { outcome(0, reason) }
 
 fn refuse(id: Int, number: Int = 1) {
   expect plant().post("/orders/{id}/tickets/{number}/outcome", refusal()).status() == 200
@@ -241,7 +236,7 @@ test "concrete that's disputed or condemned at its first site isn't diverted fro
     expect b.buyer.get("/orders/{order_b}").body == seen_by_b
 
     _ = a.call_final(order_a, 0)
-    expect second_day.invoice(order_a).json_at("total") == "0.00"
+    expect invoice(order_a).json_at("total") == "0.00"
     for to in [order_c, order_a] { expect is_kept_back(order_b, to, "unsound_load") }
   })
 }
@@ -258,7 +253,7 @@ test "a dispute at the first site doesn't hold up the second's order, and its ow
 
     _ = helpers.cancel(order_b, 2)
     _ = builders[1].call_final(order_b, 0)
-    expect second_day.invoice(order_b).json_at("total") == "800.00"
+    expect invoice(order_b).json_at("total") == "800.00"
     expect is_kept_back(order_b, order_c, "invoiced")
   })
 }
@@ -274,7 +269,7 @@ test "concrete is diverted again once its first site's record leaves it sound" {
       }
       "another load" => {
         _ = batch(order_a, truck: 2)
-        visit = second_day.outcome(0, "site_not_ready", "09:35", "09:40")
+        visit = outcome(0, "site_not_ready", "09:35", "09:40")
         expect a.record(order_a, 2, visit).status() == 200
         _ = propose(a.foreman, order_a, visit.replace("site_not_ready", "wrong_mix"), number: 2)
         expect answer(plant(), order_a, "accepted", number: 2).status() == 200
@@ -357,7 +352,7 @@ fn Leg.correct(edit self, foreman: TestClient, reason: Reason, verdict: Verdict?
   }
 
   status = verdict else return
-  latest = plant().get(second_day.corrections(@id, @number)).int_at("items.size")
+  latest = plant().get(corrections(@id, @number)).int_at("items.size")
   by = if status is :withdrawn { foreman } else { plant() }
   expect answer(by, @id, status.name, latest, @number).status() == 200
   if @proposed.take() is some(new) and status is :accepted { @reason = new }

@@ -1,21 +1,10 @@
 import json
 import keys
-import server/db { Schema }
 import server/scenarios
-import server/test_db
-import /src/database
-import /src/helpers { add_builder, batch, is_refused, open_plant, order_body, plant }
-import /src/main
+import /src/helpers { add_builder, batch, is_refused, order_body, plant, with_plant }
 
 with scenarios
 with Keys, keys.KeyChecks = helpers.server_keys()
-
-fn with_plant(scene: fn()) {
-  test_db.run(main.main, database.Migrations.steps, () => {
-    open_plant()
-    scene()
-  })
-}
 
 test "a buyer places an order, which only their own people and the plant see" {
   with_plant(() => {

@@ -1,28 +1,14 @@
 import json
 import keys
 import tasks
-import server/db { Schema }
 import server/scenarios { move_clock }
-import server/test_db
-import /src/database
 import /src/helpers {
-  add_builder, batch, cancel, divert, is_refused, open_plant, outcome_body, plant,
-}
-import /src/main
-import ./second_day {
-  answer, at, corrections, has_quantity, invoice, outcome, propose, shown, total, wait_until,
-  with_ann,
+  add_builder, add_slow_mix, answer, at, batch, cancel, corrections, divert, has_quantity, invoice,
+  is_refused, outcome, plant, propose, shown, total, wait_until, with_ann, with_plant,
 }
 
 with scenarios
 with keys.Keys, KeyChecks = helpers.server_keys()
-
-fn with_plant(scene: fn()) {
-  test_db.run(main.main, database.Migrations.steps, () => {
-    open_plant()
-    scene()
-  })
-}
 
 test "the plant fills an order truck by truck" {
   with_plant(() => {
@@ -50,7 +36,7 @@ test "the plant fills an order truck by truck" {
 
 test "a ticket's truck is checked before its order" {
   with_ann(ann => {
-    mix_id = second_day.add_slow_mix()
+    mix_id = add_slow_mix()
     _ = batch(ann.order_at_nine(8, mix_id), truck: 1)
     closed = ann.order_at_nine(8, mix_id)
     _ = ann.call_final(closed, 0)
@@ -92,7 +78,7 @@ test "a foreman records each load, and a refused one is sent again" {
     _ = batch(id, truck: 1)
     move_clock(1h)
 
-    refusal = outcome_body(3, "off_spec", "09:30", "09:45")
+    refusal = outcome(3, "off_spec", "09:30", "09:45")
     expect bo.record(id, 1, refusal).status() == 404 and ann.record(id, 2, refusal).status() == 404
     order = ann.record(id, 1, refusal)
     expect order.json_at("poured") == "3.00" and order.json_at("remaining") == "5.00"
@@ -122,7 +108,7 @@ test "a truck that's refused at the gate doesn't hold up its replacement" {
       ("site_not_ready", "10:05", "10:15"),
       ("breakdown", "10:05", "10:15"),
     )
-    expect ann.record(id, 2, outcome_body(0, reason, "09:40", "09:45")).status() == 200
+    expect ann.record(id, 2, outcome(0, reason, "09:40", "09:45")).status() == 200
 
     next = plant().get("/orders/{id}/next-load")
     expect next.json_at("volume") == "8.00"
