@@ -174,6 +174,20 @@ pub fn Builder.record(self, order_id: Int, number: Int, body: Str) -> Reply {
   @foreman.post("/orders/{order_id}/tickets/{number}/outcome", body)
 }
 
+// Records a truck's visit once it's over, and expects that to be accepted.
+pub fn record_visit(
+  by: TestClient,
+  id: Int,
+  number: Int,
+  poured: CubicMetres,
+  reason: Str? = none,
+  from: Str = "09:00",
+  until: Str = "09:20",
+) {
+  body = outcome(poured, reason, from, until)
+  expect by.post("/orders/{id}/tickets/{number}/outcome", body).status() == 200
+}
+
 pub fn divert(from_id: Int, to_id: Int, number: Int = 1) -> Reply {
   body = json.object().put("order_id", to_id).finish()
   plant().post("/orders/{from_id}/tickets/{number}/diversions", body)
@@ -192,6 +206,12 @@ pub fn answer(by: TestClient, id: Int, status: Str, correction: Int = 1, number:
     "{corrections(id, number)}/{correction}/status",
     json.object().put("status", status).finish(),
   )
+}
+
+// The foreman proposes this outcome for ticket 1, and the plant accepts.
+pub fn Builder.correct(self, id: Int, new: Str) {
+  correction = propose(@foreman, id, new).int_at("number")
+  expect answer(plant(), id, "accepted", correction).status() == 200
 }
 
 // ## Reading back

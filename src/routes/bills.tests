@@ -4,7 +4,7 @@ import tasks
 import server/scenarios { move_clock }
 import /src/helpers {
   Builder, add_builder, add_slow_mix, at, batch, divert, invoice, is_refused, outcome, plant,
-  tariff_body, wait_until, with_ann, with_plant,
+  record_visit, tariff_body, total, wait_until, with_ann, with_plant,
 }
 import /src/rules/units { CubicMetres }
 
@@ -80,15 +80,7 @@ test "of an invoice and a top-up that come at once, one is refused" {
 }
 
 // ## Small-load fees
-
-// Records a visit that's too brief to be charged for.
-fn Builder.unload(self, id: Int, number: Int, poured: CubicMetres, reason: Str? = none) {
-  move_clock(15m)
-  visit = json.object().put("arrived_at", Clock.now() - 5m).put("finished_at", Clock.now())
-  var body = json.object().put("poured", poured).object("visit", visit)
-  if reason is some(name) { body = body.put("reason", name) }
-  expect @record(id, number, body.finish()).status() == 200
-}
+// The visits here are too brief to be charged for.
 
 // Whether the order shows a fee on each of its tickets.
 fn Builder.fees(self, id: Int) -> List<Bool> {
@@ -98,8 +90,6 @@ fn Builder.fees(self, id: Int) -> List<Bool> {
     place => order.json_at("tickets.{place}.has_small_load_fee") == "true",
   )
 }
-
-fn Builder.total(self, id: Int) -> Text { @buyer.get("/orders/{id}/bill").json_at("total") }
 
 // An order of 8 m³ and a top-up of 1, which are both on the road.
 fn Builder.topped_up_order(self) -> Int {
@@ -116,13 +106,14 @@ test "a top-up loses its fee when the load before it is recorded as short" {
     ann = add_builder("ann", travel_minutes: 10)
     id = ann.topped_up_order()
     is_top_up_first = each(false, true)
-    if is_top_up_first { ann.unload(id, 2, 1) }
-    ann.unload(id, 1, 7, "short_load")
+    if is_top_up_first { record_visit(ann.foreman, id, 2, 1, none, "09:10", "09:15") }
+    (from, until) = if is_top_up_first { ("09:25", "09:30") } else { ("09:10", "09:15") }
+    record_visit(ann.foreman, id, 1, 7, "short_load", from, until)
     expect ann.fees(id) == [false, false]
 
     _ = ann.call_final(id, 8)
-    if not is_top_up_first { ann.unload(id, 2, 1) }
-    expect ann.fees(id) == [false, false] and ann.total(id) == "800.00"
+    if not is_top_up_first { record_visit(ann.foreman, id, 2, 1, none, "09:25", "09:30") }
+    expect ann.fees(id) == [false, false] and total(id) == "800.00"
   })
 }
 
@@ -145,9 +136,9 @@ test "a top-up keeps its fee when the load before it is all poured" {
   with_plant(() => {
     ann = add_builder("ann", travel_minutes: 10)
     id = ann.topped_up_order()
-    ann.unload(id, 1, 8)
-    ann.unload(id, 2, 1)
-    expect ann.fees(id) == [false, true] and ann.total(id) == "975.00"
+    record_visit(ann.foreman, id, 1, 8, none, "09:10", "09:15")
+    record_visit(ann.foreman, id, 2, 1, none, "09:25", "09:30")
+    expect ann.fees(id) == [false, true] and total(id) == "975.00"
   })
 }
 
@@ -156,13 +147,13 @@ test "a small load keeps its fee when the plant gets a later one wrong" {
     ann = add_builder("ann", travel_minutes: 10)
     id = ann.order(2)
     _ = batch(id, truck: 1)
-    ann.unload(id, 1, 2)
+    record_visit(ann.foreman, id, 1, 2, none, "09:10", "09:15")
     _ = ann.call_final(id, 10)
     _ = batch(id, truck: 1)
-    ann.unload(id, 2, 0, "off_spec")
+    record_visit(ann.foreman, id, 2, 0, "off_spec", "09:25", "09:30")
     _ = batch(id, truck: 1)
-    ann.unload(id, 3, 8)
-    expect ann.fees(id) == [true, false, false] and ann.total(id) == "1075.00"
+    record_visit(ann.foreman, id, 3, 8, none, "09:40", "09:45")
+    expect ann.fees(id) == [true, false, false] and total(id) == "1075.00"
   })
 }
 
@@ -171,14 +162,14 @@ test "what the plant held back has no fee, though the final quantity leaves a sm
     ann = add_builder("ann", travel_minutes: 10)
     id = ann.order(9)
     expect batch(id, truck: 1).json_at("volume") == "5.00"
-    ann.unload(id, 1, 5)
+    record_visit(ann.foreman, id, 1, 5, none, "09:10", "09:15")
 
     quantity: CubicMetres = each(8, 8.5)
     _ = ann.call_final(id, quantity)
     _ = batch(id, truck: 1)
-    ann.unload(id, 2, quantity - 5)
+    record_visit(ann.foreman, id, 2, quantity - 5, none, "09:25", "09:30")
     expect ann.fees(id) == [false, false]
-    expect ann.total(id) == if quantity == 8 { "800.00" } else { "850.00" }
+    expect total(id) == if quantity == 8 { "800.00" } else { "850.00" }
   })
 }
 
@@ -187,12 +178,12 @@ test "a top-up has its fee once what was held back has been batched" {
     ann = add_builder("ann", travel_minutes: 10)
     id = ann.order(9)
     for truck in [1, 2] { _ = batch(id, truck) }
-    ann.unload(id, 1, 5)
-    ann.unload(id, 2, 4)
+    record_visit(ann.foreman, id, 1, 5, none, "09:10", "09:15")
+    record_visit(ann.foreman, id, 2, 4, none, "09:25", "09:30")
     _ = ann.call_final(id, 10)
     _ = batch(id, truck: 1)
-    ann.unload(id, 3, 1)
-    expect ann.fees(id) == [false, false, true] and ann.total(id) == "1075.00"
+    record_visit(ann.foreman, id, 3, 1, none, "09:40", "09:45")
+    expect ann.fees(id) == [false, false, true] and total(id) == "1075.00"
   })
 }
 
@@ -201,11 +192,11 @@ test "a small load after a full truck has its fee" {
     ann = add_builder("ann", travel_minutes: 10)
     id = ann.order(16)
     _ = batch(id, truck: 1)
-    ann.unload(id, 1, 8)
+    record_visit(ann.foreman, id, 1, 8, none, "09:10", "09:15")
     _ = ann.call_final(id, 10)
     _ = batch(id, truck: 1)
-    ann.unload(id, 2, 2)
-    expect ann.fees(id) == [false, true] and ann.total(id) == "1075.00"
+    record_visit(ann.foreman, id, 2, 2, none, "09:25", "09:30")
+    expect ann.fees(id) == [false, true] and total(id) == "1075.00"
   })
 }
 
@@ -222,9 +213,9 @@ fn waiting_behind(poured: CubicMetres, reason: Str, last_finish: Str) -> List<Te
   }
 
   move_clock(2h)
-  expect ann.record(id, 1, outcome(poured, reason, "09:30", "10:40")).status() == 200
-  expect ann.record(id, 2, outcome(8, none, "10:00", "11:10")).status() == 200
-  expect ann.record(id, 3, outcome(8, none, "10:30", last_finish)).status() == 200
+  record_visit(ann.foreman, id, 1, poured, reason, "09:30", "10:40")
+  record_visit(ann.foreman, id, 2, 8, none, "10:00", "11:10")
+  record_visit(ann.foreman, id, 3, 8, none, "10:30", last_finish)
   bill = ann.buyer.get("/orders/{id}/bill")
   List.filled_by(3, place => bill.json_at("lines.{place}.waiting"))
 }
@@ -261,11 +252,6 @@ fn Builder.batched_order(self, quantity: CubicMetres, rate: Int, times: [(Str, S
   id
 }
 
-fn Builder.visited(self, id: Int, number: Int, reason: Str?, from: Str, until: Str) {
-  body = outcome(if reason is none { 8 } else { 0 }, reason, from, until)
-  expect @record(id, number, body).status() == 200
-}
-
 // Invoices what was poured, and returns each ticket's minutes of waiting, and the total.
 fn Builder.settle(self, id: Int, quantity: CubicMetres) -> (List<Int>, Text) {
   _ = @call_final(id, quantity)
@@ -280,25 +266,33 @@ fn Builder.settle(self, id: Int, quantity: CubicMetres) -> (List<Int>, Text) {
 // Ticket 3 comes early, and is poured just when it's due. Ticket 2 comes late, and is poured next.
 fn Builder.order_with_early_truck(self, last_finish: Str = "11:00") -> Int {
   id = @batched_order(24, 16, [("08:49", "09:00"), ("09:19", "09:30"), ("09:20", "10:00")])
-  @visited(id, 3, none, "09:30", "10:30")
-  @visited(id, 2, none, "10:05", last_finish)
+  record_visit(@foreman, id, 3, 8, none, "09:30", "10:30")
+  record_visit(@foreman, id, 2, 8, none, "10:05", last_finish)
   id
 }
 
 test "a load that's refused at the gate leaves the others' waiting as if it had never come" {
   with_ann(ann => {
-    (last_finish, minutes, total) = each(("11:00", 0, "1600.00"), ("11:10", 10, "1615.00"))
+    (last_finish, minutes, owed) = each(("11:00", 0, "1600.00"), ("11:10", 10, "1615.00"))
     id = ann.order_with_early_truck(last_finish)
-    ann.visited(id, 1, each("late", "wrong_mix", "off_spec", "short_load"), "09:30", "10:31")
-    expect ann.settle(id, 16) == ([0, minutes, 0], total)
+    record_visit(
+      ann.foreman,
+      id,
+      1,
+      0,
+      each("late", "wrong_mix", "off_spec", "short_load"),
+      "09:30",
+      "10:31",
+    )
+    expect ann.settle(id, 16) == ([0, minutes, 0], owed)
   })
 }
 
 test "a broken truck that stands by doesn't make the site pay for the others" {
   with_ann(ann => {
     id = ann.order_with_early_truck()
-    expect ann.total(id) == "1600.00"
-    ann.visited(id, 1, "breakdown", "09:40", "11:05")
+    expect total(id) == "1600.00"
+    record_visit(ann.foreman, id, 1, 0, "breakdown", "09:40", "11:05")
     expect ann.settle(id, 16) == ([0, 0, 0], "1600.00")
   })
 }
@@ -306,7 +300,7 @@ test "a broken truck that stands by doesn't make the site pay for the others" {
 test "a part-poured load that stands by doesn't make the site pay for the others" {
   with_ann(ann => {
     id = ann.order_with_early_truck()
-    expect ann.record(id, 1, outcome(2, "off_spec", "09:30", "10:31")).status() == 200
+    record_visit(ann.foreman, id, 1, 2, "off_spec", "09:30", "10:31")
     expect ann.settle(id, 18) == ([0, 0, 0], "1800.00")
   })
 }
@@ -315,9 +309,9 @@ test "two part-refused loads that stand by excuse just their own pouring time" {
   with_ann(ann => {
     id = ann.batched_order(24, 16, [("08:50", "09:00"), ("09:20", "09:30"), ("09:50", "10:00")])
     (last_finish, minutes, owed) = each(("11:00", 0, "1600.00"), ("11:10", 10, "1615.00"))
-    expect ann.record(id, 1, outcome(4, "off_spec", "10:00", "11:20")).status() == 200
-    expect ann.record(id, 2, outcome(4, "off_spec", "10:00", "11:30")).status() == 200
-    ann.visited(id, 3, none, "10:00", last_finish)
+    record_visit(ann.foreman, id, 1, 4, "off_spec", "10:00", "11:20")
+    record_visit(ann.foreman, id, 2, 4, "off_spec", "10:00", "11:30")
+    record_visit(ann.foreman, id, 3, 8, none, "10:00", last_finish)
     expect ann.settle(id, 16) == ([0, 0, minutes], owed)
   })
 }
@@ -326,8 +320,8 @@ test "a part-refused load is billed alike if it's late or off spec, but only a l
   with_ann(ann => {
     id = ann.batched_order(16, 16, [("08:50", "09:00"), ("09:20", "09:30")])
     reason = each("late", "off_spec")
-    ann.visited(id, 2, none, "09:30", "10:15")
-    expect ann.record(id, 1, outcome(4, reason, "09:30", "10:20")).status() == 200
+    record_visit(ann.foreman, id, 2, 8, none, "09:30", "10:15")
+    record_visit(ann.foreman, id, 1, 4, reason, "09:30", "10:20")
 
     bill = ann.buyer.get("/orders/{id}/bill")
     expect bill.json_at("total") == "1200.00"
@@ -345,7 +339,7 @@ test "a part-refused load is billed alike if it's late or off spec, but only a l
 test "a truck that's sent away doesn't make the site pay for the others" {
   with_ann(ann => {
     id = ann.order_with_early_truck()
-    ann.visited(id, 1, "not_needed", "09:40", each("09:45", "10:29", "10:31"))
+    record_visit(ann.foreman, id, 1, 0, "not_needed", "09:40", each("09:45", "10:29", "10:31"))
     expect ann.settle(id, 16) == ([0, 0, 0], "2400.00")
   })
 }
@@ -357,8 +351,16 @@ fn Builder.slow_order(self) -> Int {
 test "a truck that's sent away waits behind the one being poured, whichever leaves first" {
   with_ann(ann => {
     id = ann.slow_order()
-    ann.visited(id, 2, none, "09:15", "10:15")
-    ann.visited(id, 1, each("not_needed", "site_not_ready"), "09:20", each("10:10", "10:16"))
+    record_visit(ann.foreman, id, 2, 8, none, "09:15", "10:15")
+    record_visit(
+      ann.foreman,
+      id,
+      1,
+      0,
+      each("not_needed", "site_not_ready"),
+      "09:20",
+      each("10:10", "10:16"),
+    )
     expect ann.settle(id, 8) == ([0, 0], "1600.00")
   })
 }
@@ -366,8 +368,8 @@ test "a truck that's sent away waits behind the one being poured, whichever leav
 test "a truck that's sent away from an idle site is charged" {
   with_ann(ann => {
     id = ann.slow_order()
-    ann.visited(id, 1, "site_not_ready", "09:00", "10:00")
-    ann.visited(id, 2, none, "10:05", "10:35")
+    record_visit(ann.foreman, id, 1, 0, "site_not_ready", "09:00", "10:00")
+    record_visit(ann.foreman, id, 2, 8, none, "10:05", "10:35")
     expect ann.settle(id, 8) == ([30, 0], "1645.00")
   })
 }
@@ -388,8 +390,8 @@ test "a load that never came doesn't change another truck's waiting" {
 
     first = if extra == "none" { 1 } else { 2 }
     (from, until) = if extra == "on the road" { ("10:30", "11:10") } else { ("10:00", "10:40") }
-    ann.visited(id, first, "breakdown", "09:15", until)
-    ann.visited(id, first + 1, none, from, until)
-    expect ann.total(id) == "815.00"
+    record_visit(ann.foreman, id, first, 0, "breakdown", "09:15", until)
+    record_visit(ann.foreman, id, first + 1, 8, none, from, until)
+    expect total(id) == "815.00"
   })
 }

@@ -4,7 +4,7 @@ import tasks
 import server/scenarios { Reply, TestClient }
 import /src/helpers {
   Builder, add_builder, answer, at, batch, corrections, divert, has_quantity, invoice, is_refused,
-  outcome, plant, propose, shown, total, wait_until, with_ann,
+  outcome, plant, propose, record_visit, shown, total, wait_until, with_ann,
 }
 import /src/rules/units { CubicMetres }
 
@@ -20,7 +20,7 @@ fn Builder.recorded_order(
 ) -> Int {
   id = @order_at_nine(quantity)
   expect batch(id, truck: 1).status() == 201
-  expect @record(id, 1, outcome(poured, reason)).status() == 200
+  record_visit(@foreman, id, 1, poured, reason)
   id
 }
 
@@ -176,12 +176,6 @@ test "each side may propose ten corrections for a ticket" {
 
 // ## What follows the new record
 
-// The foreman proposes it, and the plant accepts.
-fn Builder.correct(self, id: Int, new: Str) {
-  correction = propose(@foreman, id, new).int_at("number")
-  expect answer(plant(), id, "accepted", correction).status() == 200
-}
-
 test "the quantity follows what's sent back" {
   with_ann(ann => {
     id = ann.recorded_order(16, 5, "not_needed")
@@ -229,7 +223,7 @@ test "no more goes back on the quantity than came off it" {
 // Batches the 1 m³ that's left, and pours it.
 fn Builder.top_up(self, id: Int, from: Str, until: Str) {
   number = batch(id, truck: 1).int_at("number")
-  expect @record(id, number, outcome(1, none, from, until)).status() == 200
+  record_visit(@foreman, id, number, 1, none, from, until)
 }
 
 test "a load that becomes the plant's fault drops a later fee for good" {

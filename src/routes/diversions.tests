@@ -3,7 +3,7 @@ import tasks
 import server/scenarios { Reply, TestClient, move_clock }
 import /src/helpers {
   Builder, add_builder, add_slow_mix, answer, batch, corrections, divert, invoice, is_refused,
-  outcome, plant, propose, set_travel, shown, wait_until, with_ann, with_plant,
+  outcome, plant, propose, record_visit, set_travel, shown, wait_until, with_ann, with_plant,
 }
 import /src/rules/outcome as outcomes { Reason }
 
@@ -16,7 +16,7 @@ fn with_refused_load(scene: fn(Builder)) {
     ann = add_builder("ann")
     _ = batch(ann.order(8), truck: 1)
     move_clock(30m)
-    expect ann.record(1, 1, outcome(0, "site_not_ready", "09:20", "09:30")).status() == 200
+    record_visit(ann.foreman, 1, 1, 0, "site_not_ready", "09:20", "09:30")
     scene(ann)
   })
 }
@@ -143,7 +143,7 @@ fn with_unpoured_load(reason: Str, scene: fn(Builder, Builder, Int)) {
     id = ann.order_at_nine(8, mix_id)
     wait_until("08:50")
     _ = batch(id, truck: 1)
-    expect ann.record(id, 1, outcome(0, reason, "09:00", "09:05")).status() == 200
+    record_visit(ann.foreman, id, 1, 0, reason, "09:00", "09:05")
     scene(ann, bo, mix_id)
   })
 }
@@ -160,7 +160,7 @@ test "a load stands in for a dearer mix of its grade, but not for another exposu
     (fibres, apart) = (ids[0], ids[1])
     expect is_refused(divert(1, apart), "incompatible_mix")
     expect divert(1, fibres).int_at("mix_id") == mix_id
-    expect bo.record(fibres, 1, outcome(8, none, "09:15", "09:45")).status() == 200
+    record_visit(bo.foreman, fibres, 1, 8, none, "09:15", "09:45")
 
     _ = (bo.call_final(fibres, 8), ann.call_final(1, 0))
     expect invoice(fibres).json_at("total") == "1200.00" and invoice(1).json_at("total") == "0.00"
@@ -171,7 +171,7 @@ test "a load that's found wrong at its second site is billed at its first by the
   with_unpoured_load("not_needed", (ann, bo, mix_id) => {
     id = bo.order_at_nine(3, mix_id)
     expect divert(1, id).json_at("volume") == "3.00"
-    expect bo.record(id, 1, outcome(0, "wrong_mix", "09:15", "09:20")).status() == 200
+    record_visit(bo.foreman, id, 1, 0, "wrong_mix", "09:15", "09:20")
 
     _ = (bo.call_final(id, 0), ann.call_final(1, 0))
     expect invoice(id).json_at("total") == "0.00" and invoice(1).json_at("total") == "500.00"
@@ -197,7 +197,7 @@ fn with_passed_on_load(scene: fn([Builder])) {
     }
 
     _ = batch(order_a, truck: 1)
-    refuse(order_a)
+    record_visit(plant(), order_a, 1, 0, "site_not_ready")
     expect divert(order_a, order_b).status() == 201
     scene(builders)
   })
@@ -205,15 +205,6 @@ fn with_passed_on_load(scene: fn([Builder])) {
 
 // Nothing was poured. A visit's times are believed, so the same ones do for every site.
 fn refusal(reason: Str = "site_not_ready") -> Text { outcome(0, reason) }
-
-fn refuse(id: Int, number: Int = 1) {
-  expect plant().post("/orders/{id}/tickets/{number}/outcome", refusal()).status() == 200
-}
-
-fn Builder.correct(self, id: Int, reason: Str) {
-  correction = propose(@foreman, id, refusal(reason)).int_at("number")
-  expect answer(plant(), id, "accepted", correction).status() == 200
-}
 
 // Whether the order's ticket 1 is neither offered nor diverted, for this reason.
 fn is_kept_back(from: Int, to: Int, code: Str) -> Bool {
@@ -224,7 +215,7 @@ fn is_kept_back(from: Int, to: Int, code: Str) -> Bool {
 test "concrete that's disputed or condemned at its first site isn't diverted from its second" {
   with_passed_on_load(builders => {
     (a, b) = (builders[0], builders[1])
-    refuse(order_b)
+    record_visit(plant(), order_b, 1, 0, "site_not_ready")
     seen_by_b = b.buyer.get("/orders/{order_b}").body
     reason = each("wrong_mix", "off_spec", "short_load", "breakdown")
     expect propose(a.foreman, order_a, refusal(reason)).status() == 201
@@ -246,7 +237,7 @@ test "a dispute at the first site doesn't hold up the second's order, and its ow
     expect propose(builders[0].foreman, order_a, refusal("wrong_mix")).status() == 201
     expect is_kept_back(order_b, order_c, "nothing_to_divert")
 
-    refuse(order_b)
+    record_visit(plant(), order_b, 1, 0, "site_not_ready")
     expect shown(order_b, "tickets.0.has_open_correction") == "false"
     expect batch(order_b, truck: 1).status() == 201
     expect is_kept_back(order_b, order_c, "truck_reloaded")
@@ -261,11 +252,11 @@ test "a dispute at the first site doesn't hold up the second's order, and its ow
 test "concrete is diverted again once its first site's record leaves it sound" {
   with_passed_on_load(builders => {
     a = builders[0]
-    refuse(order_b)
+    record_visit(plant(), order_b, 1, 0, "site_not_ready")
     match each("rejected", "withdrawn", "late", "corrected back", "another load") {
-      "late" => a.correct(order_a, "late")
+      "late" => a.correct(order_a, refusal("late"))
       "corrected back" => for reason in ["wrong_mix", "site_not_ready"] {
-        a.correct(order_a, reason)
+        a.correct(order_a, refusal(reason))
       }
       "another load" => {
         _ = batch(order_a, truck: 2)
@@ -290,27 +281,27 @@ test "concrete is diverted again once its first site's record leaves it sound" {
 
 test "concrete that was condemned one or two sites back isn't diverted from its third" {
   with_passed_on_load(builders => {
-    refuse(order_b)
+    record_visit(plant(), order_b, 1, 0, "site_not_ready")
     expect divert(order_b, order_c).status() == 201
-    refuse(order_c)
+    record_visit(plant(), order_c, 1, 0, "site_not_ready")
     id = each(order_a, order_b)
-    builders[id - 1].correct(id, "off_spec")
+    builders[id - 1].correct(id, refusal("off_spec"))
     expect is_kept_back(order_c, order_d, "unsound_load")
   })
 }
 
 test "a ticket stands when its concrete is condemned on the way" {
   with_passed_on_load(builders => {
-    builders[0].correct(order_a, "off_spec")
+    builders[0].correct(order_a, refusal("off_spec"))
     expect shown(order_b, "on_the_road") == "8.00"
-    refuse(order_b)
+    record_visit(plant(), order_b, 1, 0, "site_not_ready")
     expect is_kept_back(order_b, order_c, "unsound_load")
   })
 }
 
 test "a diversion that races an earlier ticket's correction finds it open or condemned" {
   with_passed_on_load(builders => {
-    refuse(order_b)
+    record_visit(plant(), order_b, 1, 0, "site_not_ready")
     _ = propose(builders[0].foreman, order_a, refusal("wrong_mix"))
     (ticket, accepted) = simulate(
       only: [],
@@ -361,7 +352,7 @@ fn Leg.correct(edit self, foreman: TestClient, reason: Reason, verdict: Verdict?
 test "a load is diverted just while none of its tickets is unsound or disputed" (journey: Journey) {
   set_time_limit(5m)
   with_passed_on_load(builders => {
-    refuse(order_b)
+    record_visit(plant(), order_b, 1, 0, "site_not_ready")
     var legs: List<Leg> = [Leg { id: order_a, number: 1 }, Leg { id: order_b, number: 1 }]
     for event in journey + [:pass_on(0)] {
       match event {
@@ -382,7 +373,7 @@ test "a load is diverted just while none of its tickets is unsound or disputed" 
 
           expect offers.status() == 200 and ticket.status() == 201
           legs.push(Leg { id: to, number: ticket.int_at("number") })
-          refuse(to, ticket.int_at("number"))
+          record_visit(plant(), to, ticket.int_at("number"), 0, "site_not_ready")
         }
       }
     }

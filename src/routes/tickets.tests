@@ -4,7 +4,7 @@ import tasks
 import server/scenarios { move_clock }
 import /src/helpers {
   add_builder, add_slow_mix, answer, at, batch, cancel, corrections, divert, has_quantity, invoice,
-  is_refused, outcome, plant, propose, shown, total, wait_until, with_ann, with_plant,
+  is_refused, outcome, plant, propose, record_visit, shown, total, wait_until, with_ann, with_plant,
 }
 
 with scenarios
@@ -108,7 +108,7 @@ test "a truck that's refused at the gate doesn't hold up its replacement" {
       ("site_not_ready", "10:05", "10:15"),
       ("breakdown", "10:05", "10:15"),
     )
-    expect ann.record(id, 2, outcome(0, reason, "09:40", "09:45")).status() == 200
+    record_visit(ann.foreman, id, 2, 0, reason, "09:40", "09:45")
 
     next = plant().get("/orders/{id}/next-load")
     expect next.json_at("volume") == "8.00"
