@@ -6,11 +6,10 @@ It needs the built program in PROGRAM, a free PORT, and an empty database in DAT
 import datetime
 import pathlib
 import sys
-import time
 
 sys.dont_write_bytecode = True
 sys.path.append(str(pathlib.Path(__file__).resolve().parent.parent / "test"))
-from service import new_order, now, ok, open_plant, server
+from service import new_order, now, ok, open_plant, server, timed
 
 with server():
     open_plant(trucks=1)
@@ -23,7 +22,6 @@ with server():
         ok("POST", f"{order}/tickets/{number}/outcome",
            {"poured": poured, "reason": reason, "visit": visit})
 
-    started = time.monotonic()
-    bill = ok("GET", f"{order}/bill")
-    print(f"the bill took {time.monotonic() - started:.2f} s")
+    with timed("the bill"):
+        bill = ok("GET", f"{order}/bill")
     assert bill["total"] == 2_000_000

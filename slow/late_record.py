@@ -5,11 +5,10 @@ It needs the built program in PROGRAM, a free PORT, and an empty database in DAT
 """
 import pathlib
 import sys
-import time
 
 sys.dont_write_bytecode = True
 sys.path.append(str(pathlib.Path(__file__).resolve().parent.parent / "test"))
-from service import new_order, ok, open_plant, record, server
+from service import new_order, ok, open_plant, record, server, timed
 
 with server():
     open_plant(trucks=2)
@@ -20,8 +19,7 @@ with server():
         assert ok("POST", f"/orders/{order}/tickets", {"truck_id": 2})["has_small_load_fee"]
         record(order, number, 1)
 
-    started = time.monotonic()
-    tickets = record(order, 1, 0, "breakdown")["tickets"]
-    print(f"the late record took {time.monotonic() - started:.2f} s")
+    with timed("the late record"):
+        tickets = record(order, 1, 0, "breakdown")["tickets"]
     assert not any(ticket["has_small_load_fee"] for ticket in tickets)
     assert ok("GET", f"/orders/{order}/bill")["total"] == 249_900

@@ -5,31 +5,26 @@ It needs the built program in PROGRAM, a free PORT, and an empty database in DAT
 """
 import pathlib
 import sys
-import time
 
 sys.dont_write_bytecode = True
 sys.path.append(str(pathlib.Path(__file__).resolve().parent.parent / "test"))
-from service import call, new_order, ok, open_plant, record, server
+from service import add_foreman, call, new_order, ok, open_plant, record, server, timing
 
-with server():
+with server(), timing("a diversion") as stopwatch:
     open_plant(trucks=1)
-    account = ok("POST", "/accounts", {"name": "Al", "role": "foreman", "builder_id": 1})["id"]
-    foreman = ok("POST", f"/accounts/{account}/token")["token"]
+    foreman = add_foreman()
     order, other = (ok("POST", "/orders", new_order(8))["id"] for _ in range(2))
     ok("POST", f"/orders/{order}/tickets", {"truck_id": 1})
     record(order, 1, 0, "site_not_ready")
     corrections = f"/orders/{order}/tickets/1/corrections"
     diversions = f"/orders/{order}/tickets/1/diversions"
-    slowest = 0
     for _ in range(2500):
-        started = time.monotonic()
-        number = ok("POST", diversions, {"order_id": other})["number"]
-        slowest = max(slowest, time.monotonic() - started)
+        with stopwatch():
+            number = ok("POST", diversions, {"order_id": other})["number"]
         order, other = other, order
         record(order, number, 0, "site_not_ready")
         diversions = f"/orders/{order}/tickets/{number}/diversions"
 
-    print(f"the slowest diversion took {slowest:.2f} s")
     wrong = {"outcome": {"poured": 0, "reason": "wrong_mix"}, "note": "the wrong mix"}
     assert call("POST", corrections, wrong, token=foreman)[0] == 201
     assert call("GET", diversions)[1]["code"] == "correction_open"

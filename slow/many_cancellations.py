@@ -5,26 +5,22 @@ It needs the built program in PROGRAM, a free PORT, and an empty database in DAT
 """
 import pathlib
 import sys
-import time
 
 sys.dont_write_bytecode = True
 sys.path.append(str(pathlib.Path(__file__).resolve().parent.parent / "test"))
-from service import new_order, ok, open_plant, record, server
+from service import new_order, ok, open_plant, record, server, timed, timing
 
-with server():
+with server(), timing("a cancellation") as stopwatch:
     open_plant(trucks=1)
     order = ok("POST", "/orders", new_order(20_000))["id"]
     tickets = f"/orders/{order}/tickets"
     for number in range(1, 5001, 2):
         ok("POST", tickets, {"truck_id": 1})
-        started = time.monotonic()
-        assert ok("POST", f"{tickets}/{number}/cancellation")["on_the_road"] == 0
-        cancelling = time.monotonic() - started
+        with stopwatch():
+            assert ok("POST", f"{tickets}/{number}/cancellation")["on_the_road"] == 0
         ok("POST", tickets, {"truck_id": 1})
         record(order, number + 1, 8)
 
-    print(f"the last cancellation took {cancelling:.2f} s")
-    started = time.monotonic()
-    invoice = ok("POST", f"/orders/{order}/invoice")
-    print(f"the invoice took {time.monotonic() - started:.2f} s")
+    with timed("the invoice"):
+        invoice = ok("POST", f"/orders/{order}/invoice")
     assert invoice["total"] == 2_000_000 and len(invoice["lines"]) == 5000

@@ -1,10 +1,9 @@
 #!/usr/bin/env python3
 """A builder places as many orders as they may, and a refused load is offered to all of them."""
 import sys
-import time
 
 sys.dont_write_bytecode = True
-from service import call, new_order, ok, open_plant, record, server
+from service import call, new_order, ok, open_plant, record, server, timed
 
 with server():
     open_plant(trucks=1)
@@ -15,7 +14,6 @@ with server():
 
     ok("POST", "/orders/1/tickets", {"truck_id": 1})
     record(1, 1, 0, "site_not_ready")
-    started = time.monotonic()
-    offers = ok("GET", "/orders/1/tickets/1/diversions")["orders"]
-    print(f"{len(offers)} offers took {time.monotonic() - started:.2f} s")
+    with timed("listing the offers"):
+        offers = ok("GET", "/orders/1/tickets/1/diversions")["orders"]
     assert [offer["order_id"] for offer in offers] == list(range(2, 1001))

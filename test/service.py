@@ -54,6 +54,29 @@ def server(port=PORT):
         process.wait()
 
 
+@contextlib.contextmanager
+def timing(what):
+    """Gives a stopwatch to put around each try, and at the end prints how long the slowest took."""
+    times = []
+
+    @contextlib.contextmanager
+    def stopwatch():
+        started = time.monotonic()
+        yield
+        times.append(time.monotonic() - started)
+
+    yield stopwatch
+    last = f" at most, and {times[-1]:.2f} s the last time" if len(times) > 1 else ""
+    print(f"{what} took {max(times):.2f} s{last}")
+
+
+@contextlib.contextmanager
+def timed(what):
+    """The same, for something that's done once."""
+    with timing(what) as stopwatch, stopwatch():
+        yield
+
+
 def now():
     return datetime.datetime.now(datetime.timezone.utc).isoformat()
 
@@ -69,6 +92,12 @@ def open_plant(trucks):
     ok("POST", "/sites", {"builder_id": 1, "name": "Mill Lane", "travel_minutes": 20})
     for number in range(trucks):
         ok("POST", "/trucks", {"name": f"T{number}", "capacity": 8})
+
+
+def add_foreman():
+    """Returns the token of a new foreman of builder 1."""
+    account = ok("POST", "/accounts", {"name": "Al", "role": "foreman", "builder_id": 1})["id"]
+    return ok("POST", f"/accounts/{account}/token")["token"]
 
 
 def new_order(quantity):
