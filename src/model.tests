@@ -50,7 +50,7 @@ type Portion = nothing | half | most
 type Result = poured | left(Why, Portion)
 
 // How late a truck comes, how long it stays, and how far the foreman's phone is ahead.
-table Stay    | late: Duration | length: Duration | ahead: Duration {
+table Timing  | late: Duration | length: Duration | ahead: Duration {
   brief       | 0m             | 5m               | 0m
   long        | 0m             | 47m + 30s        | 0m
   delayed     | 12m            | 31m              | 0m
@@ -65,18 +65,18 @@ type Verdict = accepted | rejected | withdrawn
 
 type Action =
   | send(Site, Truck, Sending)
-  | record(Site, Result, Stay)
-  | deliver(Site, Result, Stay)
-  | deliver_two(Site, Result, Stay, Stay)
-  | top_up(Site, Extra, Result, Stay)
-  | turn_away(Site, Why, Portion, Stay)
+  | record(Site, Result, Timing)
+  | deliver(Site, Result, Timing)
+  | deliver_two(Site, Result, Timing, Timing)
+  | top_up(Site, Extra, Result, Timing)
+  | turn_away(Site, Why, Portion, Timing)
   | call_off(Site, Why)
   | call_off_oldest(Site, Why)
   | divert_last(Site)
   | call_quantity(Site, Extra)
-  | propose(Site, Which, Side, Result, Stay)
+  | propose(Site, Which, Side, Result, Timing)
   | answer(Site, Verdict)
-  | correct(Site, Which, Side, Result, Stay)
+  | correct(Site, Which, Side, Result, Timing)
   | cancel(Site, Which)
   | postpone(Site)
   | pass_time
@@ -84,7 +84,16 @@ type Action =
 
 type Day = List<Action> where it.size <= 14
 
-data Proposed { side: Side, poured: Int, why: Why?, arrived_at: Moment, finished_at: Moment }
+data Visit { arrived_at: Moment, finished_at: Moment }
+
+// What became of a load. There's no visit if its truck never came.
+data Record { poured: Int, why: Why?, visit: Visit? }
+
+fn Record.is_refused_at_gate(self) -> Bool { @poured == 0 and @why is some(:late | :off_spec) }
+
+fn Record.blames_plant(self) -> Bool { @why is some(:late | :off_spec | :breakdown) }
+
+data Proposed { side: Side, record: Record }
 
 data Trip {
   truck: Int,
@@ -94,10 +103,7 @@ data Trip {
   expected_at: Moment,
   due_at: Moment,
   has_fee: Bool,
-  arrived_at: Moment? = none,
-  finished_at: Moment? = none,
-  poured: Int? = none,
-  why: Why? = none,
+  record: Record? = none,
   diverted: Int = 0,
   taken_off: Int = 0,
   proposed: Proposed? = none,
@@ -106,7 +112,13 @@ data Trip {
   is_cancelled: Bool = false,
 }
 
-fn Trip.is_on_the_road(self) -> Bool { @poured is none and not @is_cancelled }
+fn Trip.is_on_the_road(self) -> Bool { @record is none and not @is_cancelled }
+
+fn Trip.poured(self) -> Int { @record?.poured else 0 }
+
+fn Trip.sent_back(self) -> Int {
+  if @record?.why is some(:not_needed) { @volume - @poured() } else { 0 }
+}
 
 // Whether fees were excused once a trip had been sent. One with no trip is for a plant's fault.
 data Excuse { trip: Int?, applies: Bool }
@@ -176,7 +188,7 @@ fn Ledger.is_excused(self) -> Bool {
 }
 
 fn Ledger.supplied(self) -> Int {
-  @trips.filter(trip => not trip.is_cancelled).sum(trip => trip.poured else trip.volume)
+  @trips.filter(trip => not trip.is_cancelled).sum(trip => trip.record?.poured else trip.volume)
 }
 
 fn Ledger.remaining(self) -> Int { max(@quantity - @supplied(), 0) }
@@ -188,28 +200,12 @@ fn Ledger.find(self, which: Which, is_wanted: fn(Trip) -> Bool) -> Int? {
   }
 }
 
-fn Trip.sent_back(self) -> Int {
-  if @why is some(:not_needed) { @volume - (@poured else 0) } else { 0 }
-}
-
-fn Trip.is_refused_at_gate(self) -> Bool { @poured == 0 and @why is some(:late | :off_spec) }
-
-fn Trip.blames_plant(self) -> Bool { @why is some(:late | :off_spec | :breakdown) }
-
 // The ledger as it would be with this trip's open correction accepted, if it has one.
 fn Ledger.accepting(self, index: Int) -> Ledger {
   before = @trips[index]
-  new = before.proposed else return self
+  new = before.proposed?.record else return self
   var order = copy self
-  trip = Trip {
-    ..before,
-    poured: new.poured,
-    why: new.why,
-    arrived_at: new.arrived_at,
-    finished_at: new.finished_at,
-    proposed: none,
-  }
-
+  trip = Trip { ..before, record: new, proposed: none }
   order.trips[index] = trip
   for _ in before.sent_back()..trip.sent_back() {
     if order.remaining() == 0 { break }
@@ -223,7 +219,8 @@ fn Ledger.accepting(self, index: Int) -> Ledger {
     order.trips[index].taken_off -= 1
   }
 
-  if trip.blames_plant() and (not before.blames_plant() or new.poured < (before.poured else 0)) {
+  was_blamed = before.record is some(was) and was.blames_plant()
+  if new.blames_plant() and (not was_blamed or new.poured < before.poured()) {
     order.excuses.push(Excuse { trip: none, applies: true })
     for later in index + 1..order.trips.size { order.trips[later].has_fee = false }
   }
@@ -254,8 +251,9 @@ fn Ledger.pourable(self, limit: Int, time: Duration) -> Int {
 
 // The site pours the loads that are on the road in ticket order, and gives up on one that expires.
 fn Ledger.ready_at(self) -> Moment {
-  took_time = @trips.filter(trip => not trip.is_refused_at_gate())
-  var ready_at = took_time.filter_map(trip => trip.finished_at).max() else @starts_at
+  took_time =
+    @trips.filter_map(trip => trip.record).filter(record => not record.is_refused_at_gate())
+  var ready_at = took_time.filter_map(record => record.visit?.finished_at).max() else @starts_at
   ready_at = max(ready_at, @starts_at)
   for trip in @trips {
     if not trip.is_on_the_road() or trip.expires_at <= ready_at { continue }
@@ -284,95 +282,94 @@ fn Ledger.next_volume(self, truck: Truck) -> Int {
 data Charges { concrete: Int = 0, small_load: Int = 0, waiting: Int = 0 }
 
 // A truck that reached the site. It waits from when it's there and due.
-data Caller {
+data QueuedTruck {
   index: Int,
   arrived_at: Moment,
   waits_from: Moment,
   finished_at: Moment,
   poured: Int,
   is_broken: Bool,
-  is_sound: Bool,
+  blames_plant: Bool,
   spare: Duration,  // what's left of its pouring time, if it was refused part way
 }
 
-fn Caller.takes_pump(self) -> Bool { @poured > 0 or @is_broken }
+fn QueuedTruck.takes_pump(self) -> Bool { @poured > 0 or @is_broken }
 
 // When the site should be done with a truck whose turn comes at this time.
-fn Ledger.done_at(self, caller: Caller, turn: Moment) -> Moment {
-  if caller.is_broken { return caller.finished_at }
-  min(turn + @pouring(caller.poured), caller.finished_at)
+fn Ledger.done_at(self, truck: QueuedTruck, turn: Moment) -> Moment {
+  if truck.is_broken { return truck.finished_at }
+  min(turn + @pouring(truck.poured), truck.finished_at)
 }
 
-fn Ledger.begun_at(self, caller: Caller) -> Moment {
-  max(caller.arrived_at, caller.finished_at - @pouring(caller.poured))
+fn Ledger.begun_at(self, truck: QueuedTruck) -> Moment {
+  max(truck.arrived_at, truck.finished_at - @pouring(truck.poured))
 }
 
 // Plays the trucks' visits at a site that keeps to its rate, and gives each one's charged minutes.
 fn Ledger.minutes_waited(self) -> List<Int> {
-  var queue = List<Caller>()
+  var queue = List<QueuedTruck>()
   for index, trip in @trips {
-    if trip.is_refused_at_gate() { continue }
-    arrived_at = trip.arrived_at else continue
-    finished_at = trip.finished_at else continue
-    waits_from = max(arrived_at, trip.due_at)
-    queue.push(Caller {
+    record = trip.record else continue
+    visit = record.visit else continue
+    if record.is_refused_at_gate() { continue }
+    queue.push(QueuedTruck {
       index,
-      arrived_at,
-      waits_from,
-      finished_at,
-      poured: trip.poured else 0,
-      is_broken: trip.why is some(:breakdown),
-      is_sound: not trip.blames_plant(),
-      spare: if trip.why is some(:late | :off_spec) { @pouring(trip.poured else 0) } else { 0s },
+      arrived_at: visit.arrived_at,
+      waits_from: max(visit.arrived_at, trip.due_at),
+      finished_at: visit.finished_at,
+      poured: record.poured,
+      is_broken: record.why is some(:breakdown),
+      blames_plant: record.blames_plant(),
+      spare: if record.why is some(:late | :off_spec) { @pouring(record.poured) } else { 0s },
     })
   }
 
   var minutes = List.filled(@trips.size, 0), site_free_at = Moment.epoch()
-  while queue.min_by(caller => caller.waits_from) is some(longest) {
+  while queue.min_by(truck => truck.waits_from) is some(longest) {
     var turn = max(site_free_at, longest.waits_from)
-    pumped = queue.filter(caller => caller.takes_pump()).sorted_by(caller => caller.finished_at)
+    pumped = queue.filter(truck => truck.takes_pump()).sorted_by(truck => truck.finished_at)
 
     // The first of those that's there may go ahead, if any before it only broke down in its queue.
     var next = longest
-    if pumped.find_where(caller => caller.arrived_at <= turn) is some(place) {
+    if pumped.find_where(truck => truck.arrived_at <= turn) is some(place) {
       first = pumped[place]
-      done_at = if first.is_sound { @done_at(first, turn) } else { first.finished_at }
+      done_at = if first.blames_plant { first.finished_at } else { @done_at(first, turn) }
       was_next = pumped[..place].all(other => other.poured == 0 and other.finished_at <= done_at)
       is_behind = not longest.takes_pump() and turn < longest.finished_at
       if was_next and (first.finished_at < longest.finished_at or is_behind) { next = first }
     }
 
-    // The site may leave that one until it's due, or a sound one is.
-    sound = pumped.filter(caller => caller.is_sound)
-    sound_dues = sound.map(caller => caller.waits_from)
-    due_at = (sound_dues + [next.waits_from, next.finished_at]).min() else turn
+    // The site may leave that one until it's due, or an accepted one is.
+    accepted = pumped.filter(truck => not truck.blames_plant)
+    accepted_dues = accepted.map(truck => truck.waits_from)
+    due_at = (accepted_dues + [next.waits_from, next.finished_at]).min() else turn
     is_early = turn < due_at
-    if is_early and not longest.is_sound {
+    if is_early and longest.blames_plant {
       site_free_at = due_at
       continue
     }
 
-    // Until the next sound pour began, the site may have been pouring a load that it then refused.
+    // Until the next accepted load was begun, the site may have been pouring a load that it then
+    // refused.
     until =
-      min(sound.first().map(caller => @begun_at(caller)) else next.finished_at, next.finished_at)
-    standing = pumped.first_where(
-      caller => caller.spare > 0s and caller.arrived_at <= turn < caller.finished_at
-    )
-    if next.is_sound and turn < until and standing is some(refused) {
+      min(accepted.first().map(truck => @begun_at(truck)) else next.finished_at, next.finished_at)
+    standing =
+      pumped.first_where(truck => truck.spare > 0s and truck.arrived_at <= turn < truck.finished_at)
+    if not next.blames_plant and turn < until and standing is some(refused) {
       site_free_at = min(turn + refused.spare, min(until, refused.finished_at))
-      for edit caller in queue {
-        if caller.index == refused.index { caller.spare -= site_free_at - turn }
+      for edit truck in queue {
+        if truck.index == refused.index { truck.spare -= site_free_at - turn }
       }
 
       continue
     }
 
     // A truck that's sent away meanwhile is let off the time that those ahead of it should take.
-    if is_early and not longest.takes_pump() and next.is_sound and turn < @begun_at(next) {
+    if is_early and not longest.takes_pump() and not next.blames_plant and turn < @begun_at(next) {
       next = longest
-      for caller in pumped {
-        if caller.arrived_at > turn and caller.poured > 0 { break }
-        if caller.arrived_at <= turn { turn = max(turn, @done_at(caller, turn)) }
+      for truck in pumped {
+        if truck.arrived_at > turn and truck.poured > 0 { break }
+        if truck.arrived_at <= turn { turn = max(turn, @done_at(truck, turn)) }
       }
     }
 
@@ -382,7 +379,7 @@ fn Ledger.minutes_waited(self) -> List<Int> {
     }
 
     if next.takes_pump() { site_free_at = max(site_free_at, @done_at(next, turn)) }
-    queue.retain(caller => caller.index != next.index)
+    queue.retain(truck => truck.index != next.index)
   }
 
   minutes
@@ -392,9 +389,9 @@ fn Ledger.charges(self) -> List<Charges> {
   var charges = List.filled(@trips.size, Charges {})
   waited = @minutes_waited()
   for index, trip in @trips {
-    poured = trip.poured else continue
-    charges[index] = if trip.why is some(:late | :off_spec | :breakdown) {
-      Charges { concrete: @cost(poured) }
+    record = trip.record else continue
+    charges[index] = if record.blames_plant() {
+      Charges { concrete: @cost(record.poured) }
     } else {
       Charges {
         concrete: @cost(trip.volume - trip.diverted),
@@ -515,79 +512,73 @@ fn Result.poured_of(self, volume: Int) -> Int {
   }
 }
 
-// Records a load that's on the road, once its stay is over. With no stay, it never came.
-fn Plant.record(edit self, at: Int, result: Result, stay: Stay?, which: Which = :newest) {
+// What's recorded of a trip that ends this way. This waits until the foreman would send that.
+fn await_record(trip: Trip, result: Result, timing: Timing?) -> Record {
+  var visit: Visit? = none
+  if timing is some(came) {
+    arrived_at = trip.expected_at + came.late
+    finished_at = arrived_at + came.length
+    move_clock(max(finished_at - came.ahead - Clock.now(), 0s))
+    visit = Visit { arrived_at, finished_at }
+  }
+
+  Record {
+    poured: result.poured_of(trip.volume),
+    why: if result is :left(why, _) { why } else { none },
+    visit,
+  }
+}
+
+fn outcome_body(record: Record) -> Text {
+  var body = json.object().put("poured", CubicMetres.units(record.poured))
+  if record.visit is some(visit) {
+    times = json.object().put("arrived_at", visit.arrived_at).put("finished_at", visit.finished_at)
+    body = body.object("visit", times)
+  }
+
+  if record.why is some(why) { body = body.put("reason", why.name) }
+  body.finish()
+}
+
+// Records a load that's on the road, once its visit is over. With no timing, it never came.
+fn Plant.record(edit self, at: Int, result: Result, timing: Timing?, which: Which = :newest) {
   edit order = @orders[at]
   index = order.find(which, trip => trip.is_on_the_road()) else return
-  (volume, was_remaining) = (order.trips[index].volume, order.remaining())
-  poured = result.poured_of(volume)
-
-  var body = json.object().put("poured", CubicMetres.units(poured))
-  if stay is some(visit) {
-    arrived_at = order.trips[index].expected_at + visit.late
-    finished_at = arrived_at + visit.length
-    move_clock(max(finished_at - visit.ahead - Clock.now(), 0s))
-    body = body.object(
-      "visit",
-      json.object().put("arrived_at", arrived_at).put("finished_at", finished_at),
-    )
-    order.trips[index].arrived_at = arrived_at
-    order.trips[index].finished_at = finished_at
+  was_remaining = order.remaining()
+  record = await_record(order.trips[index], result, timing)
+  order.trips[index].record = record
+  if record.blames_plant() {
+    order.excuses.push(Excuse { trip: none, applies: true })
+    for later in index + 1..order.trips.size { order.trips[later].has_fee = false }
   }
 
-  order.trips[index].poured = poured
-  if result is :left(why, _) {
-    body = body.put("reason", why.name)
-    order.trips[index].why = why
-    if why is :late | :off_spec | :breakdown {
-      order.excuses.push(Excuse { trip: none, applies: true })
-      for later in index + 1..order.trips.size { order.trips[later].has_fee = false }
-    }
-
-    if why is :not_needed {
-      lowered = min(order.quantity, order.supplied() + was_remaining)
-      order.trips[index].taken_off = order.quantity - lowered
-      order.quantity = lowered
-    }
+  if record.why is some(:not_needed) {
+    lowered = min(order.quantity, order.supplied() + was_remaining)
+    order.trips[index].taken_off = order.quantity - lowered
+    order.quantity = lowered
   }
 
-  expect plant().post("/orders/{order.id}/tickets/{index + 1}/outcome", body.finish()).status()
-    == 200
+  reply = plant().post("/orders/{order.id}/tickets/{index + 1}/outcome", outcome_body(record))
+  expect reply.status() == 200
 }
 
 // Proposes another record for one of the loads that have one.
-fn Ledger.propose(edit self, which: Which, side: Side, result: Result, stay: Stay) {
-  index = @find(which, trip => trip.poured is not none) else return
+fn Ledger.propose(edit self, which: Which, side: Side, result: Result, timing: Timing) {
+  index = @find(which, trip => trip.record is not none) else return
   trip = copy @trips[index]
-  new = Proposed {
-    side,
-    poured: result.poured_of(trip.volume),
-    why: if result is :left(why, _) { why } else { none },
-    arrived_at: trip.expected_at + stay.late,
-    finished_at: trip.expected_at + stay.late + stay.length,
-  }
-
-  move_clock(max(new.finished_at - stay.ahead - Clock.now(), 0s))
-  visit = json.object().put("arrived_at", new.arrived_at).put("finished_at", new.finished_at)
-  var outcome = json.object().put("poured", CubicMetres.units(new.poured)).object("visit", visit)
-  if new.why is some(why) { outcome = outcome.put("reason", why.name) }
-  reply = helpers.propose(@client(side), @id, outcome.finish(), number: index + 1)
-
-  is_same = trip.poured == new.poured
-    and trip.why == new.why
-    and trip.arrived_at == new.arrived_at
-    and trip.finished_at == new.finished_at
+  new = await_record(trip, result, timing)
+  reply = helpers.propose(@client(side), @id, outcome_body(new), number: index + 1)
   if trip.proposed is not none {
     expect is_refused(reply, "correction_open")
   } else if trip.proposers.count(proposer => proposer == side) == 10 {
     expect is_refused(reply, "too_many_corrections")
-  } else if is_same {
+  } else if trip.record == new {
     expect is_refused(reply, "no_change")
   } else if trip.volume - new.poured < trip.diverted {
     expect is_refused(reply, "already_diverted")
   } else {
     expect reply.int_at("number") == trip.proposers.size + 1
-    @trips[index].proposed = new
+    @trips[index].proposed = Proposed { side, record: new }
     @trips[index].proposers.push(side)
   }
 }
@@ -608,24 +599,24 @@ fn Ledger.answer(edit self, verdict: Verdict) {
   )
 
   expect reply.text_at("status") == verdict.name
-  expect @trips[index].poured == hundredths(reply, "was.poured")
+  expect @trips[index].record?.poured == hundredths(reply, "was.poured")
   if verdict is :accepted { self = @accepting(index) } else { @trips[index].proposed = none }
 }
 
 // Whether no trip of this concrete, back to its batching, is disputed or recorded as unsound.
 fn Plant.is_trusted(self, at: Int, index: Int) -> Bool {
   trip = @orders[at].trips[index]
-  if trip.proposed is not none or trip.why is some(:off_spec | :breakdown) { return false }
+  if trip.proposed is not none or trip.record?.why is some(:off_spec | :breakdown) { return false }
   @is_trusted(1 - at, trip.source else return true)
 }
 
 // Tries to send the newest load that wasn't all poured to the other order.
 fn Plant.divert_last(edit self, at: Int) {
   (from, to) = (copy @orders[at], copy @orders[1 - at])
-  index = from.trips.find_last_where(trip => trip.why is not none) else return
+  index = from.trips.find_last_where(trip => trip.record?.why is not none) else return
   trip = from.trips[index]
   is_allowed = @is_trusted(at, index)
-    and (trip.why is not some(:late) or trip.arrived_at is not none)
+    and (trip.record?.why is not some(:late) or trip.record?.visit is not none)
     and @last_tickets.get(trip.truck) == (from.id, index + 1)
     and trip.strength >= to.terms.strength
     and to.remaining() > 0
@@ -641,9 +632,9 @@ fn Plant.divert_last(edit self, at: Int) {
   }
 
   // The server read its clock at some moment of each request, so the truck comes between these.
-  free_at = trip.finished_at else trip.expected_at
+  free_at = trip.record?.visit?.finished_at else trip.expected_at
   (soonest, latest) = (max(asked_at, free_at) + @between, max(Clock.now(), free_at) + @between)
-  wanted = min(trip.volume - (trip.poured else 0), to.remaining())
+  wanted = min(trip.volume - trip.poured(), to.remaining())
   if is_offered {
     offered_at = moment(offers, "orders.0.expected_at")
     expect soonest <= offered_at <= latest
@@ -682,7 +673,7 @@ fn Ledger.cancel(edit self, which: Which) {
   trip = copy @trips[index]
   (batched_at, asked_at) = (trip.expires_at - 90m, Clock.now())
   reply = cancel(@id, index + 1)
-  if trip.poured is not none {
+  if trip.record is not none {
     expect is_refused(reply, "already_recorded")
   } else if trip.source is not none {
     expect is_refused(reply, "diverted_load")
@@ -703,7 +694,7 @@ fn Plant.call_quantity(edit self, at: Int, extra: Int) {
   quantity = max(order.supplied() + extra, 0)
   body = json.object().put("quantity", CubicMetres.units(quantity)).put("is_final", false)
   reply = plant().put("/orders/{order.id}/quantity", body.finish())
-  if quantity < order.trips.sum(trip => trip.poured else 0) {
+  if quantity < order.trips.sum(trip => trip.poured()) {
     expect is_refused(reply, "less_than_poured")
   } else {
     order.quantity = quantity
@@ -721,27 +712,27 @@ fn Plant.postpone(edit self, at: Int) {
 fn Plant.act(edit self, action: Action) {
   match action {
     :send(site, truck, sending) => @send(Int(site), truck, sending)
-    :record(site, result, stay) => @record(Int(site), result, stay)
-    :deliver(site, result, stay) => {
+    :record(site, result, timing) => @record(Int(site), result, timing)
+    :deliver(site, result, timing) => {
       @send(Int(site))
-      @record(Int(site), result, stay)
+      @record(Int(site), result, timing)
     }
-    :deliver_two(site, result, first_stay, second_stay) => {
+    :deliver_two(site, result, first_timing, second_timing) => {
       @send(Int(site))
       @send(Int(site), sending: :at_once)
-      @record(Int(site), :poured, second_stay)
-      @record(Int(site), result, first_stay)
+      @record(Int(site), :poured, second_timing)
+      @record(Int(site), result, first_timing)
     }
-    :top_up(site, extra, result, stay) => {
+    :top_up(site, extra, result, timing) => {
       @send(Int(site))
       @call_quantity(Int(site), extra)
       @send(Int(site), sending: :at_once)
-      @record(Int(site), :poured, stay)
-      @record(Int(site), result, stay)
+      @record(Int(site), :poured, timing)
+      @record(Int(site), result, timing)
     }
-    :turn_away(site, why, portion, stay) => {
+    :turn_away(site, why, portion, timing) => {
       @send(Int(site))
-      @record(Int(site), :left(why, portion), stay)
+      @record(Int(site), :left(why, portion), timing)
       @divert_last(Int(site))
     }
     :call_off(site, why) => {
@@ -752,11 +743,11 @@ fn Plant.act(edit self, action: Action) {
     :call_off_oldest(site, why) => @record(Int(site), :left(why, :nothing), none, :oldest)
     :divert_last(site) => @divert_last(Int(site))
     :call_quantity(site, extra) => @call_quantity(Int(site), extra)
-    :propose(site, which, side, result, stay) =>
-      @orders[Int(site)].propose(which, side, result, stay)
+    :propose(site, which, side, result, timing) =>
+      @orders[Int(site)].propose(which, side, result, timing)
     :answer(site, verdict) => @orders[Int(site)].answer(verdict)
-    :correct(site, which, side, result, stay) => {
-      @orders[Int(site)].propose(which, side, result, stay)
+    :correct(site, which, side, result, timing) => {
+      @orders[Int(site)].propose(which, side, result, timing)
       @orders[Int(site)].answer(:accepted)
     }
     :cancel(site, which) => @orders[Int(site)].cancel(which)
@@ -865,7 +856,7 @@ data Dispute {
   which: Which,
   side: Side,
   proposed: Result,
-  stay: Stay,
+  timing: Timing,
   meanwhile: Action,
   verdict: Verdict?,
 }
@@ -880,7 +871,7 @@ test "the server agrees with the ledger on a day of disputes" (
   var day = List<Action>()
   for dispute in disputes {
     day.push(:deliver(:first, dispute.recorded, :long))
-    day.push(:propose(:first, dispute.which, dispute.side, dispute.proposed, dispute.stay))
+    day.push(:propose(:first, dispute.which, dispute.side, dispute.proposed, dispute.timing))
     day.push(dispute.meanwhile)
     if dispute.verdict is some(verdict) { day.push(:answer(:first, verdict)) }
   }
