@@ -84,6 +84,8 @@ type Action =
 
 type Day = List<Action> where it.size <= 14
 
+const working_life = 90m
+
 data Visit { arrived_at: Moment, finished_at: Moment }
 
 // What became of a load. There's no visit if its truck never came.
@@ -167,7 +169,6 @@ const later_terms = Terms {
 
 data Ledger {
   id: Int,
-  foreman: TestClient,
   terms: Terms,
   rate: Int,
   drive: Duration,
@@ -221,8 +222,7 @@ fn Ledger.accepting(self, index: Int) -> Ledger {
 
   was_blamed = before.record is some(was) and was.blames_plant()
   if new.blames_plant() and (not was_blamed or new.poured < before.poured()) {
-    order.excuses.push(Excuse { trip: none, applies: true })
-    for later in index + 1..order.trips.size { order.trips[later].has_fee = false }
+    order.blame_plant(index)
   }
 
   order
@@ -263,13 +263,15 @@ fn Ledger.ready_at(self) -> Moment {
   ready_at
 }
 
-// How much of a load the site could pour while it's fresh, if it came at this time.
-fn Ledger.takes(self, limit: Int, comes_at: Moment, trip: Trip) -> Int {
-  @pourable(limit, trip.expires_at - max(comes_at, @ready_at()))
+// How much of another order's leftover the site needs, and could pour while it's fresh, if it came
+// at this time.
+fn Ledger.takes(self, trip: Trip, comes_at: Moment) -> Int {
+  wanted = min(trip.volume - trip.poured(), @remaining())
+  @pourable(wanted, trip.expires_at - max(comes_at, @ready_at()))
 }
 
 // What the builder's quantity and rate call for in one load.
-fn Ledger.called_for(self) -> Int { @pourable(@remaining(), 90m - @drive) }
+fn Ledger.called_for(self) -> Int { @pourable(@remaining(), working_life - @drive) }
 
 // It uses the fewest trucks, and leaves the minimum for each later one if all can have that.
 fn Ledger.next_volume(self, truck: Truck) -> Int {
@@ -277,6 +279,132 @@ fn Ledger.next_volume(self, truck: Truck) -> Int {
   trucks = @remaining().ceil_div(most)
   if trucks * @terms.minimum > @remaining() { return most }
   min(most, @remaining() - (trucks - 1) * @terms.minimum)
+}
+
+fn Ledger.batching_refusal(self) -> Text? {
+  if @remaining() == 0 { return "nothing_to_batch" }
+  if @is_held() { return "correction_open" }
+  none
+}
+
+fn Ledger.is_too_early(self, volume: Int, now: Moment) -> Bool {
+  @ready_at() + @pouring(volume) > now + working_life
+}
+
+fn Ledger.batch(edit self, truck: Int, size: Truck, volume: Int, now: Moment) {
+  has_fee = volume == @called_for() and volume < @terms.minimum and not @is_excused()
+  left = @remaining() - volume
+  holds_back = volume < size.capacity and volume < @called_for()
+  starts_excuse = holds_back or (left < @terms.minimum and not has_fee)
+  trip = Trip {
+    truck,
+    volume,
+    strength: @terms.strength,
+    expires_at: now + working_life,
+    expected_at: now + @drive,
+    due_at: max(now + @drive, @ready_at()),
+    has_fee,
+  }
+
+  expect trip.due_at + @pouring(volume) <= trip.expires_at
+  @add_trip(trip, is_excused: left > 0 and (@is_excused() or starts_excuse))
+}
+
+fn Ledger.add_trip(edit self, take trip: Trip, is_excused: Bool) {
+  expect 0 < trip.volume <= @remaining()
+  @excuses.push(Excuse { trip: @trips.size, applies: is_excused })
+  @trips.push(trip)
+}
+
+fn Ledger.record(edit self, index: Int, record: Record) {
+  was_remaining = @remaining()
+  @trips[index].record = record
+  if record.blames_plant() { @blame_plant(index) }
+  if record.why is some(:not_needed) {
+    lowered = min(@quantity, @supplied() + was_remaining)
+    @trips[index].taken_off = @quantity - lowered
+    @quantity = lowered
+  }
+}
+
+fn Ledger.blame_plant(edit self, index: Int) {
+  @excuses.push(Excuse { trip: none, applies: true })
+  for later in index + 1..@trips.size { @trips[later].has_fee = false }
+}
+
+fn Ledger.quantity_refusal(self, quantity: Int) -> Text? {
+  if quantity < @trips.sum(trip => trip.poured()) { "less_than_poured" } else { none }
+}
+
+fn Ledger.call_quantity(edit self, quantity: Int) {
+  @quantity = quantity
+  for edit trip in @trips { trip.taken_off = 0 }
+}
+
+// What stops this trip from being cancelled, apart from the time.
+fn Ledger.cancelling_refusal(self, index: Int) -> Text? {
+  if @trips[index].record is not none { return "already_recorded" }
+  if @trips[index].source is not none { return "diverted_load" }
+  if @trips[index..].count(trip => not trip.is_cancelled) > 1 { return "not_latest" }
+  none
+}
+
+fn Trip.cancelling_ends_at(self) -> Moment { @expires_at - working_life + 10m }
+
+fn Trip.proposal_refusal(self, new: Proposed) -> Text? {
+  if @proposed is not none { return "correction_open" }
+  if @proposers.count(side => side == new.side) == 10 { return "too_many_corrections" }
+  if @record == new.record { return "no_change" }
+  if @volume - new.record.poured < @diverted { return "already_diverted" }
+  none
+}
+
+fn Ledger.propose(edit self, index: Int, new: Proposed) {
+  @trips[index].proposed = new
+  @trips[index].proposers.push(new.side)
+}
+
+fn Ledger.answer(edit self, index: Int, verdict: Verdict) {
+  if verdict is :accepted { self = @accepting(index) } else { @trips[index].proposed = none }
+}
+
+// Whether no trip of this concrete, back to its batching, is disputed or recorded as unsound.
+fn Ledger.is_trusted(self, index: Int, other: Ledger) -> Bool {
+  trip = @trips[index]
+  if trip.proposed is not none or trip.record?.why is some(:off_spec | :breakdown) { return false }
+  other.is_trusted(trip.source else return true, self)
+}
+
+// Whether what's left of this trip may go there, if it's fresh enough and is still in its truck.
+fn Ledger.may_divert(self, index: Int, to: Ledger) -> Bool {
+  trip = @trips[index]
+  @is_trusted(index, to)
+    and (trip.record?.why is not some(:late) or trip.record?.visit is not none)
+    and trip.strength >= to.terms.strength
+    and to.remaining() > 0
+    and not to.is_held()
+}
+
+// When the truck can leave its site, if it's diverted now.
+fn Trip.leaves_at(self, now: Moment) -> Moment {
+  max(now, @record?.visit?.finished_at else @expected_at)
+}
+
+fn Ledger.divert(edit self, index: Int, edit to: Ledger, expected_at: Moment) {
+  edit trip = @trips[index]
+  trip.diverted = to.takes(trip, expected_at)
+  sent_on = Trip {
+    truck: trip.truck,
+    volume: trip.diverted,
+    strength: trip.strength,
+    expires_at: trip.expires_at,
+    expected_at,
+    due_at: max(expected_at, to.ready_at()),
+    has_fee: false,
+    source: index,
+  }
+
+  to.add_trip(sent_on, is_excused: trip.diverted < to.remaining())
 }
 
 data Charges { concrete: Int = 0, small_load: Int = 0, waiting: Int = 0 }
@@ -409,8 +537,8 @@ fn Ledger.cost(self, volume: Int) -> Int {
   exact / 100 + if exact % 100 >= 50 { 1 } else { 0 }
 }
 
-fn Ledger.check_bill(self, bill: Reply) {
-  charges = @charges()
+fn check_bill(order: Ledger, bill: Reply) {
+  charges = order.charges()
   shown = List.filled_by(bill.int_at("lines.size"), at => Charges {
     concrete: hundredths(bill, "lines.{at}.concrete"),
     small_load: hundredths(bill, "lines.{at}.small_load"),
@@ -422,24 +550,46 @@ fn Ledger.check_bill(self, bill: Reply) {
     == charges.sum(line => line.concrete + line.small_load + line.waiting)
 }
 
+fn check_order(order: Ledger) {
+  shown = plant().get("/orders/{order.id}")
+  expect hundredths(shown, "quantity") == order.quantity
+  expect hundredths(shown, "remaining") == order.remaining()
+  expect shown.int_at("tickets.size") == order.trips.size
+  var corrected = copy order
+  for at, trip in order.trips {
+    corrected = corrected.accepting(at)
+    expect shown.json_at("tickets.{at}.has_open_correction") == "{trip.proposed is not none}"
+    expect shown.json_at("tickets.{at}.has_small_load_fee") == "{trip.has_fee}"
+    expect shown.json_at("tickets.{at}.is_cancelled") == "{trip.is_cancelled}"
+  }
+
+  check_bill(order, plant().get("/orders/{order.id}/bill"))
+  check_bill(corrected, plant().get("/orders/{order.id}/bill?if_corrected=true"))
+}
+
 fn hundredths(reply: Reply, path: Str) -> Int {
   reply.json_at(path).replace(".", "").to_int() else panic("that's a decimal")
 }
 
 fn moment(reply: Reply, path: Str) -> Moment { json.decode<Moment>(reply.json_at(path)) }
 
-// `last_tickets` has each truck's latest order and ticket number.
-data Plant { orders: List<Ledger>, between: Duration, last_tickets: Map<Int, (Int, Int)> = Map() }
+// Each order has its foreman. `last_tickets` has each truck's latest order and ticket number.
+data Plant {
+  orders: List<Ledger>,
+  foremen: List<TestClient>,
+  between: Duration,
+  last_tickets: Map<Int, (Int, Int)> = Map(),
+}
 
-fn Plant.add_trip(edit self, at: Int, trip: Trip, ticket: Reply) {
-  edit order = @orders[at]
-  expect 0 < trip.volume <= order.remaining()
+// Compares a new ticket with the trip that's just been added to its order.
+fn Plant.check_ticket(edit self, at: Int, ticket: Reply) {
+  order = @orders[at]
+  trip = order.trips[order.trips.size - 1]
   expect hundredths(ticket, "volume") == trip.volume and ticket.int_at("truck_id") == trip.truck
   expect moment(ticket, "expires_at") == trip.expires_at
   expect moment(ticket, "expected_at") == trip.expected_at
   expect moment(ticket, "due_at") == trip.due_at
   expect ticket.json_at("has_small_load_fee") == "{trip.has_fee}"
-  order.trips.push(trip)
   @last_tickets[trip.truck] = (order.id, order.trips.size)
 }
 
@@ -453,14 +603,9 @@ fn Plant.send(edit self, at: Int, size: Truck = :large, sending: Sending = :when
   }) else return
 
   order = copy @orders[at]
-  if order.remaining() == 0 {
-    expect is_refused(batch(order.id, truck), "nothing_to_batch")
-    return
-  }
-
-  if order.is_held() {
-    expect is_refused(plant().get("/orders/{order.id}/next-load"), "correction_open")
-    expect is_refused(batch(order.id, truck), "correction_open")
+  if order.batching_refusal() is some(code) {
+    expect is_refused(plant().get("/orders/{order.id}/next-load"), code)
+    expect is_refused(batch(order.id, truck), code)
     return
   }
 
@@ -475,32 +620,15 @@ fn Plant.send(edit self, at: Int, size: Truck = :large, sending: Sending = :when
   asked_at = Clock.now()
   ticket = plant().post("/orders/{order.id}/tickets", body.finish())
   if is_refused(ticket, "too_early") {
-    expect sending is :at_once and order.ready_at() + order.pouring(volume) > asked_at + 90m
+    expect sending is :at_once and order.is_too_early(volume, asked_at)
     return
   }
 
   // The server read its clock at some moment of the request.
   now = moment(ticket, "batched_at")
   expect asked_at <= now <= Clock.now()
-  trip = Trip {
-    truck,
-    volume,
-    strength: order.terms.strength,
-    expires_at: now + 90m,
-    expected_at: now + order.drive,
-    due_at: max(now + order.drive, order.ready_at()),
-    has_fee: volume == order.called_for()
-      and volume < order.terms.minimum
-      and not order.is_excused(),
-  }
-
-  expect trip.due_at + order.pouring(volume) <= trip.expires_at
-  @add_trip(at, trip, ticket)
-  left = @orders[at].remaining()
-  holds_back = volume < size.capacity and volume < order.called_for()
-  is_short = holds_back or (left < order.terms.minimum and not trip.has_fee)
-  applies = left > 0 and (order.is_excused() or is_short)
-  @orders[at].excuses.push(Excuse { trip: order.trips.size, applies })
+  @orders[at].batch(truck, size, volume, now)
+  @check_ticket(at, ticket)
 }
 
 fn Result.poured_of(self, volume: Int) -> Int {
@@ -544,147 +672,97 @@ fn outcome_body(record: Record) -> Text {
 fn Plant.record(edit self, at: Int, result: Result, timing: Timing?, which: Which = :newest) {
   edit order = @orders[at]
   index = order.find(which, trip => trip.is_on_the_road()) else return
-  was_remaining = order.remaining()
   record = await_record(order.trips[index], result, timing)
-  order.trips[index].record = record
-  if record.blames_plant() {
-    order.excuses.push(Excuse { trip: none, applies: true })
-    for later in index + 1..order.trips.size { order.trips[later].has_fee = false }
-  }
-
-  if record.why is some(:not_needed) {
-    lowered = min(order.quantity, order.supplied() + was_remaining)
-    order.trips[index].taken_off = order.quantity - lowered
-    order.quantity = lowered
-  }
-
+  order.record(index, record)
   reply = plant().post("/orders/{order.id}/tickets/{index + 1}/outcome", outcome_body(record))
   expect reply.status() == 200
 }
 
+fn Plant.client(self, at: Int, side: Side) -> TestClient {
+  if side is :plant { plant() } else { @foremen[at] }
+}
+
 // Proposes another record for one of the loads that have one.
-fn Ledger.propose(edit self, which: Which, side: Side, result: Result, timing: Timing) {
-  index = @find(which, trip => trip.record is not none) else return
-  trip = copy @trips[index]
-  new = await_record(trip, result, timing)
-  reply = helpers.propose(@client(side), @id, outcome_body(new), number: index + 1)
-  if trip.proposed is not none {
-    expect is_refused(reply, "correction_open")
-  } else if trip.proposers.count(proposer => proposer == side) == 10 {
-    expect is_refused(reply, "too_many_corrections")
-  } else if trip.record == new {
-    expect is_refused(reply, "no_change")
-  } else if trip.volume - new.poured < trip.diverted {
-    expect is_refused(reply, "already_diverted")
+fn Plant.propose(edit self, at: Int, which: Which, side: Side, result: Result, timing: Timing) {
+  by = @client(at, side)
+  edit order = @orders[at]
+  index = order.find(which, trip => trip.record is not none) else return
+  trip = copy order.trips[index]
+  new = Proposed { side, record: await_record(trip, result, timing) }
+  reply = helpers.propose(by, order.id, outcome_body(new.record), number: index + 1)
+  if trip.proposal_refusal(new) is some(code) {
+    expect is_refused(reply, code)
   } else {
     expect reply.int_at("number") == trip.proposers.size + 1
-    @trips[index].proposed = Proposed { side, record: new }
-    @trips[index].proposers.push(side)
+    order.propose(index, new)
   }
 }
 
-fn Ledger.client(self, side: Side) -> TestClient {
-  if side is :plant { plant() } else { @foreman }
-}
-
 // Answers the open correction of the latest ticket that has one.
-fn Ledger.answer(edit self, verdict: Verdict) {
-  index = @trips.find_last_where(trip => trip.proposed is not none) else return
-  number = @trips[index].proposers.size
-  proposer = @trips[index].proposers[number - 1]
-  other: Side = if proposer is :plant { :builder } else { :plant }
-  reply = @client(if verdict is :withdrawn { proposer } else { other }).put(
-    "/orders/{@id}/tickets/{index + 1}/corrections/{number}/status",
-    json.object().put("status", verdict.name).finish(),
-  )
-
-  expect reply.text_at("status") == verdict.name
-  expect @trips[index].record?.poured == hundredths(reply, "was.poured")
-  if verdict is :accepted { self = @accepting(index) } else { @trips[index].proposed = none }
-}
-
-// Whether no trip of this concrete, back to its batching, is disputed or recorded as unsound.
-fn Plant.is_trusted(self, at: Int, index: Int) -> Bool {
+fn Plant.answer(edit self, at: Int, verdict: Verdict) {
+  index = @orders[at].find(:newest, trip => trip.proposed is not none) else return
   trip = @orders[at].trips[index]
-  if trip.proposed is not none or trip.record?.why is some(:off_spec | :breakdown) { return false }
-  @is_trusted(1 - at, trip.source else return true)
+  number = trip.proposers.size
+  proposer = trip.proposers[number - 1]
+  other: Side = if proposer is :plant { :builder } else { :plant }
+  by = @client(at, if verdict is :withdrawn { proposer } else { other })
+  reply = helpers.answer(by, @orders[at].id, verdict.name, correction: number, number: index + 1)
+  expect reply.text_at("status") == verdict.name
+  expect trip.record?.poured == hundredths(reply, "was.poured")
+  @orders[at].answer(index, verdict)
 }
 
 // Tries to send the newest load that wasn't all poured to the other order.
 fn Plant.divert_last(edit self, at: Int) {
   (from, to) = (copy @orders[at], copy @orders[1 - at])
-  index = from.trips.find_last_where(trip => trip.record?.why is not none) else return
+  index = from.find(:newest, trip => trip.record?.why is not none) else return
   trip = from.trips[index]
-  is_allowed = @is_trusted(at, index)
-    and (trip.record?.why is not some(:late) or trip.record?.visit is not none)
-    and @last_tickets.get(trip.truck) == (from.id, index + 1)
-    and trip.strength >= to.terms.strength
-    and to.remaining() > 0
-    and not to.is_held()
+  is_reloaded = @last_tickets.get(trip.truck) != (from.id, index + 1)
 
   asked_at = Clock.now()
   offers = plant().get("/orders/{from.id}/tickets/{index + 1}/diversions")
   ticket = divert(from.id, to.id, index + 1)
   is_offered = offers.status() == 200 and offers.int_at("orders.size") == 1
-  if not is_allowed {
+  if is_reloaded or not from.may_divert(index, to) {
     expect ticket.status() == 409 and not is_offered
     return
   }
 
   // The server read its clock at some moment of each request, so the truck comes between these.
-  free_at = trip.record?.visit?.finished_at else trip.expected_at
-  (soonest, latest) = (max(asked_at, free_at) + @between, max(Clock.now(), free_at) + @between)
-  wanted = min(trip.volume - trip.poured(), to.remaining())
+  (soonest, latest) = (trip.leaves_at(asked_at) + @between, trip.leaves_at(Clock.now()) + @between)
   if is_offered {
     offered_at = moment(offers, "orders.0.expected_at")
     expect soonest <= offered_at <= latest
-    expect hundredths(offers, "orders.0.volume") == to.takes(wanted, offered_at, trip)
+    expect hundredths(offers, "orders.0.volume") == to.takes(trip, offered_at)
   } else {
     expect is_refused(ticket, "too_old")
   }
 
   if is_refused(ticket, "too_old") {
-    expect to.takes(wanted, latest, trip) == 0
+    expect to.takes(trip, latest) == 0
     return
   }
 
   expected_at = moment(ticket, "expected_at")
   expect soonest <= expected_at <= latest
-  volume = to.takes(wanted, expected_at, trip)
-  @orders[at].trips[index].diverted = volume
-  diverted = Trip {
-    truck: trip.truck,
-    volume,
-    strength: trip.strength,
-    expires_at: trip.expires_at,
-    expected_at,
-    due_at: max(expected_at, to.ready_at()),
-    has_fee: false,
-    source: index,
-  }
-
-  @add_trip(1 - at, diverted, ticket)
-  @orders[1 - at].excuses.push(Excuse { trip: to.trips.size, applies: volume < to.remaining() })
+  @orders.edit_two(at, 1 - at, (giver, taker) => giver.divert(index, edit taker, expected_at))
+  @check_ticket(1 - at, ticket)
 }
 
 // Tries to cancel one of the trips that haven't been.
-fn Ledger.cancel(edit self, which: Which) {
-  index = @find(which, trip => not trip.is_cancelled) else return
-  trip = copy @trips[index]
-  (batched_at, asked_at) = (trip.expires_at - 90m, Clock.now())
-  reply = cancel(@id, index + 1)
-  if trip.record is not none {
-    expect is_refused(reply, "already_recorded")
-  } else if trip.source is not none {
-    expect is_refused(reply, "diverted_load")
-  } else if @trips[index..].count(other => not other.is_cancelled) > 1 {
-    expect is_refused(reply, "not_latest")
+fn Plant.cancel(edit self, at: Int, which: Which) {
+  edit order = @orders[at]
+  index = order.find(which, trip => not trip.is_cancelled) else return
+  (ends_at, asked_at) = (order.trips[index].cancelling_ends_at(), Clock.now())
+  reply = cancel(order.id, index + 1)
+  if order.cancelling_refusal(index) is some(code) {
+    expect is_refused(reply, code)
   } else if is_refused(reply, "too_late") {
     // The server read its clock at some moment of the request.
-    expect Clock.now() > batched_at + 10m
+    expect Clock.now() > ends_at
   } else {
-    expect reply.status() == 200 and asked_at <= batched_at + 10m
-    @trips[index].is_cancelled = true
+    expect reply.status() == 200 and asked_at <= ends_at
+    order.trips[index].is_cancelled = true
   }
 }
 
@@ -694,11 +772,10 @@ fn Plant.call_quantity(edit self, at: Int, extra: Int) {
   quantity = max(order.supplied() + extra, 0)
   body = json.object().put("quantity", CubicMetres.units(quantity)).put("is_final", false)
   reply = plant().put("/orders/{order.id}/quantity", body.finish())
-  if quantity < order.trips.sum(trip => trip.poured()) {
-    expect is_refused(reply, "less_than_poured")
+  if order.quantity_refusal(quantity) is some(code) {
+    expect is_refused(reply, code)
   } else {
-    order.quantity = quantity
-    for edit trip in order.trips { trip.taken_off = 0 }
+    order.call_quantity(quantity)
   }
 }
 
@@ -743,14 +820,13 @@ fn Plant.act(edit self, action: Action) {
     :call_off_oldest(site, why) => @record(Int(site), :left(why, :nothing), none, :oldest)
     :divert_last(site) => @divert_last(Int(site))
     :call_quantity(site, extra) => @call_quantity(Int(site), extra)
-    :propose(site, which, side, result, timing) =>
-      @orders[Int(site)].propose(which, side, result, timing)
-    :answer(site, verdict) => @orders[Int(site)].answer(verdict)
+    :propose(site, which, side, result, timing) => @propose(Int(site), which, side, result, timing)
+    :answer(site, verdict) => @answer(Int(site), verdict)
     :correct(site, which, side, result, timing) => {
-      @orders[Int(site)].propose(which, side, result, timing)
-      @orders[Int(site)].answer(:accepted)
+      @propose(Int(site), which, side, result, timing)
+      @answer(Int(site), :accepted)
     }
-    :cancel(site, which) => @orders[Int(site)].cancel(which)
+    :cancel(site, which) => @cancel(Int(site), which)
     :postpone(site) => @postpone(Int(site))
     :pass_time => move_clock(35m)
     :crash => {
@@ -763,12 +839,12 @@ fn Plant.act(edit self, action: Action) {
 // Accepts what's proposed, pours what's on the road, calls that the final quantity, and invoices
 // it.
 fn Plant.close(edit self, at: Int) {
-  while @orders[at].trips.any(trip => trip.proposed is not none) { @orders[at].answer(:accepted) }
+  while @orders[at].trips.any(trip => trip.proposed is not none) { @answer(at, :accepted) }
   while @orders[at].trips.any(trip => trip.is_on_the_road()) { @record(at, :poured, :long) }
   order = @orders[at]
   body = json.object().put("quantity", CubicMetres.units(order.supplied())).put("is_final", true)
   expect plant().put("/orders/{order.id}/quantity", body.finish()).status() == 200
-  order.check_bill(plant().post("/orders/{order.id}/invoice", ""))
+  check_bill(order, plant().post("/orders/{order.id}/invoice", ""))
 }
 
 fn set_terms(terms: Terms) {
@@ -793,7 +869,6 @@ fn place_order(
   body = order_body(builder, CubicMetres.units(quantity), terms.mix_id, pace.rate)
   Ledger {
     id: builder.buyer.post("/orders", body).int_at("id"),
-    foreman: builder.foreman,
     terms,
     rate: pace.rate,
     drive: 1m * distance.minutes,
@@ -813,6 +888,7 @@ fn open_day(setting: Setting) -> Plant {
       place_order(ann, 1700, first_terms, setting.paces.0, first),
       place_order(bo, 1000, second_terms, setting.paces.1, second),
     ],
+    foremen: [ann.foreman, bo.foreman],
     between: if setting.has_shortcut { 10m } else { 1m * (first.minutes + second.minutes) },
   }
 }
@@ -823,22 +899,7 @@ fn run_day(setting: Setting, day: [Action]) {
     set_terms(later_terms)
     for action in day {
       model.act(action)
-      for order in model.orders {
-        shown = plant().get("/orders/{order.id}")
-        expect hundredths(shown, "quantity") == order.quantity
-        expect hundredths(shown, "remaining") == order.remaining()
-        expect shown.int_at("tickets.size") == order.trips.size
-        var corrected = copy order
-        for at, trip in order.trips {
-          corrected = corrected.accepting(at)
-          expect shown.json_at("tickets.{at}.has_open_correction") == "{trip.proposed is not none}"
-          expect shown.json_at("tickets.{at}.has_small_load_fee") == "{trip.has_fee}"
-          expect shown.json_at("tickets.{at}.is_cancelled") == "{trip.is_cancelled}"
-        }
-
-        order.check_bill(plant().get("/orders/{order.id}/bill"))
-        corrected.check_bill(plant().get("/orders/{order.id}/bill?if_corrected=true"))
-      }
+      for order in model.orders { check_order(order) }
     }
 
     for at in 0..2 { model.close(at) }
