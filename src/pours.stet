@@ -27,10 +27,13 @@ data TicketRow {
   diverted: Volume,
   taken_off: Volume,
   is_cancelled: Bool,
-  covers_shortfall: Bool,
+  keeps_excuse: Bool,
 }
 
-TicketRow is Row { keyed_by = ["order_id", "number"] }
+TicketRow is Row {
+  keyed_by = ["order_id", "number"]
+  keeps_excuse as "covers_shortfall"
+}
 
 fn TicketRow.new(order_id: Int, number: Int, ticket: Ticket) -> TicketRow {
   TicketRow {
@@ -46,7 +49,7 @@ fn TicketRow.new(order_id: Int, number: Int, ticket: Ticket) -> TicketRow {
     diverted: ticket.diverted,
     taken_off: ticket.taken_off,
     is_cancelled: ticket.is_cancelled,
-    covers_shortfall: ticket.covers_shortfall,
+    keeps_excuse: ticket.keeps_excuse,
   }
 }
 
@@ -70,7 +73,7 @@ fn TicketRow.ticket(self) -> Ticket {
     diverted: @diverted,
     taken_off: @taken_off,
     is_cancelled: @is_cancelled,
-    covers_shortfall: @covers_shortfall,
+    keeps_excuse: @keeps_excuse,
   }
 }
 

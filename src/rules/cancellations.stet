@@ -25,7 +25,7 @@ pub fn Pour.cancel(edit self, number: Int, now: Moment) {
 
   // The order is excused a fee just if it would have been without this ticket.
   claim if succeeds {
-    @progress == Progress { ..old @progress, is_making_up: @tickets[number - 1].covers_shortfall }
+    @progress == Progress { ..old @progress, is_excused: @tickets[number - 1].keeps_excuse }
   }
 
   // All of the load stops counting against the order, and nothing else does.
@@ -42,7 +42,7 @@ pub fn Pour.cancel(edit self, number: Int, now: Moment) {
   if now - ticket.load.batched_at > cancelling_time { fail Refusal.too_late }
 
   @tickets[at].is_cancelled = true
-  @progress.is_making_up = ticket.covers_shortfall
+  restore_excuse(edit @progress, ticket)
 }
 
 spec fn after_cancelling(pour: Pour, number: Int, now: Moment) -> Pour? {

@@ -175,7 +175,7 @@ pub fn Pour.answer(
   @check_not_invoiced()
 
   if answer is :accepted {
-    @set_outcome(at, correction.outcome)
+    @apply_outcome(at, correction.outcome)
   } else {
     @tickets[at].proposal = none
   }
@@ -200,7 +200,7 @@ spec fn is_accepted(before: Pour, at: Int, after: Pour) -> Bool {
   proposal = was.proposal else return false
   more = not_needed(ticket) - not_needed(was)
   comes_off = before.progress.quantity - after.progress.quantity
-  is_excused = is_worse(was.outcome, proposal.outcome)
+  starts_excuse = is_worse(was.outcome, proposal.outcome)
 
   // What's now sent back comes off until nothing is left to batch, and what no longer is goes on.
   has_quantity = if more > 0 {
@@ -217,13 +217,13 @@ spec fn is_accepted(before: Pour, at: Int, after: Pour) -> Bool {
     and after.progress == Progress {
       ..before.progress,
       quantity: after.progress.quantity,
-      is_making_up: before.progress.is_making_up or is_excused,
+      is_excused: before.progress.is_excused or starts_excuse,
     }
     and after.tickets.size == before.tickets.size
     and every place, other in before.tickets {
       place == at
         or after.tickets[place]
-          == if place > at and is_excused { after_fault(other) } else { other }
+          == if place > at and starts_excuse { after_fault(other) } else { other }
     }
 }
 
@@ -262,7 +262,7 @@ pub fn Pour.if_corrected(self) -> Pour {
   if @progress.is_invoiced { return self }
   var corrected = copy self
   for at, ticket in @tickets {
-    if ticket.proposal is some(proposal) { corrected.set_outcome(at, proposal.outcome) }
+    if ticket.proposal is some(proposal) { corrected.apply_outcome(at, proposal.outcome) }
   }
 
   corrected

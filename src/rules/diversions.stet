@@ -183,7 +183,7 @@ pub fn divert(
   // Nothing else of either order changes, apart from the excuse for a small load.
   claim from.order == old from.order and from.progress == old from.progress
   claim to.order == old to.order
-    and to.progress == Progress { ..old to.progress, is_making_up: to.progress.is_making_up }
+    and to.progress == Progress { ..old to.progress, is_excused: to.progress.is_excused }
   claim from.tickets.size == (old from.tickets).size and every at, was in old from.tickets {
     from.tickets[at] == was
       or (at == number - 1
@@ -193,13 +193,13 @@ pub fn divert(
   // It takes nothing from the first order, and brings neither of them a fee.
   claim from.remaining() == old from.remaining() and from.is_fee_due() == old from.is_fee_due()
   claim if succeeds {
-    not to.is_fee_due() and to.progress.is_making_up == (to.remaining() > 0)
+    not to.is_fee_due() and to.progress.is_excused == (to.remaining() > 0)
   }
 
   leftover = from.leftover(number, history, now)
   load = to.could_take(leftover, travel)
   from.mark_diverted(number - 1, load.volume)
-  to.add_ticket(Ticket { load, source: leftover.source }, is_short: true)
+  to.add_ticket(Ticket { load, source: leftover.source }, :diverted)
 }
 
 // This is a method so that Pour's claims cover it.

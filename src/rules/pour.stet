@@ -1,5 +1,5 @@
 // An order as it's being filled. Every change to one is a method here.
-part cancellations, corrections, diversions
+part cancellations, corrections, diversions, excuses
 
 must only panic explicitly
 
@@ -14,15 +14,15 @@ import ./ticket { Load, Proposal, Source, Ticket }
 import ./units { CubicMetres, LoadSize, Rate, Volume }
 
 // The part of an order that changes. The quantity is an estimate until it's final.
-pub data Progress is Row {
+pub data Progress {
   quantity: Volume,
   is_final: Bool,
   starts_at: Moment,
-
-  // Whether the plant has left the order short, and hasn't yet batched all the rest.
-  is_making_up: Bool = false,
+  is_excused: Bool = false,  // from small-load fees (see excuses.stet)
   is_invoiced: Bool = false,
 }
+
+pub Progress is Row { is_excused as "is_making_up" }
 
 // The tickets are in the order that they were issued.
 pub type Pour {
@@ -49,11 +49,11 @@ pub type Pour {
   }
 
   // Only a record, or the answer to a correction, sets an outcome or excuses a ticket.
-  claim every method except [record, answer, set_outcome] {
+  claim every method except [record, answer, apply_outcome] {
     every at, was in old @tickets {
       @tickets[at].load == was.load
         and @tickets[at].outcome == was.outcome
-        and @tickets[at].covers_shortfall == was.covers_shortfall
+        and @tickets[at].keeps_excuse == was.keeps_excuse
     }
   }
 
@@ -106,19 +106,19 @@ pub type Pour {
     if @tickets.size > (old @tickets).size { not old @is_held() }
   }
 
-  // While the plant is making up a shortfall, no ticket has a small-load fee. That only ends with
-  // the ticket that leaves nothing to batch, or by cancelling the one that left it short.
+  // While the order is excused, no new ticket has a small-load fee. That only ends with the ticket
+  // that leaves nothing to batch, or by cancelling the one that started it.
   claim every method except [cancel] {
-    if old @progress.is_making_up {
+    if old @progress.is_excused {
       (every at in (old @tickets).size..@tickets.size { not @tickets[at].load.has_small_load_fee })
-        and (@progress.is_making_up or (@tickets.size > (old @tickets).size and @remaining() == 0))
+        and (@progress.is_excused or (@tickets.size > (old @tickets).size and @remaining() == 0))
     }
   }
 
   // A new ticket keeps the order's excuse, in case it's cancelled.
   claim every method {
     every at in (old @tickets).size..@tickets.size {
-      @tickets[at].covers_shortfall == old @progress.is_making_up
+      @tickets[at].keeps_excuse == old @progress.is_excused
     }
   }
 
@@ -159,7 +159,7 @@ spec fn after_fault(ticket: Ticket) -> Ticket {
   Ticket {
     ..ticket,
     load: without_fee(ticket.load),
-    covers_shortfall: ticket.covers_shortfall or ticket.is_on_the_road(),
+    keeps_excuse: ticket.keeps_excuse or ticket.is_on_the_road(),
   }
 }
 
@@ -196,17 +196,6 @@ fn Pour.unfilled(self) -> CubicMetres {
 
 // The load that the builder's own quantity and rate call for, however large the truck.
 fn Pour.called_for(self) -> CubicMetres { min(@remaining(), @order.largest_load()) }
-
-// Whether the next load has to be small, through no fault of the plant's.
-fn Pour.is_fee_due(self) -> Bool {
-  spec minimum = @order.tariff.minimum_load
-  claim result
-    == (not @progress.is_making_up
-      and @remaining() > 0
-      and (@remaining() < minimum or @order.largest_load() < minimum))
-
-  not @progress.is_making_up and 0 < @called_for() < @order.tariff.minimum_load
-}
 
 pub type Status = open | on_the_road | awaiting_final | complete | invoiced
 pub Status is Json
@@ -351,7 +340,7 @@ pub fn Pour.batch(edit self, truck: Truck, volume: LoadSize?, now: Moment) {
       and ticket.load.volume == (volume else planned.volume)
   }
 
-  claim @progress == Progress { ..old @progress, is_making_up: @progress.is_making_up }
+  claim @progress == Progress { ..old @progress, is_excused: @progress.is_excused }
 
   // It takes any part of the next load that could be poured in time.
   claim succeeds
@@ -386,14 +375,14 @@ pub fn Pour.batch(edit self, truck: Truck, volume: LoadSize?, now: Moment) {
       and @tickets.last() is some(ticket)
       and ticket.load.volume < min(truck.capacity, @order.largest_load())
       and @remaining() > 0 {
-    @progress.is_making_up and not ticket.load.has_small_load_fee
+    @progress.is_excused and not ticket.load.has_small_load_fee
   }
 
-  // The plant is left making up if it held some back, or left a small load to follow.
+  // The order is left excused if the plant held some back, or left a small load to follow.
   claim if succeeds and @tickets.last() is some(ticket) {
-    @progress.is_making_up
+    @progress.is_excused
       == (@remaining() > 0
-        and (old @progress.is_making_up
+        and (old @progress.is_excused
           or ticket.load.volume < min(truck.capacity, old @called_for())
           or (@remaining() < @order.tariff.minimum_load and not ticket.load.has_small_load_fee)))
   }
@@ -426,23 +415,20 @@ pub fn Pour.batch(edit self, truck: Truck, volume: LoadSize?, now: Moment) {
     has_small_load_fee: @is_fee_due() and batched == @called_for(),
   }
 
-  @add_ticket(Ticket { load }, is_short: batched < min(truck.capacity, @called_for()))
+  @add_ticket(Ticket { load }, :batched(truck))
 }
 
-// A load that holds some back, or that leaves a small one to follow, is the plant's doing,
-// unless it was the builder's slow rate that kept it small.
-fn Pour.add_ticket(edit self, ticket: Ticket, is_short: Bool) {
+fn Pour.add_ticket(edit self, ticket: Ticket, origin: Origin) {
   proved require not @progress.is_invoiced
   proved require ticket.is_on_the_road() and ticket.load.volume <= @remaining()
   proved require not @is_held()
   proved require is_in_time(ticket.load, @order)
   proved require ticket.load.due_at == max(ticket.load.expected_at, @ready_at())
-  proved require not (ticket.load.has_small_load_fee and @progress.is_making_up)
+  proved require not (ticket.load.has_small_load_fee and @progress.is_excused)
 
-  left = @remaining() - ticket.load.volume
-  leaves_small_load = left < @order.tariff.minimum_load and not ticket.load.has_small_load_fee
-  @tickets.push(Ticket { ..ticket, covers_shortfall: @progress.is_making_up })
-  @progress.is_making_up = left > 0 and (@progress.is_making_up or is_short or leaves_small_load)
+  is_excused = @is_excused_after(ticket.load, origin)
+  @tickets.push(keeping_excuse(ticket, @progress))
+  @progress.is_excused = is_excused
 }
 
 // Where the ticket with this number is in `tickets`.
@@ -483,7 +469,7 @@ pub fn Pour.record(edit self, number: Int, outcome: Outcome, now: Moment) {
         == supplied(old @tickets) - (@tickets[number - 1].load.volume - outcome.poured)
   }
 
-  claim if succeeds and outcome.is_plants_fault() { @progress.is_making_up and not @is_fee_due() }
+  claim if succeeds and outcome.is_plants_fault() { @progress.is_excused and not @is_fee_due() }
 
   // Any outcome that could have happened is accepted, for a load that's on the road.
   claim succeeds
@@ -513,7 +499,7 @@ pub fn Pour.record(edit self, number: Int, outcome: Outcome, now: Moment) {
       and @progress == Progress {
         ..old @progress,
         quantity: @progress.quantity,
-        is_making_up: old @progress.is_making_up or outcome.is_plants_fault(),
+        is_excused: old @progress.is_excused or outcome.is_plants_fault(),
       }
   }
 
@@ -526,11 +512,12 @@ pub fn Pour.record(edit self, number: Int, outcome: Outcome, now: Moment) {
   at = @position_in_use(number)
   if @tickets[at].outcome is not none { fail Refusal.already_recorded }
   @tickets[at].check_outcome(outcome, now)
-  @set_outcome(at, outcome)
+  @apply_outcome(at, outcome)
 }
 
-// Gives a load its first record, or the one that was proposed for it.
-fn Pour.set_outcome(edit self, at: Int, outcome: Outcome) {
+// Gives a load its first record, or the one that was proposed for it, with all that follows. What's
+// sent back moves the quantity, and a new fault of the plant's excuses the later loads their fees.
+fn Pour.apply_outcome(edit self, at: Int, outcome: Outcome) {
   proved require not @progress.is_invoiced
   proved require @tickets.get(at) is some(ticket)
     and (ticket.is_on_the_road() or ticket.proposal?.outcome == outcome)
@@ -541,16 +528,7 @@ fn Pour.set_outcome(edit self, at: Int, outcome: Outcome) {
   @tickets[at] = Ticket { ..was, outcome, proposal: none, taken_off: was.taken_off + comes_off }
   @progress.quantity = Volume.of(@progress.quantity - comes_off)
     else panic("only what came off a quantity goes back on")
-  if was.is_new_fault(outcome) {
-    @progress.is_making_up = true
-
-    // A top-up may have been called for to cover this load, before it was recorded.
-    for later in at + 1..@tickets.size {
-      edit ticket = @tickets[later]
-      ticket.load.has_small_load_fee = false
-      ticket.covers_shortfall = ticket.covers_shortfall or ticket.is_on_the_road()
-    }
-  }
+  if was.is_new_fault(outcome) { excuse_fault(edit @progress, edit @tickets, at) }
 }
 
 // The builder may call a new quantity at any time, even after a final one. If it's less than what's

@@ -35,9 +35,8 @@ pub data Ticket {
   taken_off: Volume = 0,  // what sending it back has taken off the quantity that was last called
   is_cancelled: Bool = false,
 
-  // Whether the plant was making up a shortfall when this was issued, or was blamed for an earlier
-  // load while this one was on the road.
-  covers_shortfall: Bool = false,
+  // Whether cancelling this would leave its order excused from small-load fees (see excuses.stet).
+  keeps_excuse: Bool = false,
 }
   where (outcome?.poured else 0) + diverted <= load.volume,
     (proposal?.outcome.poured else 0) + diverted <= load.volume,
