@@ -1,5 +1,7 @@
 // Loads and saves pours. Transactions are serializable, so a pour is saved only if the rows that it
 // was loaded from are still as they were.
+part pour_rows
+
 import error
 import sql { Row }
 import server/db { Tx }
@@ -10,145 +12,6 @@ import ./rules/pour { Correction, CorrectionStatus, EarlierTicket, Note, Pour, P
 import ./rules/refusal { Refusal }
 import ./rules/ticket { Load, Proposal, Source, Ticket }
 import ./rules/units { Volume }
-
-data OrderRow is Row { order: Order, progress: Progress, is_disputed: Bool }
-data ProgressRow is Row { id: Int, progress: Progress }
-
-data TicketRow {
-  order_id: Int,
-  number: Int,
-  load: Load,
-  source_order_id: Int?,
-  source_number: Int?,
-  poured: Volume?,
-  reason: Reason?,
-  arrived_at: Moment?,
-  finished_at: Moment?,
-  diverted: Volume,
-  taken_off: Volume,
-  is_cancelled: Bool,
-  keeps_excuse: Bool,
-}
-
-TicketRow is Row {
-  keyed_by = ["order_id", "number"]
-  keeps_excuse as "covers_shortfall"
-}
-
-fn TicketRow.new(order_id: Int, number: Int, ticket: Ticket) -> TicketRow {
-  TicketRow {
-    order_id,
-    number,
-    load: ticket.load,
-    source_order_id: ticket.source?.order_id,
-    source_number: ticket.source?.number,
-    poured: ticket.outcome?.poured,
-    reason: ticket.outcome?.reason,
-    arrived_at: ticket.outcome?.visit?.arrived_at,
-    finished_at: ticket.outcome?.visit?.finished_at,
-    diverted: ticket.diverted,
-    taken_off: ticket.taken_off,
-    is_cancelled: ticket.is_cancelled,
-    keeps_excuse: ticket.keeps_excuse,
-  }
-}
-
-fn TicketRow.source(self) -> Source? {
-  Source { order_id: try @source_order_id, number: try @source_number }
-}
-
-fn visit_of(arrived_at: Moment?, finished_at: Moment?) -> Visit? {
-  Visit { arrived_at: try arrived_at, finished_at: try finished_at }
-}
-
-fn TicketRow.outcome(self) -> Outcome? {
-  Outcome { poured: try @poured, reason: @reason, visit: visit_of(@arrived_at, @finished_at) }
-}
-
-fn TicketRow.ticket(self) -> Ticket {
-  Ticket {
-    load: @load,
-    source: @source(),
-    outcome: @outcome(),
-    diverted: @diverted,
-    taken_off: @taken_off,
-    is_cancelled: @is_cancelled,
-    keeps_excuse: @keeps_excuse,
-  }
-}
-
-data ProposalRow is Row {
-  ticket_number: Int,
-  side: Party,
-  poured: Volume,
-  reason: Reason?,
-  arrived_at: Moment?,
-  finished_at: Moment?,
-}
-
-fn ProposalRow.outcome(self) -> Outcome {
-  Outcome { poured: @poured, reason: @reason, visit: visit_of(@arrived_at, @finished_at) }
-}
-
-data CorrectionRow {
-  proposal: ProposalRow,
-  number: Int,
-  note: Note,
-  was_poured: Volume,
-  was_reason: Reason?,
-  was_arrived_at: Moment?,
-  was_finished_at: Moment?,
-  status: CorrectionStatus,
-  proposed_by: Text,
-  proposed_at: Moment,
-  answered_by: Text?,
-  answered_at: Moment?,
-}
-
-CorrectionRow is Row { keyed_by = ["ticket_number", "number"] }
-
-fn CorrectionRow.new(ticket_number: Int, correction: Correction) -> CorrectionRow {
-  CorrectionRow {
-    proposal: ProposalRow {
-      ticket_number,
-      side: correction.side,
-      poured: correction.outcome.poured,
-      reason: correction.outcome.reason,
-      arrived_at: correction.outcome.visit?.arrived_at,
-      finished_at: correction.outcome.visit?.finished_at,
-    },
-    number: correction.number,
-    note: correction.note,
-    was_poured: correction.was.poured,
-    was_reason: correction.was.reason,
-    was_arrived_at: correction.was.visit?.arrived_at,
-    was_finished_at: correction.was.visit?.finished_at,
-    status: correction.status,
-    proposed_by: correction.proposed_by,
-    proposed_at: correction.proposed_at,
-    answered_by: correction.answered_by,
-    answered_at: correction.answered_at,
-  }
-}
-
-fn CorrectionRow.correction(self) -> Correction {
-  Correction {
-    number: @number,
-    side: @proposal.side,
-    note: @note,
-    outcome: @proposal.outcome(),
-    was: Outcome {
-      poured: @was_poured,
-      reason: @was_reason,
-      visit: visit_of(@was_arrived_at, @was_finished_at),
-    },
-    status: @status,
-    proposed_by: @proposed_by,
-    proposed_at: @proposed_at,
-    answered_by: @answered_by,
-    answered_at: @answered_at,
-  }
-}
 
 fn open_corrections(user: User) -> sql.Rows<Corrections> {
   user.corrections().where("status = 'open'").read_only()
@@ -175,12 +38,7 @@ pub fn load(edit tx: Tx, user: User, id: Int) -> Pour {
       select ticket_number, side, poured, reason, arrived_at, finished_at
       from {open_corrections(user)} where order_id = {id}
       """)
-    for each in proposals {
-      tickets[each.ticket_number - 1].proposal = Proposal {
-        side: each.side,
-        outcome: each.outcome(),
-      }
-    }
+    for each in proposals { tickets[each.ticket_number - 1].proposal = each.proposal() }
   }
 
   Pour(row.order, row.progress, tickets)
