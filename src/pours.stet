@@ -48,7 +48,7 @@ pub fn load(edit tx: Tx, user: User, id: Int) -> Pour {
 pub fn change(edit tx: Tx, user: User, id: Int, update: fn(edit Pour) fails Refusal) -> Pour {
   before = load(edit tx, user, id)
   var after = copy before
-  update(edit after) catch reason { fail reason.error() }
+  refusal.or_error(() => update(edit after))
   save(edit tx, user, before, after)
   after
 }
@@ -89,11 +89,11 @@ pub fn change_correction(
   update: fn(edit Pour, [Correction]) -> Correction fails Refusal,
 ) -> Correction {
   before = load(edit tx, user, id)
-  history = load_corrections(edit tx, user, id, number)
+  corrections = load_corrections(edit tx, user, id, number)
   var after = copy before
-  correction = update(edit after, history) catch reason { fail reason.error() }
+  correction = refusal.or_error(() => update(edit after, corrections))
   save(edit tx, user, before, after)
-  save_correction(edit tx, user, id, number, history, correction)
+  save_correction(edit tx, user, id, number, corrections, correction)
   correction
 }
 
@@ -102,18 +102,19 @@ fn save_correction(
   user: User,
   id: Int,
   number: Int,
-  history: [Correction],
+  corrections: [Correction],
   correction: Correction,
 ) {
-  corrections = user.corrections().under_parent(id)
+  rows = user.corrections().under_parent(id)
   row = CorrectionRow(number, correction)
-  match history.get(correction.number - 1) {
-    some(was) => tx.save(corrections, CorrectionRow(number, was), row)
-    none => tx.insert(corrections, row)
+  match corrections.get(correction.number - 1) {
+    some(was) => tx.save(rows, CorrectionRow(number, was), row)
+    none => tx.insert(rows, row)
   }
 }
 
-pub fn is_on_the_road(edit tx: Tx, dispatcher: Dispatcher, truck_id: Int) -> Bool {
+// Whether the truck has a load on the road, for any order.
+pub fn is_truck_busy(edit tx: Tx, dispatcher: Dispatcher, truck_id: Int) -> Bool {
   tickets = dispatcher.user.tickets()
   tx.one<Int>("""
     select number from {tickets} where truck_id = {truck_id} and poured is null and not is_cancelled

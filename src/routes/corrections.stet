@@ -9,6 +9,7 @@ import /src/access { Signatory, User }
 import /src/pours
 import /src/rules/outcome { Outcome }
 import /src/rules/pour { Answer, Correction, Note }
+import /src/rules/refusal
 
 pub fn add_routes(edit router: http.Router<Text>) {
   router.query("GET /orders/:id/tickets/:number/corrections", list_corrections)
@@ -21,12 +22,12 @@ data CorrectionView is Json { correction: format.Flat<Correction> }
 CorrectionView is row_ids.Searchable { skip correction }
 
 // A ticket has at most twenty, so they need no paging.
-data History is Json { items: List<Correction> }
+data CorrectionList is Json { items: List<Correction> }
 
-fn list_corrections(user: User, edit tx: Tx, id: Int, number: Int) -> History {
+fn list_corrections(user: User, edit tx: Tx, id: Int, number: Int) -> CorrectionList {
   pour = pours.load(edit tx, user, id)
-  _ = pour.position_of(number) catch reason { fail reason.error() }
-  History { items: pours.load_corrections(edit tx, user, id, number) }
+  _ = refusal.or_error(() => pour.position_of(number))
+  CorrectionList { items: pours.load_corrections(edit tx, user, id, number) }
 }
 
 data NewCorrection is Json { outcome: Outcome, note: Note }
@@ -57,8 +58,8 @@ fn answer_correction(
   new: NewStatus,
 ) -> CorrectionView {
   now = Clock.now()
-  answered = pours.change_correction(edit tx, by.user, id, number, (pour, history) => {
-    pour.answer(number, history, correction, by.person, new.status, now)
+  answered = pours.change_correction(edit tx, by.user, id, number, (pour, corrections) => {
+    pour.answer(number, corrections, correction, by.person, new.status, now)
   })
 
   CorrectionView { correction: format.Flat(answered) }

@@ -6,7 +6,7 @@ import server/row
 import server/verbs { Verbs }
 import /src/access { Dispatcher }
 import /src/pours
-import /src/rules/pour { History, Pour }
+import /src/rules/pour { LoadHistory, Pour }
 import /src/rules/refusal { Refusal }
 import /src/rules/ticket { Source }
 import /src/rules/units { LoadSize }
@@ -19,10 +19,10 @@ pub fn add_routes(edit router: http.Router<Text>) {
   router.change("POST /orders/:id/tickets/:number/diversions", divert_load)
 }
 
-fn find_history(edit tx: Tx, dispatcher: Dispatcher, from: Pour, number: Int) -> History {
-  ticket = from.tickets[from.position_of(number) catch reason { fail reason.error() }]
+fn find_history(edit tx: Tx, dispatcher: Dispatcher, from: Pour, number: Int) -> LoadHistory {
+  ticket = from.tickets[refusal.or_error(() => from.position_of(number))]
   source = Source { order_id: from.order.id, number }
-  History {
+  LoadHistory {
     grade: row.required(tx.find<Mix>(access.mixes(), ticket.load.mix_id)).grade,
     earlier: pours.earlier_tickets(edit tx, dispatcher, ticket),
     is_reloaded: pours.is_reloaded(edit tx, dispatcher, ticket.load.truck_id, source),
@@ -43,7 +43,7 @@ data Candidates is Json { leftover: LoadSize, expires_at: Moment, orders: List<C
 fn list_candidates(dispatcher: Dispatcher, edit tx: Tx, id: Int, number: Int) -> Candidates {
   from = pours.load(edit tx, dispatcher.user, id)
   history = find_history(edit tx, dispatcher, from, number)
-  leftover = from.leftover(number, history, Clock.now()) catch reason { fail reason.error() }
+  leftover = refusal.or_error(() => from.leftover(number, history, Clock.now()))
 
   // The query only saves loading orders that couldn't take it. `could_take` decides.
   mix_ids = tx.all<Mix>("select * from {access.mixes()}")
@@ -99,7 +99,7 @@ fn divert_load(
   travel = sites.travel_between(edit tx, dispatcher.staff, from_before.order, to_before.order)
 
   var from = copy from_before, to = copy to_before
-  pour.divert(edit from, number, edit to, history, travel, now) catch reason { fail reason.error() }
+  refusal.or_error(() => pour.divert(edit from, number, edit to, history, travel, now))
   pours.save(edit tx, dispatcher.user, from_before, from)
   pours.save(edit tx, dispatcher.user, to_before, to)
   Created(views.of_ticket(to, to.tickets.size))

@@ -29,7 +29,7 @@ fn show_next_load(dispatcher: Dispatcher, edit tx: Tx, id: Int, query: InTruck) 
   if query.truck_id is some(truck_id) { trucks = trucks.where("id = {truck_id}") }
   truck = tx.one<Truck>("select id, capacity from {trucks} order by capacity desc limit 1")
     else fail error.not_found("There's no such truck.")
-  pour.next_load(truck.capacity, Clock.now()) catch reason { fail reason.error() }
+  refusal.or_error(() => pour.next_load(truck.capacity, Clock.now()))
 }
 
 data NewTicket is Json { truck_id: Int, volume: LoadSize? }
@@ -42,7 +42,7 @@ fn issue_ticket(
 ) -> Created<TicketView> {
   truck = tx.find<Truck>(access.trucks_for_staff(dispatcher.staff), new.truck_id)
     else fail error.not_found("There's no such truck.")
-  if pours.is_on_the_road(edit tx, dispatcher, truck.id) { fail Refusal.truck_busy.error() }
+  if pours.is_truck_busy(edit tx, dispatcher, truck.id) { fail Refusal.truck_busy.error() }
 
   now = Clock.now()
   pour = pours.change(edit tx, dispatcher.user, id, pour => pour.batch(truck, new.volume, now))

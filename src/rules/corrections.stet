@@ -106,22 +106,22 @@ pub table Answer | status: CorrectionStatus | is_proposers: Bool {
 
 pub Answer is Json
 
-// Closes one of the corrections in a ticket's `history`, and returns it.
+// Closes one of a ticket's `corrections`, and returns it.
 pub fn Pour.answer(
   edit self,
   number: Int,
-  history: [Correction],
+  corrections: [Correction],
   correction_number: Int,
   person: Person,
   answer: Answer,
   now: Moment,
 ) -> Correction {
-  require history.all(each => each.status is not :open or @is_waiting_on(number, each))
+  require corrections.all(each => each.status is not :open or @is_waiting_on(number, each))
 
   // Only the proposing side may withdraw it, and only the other may accept or reject it.
   claim succeeds
     == (not old @progress.is_invoiced
-      and history.get(correction_number - 1) is some(asked)
+      and corrections.get(correction_number - 1) is some(asked)
       and asked.status is :open
       and (person.side == asked.side) == (answer is :withdrawn))
 
@@ -129,7 +129,7 @@ pub fn Pour.answer(
   claim if succeeds {
     (old @tickets)[number - 1].outcome == result.was
       and result == Correction {
-        ..history[correction_number - 1],
+        ..corrections[correction_number - 1],
         status: answer.status,
         answered_by: person.name,
         answered_at: now,
@@ -168,8 +168,8 @@ pub fn Pour.answer(
   }
 
   at = @position_of(number)
-  if not (1 <= correction_number <= history.size) { fail Refusal.no_such_correction }
-  correction = history[correction_number - 1]
+  if not (1 <= correction_number <= corrections.size) { fail Refusal.no_such_correction }
+  correction = corrections[correction_number - 1]
   if (person.side == correction.side) != answer.is_proposers { fail Refusal.wrong_side }
   if correction.status is not :open { fail Refusal.already_answered }
   @check_not_invoiced()

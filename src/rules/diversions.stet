@@ -8,14 +8,14 @@ pub data Leftover { source: Source, load: Load, grade: Grade, volume: LoadSize, 
 pub data EarlierTicket is Row { reason: Reason?, has_open_correction: Bool }
 
 // What a ticket's own order doesn't know of its load.
-pub data History {
+pub data LoadHistory {
   grade: Grade,                  // of its own mix, which may not be the order's
   earlier: List<EarlierTicket>,  // back to the one that it was batched for
   is_reloaded: Bool,             // whether its truck has had a later ticket
 }
 
 // Whether the load is still in its truck, and no earlier ticket disputes or condemns it.
-spec fn is_clean(history: History) -> Bool {
+spec fn is_clean(history: LoadHistory) -> Bool {
   not history.is_reloaded and every ticket in history.earlier {
     not ticket.has_open_correction
       and ticket.reason is not some(:wrong_mix | :off_spec | :short_load | :breakdown)
@@ -35,7 +35,7 @@ spec fn has_leftover(pour: Pour, number: Int) -> Bool {
       or (outcome.reason is some(:late) and outcome.visit is not none))
 }
 
-pub fn Pour.leftover(self, number: Int, history: History, now: Moment) -> Leftover {
+pub fn Pour.leftover(self, number: Int, history: LoadHistory, now: Moment) -> Leftover {
   claim if succeeds {
     @tickets.get(number - 1) is some(ticket)
       and ticket.outcome is some(outcome)
@@ -137,7 +137,7 @@ spec fn offer(
   from: Pour,
   number: Int,
   to: Pour,
-  history: History,
+  history: LoadHistory,
   travel: Duration,
   now: Moment,
 ) -> Load? {
@@ -150,7 +150,7 @@ pub fn divert(
   edit from: Pour,
   number: Int,
   edit to: Pour,
-  history: History,
+  history: LoadHistory,
   travel: Duration,
   now: Moment,
 ) {

@@ -80,7 +80,7 @@ test "concrete that's in doubt isn't passed on" {
 test "an earlier ticket's open correction comes before another's bad record" {
   condemned = EarlierTicket { reason: :off_spec, has_open_correction: false }
   disputed = EarlierTicket { reason: :site_not_ready, has_open_correction: true }
-  history = History { ..c30_load, earlier: each([condemned, disputed], [disputed, condemned]) }
+  history = LoadHistory { ..c30_load, earlier: each([condemned, disputed], [disputed, condemned]) }
   expect refused().leftover(1, history, at(40)) fails :correction_open
   expect refused(:wrong_mix).leftover(1, history, at(40)) fails :unsound_load
 }

@@ -44,3 +44,8 @@ pub fn Refusal.error(self) -> error.Error {
 
   error.new(status, "{@message}", code: "{self}")
 }
+
+// Asks the rules, and turns a refusal into the API's error.
+pub fn or_error<T>(rule: fn() -> T fails Refusal) -> T {
+  rule() catch reason { fail reason.error() }
+}

@@ -2,7 +2,7 @@
 import ./grade { Grade }
 import ./order { Order }
 import ./outcome { Outcome, Reason, Visit }
-import ./pour { History, Pour, Progress, Truck }
+import ./pour { LoadHistory, Pour, Progress, Truck }
 import ./tariff { Tariff }
 import ./units { Minutes, Rate, Volume }
 
@@ -19,7 +19,7 @@ pub const c30: Grade = Grade {
 }
 
 // A load of that grade which has been nowhere else.
-pub const c30_load: History = History { grade: c30, earlier: [], is_reloaded: false }
+pub const c30_load: LoadHistory = LoadHistory { grade: c30, earlier: [], is_reloaded: false }
 
 const usual_tariff = Tariff {
   minimum_load: 4,
