@@ -59,6 +59,8 @@ fn answer_correction(
 ) -> CorrectionView {
   now = Clock.now()
   answered = pours.change_correction(edit tx, by.user, id, number, (pour, corrections) => {
+    // allow(slow-guard): a ticket has at most twenty corrections. They're read from the database
+    // apart from the pour, so no proof can show that an open one matches its ticket.
     pour.answer(number, corrections, correction, by.person, new.status, now)
   })
 

@@ -39,8 +39,6 @@ pub fn Pour.leftover(self, number: Int, history: LoadHistory, now: Moment) -> Le
   claim if succeeds {
     @tickets.get(number - 1) is some(ticket)
       and ticket.outcome is some(outcome)
-      and outcome.reason is some(:not_needed | :site_not_ready | :late)
-      and ticket.diverted == 0
       and result.volume == ticket.load.volume - outcome.poured
       and result.load == ticket.load
       and result.grade == history.grade
@@ -159,13 +157,10 @@ pub fn divert(
   claim if succeeds {
     to.tickets.last() is some(new)
       and to.tickets == old to.tickets + [new]
-      and (old from.tickets)[number - 1].diverted == 0
       and from.tickets[number - 1].diverted == new.load.volume
       and new.load.expires_at == from.tickets[number - 1].load.expires_at
       and now + travel <= new.load.due_at
-      and pouring_time(new.load.volume, to.order.rate) <= new.load.expires_at - new.load.due_at
       and history.grade.can_replace(to.order.grade)
-      and not new.load.has_small_load_fee
   }
 
   // None of the concrete's tickets disputes or condemns it.

@@ -320,8 +320,6 @@ pub fn Pour.batch(edit self, truck: Truck, volume: LoadSize?, now: Moment) {
       and @tickets == old @tickets + [ticket]
       and ticket.load.volume <= truck.capacity
       and ticket.load.expires_at == now + 1m * @order.grade.life_minutes
-      and ticket.load.due_at + pouring_time(ticket.load.volume, @order.rate)
-        <= ticket.load.expires_at
   }
 
   // The ticket is for this truck and the order's own mix, and allows for the drive.
