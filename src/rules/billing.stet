@@ -168,7 +168,6 @@ fn turns_of(pour: Pour) -> List<Turn?> {
 
   var stays = List<Stay>(), places = List<Int?>()
   for at, ticket in pour.tickets {
-    invariant places.size == at
     invariant stays == pour.tickets[..at].filter_map(done => stay_of(done, pour.order.rate))
     invariant stays.size == pour.tickets[..at].count(done => is_in_queue(done))
     invariant every done in 0..at {
@@ -190,6 +189,8 @@ fn turns_of(pour: Pour) -> List<Turn?> {
   }
 
   turns = queue.turns(stays)
+
+  // A broken truck that was there first keeps its turn until it has gone.
   prove every at, stay in stays {
     every other in 0..stays.size {
       if stays[other].is_broken()

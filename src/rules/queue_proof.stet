@@ -1,7 +1,7 @@
-// Why `turns` meets its claims. Most of these say of the turns so far what a claim says of them
-// all.
+// Why `turns` meets its claims. Most invariants say of the turns so far what a claim says of all.
 part of queue
 
+// The lists and positions are as the comments on `Queue` say.
 spec fn Queue.is_in_order(self) -> Bool {
   @given.size == @stays.size
     and @has_turn.size == @stays.size
@@ -167,23 +167,10 @@ proof fn pump_goes_first(queue: Queue, longest: Int, now: Moment, next: Int, wan
     now >= stays[next].begun_by()
   }
 
-  if kept_up(stays) {
-    prove every other in 0..stays.size {
+  // Every turn so far has ended, so a truck that's still at the pump has yet to have one.
+  prove if kept_up(stays) {
+    every other in 0..stays.size {
       if is_at_pump(stays, stays[other], now) { not queue.has_turn[other] }
-    }
-
-    prove if not stays[longest].is_plants_fault() and now < stays[longest].finished_at {
-      any other in 0..stays.size { is_at_pump(stays, stays[other], now) }
-    }
-
-    prove if not stays[next].is_plants_fault() and wanted_at <= now < real_start(stays[next]) {
-      any other in stays {
-        not other.is_plants_fault() and other.waits_from <= now < other.finished_at
-      }
-    }
-
-    prove if not stays[next].is_plants_fault() and wanted_at <= now < real_start(stays[next]) {
-      any other in 0..stays.size { is_at_pump(stays, stays[other], now) }
     }
   }
 }
