@@ -235,7 +235,7 @@ test "a builder can't tell what another has ordered, been sent or been billed" {
   })
 }
 
-// The id of a new order does tell how many the plant has taken (NOTES.md).
+// The id of a new order does tell how many the plant has taken (README.md).
 test "a builder can't tell another's order from one that doesn't exist" {
   set_time_limit(5m)
   two_worlds.run(with_long_ids, except: ["POST /orders", proposing, answering], worlds => {
