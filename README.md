@@ -131,6 +131,8 @@ Both can count on these:
 - **Records change only by agreement (8, 9).** A record changes only when one side accepts the other's correction, and to just what that proposed. The correction keeps the record that it replaced. Proposing, rejecting or withdrawing one changes no record, quantity or fee, and accepting one never raises the quantity above what was last asked for.
 - **A cancelled ticket is gone for good (10, 11).** It never gets a record or a charge, and stops counting against its order. A load that has been recorded is never cancelled.
 
+The compiler also refuses a database write that doesn't go through one of the functions listed in src/main.stet, and `stet test` refuses a statement that updates what an order was placed on, or any of a correction but its answer.
+
 Some things are checked as the service runs. Every answer to a correction checks that an open one matches its ticket. On every write, the database checks that a new ticket doesn't overfill its order, that its mix suits and is fresh, that a diversion matches its source, that a record changes only to its latest accepted correction, that a correction is never deleted or answered twice, that a cancelled ticket has no record and stays cancelled, and that an invoice stays as it is.
 
 ## What's only tested
