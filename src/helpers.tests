@@ -11,9 +11,12 @@ import ./rules/units { CubicMetres }
 
 // ## The clock
 
-// A time of that day, such as "09:30".
+// How a request gives a time of that day, such as "09:30". If it's spelled just as replies spell
+// it, with milliseconds, the request search in main.tests reaches fewer routes.
+fn timestamp(time: Str) -> Text { "2027-03-01T{time}:00Z" }
+
 pub fn at(time: Str) -> Moment {
-  json.try_decode<Moment>(json.quote("2027-03-01T{time}:00Z")) else panic("that's a time of day")
+  json.try_decode<Moment>(json.quote(timestamp(time))) else panic("that's a time of day")
 }
 
 pub fn wait_until(time: Str) {
@@ -127,7 +130,7 @@ pub fn order_body(
     .put("mix_id", mix_id)
     .put("quantity", quantity)
     .put("rate", rate)
-    .put("starts_at", at(start))
+    .put("starts_at", timestamp(start))
     .finish()
 }
 
@@ -164,7 +167,7 @@ pub fn outcome(
   until: Str = "09:20",
 ) -> Text {
   wait_until(until)
-  visit = json.object().put("arrived_at", at(from)).put("finished_at", at(until))
+  visit = json.object().put("arrived_at", timestamp(from)).put("finished_at", timestamp(until))
   var body = json.object().put("poured", poured).object("visit", visit)
   if reason is some(name) { body = body.put("reason", name) }
   body.finish()
